@@ -1,0 +1,107 @@
+// The grid that a picture is painted on, and that its raised version is worked out on.
+
+// Lengths on paper are in tenths of a millimeter. A cell is 1.5 mm wide, so that two of them make
+// the 3 mm gap that's usual in tactile graphics.
+pub const cell_length = 15
+
+pub const max_side = 160
+pub const max_regions = 16
+
+// What a cell holds when no region is on it.
+pub const bare = 0
+
+pub type Side = Int where 1 <= it <= max_side
+pub type RegionId = Int where 1 <= it <= max_regions
+
+// A region's id, or `bare`.
+pub type Cell = Int where 0 <= it <= max_regions
+
+pub data Point { x: Int, y: Int }
+
+// The four cells that share an edge with this one.
+pub fn Point.sides(self) -> List<Point> {
+  [
+    Point { x: @x + 1, y: @y },
+    Point { x: @x, y: @y + 1 },
+    Point { x: @x - 1, y: @y },
+    Point { x: @x, y: @y - 1 },
+  ]
+}
+
+// A block of cells, which stops short of `right` and `bottom`.
+pub data Block { left: Int, top: Int, right: Int, bottom: Int }
+
+pub fn square(left: Int, top: Int, size: Int) -> Block {
+  Block { left, top, right: left + size, bottom: top + size }
+}
+
+pub fn Block.has(self, x: Int, y: Int) -> Bool { @left <= x < @right and @top <= y < @bottom }
+
+pub type Grid {
+  pub readonly width: Side,
+  pub readonly height: Side,
+  pub readonly rows: List<List<Cell>>,
+}
+  claim @rows.size == @height
+  claim every y in 0..@height { @rows[y].size == @width }
+
+pub fn Grid.filled_by(width: Side, height: Side, cell_at: pure fn(Int, Int) -> Cell) -> Grid {
+  claim result.width == width and result.height == height
+  claim every y in 0..height {
+    every x in 0..width { result.at(x, y) == cell_at(x, y) }
+  }
+
+  Grid {
+    width,
+    height,
+    rows: List.filled_by(height, y => List.filled_by(width, x => cell_at(x, y))),
+  }
+}
+
+pub fn Grid.blank(width: Side, height: Side) -> Grid {
+  Grid.filled_by(width, height, (_, _) => bare)
+}
+
+pub fn Grid.covers(self, x: Int, y: Int) -> Bool { 0 <= x < @width and 0 <= y < @height }
+
+// The paper round the grid is bare.
+pub fn Grid.at(self, x: Int, y: Int) -> Cell {
+  if @covers(x, y) { @rows[y][x] } else { bare }
+}
+
+// Extends each region over the bare cells that are nearest to it, for up to `reach` steps.
+pub fn Grid.spread(self, reach: Int) -> Grid {
+  var grown = self
+  for _ in 0..reach {
+    grown = Grid.filled_by(@width, @height, (x, y) => grown.at_or_beside(x, y))
+  }
+
+  grown
+}
+
+fn Grid.at_or_beside(self, x: Int, y: Int) -> Cell {
+  if @at(x, y) != bare { return @at(x, y) }
+  max(max(@at(x - 1, y), @at(x + 1, y)), max(@at(x, y - 1), @at(x, y + 1)))
+}
+
+// Whether every cell of a block holds `cell`.
+pub fn Grid.is_filled(self, block: Block, cell: Cell) -> Bool {
+  claim result == every y in block.top..block.bottom {
+    every x in block.left..block.right { @at(x, y) == cell }
+  }
+
+  for y in block.top..block.bottom {
+    for x in block.left..block.right {
+      if @at(x, y) != cell { return false }
+    }
+  }
+
+  true
+}
+
+// `part` is `whole` with some cells made bare. Nothing has been moved or added.
+pub spec fn is_part_of(part: Grid, whole: Grid) -> Bool {
+  part.width == whole.width and part.height == whole.height and every y in 0..part.height {
+    every x in 0..part.width { part.at(x, y) == bare or part.at(x, y) == whole.at(x, y) }
+  }
+}
