@@ -28,14 +28,42 @@ pub fn Point.sides(self) -> List<Point> {
   ]
 }
 
+pub fn Point.steps_to(self, other: Point) -> Int { (@x - other.x).abs() + (@y - other.y).abs() }
+
+pub fn center_of(points: [Point]) -> Point {
+  require points.size > 0
+
+  Point { x: points.sum(it => it.x) / points.size, y: points.sum(it => it.y) / points.size }
+}
+
 // A block of cells, which stops short of `right` and `bottom`.
 pub data Block { left: Int, top: Int, right: Int, bottom: Int }
 
-pub fn square(left: Int, top: Int, size: Int) -> Block {
-  Block { left, top, right: left + size, bottom: top + size }
+pub fn block_at(left: Int, top: Int, width: Int, height: Int) -> Block {
+  Block { left, top, right: left + width, bottom: top + height }
 }
 
+pub fn square(left: Int, top: Int, size: Int) -> Block { block_at(left, top, size, size) }
+
 pub fn Block.has(self, x: Int, y: Int) -> Bool { @left <= x < @right and @top <= y < @bottom }
+
+pub fn Block.area(self) -> Int { (@right - @left) * (@bottom - @top) }
+
+pub fn Block.center(self) -> Point { Point { x: (@left + @right) / 2, y: (@top + @bottom) / 2 } }
+
+pub fn Block.grown(self, margin: Int) -> Block {
+  Block {
+    left: @left - margin,
+    top: @top - margin,
+    right: @right + margin,
+    bottom: @bottom + margin,
+  }
+}
+
+pub fn Block.overlaps(self, other: Block) -> Bool {
+  max(@left, other.left) < min(@right, other.right)
+    and max(@top, other.top) < min(@bottom, other.bottom)
+}
 
 pub type Grid {
   pub readonly width: Side,
@@ -67,6 +95,20 @@ pub fn Grid.covers(self, x: Int, y: Int) -> Bool { 0 <= x < @width and 0 <= y < 
 // The paper round the grid is bare.
 pub fn Grid.at(self, x: Int, y: Int) -> Cell {
   if @covers(x, y) { @rows[y][x] } else { bare }
+}
+
+pub fn Grid.count(self, cell: Cell) -> Int { @rows.sum(row => row.count(it => it == cell)) }
+
+// The cells that hold `cell`, in reading order.
+pub fn Grid.points_of(self, cell: Cell) -> List<Point> {
+  var points = List<Point>()
+  for y, row in @rows {
+    for x, found in row {
+      if found == cell { points.push(Point { x, y }) }
+    }
+  }
+
+  points
 }
 
 // Extends each region over the bare cells that are nearest to it, for up to `reach` steps.

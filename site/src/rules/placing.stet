@@ -1,0 +1,152 @@
+// Looks for the best place for a region's label. The sheet decides whether it may go there.
+import ./gaps { Gap }
+import ./grid { Block, Point, RegionId, bare, block_at, cell_length, max_regions }
+import ./lettering { Lettering }
+import ./sheet { Label, Lead, Sheet }
+import ./tally { Tally }
+import ./thin { Feature }
+
+// Braille needs 3 mm of smooth paper round it, however narrow the readers' gap is.
+const least_margin = 2
+
+// A label that has this many cells of spare texture all round is as well placed as any.
+const ample_rim = 6
+
+// A lead may be this many cells longer than the shortest that can be felt.
+const most_extra_lead = 16
+
+// A label's cost is the share that it takes of each region under it, added up, in millionths.
+const whole_region = 1_000_000
+const most_cost = whole_region / 3
+const cost_of_lead_cell = whole_region / 200
+
+const directions = [(1, 0), (-1, 0), (0, 1), (0, -1)]
+
+// What one label needs, in cells.
+pub data Needs { width: Int, height: Int, margin: Int, feature: Feature }
+
+pub fn Needs.new(number: Int, lettering: Lettering, gap: Gap, feature: Feature) -> Needs {
+  margin = max(gap, least_margin)
+  Needs {
+    width: lettering.width(number).ceil_div(cell_length) + 2 * margin,
+    height: lettering.height().ceil_div(cell_length) + 2 * margin,
+    margin,
+    feature,
+  }
+}
+
+// The `anchor` is the texture that shows whose label this is, which later labels have to leave
+// alone.
+pub data Placement { label: Label, anchor: Block }
+
+// Returns none if the region has nothing raised, or there's no room in it or near it.
+pub fn find(on: Sheet, region: RegionId, needs: Needs, anchors: [Block]) -> Placement? {
+  points = on.raised.points_of(region)
+  if points.is_empty() { return none }
+  search = Search { sheet: on, region, points, center: grid.center_of(points), needs, anchors }
+  if search.inside() is some(placement) { return placement }
+  search.beside()
+}
+
+type Search {
+  sheet: read Sheet,
+  region: RegionId,
+  points: [Point],
+  center: Point,
+  needs: Needs,
+  anchors: [Block],
+}
+
+fn Search.is_free(self, label: Label) -> Bool {
+  @sheet.has_room_for(label) and not @anchors.any(anchor => label.overlaps(anchor))
+}
+
+// The roomiest place that has a readable rim of the region's own texture all round it.
+fn Search.inside(self) -> Placement? {
+  own = Tally(@sheet.raised, cell => if cell == @region { 1 } else { 0 })
+  var options = List<(Int, Label)>()
+  for point in @points {
+    label = Label {
+      region: @region,
+      plate: block_at(point.x, point.y, @needs.width, @needs.height),
+    }
+
+    rim = rim_round(label.plate, own, @needs.feature + ample_rim)
+    if rim >= @needs.feature and @is_free(label) { options.push((rim, label)) }
+  }
+
+  (_, label) = try options.min_by(((rim, it)) => (-rim, it.plate.center().steps_to(@center)))
+  Placement { label, anchor: label.plate.grown(@needs.feature) }
+}
+
+// How far a plate can grow and still be all on the cells that `own` counts, up to `most`.
+fn rim_round(plate: Block, own: Tally, most: Int) -> Int {
+  var rim = 0
+  while rim < most and own.within(plate.grown(rim + 1)) == plate.grown(rim + 1).area() { rim += 1 }
+  rim
+}
+
+// The place at the end of a straight lead that costs the picture least.
+fn Search.beside(self) -> Placement? {
+  costs = @cost_tally()
+  var best: Placement? = none, least_cost = most_cost
+  for edge in @points {
+    for (dx, dy) in directions {
+      if @sheet.raised.at(edge.x + dx, edge.y + dy) != bare { continue }
+      anchor = @fingertip_behind(edge, dx, dy) else continue
+      for extra in 0..=most_extra_lead {
+        label = @led_label(edge, dx, dy, 2 * @needs.margin + extra)
+        cost = cost_of(label, costs) + extra * cost_of_lead_cell + edge.steps_to(@center)
+        if cost < least_cost and @is_free(label) {
+          best = Placement { label, anchor }
+          least_cost = cost
+        }
+      }
+    }
+  }
+
+  best
+}
+
+fn Search.cost_tally(self) -> Tally {
+  shares = List.filled_by(max_regions + 1, cell => {
+    if cell == bare { 0 } else { whole_region / max(@sheet.raised.count(cell), 1) }
+  })
+
+  Tally(@sheet.raised, cell => shares[cell])
+}
+
+fn cost_of(label: Label, costs: Tally) -> Int {
+  costs.within(label.plate) + (label.lead.map(lead => costs.within(lead.lane)) else 0)
+}
+
+// A fingertip's worth of the region, where a lead that ends at `edge` would bring a reader.
+fn Search.fingertip_behind(self, edge: Point, dx: Int, dy: Int) -> Block? {
+  block = block_from(edge, -dx, -dy, @needs.feature, @needs.feature)
+  if @sheet.raised.is_filled(block, @region) { block } else { none }
+}
+
+// A label whose plate is `length` cells away from the region's cell at `edge`.
+fn Search.led_label(self, edge: Point, dx: Int, dy: Int, length: Int) -> Label {
+  to = Point { x: edge.x + dx, y: edge.y + dy }
+  from = Point { x: edge.x + dx * length, y: edge.y + dy * length }
+  breadth = 2 * @needs.margin + 1
+  lane = if dx == 0 {
+    block_from(to, dx, dy, breadth, length)
+  } else {
+    block_from(to, dx, dy, length, breadth)
+  }
+
+  plate = block_from(Point { x: from.x + dx, y: from.y + dy }, dx, dy, @needs.width, @needs.height)
+  Label { region: @region, plate, lead: Lead { from, to, lane } }
+}
+
+// A block that has `start` in the middle of one side, and goes from there in the given direction.
+fn block_from(start: Point, dx: Int, dy: Int, width: Int, height: Int) -> Block {
+  block_at(
+    start.x - (width - 1) * (1 - dx) / 2,
+    start.y - (height - 1) * (1 - dy) / 2,
+    width,
+    height,
+  )
+}

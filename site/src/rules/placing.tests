@@ -1,0 +1,42 @@
+import ./sketches { Patch, patchwork }
+
+// This plate is 11 cells by 9.
+const small = Needs(1, :braille, 2, 3)
+
+const everywhere = Patch { left: 0, top: 0, width: 40, height: 40, cell: 1 }
+
+test "a label goes in the middle of a large region" {
+  found = find(Sheet(patchwork([everywhere])), 1, small, [])
+  expect found?.label == Label { region: 1, plate: block_at(14, 15, 11, 9) }
+}
+
+test "a small region's label goes on bare paper, with a lead, and spares its neighbor" {
+  cells = patchwork([
+    Patch { left: 20, top: 0, width: 28, height: 40, cell: 1 },
+    Patch { left: 15, top: 4, width: 3, height: 3, cell: 2 },
+  ])
+  lead = Lead {
+    from: Point { x: 11, y: 5 },
+    to: Point { x: 14, y: 5 },
+    lane: block_at(11, 3, 4, 5),
+  }
+
+  expect find(Sheet(cells), 2, small, [])?.label
+    == Label { region: 2, plate: block_at(0, 1, 11, 9), lead }
+}
+
+test "there's no place for a label that would cover another's anchor" {
+  expect find(Sheet(patchwork([everywhere])), 1, small, [block_at(0, 0, 48, 48)]) is none
+}
+
+test "there's no place for the label of a region that isn't raised" {
+  expect find(Sheet(patchwork([everywhere])), 2, small, []) is none
+}
+
+test "a sheet clears the texture under a label, and refuses one on top of it" {
+  var labeled = Sheet(patchwork([everywhere]))
+  labeled.add(Label { region: 1, plate: block_at(5, 5, 11, 9) })
+  labeled.add(Label { region: 2, plate: block_at(15, 13, 11, 9) })
+  expect labeled.labels.size == 1
+  expect labeled.raised.count(1) == 40 * 40 - 11 * 9
+}

@@ -1,0 +1,80 @@
+// The raised cells of a picture and its labels, which are kept out of each other's way.
+import ./grid { Block, Grid, Point, RegionId, bare }
+import ./thin { Feature }
+
+// A raised line from a label to the edge of its region. It runs from the middle of one cell to the
+// middle of another, along a smooth `lane`.
+pub data Lead { from: Point, to: Point, lane: Block }
+
+// A label's number is written in the middle of its `plate`, which is a patch of smooth paper. It
+// has a lead if it isn't inside its own region.
+pub data Label { region: RegionId, plate: Block, lead: Lead? = none }
+
+pub spec fn occupies(label: Label, x: Int, y: Int) -> Bool {
+  label.plate.has(x, y) or (label.lead is some(lead) and lead.lane.has(x, y))
+}
+
+pub fn Label.overlaps(self, block: Block) -> Bool {
+  @plate.overlaps(block) or (@lead is some(lead) and lead.lane.overlaps(block))
+}
+
+// The labels are numbered from 1, in the order that they're listed.
+pub type Sheet { pub readonly raised: Grid, pub readonly labels: List<Label> }
+  // No label overlaps a texture.
+  claim every label in @labels {
+    every y in 0..@raised.height {
+      every x in 0..@raised.width {
+        if occupies(label, x, y) { @raised.at(x, y) == bare }
+      }
+    }
+  }
+  // No label overlaps another, and no region has two.
+  claim every later in 0..@labels.size {
+    every earlier in 0..later { are_apart(@labels[earlier], @labels[later]) }
+  }
+  // No label runs off the picture.
+  claim every label in @labels { is_within(label.plate, @raised) }
+
+spec fn are_apart(a: Label, b: Label) -> Bool {
+  a.region != b.region and every y: Int {
+    every x: Int { not (occupies(a, x, y) and occupies(b, x, y)) }
+  }
+}
+
+fn is_within(block: Block, cells: Grid) -> Bool {
+  block.left >= 0 and block.top >= 0 and block.right <= cells.width and block.bottom <= cells.height
+}
+
+pub fn Sheet.new(take raised: Grid) -> Sheet { Sheet { raised, labels: [] } }
+
+pub fn Sheet.has_room_for(self, label: Label) -> Bool {
+  is_within(label.plate, @raised) and @labels.all(other => {
+    crosses_lead = label.lead is some(lead) and other.overlaps(lead.lane)
+    other.region != label.region and not other.overlaps(label.plate) and not crosses_lead
+  })
+}
+
+// Adds a label if there's room for it, and smooths away the texture that was under it.
+pub fn Sheet.add(edit self, label: Label) {
+  claim @labels == if (old self).has_room_for(label) { old @labels + [label] } else { old @labels }
+  claim grid.is_part_of(@raised, old @raised)
+
+  if not @has_room_for(label) { return }
+  @raised = cleared(@raised, label)
+  @labels.push(label)
+}
+
+fn cleared(cells: Grid, label: Label) -> Grid {
+  Grid.filled_by(cells.width, cells.height, (x, y) => {
+    if label.overlaps(grid.square(x, y, 1)) { bare } else { cells.at(x, y) }
+  })
+}
+
+// Smooths away any slivers that the labels have left beside them.
+pub fn Sheet.trim(edit self, feature: Feature) {
+  claim @labels == old @labels
+  claim grid.is_part_of(@raised, old @raised)
+  claim thin.has_nothing_thin(@raised, feature)
+
+  @raised = thin.trim(@raised, feature)
+}
