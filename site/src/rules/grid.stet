@@ -97,6 +97,14 @@ pub fn Grid.at(self, x: Int, y: Int) -> Cell {
   if @covers(x, y) { @rows[y][x] } else { bare }
 }
 
+pub fn Grid.has(self, cell: Cell) -> Bool {
+  claim result == any y in 0..@height {
+    any x in 0..@width { @at(x, y) == cell }
+  }
+
+  @rows.any(row => row.has(cell))
+}
+
 pub fn Grid.count(self, cell: Cell) -> Int { @rows.sum(row => row.count(it => it == cell)) }
 
 // The cells that hold `cell`, in reading order.
