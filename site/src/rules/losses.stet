@@ -72,7 +72,7 @@ pub fn broken_regions(before: Grid, after: Grid) -> List<RegionId> {
   starts = Set.of(pieces.all(after).map(piece => piece[0]))
   var broken = List<RegionId>()
   for piece in pieces.all(before) {
-    region = before.at(piece[0].x, piece[0].y)
+    region = RegionId(before.at(piece[0].x, piece[0].y))
     if piece.count(point => starts.has(point)) != 1 and not broken.has(region) {
       broken.push(region)
     }

@@ -1,7 +1,6 @@
 // Looks for the best place for a region's label. The sheet decides whether it may go there.
-import ./gaps { Gap }
-import ./grid { Block, Point, RegionId, bare, block_at, cell_length, max_regions }
-import ./lettering { Lettering }
+import ./grid { Block, Grid, Point, RegionId, bare, block_at, cell_length, max_regions }
+import ./readers { Readers }
 import ./sheet { Label, Lead, Sheet }
 import ./tally { Tally }
 import ./thin { Feature }
@@ -23,24 +22,43 @@ const cost_of_lead_cell = whole_region / 200
 const directions = [(1, 0), (-1, 0), (0, 1), (0, -1)]
 
 // What one label needs, in cells.
-pub data Needs { width: Int, height: Int, margin: Int, feature: Feature }
+data Needs { width: Int, height: Int, margin: Int, feature: Feature }
 
-pub fn Needs.new(number: Int, lettering: Lettering, gap: Gap, feature: Feature) -> Needs {
-  margin = max(gap, least_margin)
+fn Needs.new(number: Int, readers: Readers) -> Needs {
+  margin = max(readers.gap, least_margin)
   Needs {
-    width: lettering.width(number).ceil_div(cell_length) + 2 * margin,
-    height: lettering.height().ceil_div(cell_length) + 2 * margin,
+    width: readers.lettering.width(number).ceil_div(cell_length) + 2 * margin,
+    height: readers.lettering.height().ceil_div(cell_length) + 2 * margin,
     margin,
-    feature,
+    feature: readers.feature,
   }
 }
 
 // The `anchor` is the texture that shows whose label this is, which later labels have to leave
 // alone.
-pub data Placement { label: Label, anchor: Block }
+data Placement { label: Label, anchor: Block }
+
+// Labels each region in turn, and passes over any for which no place is found.
+pub fn label_all(shapes: Grid, regions: [RegionId], readers: Readers) -> Sheet {
+  claim grid.is_part_of(result.raised, shapes)
+  claim thin.has_nothing_thin(result.raised, readers.feature)
+
+  var labeled = Sheet(shapes), anchors = List<Block>()
+  for region in regions {
+    invariant grid.is_part_of(labeled.raised, shapes)
+
+    needs = Needs(labeled.labels.size + 1, readers)
+    placement = find(labeled, region, needs, anchors) else continue
+    labeled.add(placement.label)
+    anchors.push(placement.anchor)
+  }
+
+  labeled.trim(readers.feature)
+  labeled
+}
 
 // Returns none if the region has nothing raised, or there's no room in it or near it.
-pub fn find(on: Sheet, region: RegionId, needs: Needs, anchors: [Block]) -> Placement? {
+fn find(on: Sheet, region: RegionId, needs: Needs, anchors: [Block]) -> Placement? {
   points = on.raised.points_of(region)
   if points.is_empty() { return none }
   search = Search { sheet: on, region, points, center: grid.center_of(points), needs, anchors }

@@ -1,7 +1,7 @@
 import ./sketches { Patch, patchwork }
 
 // This plate is 11 cells by 9.
-const small = Needs(1, :braille, 2, 3)
+const small = Needs(1, Readers { lettering: :braille })
 
 const everywhere = Patch { left: 0, top: 0, width: 40, height: 40, cell: 1 }
 

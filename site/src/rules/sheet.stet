@@ -78,3 +78,24 @@ pub fn Sheet.trim(edit self, feature: Feature) {
 
   @raised = thin.trim(@raised, feature)
 }
+
+pub data KeyEntry { number: Int, region: RegionId }
+
+pub fn Sheet.key(self) -> List<KeyEntry> {
+  // The key has one entry for each label, and no two entries share a number or a region.
+  claim result.size == @labels.size
+  claim every i in 0..result.size {
+    result[i].number == i + 1 and result[i].region == @labels[i].region
+  }
+
+  claim every later in 0..result.size {
+    every earlier in 0..later { result[earlier].region != result[later].region }
+  }
+
+  List.filled_by(@labels.size, i => KeyEntry { number: i + 1, region: @labels[i].region })
+}
+
+// The number on a region's label, if it has one.
+pub fn Sheet.number_of(self, region: RegionId) -> Int? {
+  @key().first_where(entry => entry.region == region)?.number
+}

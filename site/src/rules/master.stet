@@ -1,0 +1,176 @@
+// Turns a painted grid into its raised version, and says what went wrong on the way.
+import ./assignment { Wish }
+import ./contacts { Contacts }
+import ./gaps
+import ./grid { Grid, RegionId, max_regions }
+import ./losses
+import ./placing
+import ./readers { Readers }
+import ./sheet { Sheet }
+import ./textures { Likeness, Texture }
+import ./thin
+import ./warnings { Warning }
+
+// A region of fewer cells than this, which is about 15 square centimeters, is best made solid.
+const small_area = 670
+
+pub data Part { region: RegionId, pinned: Texture? = none }
+
+// All that a master depends on. The parts are in the order of the tour.
+pub data Plan { paint: Grid, parts: List<Part>, readers: Readers = Readers {} }
+
+pub type Master {
+  pub readonly sheet: Sheet,
+  pub readonly contacts: Contacts,
+  pub readonly lost: Grid,
+  pub readonly warnings: List<Warning>,
+  textures: List<Texture>,
+}
+
+pub fn Master.texture(self, region: RegionId) -> Texture { @textures[region] }
+
+pub fn make(plan: Plan) -> Master {
+  // There's a warning exactly when two regions touch and their textures feel alike.
+  claim every a: RegionId {
+    every b: RegionId {
+      are_alike = plan.readers.likeness.are_alike(result.texture(a), result.texture(b))
+      are_touching = contacts.are_touching(plan.paint, a, b, plan.readers.gap)
+      result.warnings.has(:alike(a, b)) == (a < b and are_touching and are_alike)
+    }
+  }
+
+  // There's a warning exactly when a region is painted and nothing of it is raised.
+  claim every region: RegionId {
+    is_gone = plan.paint.has(region) and not result.sheet.raised.has(region)
+    result.warnings.has(:vanished(region)) == is_gone
+  }
+
+  // A reader never meets a region that has no label, unless there's a warning.
+  claim every region: RegionId {
+    is_labeled = result.sheet.labels.any(label => label.region == region)
+    if result.sheet.raised.has(region) { is_labeled or result.warnings.has(:unlabeled(region)) }
+  }
+
+  // A reader never meets a channel or a shape that's too narrow, or a texture that's out of place.
+  claim gaps.has_gaps(result.sheet.raised, plan.readers.gap)
+  claim thin.has_nothing_thin(result.sheet.raised, plan.readers.feature)
+  claim grid.is_part_of(result.sheet.raised, plan.paint)
+
+  shapes = readable_shapes(plan.paint, plan.readers)
+  labeled = placing.label_all(shapes, plan.parts.map(part => part.region), plan.readers)
+  touching = contacts.find(plan.paint, plan.readers.gap)
+  chosen = choose_textures(plan, touching)
+  lost = losses.lost_details(plan.paint, shapes, plan.readers.allowance())
+  found = missing_warnings(plan.paint, labeled)
+    + alike_warnings(touching, chosen, plan.readers.likeness)
+    + detail_warnings(plan, shapes, labeled.raised, lost)
+  Master { sheet: labeled, contacts: touching, lost, warnings: found, textures: chosen }
+}
+
+// What's left of the paint once the gaps are open and the thin parts are smoothed away.
+pub fn readable_shapes(paint: Grid, readers: Readers) -> Grid {
+  claim gaps.has_gaps(result, readers.gap) and grid.is_part_of(result, paint)
+
+  thin.trim(gaps.open(paint, readers.gap), readers.feature)
+}
+
+// The result is indexed by a region's id. The ids that aren't in use are given a filler.
+fn choose_textures(plan: Plan, touching: Contacts) -> List<Texture> {
+  claim result.size == max_regions + 1
+
+  wishes = plan.parts.map(part => {
+    is_small = 0 < plan.paint.count(part.region) < small_area
+    Wish { region: part.region, pinned: part.pinned, is_small }
+  })
+
+  var chosen = List.filled(max_regions + 1, Texture.solid)
+  for choice in assignment.assign(wishes, touching, plan.readers.likeness) {
+    chosen[choice.region] = choice.texture
+  }
+
+  chosen
+}
+
+fn missing_warnings(paint: Grid, labeled: Sheet) -> List<Warning> {
+  claim every warning: Warning {
+    result.has(warning) == is_missing(warning, paint, labeled, max_regions)
+  }
+
+  var found = List<Warning>()
+  for region in 1..=max_regions {
+    invariant every warning: Warning {
+      found.has(warning) == is_missing(warning, paint, labeled, region - 1)
+    }
+
+    if not labeled.raised.has(region) {
+      if paint.has(region) { found.push(:vanished(region)) }
+    } else if not labeled.labels.any(label => label.region == region) {
+      found.push(:unlabeled(region))
+    }
+  }
+
+  found
+}
+
+// Whether this warning rightly says that a region up to `last`, or its label, isn't on the sheet.
+spec fn is_missing(warning: Warning, paint: Grid, labeled: Sheet, last: Int) -> Bool {
+  match warning {
+    :vanished(id) => id <= last and paint.has(id) and not labeled.raised.has(id)
+    :unlabeled(id) =>
+      id <= last and labeled.raised.has(id) and not labeled.labels.any(it => it.region == id)
+    else => false
+  }
+}
+
+fn alike_warnings(touching: Contacts, chosen: [Texture], likeness: Likeness) -> List<Warning> {
+  claim every warning: Warning {
+    result.has(warning) == (warning is :alike(a, b) and clash(a, b, touching, chosen, likeness))
+  }
+
+  var found = List<Warning>()
+  for a in 1..=max_regions {
+    invariant every warning: Warning {
+      found.has(warning)
+        == (warning is :alike(i, j) and i < a and clash(i, j, touching, chosen, likeness))
+    }
+
+    for b in a + 1..=max_regions {
+      invariant every warning: Warning {
+        found.has(warning)
+          == (warning is :alike(i, j)
+            and (i, j) < (a, b)
+            and clash(i, j, touching, chosen, likeness))
+      }
+
+      if clash(a, b, touching, chosen, likeness) { found.push(:alike(a, b)) }
+    }
+  }
+
+  found
+}
+
+fn clash(
+  a: RegionId,
+  b: RegionId,
+  touching: Contacts,
+  chosen: [Texture],
+  likeness: Likeness,
+) -> Bool {
+  a < b and touching.touch(a, b) and likeness.are_alike(chosen[a], chosen[b])
+}
+
+fn detail_warnings(plan: Plan, shapes: Grid, raised: Grid, lost: Grid) -> List<Warning> {
+  claim every warning in result { not warning.is_serious() }
+
+  broken = losses.broken_regions(shapes, raised)
+  var found = List<Warning>()
+  for part in plan.parts {
+    region = part.region
+    if not plan.paint.has(region) { found.push(:unpainted(region)) }
+    if not raised.has(region) { continue }
+    if lost.has(region) { found.push(:thin(region)) }
+    if broken.has(region) { found.push(:cut_by_label(region)) }
+  }
+
+  found
+}

@@ -1,0 +1,74 @@
+import ./grid { bare }
+import ./pieces
+import ./sketches { Patch, patchwork }
+
+fn plan_of(patches: [Patch], readers: Readers = Readers {}) -> Plan {
+  paint = patchwork(patches)
+  parts = List.filled_by(5, i => Part { region: i + 1 }).filter(part => paint.has(part.region))
+  Plan { paint, parts, readers }
+}
+
+const sky = Patch { left: 0, top: 0, width: 40, height: 24, cell: 1 }
+const sea = Patch { left: 0, top: 24, width: 40, height: 24, cell: 2 }
+
+test "two large regions are labeled in order, with no warnings" {
+  made = make(plan_of([sky, sea]))
+  expect made.warnings == []
+  expect made.sheet.key().map(entry => (entry.number, entry.region)) == [(1, 1), (2, 2)]
+}
+
+test "a region that a wider gap wears away is reported, and gets no number" {
+  patches = [sky, Patch { ..sea, cell: 3 }, Patch { ..sea, height: 5 }]
+  expect not make(plan_of(patches)).warnings.has(:vanished(2))
+  made = make(plan_of(patches, readers: Readers { gap: 3 }))
+  expect made.warnings == [:vanished(2)]
+  expect made.sheet.number_of(2) is none and made.sheet.number_of(3) == 2
+}
+
+test "neighbors that are pinned to alike textures are reported" {
+  parts = [Part { region: 2, pinned: :waves }, Part { region: 1, pinned: :zigzags }]
+  expect make(Plan { paint: patchwork([sky, sea]), parts }).warnings == [:alike(1, 2)]
+}
+
+test "a region with no room for its label is reported" {
+  paint = Grid.filled_by(8, 8, (_, _) => 1)
+  expect make(Plan { paint, parts: [Part { region: 1 }] }).warnings == [:unlabeled(1)]
+}
+
+test "a region that hasn't been painted is reported" {
+  expect make(Plan { paint: patchwork([]), parts: [Part { region: 3 }] }).warnings
+    == [:unpainted(3)]
+}
+
+test "every label is ringed by its own region, or has a lead that ends at it" (
+  patches: List<Patch>,
+  readers: Readers,
+) {
+  labeled = make(plan_of(patches, readers: readers)).sheet
+  for label in labeled.labels {
+    if label.lead is some(lead) {
+      (dx, dy) = ((lead.to.x - lead.from.x).clamp(-1, 1), (lead.to.y - lead.from.y).clamp(-1, 1))
+      expect labeled.raised.at(lead.to.x + dx, lead.to.y + dy) == label.region
+      expect label.plate.has(lead.from.x - dx, lead.from.y - dy)
+    } else {
+      ring = label.plate.grown(1)
+      own = labeled.raised.points_of(label.region).count(point => ring.has(point.x, point.y))
+      expect own == ring.area() - label.plate.area()
+    }
+  }
+}
+
+test "no painted piece goes missing without a warning about its region" (
+  patches: List<Patch>,
+  readers: Readers,
+) {
+  plan = plan_of(patches, readers: readers)
+  made = make(plan)
+  for piece in pieces.all(plan.paint) {
+    if piece.any(point => made.sheet.raised.at(point.x, point.y) != bare) { continue }
+    region = plan.paint.at(piece[0].x, piece[0].y)
+    expect made.warnings.any(
+      it => it == :vanished(region) or it == :thin(region) or it == :cut_by_label(region)
+    )
+  }
+}

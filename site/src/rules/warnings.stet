@@ -1,0 +1,13 @@
+// What the educator has to be told about a master.
+import ./grid { RegionId }
+
+pub type Warning =
+  | vanished(RegionId)
+  | alike(RegionId, RegionId)
+  | unlabeled(RegionId)
+  | thin(RegionId)
+  | cut_by_label(RegionId)
+  | unpainted(RegionId)
+
+// A serious warning means that a reader would miss a whole region, or not know what it is.
+pub fn Warning.is_serious(self) -> Bool { self is :vanished(_) | :alike(_, _) | :unlabeled(_) }
