@@ -1,4 +1,5 @@
 // The grid that a picture is painted on, and that its raised version is worked out on.
+import json { Json }
 
 // Lengths on paper are in tenths of a millimeter. A cell is 1.5 mm wide, so that two of them make
 // the 3 mm gap that's usual in tactile graphics.
@@ -73,6 +74,8 @@ pub type Grid {
   claim @rows.size == @height
   claim every y in 0..@height { @rows[y].size == @width }
 
+pub Grid is Json
+
 pub fn Grid.filled_by(width: Side, height: Side, cell_at: pure fn(Int, Int) -> Cell) -> Grid {
   claim result.width == width and result.height == height
   claim every y in 0..height {
@@ -95,6 +98,11 @@ pub fn Grid.covers(self, x: Int, y: Int) -> Bool { 0 <= x < @width and 0 <= y < 
 // The paper round the grid is bare.
 pub fn Grid.at(self, x: Int, y: Int) -> Cell {
   if @covers(x, y) { @rows[y][x] } else { bare }
+}
+
+// Does nothing if the point is off the grid.
+pub fn Grid.set(edit self, point: Point, cell: Cell) {
+  if @covers(point.x, point.y) { @rows[point.y][point.x] = cell }
 }
 
 pub fn Grid.has(self, cell: Cell) -> Bool {

@@ -1,0 +1,126 @@
+// The document that the educator works on, and that's saved.
+import json { Json }
+import ./grid { Cell, Grid, Point, RegionId, Side, bare, max_regions }
+import ./master { Part, Plan }
+import ./readers { Readers }
+import ./textures { Texture }
+
+// Each fits on both A4 and Letter paper, with a margin.
+pub table Format | label: Str  | width: Side | height: Side {
+  landscape      | "Landscape" | 160         | 112
+  portrait       | "Portrait"  | 112         | 160
+  square         | "Square"    | 112         | 112
+}
+
+// Red, green and blue, as in 0x336699. It only tells regions apart on the screen.
+pub type Color = Int where 0 <= it <= 0xffffff
+
+const first_colors: List<Color> = [
+  0xd9704a, 0x3f7cac, 0xe5b84b, 0x5b9a6b, 0x8d6bb0, 0xd98aa6, 0x4bb0b0, 0x8a6244,
+  0x2b3f66, 0xa8c256, 0xb03a48, 0x9db7d5, 0x2f6048, 0xf0c9a0, 0x5c3566, 0x8c8c8c,
+]
+
+pub data Region {
+  key id: RegionId,
+  name: Text = "",
+  color: Color,
+  story: Text = "",
+  pinned: Texture? = none,
+}
+
+pub Region is Json
+
+pub fn Region.title(self) -> Text {
+  if @name.is_blank() { "Region {@id}" } else { @name.trim() }
+}
+
+pub data Caption { title: Text = "", artist: Text = "", introduction: Text = "" }
+
+pub Caption is Json
+
+pub fn Caption.heading(self) -> Text {
+  if @title.is_blank() { "Untitled" } else { @title.trim() }
+}
+
+// The regions are in the order of the tour.
+pub type Picture {
+  pub caption: Caption,
+  pub readers: Readers,
+  pub readonly paint: Grid,
+  pub readonly regions: List<Region>,
+}
+  // allow(slow-guard): There are only 16 ids, so a longer list fails by its 17th region.
+  claim every later in 0..@regions.size {
+    every earlier in 0..later { @regions[earlier].id != @regions[later].id }
+  }
+  // All the paint belongs to a region, so there's always a name for a warning to give.
+  // allow(slow-guard): A grid has at most 160 cells each way.
+  claim every row in @paint.rows {
+    every cell in row { cell == bare or is_listed(cell, @regions) }
+  }
+
+pub Picture is Json
+
+fn is_listed(cell: Cell, regions: [Region]) -> Bool { regions.any(region => region.id == cell) }
+
+pub fn Picture.new(format: Format, readers: Readers = Readers {}) -> Picture {
+  Picture {
+    caption: Caption {},
+    readers,
+    paint: Grid.blank(format.width, format.height),
+    regions: [],
+  }
+}
+
+pub fn Picture.plan(self) -> Plan {
+  parts = @regions.map(region => Part { region: region.id, pinned: region.pinned })
+  Plan { paint: @paint, parts, readers: @readers }
+}
+
+pub fn Picture.region(self, id: Cell) -> Region? { @regions.first_where(region => region.id == id) }
+
+pub fn Picture.title_of(self, id: RegionId) -> Text { @region(id)?.title() else "Region {id}" }
+
+// Returns none if the picture already has all the regions that it can.
+pub fn Picture.add_region(edit self) -> RegionId? {
+  for id in 1..=max_regions {
+    if is_listed(id, @regions) { continue }
+    @regions.push(Region { id, color: first_colors[id - 1] })
+    return id
+  }
+
+  none
+}
+
+// Replaces the region that has the same id.
+pub fn Picture.update_region(edit self, region: Region) {
+  at = @regions.find_where(it => it.id == region.id) else return
+  @regions[at] = region
+}
+
+pub fn Picture.remove_region(edit self, id: RegionId) {
+  at = @regions.find_where(it => it.id == id) else return
+  @paint = without(@paint, id)
+  _ = @regions.remove(at)
+}
+
+fn without(paint: Grid, id: RegionId) -> Grid {
+  Grid.filled_by(paint.width, paint.height, (x, y) => if paint.at(x, y) == id {
+    bare
+  } else {
+    paint.at(x, y)
+  })
+}
+
+// Moves a region to another position in the tour.
+pub fn Picture.move_region(edit self, id: RegionId, position: Size) {
+  at = @regions.find_where(it => it.id == id) else return
+  region = @regions.remove(at)
+  @regions.insert(min(position, @regions.size), region)
+}
+
+// Paints with a region, or erases if `cell` is bare.
+pub fn Picture.paint_cells(edit self, points: [Point], cell: Cell) {
+  if cell != bare and not is_listed(cell, @regions) { return }
+  for point in points { @paint.set(point, cell) }
+}
