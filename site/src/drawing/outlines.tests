@@ -1,0 +1,70 @@
+import ../rules/brushes { Spot }
+import ../rules/sketches { Patch, patchwork, sketch }
+import ../rules/thin
+
+test "a stepped outline goes round a region, and the other way round its hole" {
+  ring = sketch(["111", "1.1", "111"])
+  expect stepped(ring, 1) == "M 0 0 L 45 0 L 45 45 L 0 45 Z M 15 30 L 30 30 L 30 15 L 15 15 Z"
+  expect stepped(ring, 2) == ""
+}
+
+test "a staircase becomes one line" {
+  stairs = sketch(["11....", "11....", "111...", "1111..", "111111", "111111"])
+  corners = straightened(trace_loops(stairs, 1)[0]).map(it => (it.x, it.y))
+  expect corners == [(0, 0), (2, 0), (2, 2), (4, 4), (6, 4), (6, 6), (0, 6)]
+}
+
+test "a smooth outline never strays out of its region's cells" (
+  patches: List<Patch>,
+  strokes: List<Patch>,
+) {
+  var paint = patchwork(patches)
+  for it in strokes {
+    ends = [Spot { x: F64(it.left), y: F64(it.top) }, Spot { x: F64(it.width), y: F64(it.height) }]
+    for point in brushes.along(ends, F64(it.cell * 3 + 3)) { paint.set(point, it.cell) }
+  }
+
+  cells = thin.trim(paint, 2)
+  for region in 1..=5 {
+    for spot in spots_along(smooth(cells, region)) { expect is_on(cells, region, spot) }
+  }
+}
+
+// The path's numbers are rounded to a hundredth of a millimeter, so this allows that much.
+fn is_on(cells: Grid, region: Cell, spot: Spot) -> Bool {
+  [(-0.1, -0.1), (0.1, -0.1), (-0.1, 0.1), (0.1, 0.1)].any(((dx, dy)) => {
+    point = Spot { x: (spot.x + dx) / 15.0, y: (spot.y + dy) / 15.0 }.cell()
+    cells.at(point.x, point.y) == region
+  })
+}
+
+// Takes 20 samples from each line and curve of a path.
+fn spots_along(path: Str) -> List<Spot> {
+  words = path.words().list()
+  var samples = List<Spot>(), pen = Spot { x: 0.0, y: 0.0 }
+  for i, word in words {
+    if word == "M" { pen = spot_at(words, i + 1) }
+    if word != "L" and word != "Q" { continue }
+    (control, end) =
+      (spot_at(words, i + 1), spot_at(words, if word == "Q" { i + 3 } else { i + 1 }))
+    for step in 0..20 {
+      share = F64(step) / 20.0
+      samples.push(mix(mix(pen, control, share), mix(control, end, share), share))
+    }
+
+    pen = end
+  }
+
+  samples
+}
+
+fn spot_at(words: [Str], at: Int) -> Spot {
+  Spot {
+    x: words[at].to_float() else panic("no x"),
+    y: words[at + 1].to_float() else panic("no y"),
+  }
+}
+
+fn mix(a: Spot, b: Spot, share: F64) -> Spot {
+  Spot { x: a.x + share * (b.x - a.x), y: a.y + share * (b.y - a.y) }
+}
