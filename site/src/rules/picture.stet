@@ -1,4 +1,5 @@
 // The document that the educator works on, and that's saved.
+import colors
 import json { Json }
 import ./grid { Cell, Grid, Point, RegionId, Side, bare, max_regions }
 import ./master { Part, Plan }
@@ -32,6 +33,10 @@ pub Region is Json
 
 pub fn Region.title(self) -> Text {
   if @name.is_blank() { "Region {@id}" } else { @name.trim() }
+}
+
+pub fn Region.tint(self) -> colors.Color {
+  colors.rgb(u8.wrap(@color >> 16), u8.wrap(@color >> 8), u8.wrap(@color))
 }
 
 pub data Caption { title: Text = "", artist: Text = "", introduction: Text = "" }

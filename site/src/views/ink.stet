@@ -1,0 +1,21 @@
+// Shows a drawing on the page.
+import ../drawing/drawing { Drawing }
+import ../rules/lettering { Stroke }
+
+// This goes inside an <svg>. The `name` keeps its clip paths apart from those of other drawings.
+pub view Ink(page: Drawing, name: Literal) {
+  <g fill="none" stroke="black" stroke-linecap="round" stroke-linejoin="round">
+    for area in page.areas {
+      <clipPath id="{name}-{area.id}"><path d={area.outline}/></clipPath>
+      <g clip-path="url(#{name}-{area.id})" data-region={area.id} data-texture={area.texture.name}>
+        <Line stroke={area.fill}/>
+        <path d={area.outline} stroke-width={drawing.edge_width}/>
+      </g>
+    }
+    for i, stroke in page.strokes key i { <Line stroke={stroke}/> }
+  </g>
+}
+
+view Line(stroke: Stroke) {
+  <path d={stroke.path} stroke-width={stroke.width}/>
+}
