@@ -14,10 +14,14 @@ const ample_rim = 6
 // A lead may be this many cells longer than the shortest that can be felt.
 const most_extra_lead = 16
 
-// A label's cost is the share that it takes of each region under it, added up, in millionths.
+// A label costs the share that it takes of each region under it, in millionths. It may take no more
+// than a third in all.
 const whole_region = 1_000_000
-const most_cost = whole_region / 3
-const cost_of_lead_cell = whole_region / 200
+const most_taken = whole_region / 3
+
+// Outlines are what a finger follows, so the cells near one cost extra. So does a long lead.
+const cost_of_outline_cell = 4000
+const cost_of_lead_cell = 5000
 
 const directions = [(1, 0), (-1, 0), (0, 1), (0, -1)]
 
@@ -81,7 +85,7 @@ fn Search.is_free(self, label: Label) -> Bool {
 
 // The roomiest place that has a readable rim of the region's own texture all round it.
 fn Search.inside(self) -> Placement? {
-  own = Tally(@sheet.raised, cell => if cell == @region { 1 } else { 0 })
+  own = Tally(@sheet.raised, (x, y) => if @sheet.raised.at(x, y) == @region { 1 } else { 0 })
   var options = List<(Int, Label)>()
   for point in @points {
     label = Label {
@@ -106,16 +110,17 @@ fn rim_round(plate: Block, own: Tally, most: Int) -> Int {
 
 // The place at the end of a straight lead that costs the picture least.
 fn Search.beside(self) -> Placement? {
-  costs = @cost_tally()
-  var best: Placement? = none, least_cost = most_cost
+  (shares, outlines) = (@share_tally(), @outline_tally())
+  var best: Placement? = none, least_cost = Int.max_value()
   for edge in @points {
     for (dx, dy) in directions {
       if @sheet.raised.at(edge.x + dx, edge.y + dy) != bare { continue }
       anchor = @fingertip_behind(edge, dx, dy) else continue
       for extra in 0..=most_extra_lead {
         label = @led_label(edge, dx, dy, 2 * @needs.margin + extra)
-        cost = cost_of(label, costs) + extra * cost_of_lead_cell + edge.steps_to(@center)
-        if cost < least_cost and @is_free(label) {
+        taken = under(label, shares)
+        cost = taken + under(label, outlines) + extra * cost_of_lead_cell + edge.steps_to(@center)
+        if cost < least_cost and taken <= most_taken and @is_free(label) {
           best = Placement { label, anchor }
           least_cost = cost
         }
@@ -126,15 +131,24 @@ fn Search.beside(self) -> Placement? {
   best
 }
 
-fn Search.cost_tally(self) -> Tally {
+fn Search.share_tally(self) -> Tally {
   shares = List.filled_by(max_regions + 1, cell => {
     if cell == bare { 0 } else { whole_region / max(@sheet.raised.count(cell), 1) }
   })
 
-  Tally(@sheet.raised, cell => shares[cell])
+  Tally(@sheet.raised, (x, y) => shares[@sheet.raised.at(x, y)])
 }
 
-fn cost_of(label: Label, costs: Tally) -> Int {
+fn Search.outline_tally(self) -> Tally {
+  raised = Tally(@sheet.raised, (x, y) => if @sheet.raised.at(x, y) == bare { 0 } else { 1 })
+  Tally(@sheet.raised, (x, y) => {
+    around = grid.square(x, y, 1).grown(@needs.feature)
+    is_near_outline = @sheet.raised.at(x, y) != bare and raised.within(around) < around.area()
+    if is_near_outline { cost_of_outline_cell } else { 0 }
+  })
+}
+
+fn under(label: Label, costs: Tally) -> Int {
   costs.within(label.plate) + (label.lead.map(lead => costs.within(lead.lane)) else 0)
 }
 

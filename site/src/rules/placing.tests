@@ -1,3 +1,4 @@
+import ./gaps
 import ./sketches { Patch, patchwork }
 
 // This plate is 11 cells by 9.
@@ -39,4 +40,11 @@ test "a sheet clears the texture under a label, and refuses one on top of it" {
   labeled.add(Label { region: 2, plate: block_at(15, 13, 11, 9) })
   expect labeled.labels.size == 1
   expect labeled.raised.count(1) == 40 * 40 - 11 * 9
+}
+
+test "a label that has to go on a neighbor keeps clear of that neighbor's outline" {
+  paint = Grid.filled_by(48, 48, (x, y) => if x < 6 and 20 <= y < 28 { 2 } else { 1 })
+  shapes = gaps.open(paint, 2)
+  plate = find(Sheet(shapes), 2, small, [])?.label.plate else panic("no place was found")
+  expect shapes.is_filled(plate.grown(3), 1)
 }

@@ -1,15 +1,15 @@
 // Adds up a weight over any block of cells in constant time, by a table of running sums.
-import ./grid { Block, Cell, Grid }
+import ./grid { Block, Grid }
 
 // `sums[y][x]` is the weight of all the cells above and to the left of that corner.
 pub type Tally { sums: List<List<Int>> }
 
-pub fn Tally.new(cells: Grid, weight: fn(Cell) -> Int) -> Tally {
+pub fn Tally.new(cells: Grid, weight: fn(Int, Int) -> Int) -> Tally {
   var sums: List<List<Int>> = [List.filled(cells.width + 1, 0)]
-  for y, row in cells.rows {
+  for y in 0..cells.height {
     var next: List<Int> = [0], so_far = 0
-    for x, cell in row {
-      so_far += weight(cell)
+    for x in 0..cells.width {
+      so_far += weight(x, y)
       next.push(sums[y][x + 1] + so_far)
     }
 
