@@ -1,11 +1,67 @@
-// The picture that's open, and the master that follows from it.
+// The picture that's open, its history, and the master that follows from it.
+import storage
+import extra/undo
 import ../drawing/drawing
+import ../rules/grid { RegionId }
 import ../rules/master
+import ../rules/picture { Picture, Region }
 import ../samples/great_wave
 
-pub var picture = great_wave.paint()
+const undo_steps = 100
+
+live saved = storage.slot("picture", great_wave.paint(), on.outside_change: forget_history())
+var history = undo.History<Picture>.new(max_steps: undo_steps)
+
+// The field that made the latest change, if one did.
+var last_field: Text? = none
+var chosen_id: RegionId? = none
+
+pub live current = @saved.value
+pub live can_undo = @history.can_undo()
+pub live can_redo = @history.can_redo()
+
+// The region that's being painted. Undo can take the chosen one away.
+pub live selected: Region? = match @current.regions.first_where(it => it.id == @chosen_id) {
+  some(region) => region
+  none => @current.regions.first()
+}
 
 // The plan has none of the picture's words, so typing doesn't make the master again.
-live plan = @picture.plan()
+live plan = @current.plan()
 pub live made = master.make(@plan)
 pub live master_page = drawing.of_master(@made, @plan.readers)
+
+// Saves a change as one step. Several in a row from the same `field` are undone together.
+pub fn change(make_change: pure fn(edit Picture), field: Text? = none) {
+  var next = copy @current
+  make_change(edit next)
+  if next == @current { return }
+  if field is none or field != @last_field { @history.record(@current) }
+  @last_field = field
+  @saved.set(next)
+}
+
+pub fn step_back() {
+  var restored = copy @current
+  if @history.undo(edit restored) { @saved.set(restored) }
+  @last_field = none
+}
+
+pub fn step_forward() {
+  var restored = copy @current
+  if @history.redo(edit restored) { @saved.set(restored) }
+  @last_field = none
+}
+
+// Otherwise Undo would erase what another tab has done.
+fn forget_history() {
+  @history.clear()
+  @last_field = none
+}
+
+pub fn select(id: RegionId) { @chosen_id = id }
+
+pub fn add_region() {
+  change(it => { _ = it.add_region() })
+  @chosen_id = @current.regions.last()?.id
+}

@@ -5,12 +5,12 @@ import ../rules/grid { cell_length }
 import ../rules/picture { Region }
 import ../state/studio
 
-live paint = studio.picture.paint
+live paint = studio.current.paint
 live bounds = drawing.page_for(@paint)
 
 pub view Easel() {
   <svg id="easel" viewBox={drawing.view_box(@bounds)} role="img" aria-label="The painting">
-    for region in studio.picture.regions { <Paint region={region}/> }
+    for region in studio.current.regions { <Paint region={region}/> }
     <GridLines/>
   </svg>
 }
