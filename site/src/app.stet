@@ -1,15 +1,14 @@
 import widgets/toasts
 import widgets/tooltips
-import ./views/easel { Easel }
-import ./views/preview { Preview }
 import ./views/regions_panel { RegionsPanel }
 import ./views/top_bar { TopBar }
+import ./views/workbench { Workbench }
 
 view Page() {
   <div class="studio">
     <TopBar/>
     <aside><RegionsPanel/></aside>
-    <main><div class="columns"><Easel/><Preview is_embossed={true}/></div></main>
+    <main><Workbench/></main>
     <toasts.ToastList/>
     <tooltips.Tooltips/>
   </div>

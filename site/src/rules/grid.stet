@@ -163,3 +163,10 @@ pub spec fn is_part_of(part: Grid, whole: Grid) -> Bool {
     every x in 0..part.width { part.at(x, y) == bare or part.at(x, y) == whole.at(x, y) }
   }
 }
+
+pub fn in_millimeters(cells: Int) -> Text {
+  tenths = cells * cell_length
+  if tenths % 10 == 0 { "{tenths / 10} mm" } else { "{tenths / 10}.{tenths % 10} mm" }
+}
+
+expect in_millimeters(2) == "3 mm" and in_millimeters(3) == "4.5 mm"

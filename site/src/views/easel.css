@@ -1,4 +1,11 @@
-svg { display: block; width: 100%; background: white }
+svg { display: block; width: 100%; background: white; cursor: crosshair; touch-action: none; user-select: none }
+svg * { pointer-events: none }
 
 .grid { stroke: #0004; stroke-width: 3 }
-.grid-line { fill: none; stroke: #7773; stroke-width: 2 }
+.grid-line { fill: none; stroke: #7774; stroke-width: 2 }
+
+polyline.wet { fill: none; stroke-linecap: round; stroke-linejoin: round }
+polygon.wet { fill-rule: evenodd; fill-opacity: 0.8; stroke: #222; stroke-width: 5; stroke-dasharray: 16 12 }
+
+.cursor { fill: none; stroke: #222; stroke-width: 1px; vector-effect: non-scaling-stroke }
+.cursor.halo { stroke: white; stroke-width: 3px }

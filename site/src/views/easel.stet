@@ -1,18 +1,85 @@
-// The grid that the educator paints on.
+// The grid that the educator paints on, with a pointer or with the keys.
+import colors
 import ../drawing/drawing
 import ../drawing/outlines
+import ../rules/brushes { Spot }
 import ../rules/grid { cell_length }
 import ../rules/picture { Region }
+import ../state/painting { Gesture }
 import ../state/studio
+
+const scale = F64(cell_length)
 
 live paint = studio.current.paint
 live bounds = drawing.page_for(@paint)
 
+var cursor: Spot? = none
+
 pub view Easel() {
-  <svg id="easel" viewBox={drawing.view_box(@bounds)} role="img" aria-label="The painting">
+  // If the easel was hidden in the middle of a stroke, it never heard that stroke end.
+  task drop_old_stroke { painting.cancel() }
+
+  <svg
+    id="easel"
+    viewBox={drawing.view_box(@bounds)}
+    role="application"
+    aria-label="The painting. Arrow keys move, and Space starts and ends a stroke."
+    tabindex="0"
+    on.pointerdown={if event.button == 0 { painting.begin(:pointer(event.id), spot_of(event)) }}
+    on.pointermove={move_to(:pointer(event.id), spot_of(event))}
+    on.pointerup={painting.finish(:pointer(event.id))}
+    on.pointercancel={painting.interrupt(:pointer(event.id))}
+    on.pointerleave={@cursor = none}
+    on.keydown={press(event)}
+    on.blur={painting.interrupt(:keyboard)}
+  >
     for region in studio.current.regions { <Paint region={region}/> }
     <GridLines/>
+    if painting.gesture is some(gesture) { <WetPaint gesture={gesture}/> }
+    if @cursor is some(cursor) { <Cursor spot={cursor}/> }
   </svg>
+}
+
+fn spot_of(event: PointerEvent) -> Spot {
+  Spot {
+    x: (F64(@bounds.left) + event.x / event.width * F64(@bounds.right - @bounds.left)) / scale,
+    y: (F64(@bounds.top) + event.y / event.height * F64(@bounds.bottom - @bounds.top)) / scale,
+  }
+}
+
+fn move_to(source: painting.Source, spot: Spot) {
+  @cursor = spot
+  painting.extend(source, spot)
+}
+
+fn press(event: KeyEvent) {
+  step = if event.shift { 8.0 } else { 1.0 }
+  match event.key {
+    "ArrowLeft" => move_to(:keyboard, nudged(-step, 0.0))
+    "ArrowRight" => move_to(:keyboard, nudged(step, 0.0))
+    "ArrowUp" => move_to(:keyboard, nudged(0.0, -step))
+    "ArrowDown" => move_to(:keyboard, nudged(0.0, step))
+    " " | "Enter" => if not event.repeat { toggle_stroke() }
+    "Escape" => painting.cancel()
+    else => return
+  }
+
+  event.prevent_default()
+}
+
+// The keys start from the middle of the grid, and stay on it.
+fn nudged(right: F64, down: F64) -> Spot {
+  (width, height) = (F64(@paint.width), F64(@paint.height))
+  from = @cursor else Spot { x: width / 2.0, y: height / 2.0 }
+  Spot { x: (from.x + right).clamp(0.0, width - 0.5), y: (from.y + down).clamp(0.0, height - 0.5) }
+}
+
+fn toggle_stroke() {
+  spot = nudged(0.0, 0.0)
+  @cursor = spot
+  is_starting = painting.gesture is none
+  if is_starting { painting.begin(:keyboard, spot) }
+  if not is_starting or painting.tool == :fill { painting.finish(:keyboard) }
 }
 
 view Paint(region: Region) {
@@ -32,4 +99,33 @@ view GridLines() {
     height={@paint.height * cell_length}
     fill="url(#cells)"
   />
+}
+
+// The stroke so far. Its first point is there twice, so that a dab shows.
+view WetPaint(gesture: Gesture) {
+  live corners =
+    (gesture.path[..1] + gesture.path).map(spot => "{spot.x * scale},{spot.y * scale}").join(" ")
+  live tint = gesture.region?.tint() else colors.rgb(255, 255, 255)
+
+  match gesture.tool {
+    :brush | :eraser => <polyline
+      class="wet"
+      points={@corners}
+      stroke="{@tint}"
+      stroke-width={gesture.width * cell_length}
+    />
+    :shape => <polygon class="wet" points={@corners} fill="{@tint}"/>
+    :fill => {}
+  }
+}
+
+view Cursor(spot: Spot) {
+  live radius = if painting.tool is :brush | :eraser {
+    painting.brush_width * cell_length / 2
+  } else {
+    cell_length
+  }
+
+  <circle class="cursor halo" cx={spot.x * scale} cy={spot.y * scale} r={@radius}/>
+  <circle class="cursor" cx={spot.x * scale} cy={spot.y * scale} r={@radius}/>
 }

@@ -1,0 +1,79 @@
+import test_tabs { BrowserTab, css }
+import ../rules/grid { block_at }
+import ./hands { drag_through, open_with, painted_outline, picture_of, point_at_cell }
+
+with test_tabs
+
+// The sun is selected, and has no paint yet.
+fn open_field() -> BrowserTab {
+  open_with(picture_of([("Sun", block_at(0, 0, 0, 0)), ("Field", block_at(0, 60, 160, 52))]))
+}
+
+const field = "M 0 900 L 2400 900 L 2400 1680 L 0 1680 Z"
+
+test "the brush paints a band as wide as its label says, as one step to undo" {
+  tab = open_field()
+  tab.type("Brush width", "4")
+  expect tab.is_visible("6 mm")
+  drag_through(tab, [(-5, 20), (80, 20), (165, 20)])
+  expect painted_outline(tab, 1) == "M 0 270 L 2400 270 L 2400 330 L 0 330 Z"
+  tab.click("Undo")
+  expect painted_outline(tab, 1) == ""
+}
+
+test "the shape tool fills what it's drawn round, which is then raised" {
+  tab = open_field()
+  tab.click("Shape")
+  drag_through(tab, [(10, 10)])
+  expect tab.is_visible("Drag all the way round the shape.") and tab.is_disabled("Undo")
+  drag_through(tab, [(10, 10), (50, 10), (50, 40), (10, 40)])
+  expect painted_outline(tab, 1) == "M 150 150 L 750 150 L 750 600 L 150 600 Z"
+  expect tab.count(css("#preview [data-region='1']")) == 1
+}
+
+test "fill changes one patch, and the eraser clears any region" {
+  tab = open_field()
+  tab.click("Eraser")
+  drag_through(tab, [(80, 50), (80, 118)])
+  tab.click("Fill")
+  drag_through(tab, [(10, 80)])
+  expect painted_outline(tab, 1) == "M 0 900 L 1125 900 L 1125 1680 L 0 1680 Z"
+  expect painted_outline(tab, 2) == "M 1275 900 L 2400 900 L 2400 1680 L 1275 1680 Z"
+}
+
+test "a stroke paints nothing if it's ended by Escape or interrupted" {
+  tab = open_field()
+  point_at_cell(tab, 20, 80)
+  tab.pointer_down()
+  expect tab.count(css(".wet")) == 1
+  tab.press("escape")
+  tab.pointer_up()
+  tab.finger_down(css("#easel"), 300.0, 1200.0)
+  tab.cancel_touch()
+  expect tab.count(css(".wet")) == 0 and painted_outline(tab, 2) == field
+}
+
+test "a second finger doesn't disturb the first one's stroke" {
+  tab = open_field()
+  tab.type("Brush width", "2")
+  tab.finger_down(css("#easel"), 300.0, 300.0)
+  tab.finger_down(css("#easel"), 1300.0, 1300.0, finger: 2)
+  tab.finger_up(finger: 2)
+  tab.finger_up()
+  expect painted_outline(tab, 1) == "M 285 285 L 315 285 L 315 315 L 285 315 Z"
+  expect painted_outline(tab, 2) == field
+}
+
+test "a shape can be drawn with the keys alone" {
+  tab = open_field()
+  tab.click("Shape")
+  tab.focus(css("#easel"))
+  for key in ["space", "shift+right", "up", "up", "shift+left", "space"] { tab.press(key) }
+  expect painted_outline(tab, 1) == "M 1200 810 L 1320 810 L 1320 840 L 1200 840 Z"
+}
+
+test "painting with no regions says what to do" {
+  tab = open_with(picture_of([]))
+  tab.press_in(css("#easel"), "space")
+  expect tab.is_visible("Add a region first, and then paint it.")
+}

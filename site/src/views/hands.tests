@@ -1,0 +1,46 @@
+// Steps that the page tests share.
+import json
+import test_tabs { BrowserTab, css, open_blank_tab }
+import ../rules/grid { Block, Point }
+import ../rules/picture { Picture, Region }
+
+// A landscape picture with a rectangular region for each name. Their ids go up from 1.
+pub fn picture_of(blocks: [(Str, Block)]) -> Picture {
+  var made = Picture(:landscape)
+  for (name, block) in blocks {
+    id = made.add_region() else panic("too many regions")
+    made.update_region(Region { id, name, color: 0x808080 })
+    for y in block.top..block.bottom {
+      made.paint_cells(
+        List.filled_by(block.right - block.left, i => Point { x: block.left + i, y }),
+        id,
+      )
+    }
+  }
+
+  made
+}
+
+pub fn open_with(saved: Picture) -> BrowserTab {
+  tab = open_blank_tab()
+  tab.store(:local, "picture", json.encode(saved))
+  tab.visit("/")
+  tab
+}
+
+pub fn point_at_cell(tab: BrowserTab, x: Int, y: Int) {
+  tab.point_at(css("#easel"), F64(x * 15), F64(y * 15))
+}
+
+pub fn drag_through(tab: BrowserTab, positions: [(Int, Int)]) {
+  for i, (x, y) in positions {
+    point_at_cell(tab, x, y)
+    if i == 0 { tab.pointer_down() }
+  }
+
+  tab.pointer_up()
+}
+
+pub fn painted_outline(tab: BrowserTab, region: Int) -> Text? {
+  tab.attribute(css("#easel [data-region='{region}']"), "d")
+}
