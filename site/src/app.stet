@@ -1,13 +1,13 @@
 import widgets/toasts
 import widgets/tooltips
-import ./views/regions_panel { RegionsPanel }
+import ./views/side_panel { SidePanel }
 import ./views/top_bar { TopBar }
 import ./views/workbench { Workbench }
 
 view Page() {
   <div class="studio">
     <TopBar/>
-    <aside><RegionsPanel/></aside>
+    <aside><SidePanel/></aside>
     <main><Workbench/></main>
     <toasts.ToastList/>
     <tooltips.Tooltips/>

@@ -43,6 +43,13 @@ pub fn Likeness.are_alike(self, a: Texture, b: Texture) -> Bool {
   a == b or @pairs.has((a, b)) or @pairs.has((b, a))
 }
 
+// Each marked pair once, in the order of the textures.
+pub fn Likeness.listed(self) -> List<(Texture, Texture)> {
+  Texture.all.flat_map(
+    a => Texture.all[Int(a) + 1..].filter(b => @are_alike(a, b)).map(b => (a, b))
+  )
+}
+
 pub fn Likeness.mark(edit self, a: Texture, b: Texture, is_alike: Bool) {
   claim @are_alike(a, b) == (is_alike or a == b) and @are_alike(b, a) == @are_alike(a, b)
   claim every c: Texture {

@@ -1,0 +1,28 @@
+import widgets/tabs
+import ./readers_panel { ReadersPanel }
+import ./regions_panel { RegionsPanel }
+
+table Section | label: Str {
+  regions     | "Regions"
+  readers     | "Readers"
+}
+
+pub view SidePanel() {
+  var section = Section.regions
+
+  <tabs.Tabs
+    id="sections"
+    aria-label="Settings"
+    items={Section.all}
+    selected={@section}
+    on.select={@section = value}
+  >
+    view label(tab) { {tab.label} }
+  </tabs.Tabs>
+  <tabs.Panel id="sections">
+    match @section {
+      :regions => <RegionsPanel/>
+      :readers => <ReadersPanel/>
+    }
+  </tabs.Panel>
+}
