@@ -11,6 +11,8 @@
 .studio > aside { padding: 0.5rem 1rem 1.5rem; background: var(--card) }
 .studio > main { display: grid; grid-template-columns: minmax(0, 1fr); gap: 1rem; align-content: start; padding: 1rem 1.25rem 2rem }
 
+.findings { display: grid; grid-template-columns: repeat(auto-fit, minmax(min(19rem, 100%), 1fr)); gap: 1.25rem; margin-top: 0.5rem }
+
 @media screen and (width >= 56rem) {
   .studio { grid-template: auto minmax(0, 1fr) / 20.5rem minmax(0, 1fr); height: 100dvh }
   .studio > aside { position: relative; overflow-y: auto; border-right: 1px solid var(--border) }

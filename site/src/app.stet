@@ -1,5 +1,7 @@
 import widgets/toasts
 import widgets/tooltips
+import ./views/checks { Checks }
+import ./views/key_list { KeyList }
 import ./views/side_panel { SidePanel }
 import ./views/top_bar { TopBar }
 import ./views/workbench { Workbench }
@@ -8,7 +10,10 @@ view Page() {
   <div class="studio">
     <TopBar/>
     <aside><SidePanel/></aside>
-    <main><Workbench/></main>
+    <main>
+      <Workbench/>
+      <div class="findings"><Checks/><KeyList/></div>
+    </main>
     <toasts.ToastList/>
     <tooltips.Tooltips/>
   </div>

@@ -13,6 +13,9 @@ const scale = F64(cell_length)
 live paint = studio.current.paint
 live bounds = drawing.page_for(@paint)
 
+live lost_outline =
+  List.filled_by(grid.max_regions, i => outlines.stepped(studio.made.lost, i + 1)).join("")
+
 var cursor: Spot? = none
 
 pub view Easel() {
@@ -35,6 +38,7 @@ pub view Easel() {
   >
     for region in studio.current.regions { <Paint region={region}/> }
     <GridLines/>
+    <path class="lost" d={@lost_outline}/>
     if painting.gesture is some(gesture) { <WetPaint gesture={gesture}/> }
     if @cursor is some(cursor) { <Cursor spot={cursor}/> }
   </svg>

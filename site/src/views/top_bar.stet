@@ -1,11 +1,13 @@
 import icons { Icon }
 import ../state/studio
+import ./checks { WarningCount }
 
 pub view TopBar() {
   <header>
     <h1><Icon name={icons.pointer}/>"Pictures for Fingertips"</h1>
     <p id="picture-title" class="muted">{studio.current.caption.heading()}</p>
     <div class="row">
+      <WarningCount/>
       <button
         class="icon ghost"
         aria-label="Undo"

@@ -1,0 +1,50 @@
+// The warnings about the master.
+import icons { Icon }
+import ../rules/warnings { Warning }
+import ../state/studio
+import ../words/advice
+
+pub view Checks() {
+  <section id="checks" tabindex="-1">
+    <h2>"Touch check"</h2>
+    if studio.current.regions.is_empty() {
+      <p class="muted">"There's nothing to check until a region is painted."</p>
+    } else if studio.made.warnings.is_empty() {
+      <p class="note clear">
+        <Icon name={icons.circle_check}/>
+        "Every region is raised, labeled and unlike its neighbors."
+      </p>
+    }
+    <ul>
+      for warning in studio.made.warnings key warning { <Note warning={warning}/> }
+    </ul>
+  </section>
+}
+
+view Note(warning: Warning) {
+  <li class="note" class.serious={warning.is_serious()}>
+    <Icon name={if warning.is_serious() { icons.octagon_alert } else { icons.triangle_alert }}/>
+    <div class="words">
+      <strong>{advice.problem(warning, studio.current, studio.made)}</strong>
+      <small>{advice.remedy(warning)}</small>
+    </div>
+  </li>
+}
+
+// This stays in sight when the warnings themselves are scrolled away.
+pub view WarningCount() {
+  live count = studio.made.warnings.size
+
+  <span role="status">
+    if @count > 0 {
+      <button
+        id="warning-count"
+        class="count"
+        class.serious={studio.made.warnings.any(it => it.is_serious())}
+        on.click={Window.focus("checks")}
+      >
+        <Icon name={icons.triangle_alert}/>{@count.with_noun("warning", "warnings")}
+      </button>
+    }
+  </span>
+}

@@ -1,0 +1,52 @@
+import test_tabs { BrowserTab, css }
+import ../rules/grid { block_at }
+import ./hands { open_with, picture_of }
+
+with test_tabs
+
+const sky = block_at(0, 0, 160, 56)
+const sea = block_at(0, 56, 160, 56)
+const all_clear = "Every region is raised, labeled and unlike its neighbors."
+
+fn problems(tab: BrowserTab) -> List<Text> { tab.texts(css("#checks strong")) }
+
+fn open_with_star(size: Int) -> BrowserTab {
+  open_with(picture_of([("Sky", sky), ("Star", block_at(20, 20, size, size)), ("Sea", sea)]))
+}
+
+test "a region that a wider gap wears away is named, marked, and left out of the key" {
+  tab = open_with_star(5)
+  expect tab.is_visible(all_clear) and tab.texts(css("#key span")) == ["Sky", "Star", "Sea"]
+  tab.click("Readers")
+  tab.type("Smallest gap", "3")
+  expect problems(tab) == ["Star disappears from the raised picture."]
+  expect tab.texts(css("#warning-count")) == ["1 warning"] and not tab.is_visible(all_clear)
+  expect tab.attribute(css(".lost"), "d") == "M 300 300 L 375 300 L 375 375 L 300 375 Z"
+  expect tab.texts(css("#key strong")) == ["1", "2"]
+    and tab.texts(css("#key span")) == ["Sky", "Sea"]
+}
+
+test "neighbors with alike textures, or the same one, get a warning" {
+  tab = open_with(picture_of([("Sky", sky), ("Sea", sea)]))
+  tab.type("Texture", "Always zigzags")
+  tab.click("Paint Sea")
+  tab.type("Texture", "Always wavy lines")
+  expect problems(tab) == ["Sky touches Sea, and zigzags and wavy lines feel alike."]
+  tab.type("Texture", "Always zigzags")
+  expect problems(tab) == ["Sky touches Sea, and both are zigzags."]
+  tab.type("Texture", "Choose for me")
+  expect problems(tab) == []
+}
+
+test "the key shows the textures that the master has" {
+  tab = open_with_star(3)
+  for (row, region, texture) in [(1, 1, "fine_dots"), (2, 3, "waves")] {
+    expect tab.attribute(css("#key li:nth-child({row}) svg"), "data-texture") == texture
+    expect tab.attribute(css("#preview [data-region='{region}']"), "data-texture") == texture
+  }
+}
+
+test "a region that's painted over doesn't go silently" {
+  tab = open_with(picture_of([("Star", block_at(20, 20, 9, 9)), ("Sky", sky)]))
+  expect problems(tab) == ["Star has no paint."]
+}

@@ -1,0 +1,33 @@
+// Puts the warnings into words for the educator.
+import ../rules/master { Master }
+import ../rules/picture { Picture }
+import ../rules/warnings { Warning }
+
+pub fn problem(warning: Warning, picture: Picture, made: Master) -> Text {
+  match warning {
+    :vanished(id) => "{picture.title_of(id)} disappears from the raised picture."
+    :alike(a, b) => {
+      (first, second) = (made.texture(a), made.texture(b))
+      reason = if first == second {
+        "both are {first.label}"
+      } else {
+        "{first.label} and {second.label} feel alike"
+      }
+
+      "{picture.title_of(a)} touches {picture.title_of(b)}, and {reason}."
+    }
+    :unlabeled(id) => "There's no room to label {picture.title_of(id)}."
+    :thin(id) => "Parts of {picture.title_of(id)} are too thin to read."
+    :cut_by_label(id) => "A label cuts through part of {picture.title_of(id)}."
+    :unpainted(id) => "{picture.title_of(id)} has no paint."
+  }
+}
+
+pub table remedy(warning: Warning) -> Str {
+  :vanished(_)     => "No part of it is wide enough once the gaps are open."
+  :alike(_, _)     => "Change a texture, or erase a wider space between them."
+  :unlabeled(_)    => "Paint it larger, or choose smaller labels under Readers."
+  :thin(_)         => "They're red on the painting, and left off the master."
+  :cut_by_label(_) => "Erase a clear space for that label, or choose smaller labels."
+  :unpainted(_)    => "It isn't in the key or the tour until it's painted."
+}
