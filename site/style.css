@@ -9,6 +9,7 @@
 
 .studio { display: grid; grid-template-columns: minmax(0, 1fr); min-height: 100dvh; background: var(--desk) }
 .studio > aside { padding: 0.5rem 1rem 1.5rem; background: var(--card) }
+.studio [role="tabpanel"] { padding-top: 1rem }
 .studio > main { display: grid; grid-template-columns: minmax(0, 1fr); gap: 1rem; align-content: start; padding: 1rem 1.25rem 2rem }
 
 .findings { display: grid; grid-template-columns: repeat(auto-fit, minmax(min(19rem, 100%), 1fr)); gap: 1.25rem; margin-top: 0.5rem }

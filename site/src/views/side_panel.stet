@@ -1,10 +1,12 @@
 import widgets/tabs
 import ./readers_panel { ReadersPanel }
 import ./regions_panel { RegionsPanel }
+import ./tour_panel { TourPanel }
 
 table Section | label: Str {
   regions     | "Regions"
   readers     | "Readers"
+  tour        | "Tour"
 }
 
 pub view SidePanel() {
@@ -23,6 +25,7 @@ pub view SidePanel() {
     match @section {
       :regions => <RegionsPanel/>
       :readers => <ReadersPanel/>
+      :tour => <TourPanel/>
     }
   </tabs.Panel>
 }

@@ -1,0 +1,115 @@
+// Writes the tour, which is read aloud or by a screen reader while a visitor feels the picture. It
+// describes what's raised, and says what had to be left out.
+import ../rules/grid { Grid, Point, RegionId, in_millimeters }
+import ../rules/master { Master }
+import ../rules/picture { Caption, Picture, Region }
+import ../rules/warnings { Warning }
+
+pub data Passage { heading: Text, text: Text }
+
+const places: List<Str> = [
+  "at the top left", "at the top", "at the top right",
+  "on the left", "in the middle", "on the right",
+  "at the bottom left", "at the bottom", "at the bottom right",
+]
+
+pub fn write(picture: Picture, made: Master) -> List<Passage> {
+  var passages: List<Passage> = [opening(picture.caption), bearings(picture.paint)]
+  for region in picture.regions {
+    if made.sheet.raised.has(region.id) { passages.push(stop_at(region, picture, made)) }
+  }
+
+  cautions = made.warnings.filter_map(warning => caution(warning, picture))
+  if not cautions.is_empty() {
+    passages.push(Passage { heading: "Good to know", text: cautions.join(" ") })
+  }
+
+  passages
+}
+
+pub fn as_text(passages: [Passage]) -> Text {
+  passages.map(passage => "{passage.heading}\n{passage.text}".trim() + "\n").join("\n")
+}
+
+fn opening(caption: Caption) -> Passage {
+  Passage { heading: caption.heading(), text: paragraph([caption.artist, caption.introduction]) }
+}
+
+fn bearings(paint: Grid) -> Passage {
+  text = paragraph([
+    "Turn the sheet so that the thick corner of the frame is at the top right.",
+    "The picture is {in_millimeters(paint.width)} wide and {in_millimeters(paint.height)} high.",
+    "Each region has a raised edge and a texture, and smooth channels run between them.",
+  ])
+
+  Passage { heading: "Finding your way", text }
+}
+
+fn stop_at(region: Region, picture: Picture, made: Master) -> Passage {
+  raised = made.sheet.raised
+  text = paragraph([
+    label_directions(region.id, made),
+    "Its texture is {made.texture(region.id).label}, and it covers {share(raised.count(region.id), raised)} of the picture.",
+    neighbors(region.id, picture, made),
+    region.story,
+  ])
+
+  number = made.sheet.number_of(region.id).map(it => "{it}. ") else ""
+  Passage { heading: number + region.title(), text }
+}
+
+fn label_directions(id: RegionId, made: Master) -> Text {
+  label = made.sheet.labels.first_where(it => it.region == id) else {
+    points = made.sheet.raised.points_of(id)
+    return "It has no label, but you can find it {place(points[points.size / 2], made.sheet.raised)}."
+  }
+
+  where_it_is = place(label.plate.center(), made.sheet.raised)
+  lead = label.lead else return "Its label is inside it, {where_it_is}."
+  "Find its label {where_it_is}, and follow the line {direction(lead.from, lead.to)}."
+}
+
+fn place(point: Point, cells: Grid) -> Str {
+  places[point.y * 3 / cells.height * 3 + point.x * 3 / cells.width]
+}
+
+fn direction(from: Point, to: Point) -> Str {
+  if to.x != from.x {
+    return if to.x > from.x { "to the right" } else { "to the left" }
+  }
+
+  if to.y > from.y { "down" } else { "up" }
+}
+
+fn share(count: Int, cells: Grid) -> Text {
+  total = cells.width * cells.height
+  if count * 100 < total { "less than 1%" } else { "about {(count * 100 + total / 2) / total}%" }
+}
+
+fn neighbors(id: RegionId, picture: Picture, made: Master) -> Text {
+  var names = picture.regions
+    .filter(other => made.contacts.touch(id, other.id) and made.sheet.raised.has(other.id))
+    .map(other => other.title())
+  last = names.pop() else return "It stands by itself."
+  if names.is_empty() { "It borders {last}." } else { "It borders {names.join(", ")} and {last}." }
+}
+
+fn caution(warning: Warning, picture: Picture) -> Text? {
+  match warning {
+    :vanished(id) => "{picture.title_of(id)} is in the artwork, but is too small to raise."
+    :alike(a, b) => "{picture.title_of(a)} and {picture.title_of(b)} may feel alike, so feel for the channel between them."
+    :thin(id) => "The finest details of {picture.title_of(id)} are left out."
+    :cut_by_label(id) => "A label interrupts {picture.title_of(id)}."
+    :unlabeled(_) | :unpainted(_) => none
+  }
+}
+
+// Joins the sentences that aren't blank, and ends any that the educator left without a full stop.
+fn paragraph(sentences: [Text]) -> Text {
+  sentences.filter(it => not it.is_blank()).map(it => closed(it.trim())).join(" ")
+}
+
+fn closed(sentence: Str) -> Text {
+  is_closed = [".", "!", "?", "…", "\"", "”"].any(ending => sentence.ends_with(ending))
+  if is_closed { sentence } else { "{sentence}." }
+}

@@ -1,0 +1,35 @@
+import ../rules/grid { block_at }
+import ../views/hands { picture_of }
+
+test "the tour follows the key, and says what's left out" {
+  var scene = picture_of([
+    ("Sky", block_at(0, 0, 160, 56)),
+    ("Star", block_at(20, 20, 3, 3)),
+    ("Sea", block_at(0, 56, 80, 56)),
+    ("Buoy", block_at(156, 96, 4, 4)),
+  ])
+  scene.caption = Caption { title: "Night", artist: "A. Painter" }
+  scene.update_region(Region { id: 3, name: "Sea", color: 0, story: " It's calm! " })
+
+  // The star keeps the solid texture, in case it's thickened, so the buoy gets another.
+  expect as_text(write(scene, master.make(scene.plan()))) == """
+    Night
+    A. Painter.
+
+    Finding your way
+    Turn the sheet so that the thick corner of the frame is at the top right. The picture is 240 mm wide and 168 mm high. Each region has a raised edge and a texture, and smooth channels run between them.
+
+    1. Sky
+    Its label is inside it, at the top. Its texture is fine dots, and it covers about 48% of the picture. It borders Sea.
+
+    2. Sea
+    Its label is inside it, at the bottom left. Its texture is wavy lines, and it covers about 24% of the picture. It borders Sky. It's calm!
+
+    3. Buoy
+    Find its label at the bottom right, and follow the line to the right. Its texture is level lines, and it covers less than 1% of the picture. It stands by itself.
+
+    Good to know
+    Star is in the artwork, but is too small to raise.
+
+    """
+}
