@@ -15,6 +15,8 @@ const margin = 120
 // An area's edge is drawn this wide and then clipped to the area, so half of it shows.
 pub const edge_width = 20
 
+pub const print_size = 48
+
 const line_width = 8
 const corner_mark_width = 28
 const corner_mark_length = 150
@@ -22,7 +24,15 @@ const corner_mark_length = 150
 // A shape that's filled with a texture, and has a raised edge.
 pub data Area { key id: Int, outline: Text, texture: Texture, fill: Stroke }
 
-pub data Drawing { bounds: Block, areas: List<Area> = [], strokes: List<Stroke> = [] }
+// A line of ordinary type, for sighted readers.
+pub data Print { text: Text, left: Int, baseline: Int }
+
+pub data Drawing {
+  bounds: Block,
+  areas: List<Area> = [],
+  strokes: List<Stroke> = [],
+  prints: List<Print> = [],
+}
 
 pub fn view_box(bounds: Block) -> Text {
   "{bounds.left} {bounds.top} {bounds.right - bounds.left} {bounds.bottom - bounds.top}"
@@ -31,7 +41,7 @@ pub fn view_box(bounds: Block) -> Text {
 // The page for a grid, whose top left corner is at zero.
 pub fn page_for(cells: grid.Grid) -> Block { extent(cells).grown(margin) }
 
-fn extent(cells: grid.Grid) -> Block {
+pub fn extent(cells: grid.Grid) -> Block {
   grid.block_at(0, 0, cells.width * cell_length, cells.height * cell_length)
 }
 

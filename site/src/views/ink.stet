@@ -14,6 +14,11 @@ pub view Ink(page: Drawing, name: Literal) {
     }
     for i, stroke in page.strokes key i { <Line stroke={stroke}/> }
   </g>
+  <g fill="black" font-family="monospace" font-size={drawing.print_size}>
+    for i, line in page.prints key i {
+      <text x={line.left} y={line.baseline}>{line.text}</text>
+    }
+  </g>
 }
 
 view Line(stroke: Stroke) {

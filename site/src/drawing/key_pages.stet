@@ -1,0 +1,89 @@
+// Lays out the raised key, on pages that are the same size as the master. Lengths are in tenths of
+// a millimeter.
+import ../rules/braille { Sign }
+import ../rules/grid
+import ../rules/lettering { Lettering, sign_pitch }
+import ../rules/master { Master }
+import ../rules/picture { Picture }
+import ../rules/textures { Texture }
+import ./drawing { Area, Drawing, Print }
+import ./patterns
+
+const line_pitch = 100
+const row_gap = 70
+const swatch_left = 340
+const swatch_width = 280
+const swatch_height = 200
+const name_left = 690
+
+// A letter of print is at most this wide, in the fixed-width font that the key uses.
+const letter_width = 30
+
+// A name in print, and in braille if that's wanted and it can be spelled.
+type Lines { braille: List<List<Sign>>, print: List<Text> }
+
+fn Lines.height(self) -> Int { (@braille.size + @print.size) * line_pitch }
+
+pub fn lay_out(picture: Picture, made: Master) -> List<Drawing> {
+  (inner, style) = (drawing.extent(picture.paint), picture.readers.lettering)
+  blank = Drawing { bounds: drawing.page_for(picture.paint) }
+  heading = set_lines("Key: {picture.caption.heading()}", inner.right, style)
+  var pages = List<Drawing>(), page = blank, top = heading.height() + row_gap
+  write(edit page, heading, 0, 0)
+  for entry in made.sheet.key() {
+    name = set_lines(picture.title_of(entry.region), inner.right - name_left, style)
+    height = max(name.height(), swatch_height)
+    if top + height > inner.bottom {
+      pages.push(replace(edit page, blank))
+      top = 0
+    }
+
+    page.strokes.append(style.draw(entry.number, 0, top))
+    page.areas.push(swatch(entry.region, made.texture(entry.region), top))
+    write(edit page, name, name_left, top + (style.height() - lettering.sign_height) / 2)
+    top += height + row_gap
+  }
+
+  pages + [page]
+}
+
+fn set_lines(text: Str, width: Int, style: Lettering) -> Lines {
+  signs = if style.has_braille { braille.spell(text) else [] } else { [] }
+  var letters = List<Text>()
+  for char in text.chars { letters.push("{char}") }
+  Lines {
+    braille: wrapped(signs, 0, width / sign_pitch),
+    print: wrapped(letters, " ", width / letter_width).map(line => line.join("")),
+  }
+}
+
+// Breaks lines at a space where it can, and otherwise within a word.
+fn wrapped<T: Equal + Copy>(items: [T], space: T, room: Int) -> List<List<T>> {
+  most = max(room, 1)
+  var lines = List<List<T>>(), start = 0
+  while items.size - start > most {
+    last_space = items[start..start + most + 1].find_last_where(item => item == space)
+    lines.push(items[start..start + (last_space else most)])
+    start += if last_space is some(at) { at + 1 } else { most }
+  }
+
+  if start < items.size { lines.push(items[start..]) }
+  lines
+}
+
+fn write(edit page: Drawing, lines: Lines, left: Int, top: Int) {
+  for i, signs in lines.braille {
+    page.strokes.push(lettering.draw_braille(signs, left, top + i * line_pitch))
+  }
+
+  for i, text in lines.print {
+    baseline = top + (lines.braille.size + i) * line_pitch + drawing.print_size
+    page.prints.push(Print { text, left, baseline })
+  }
+}
+
+fn swatch(id: Int, texture: Texture, top: Int) -> Area {
+  outline = "M{swatch_left} {top}h{swatch_width}v{swatch_height}h-{swatch_width}Z"
+  fill = patterns.cover(texture, grid.block_at(swatch_left, top, swatch_width, swatch_height))
+  Area { id, outline, texture, fill }
+}
