@@ -23,3 +23,7 @@
 @media (width < 56rem) {
   .studio > aside { order: 1 }
 }
+
+/* The margins are small enough that a browser never has to shrink a master to fit. */
+@page upright { size: portrait; margin: 6mm }
+@page level { size: landscape; margin: 6mm }

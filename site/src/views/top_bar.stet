@@ -1,8 +1,11 @@
 import icons { Icon }
 import ../state/studio
 import ./checks { WarningCount }
+import ./export_dialog { ExportDialog }
 
 pub view TopBar() {
+  var is_exporting = false
+
   <header>
     <h1><Icon name={icons.pointer}/>"Pictures for Fingertips"</h1>
     <p id="picture-title" class="muted">{studio.current.caption.heading()}</p>
@@ -26,6 +29,8 @@ pub view TopBar() {
       >
         <Icon name={icons.redo_2}/>
       </button>
+      <button class="primary" on.click={@is_exporting = true}>"Export"</button>
     </div>
   </header>
+  if @is_exporting { <ExportDialog on.close={@is_exporting = false}/> }
 }

@@ -1,4 +1,5 @@
 // Puts the warnings into words for the educator.
+import ../rules/braille
 import ../rules/master { Master }
 import ../rules/picture { Picture }
 import ../rules/warnings { Warning }
@@ -30,4 +31,20 @@ pub table remedy(warning: Warning) -> Str {
   :thin(_)         => "They're red on the painting, and left off the master."
   :cut_by_label(_) => "Erase a clear space for that label, or choose smaller labels."
   :unpainted(_)    => "It isn't in the key or the tour until it's painted."
+}
+
+// Every warning about the master, and then each name that the key can't give in braille.
+pub fn before_export(picture: Picture, made: Master) -> List<Text> {
+  var problems = made.warnings.map(warning => problem(warning, picture, made))
+  if not picture.readers.lettering.has_braille { return problems }
+  for name in [picture.caption.heading()]
+      + made.sheet.key().map(it => picture.title_of(it.region)) {
+    if braille.spell(name) is none {
+      problems.push(
+        "“{name}” has a character with no braille here, so the key has it in print alone."
+      )
+    }
+  }
+
+  problems
 }
