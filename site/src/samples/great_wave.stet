@@ -17,7 +17,7 @@ const wave = Layer {
   story: "Follow it up from the left edge. It rears to nearly the full height of the picture.",
   stop: 1,
   shapes: [
-    "0,52* 14,44 28,26 46,15 66,20 72,36 58,38 54,54 64,74 88,86 116,88 140,76 160,50* 160,112* 0,112*",
+    "0,52* 14,44 28,26 46,15 66,20 72,36 58,38 54,54 64,74 88,84 116,86 138,73 160,50* 160,112* 0,112*",
   ],
 }
 
@@ -47,7 +47,7 @@ const boat = Layer {
   color: 0xd99a4e,
   story: "It's long and narrow, and slides down into the trough with its rowers crouched low.",
   stop: 4,
-  shapes: ["82,92* 108,98 134,92 155,76* 146,96 122,108 96,106"],
+  shapes: ["84,91 90,90 110,96 132,90 146,77 153,77 152,87 142,99 122,107 98,106 86,99"],
 }
 
 const swell = Layer {
@@ -55,7 +55,7 @@ const swell = Layer {
   color: 0x86b3c9,
   story: "A smaller wave in front has the same peaked shape as the mountain.",
   stop: 5,
-  shapes: ["0,96* 18,92 32,82 40,72* 50,88 68,102 88,112* 0,112*"],
+  shapes: ["0,96* 18,92 32,82 40,72* 50,88 68,102 80,106 82,112* 0,112*"],
 }
 
 const sky = Layer {

@@ -1,5 +1,7 @@
 // The warnings about the master.
 import icons { Icon }
+import ../rules/grid { RegionId }
+import ../rules/repairs
 import ../rules/warnings { Warning }
 import ../state/studio
 import ../words/advice
@@ -28,8 +30,38 @@ view Note(warning: Warning) {
       <strong>{advice.problem(warning, studio.current, studio.made)}</strong>
       <small>{advice.remedy(warning)}</small>
     </div>
+    if warning is :vanished(id) | :thin(id) { <Repairs id={id} can_blend={warning is :thin(_)}/> }
   </li>
 }
+
+view Repairs(id: RegionId, can_blend: Bool) {
+  live name = studio.current.title_of(id)
+
+  <div class="row">
+    <button
+      class="small"
+      aria-label="Thicken {@name}"
+      data-tip="Paint it wide enough to feel"
+      on.click={thicken(id)}
+    >
+      "Thicken"
+    </button>
+    if can_blend {
+      <button
+        class="small"
+        aria-label="Blend away the thin parts of {@name}"
+        data-tip="Give the thin parts to the regions round them"
+        on.click={blend_away(id)}
+      >
+        "Blend away"
+      </button>
+    }
+  </div>
+}
+
+fn thicken(id: RegionId) { studio.change(it => repairs.thicken(edit it, id)) }
+
+fn blend_away(id: RegionId) { studio.change(it => repairs.blend_away(edit it, id)) }
 
 // This stays in sight when the warnings themselves are scrolled away.
 pub view WarningCount() {

@@ -1,4 +1,4 @@
-import test_tabs { BrowserTab, css }
+import test_tabs { BrowserTab, css, open_tab }
 import ../rules/grid { block_at }
 import ./hands { open_with, picture_of }
 
@@ -49,4 +49,19 @@ test "the key shows the textures that the master has" {
 test "a region that's painted over doesn't go silently" {
   tab = open_with(picture_of([("Star", block_at(20, 20, 9, 9)), ("Sky", sky)]))
   expect problems(tab) == ["Star has no paint."]
+}
+
+test "Thicken brings a region back, as one step to undo" {
+  tab = open_with_star(2)
+  tab.click("Thicken Star")
+  expect tab.is_visible(all_clear) and tab.texts(css("#key span")) == ["Sky", "Star", "Sea"]
+  tab.click("Undo")
+  expect problems(tab) == ["Star disappears from the raised picture."]
+}
+
+test "Blend away clears the sample's spray" {
+  tab = open_tab("/")
+  expect problems(tab) == ["Parts of Foam are too thin to read."]
+  tab.click("Blend away the thin parts of Foam")
+  expect tab.is_visible(all_clear) and tab.attribute(css(".lost"), "d") == ""
 }

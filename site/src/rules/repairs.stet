@@ -1,0 +1,50 @@
+// The two ways to mend a detail that's too thin: make it bolder, or simplify it away.
+import ./grid { Point, RegionId }
+import ./losses
+import ./master
+import ./picture { Picture }
+
+// Mending one detail can expose another, so a repair goes in rounds. Any that's left keeps its
+// warning.
+const max_rounds = 14
+
+pub fn thicken(edit picture: Picture, region: RegionId) {
+  for _ in 0..max_rounds {
+    lost = lost_points(picture, region)
+    if lost.is_empty() { return }
+    picture.paint_cells(lost.flat_map(surroundings), region)
+  }
+}
+
+// Gives a region's thin parts to whatever is beside them, so that they leave no holes.
+pub fn blend_away(edit picture: Picture, region: RegionId) {
+  for _ in 0..max_rounds {
+    lost = lost_points(picture, region)
+    if lost.is_empty() { return }
+    fill_from_outside(edit picture, lost, region)
+  }
+}
+
+fn lost_points(picture: Picture, region: RegionId) -> List<Point> {
+  shapes = master.readable_shapes(picture.paint, picture.readers)
+  losses.lost_details(picture.paint, shapes, picture.readers.allowance()).points_of(region)
+}
+
+fn surroundings(point: Point) -> List<Point> {
+  List.filled_by(9, i => Point { x: point.x + i % 3 - 1, y: point.y + i / 3 - 1 })
+}
+
+fn fill_from_outside(edit picture: Picture, take waiting: List<Point>, region: RegionId) {
+  loop {
+    before = copy picture.paint
+    for point in waiting {
+      side = point.sides()
+          .first_where(it => before.covers(it.x, it.y) and before.at(it.x, it.y) != region)
+        else continue
+      picture.paint_cells([point], before.at(side.x, side.y))
+    }
+
+    if picture.paint == before { return }
+    waiting.retain(point => picture.paint.at(point.x, point.y) == region)
+  }
+}

@@ -1,0 +1,30 @@
+import ../views/hands { picture_of }
+import ./grid { block_at }
+
+// Two sails that are joined by a thin spar, and a thin mast that hangs from one.
+fn ship() -> Picture {
+  var scene = picture_of([("Sky", block_at(0, 0, 160, 112)), ("Ship", block_at(10, 10, 40, 40))])
+  scene.paint_cells(List.filled_by(1600, i => Point { x: 80 + i % 40, y: 10 + i / 40 }), 2)
+  scene.paint_cells(List.filled_by(30, i => Point { x: 50 + i, y: 30 }), 2)
+  scene.paint_cells(List.filled_by(40, i => Point { x: 30, y: 50 + i }), 2)
+  scene
+}
+
+test "thickening raises a neck and a tail" {
+  var scene = ship()
+  expect master.make(scene.plan()).warnings == [:thin(2)]
+  thicken(edit scene, 2)
+  made = master.make(scene.plan())
+  expect made.warnings == []
+    and made.sheet.raised.at(65, 30) == 2
+    and made.sheet.raised.at(30, 88) == 2
+}
+
+test "blending gives a neck and a tail to the region round them" {
+  var scene = ship()
+  blend_away(edit scene, 2)
+  made = master.make(scene.plan())
+  expect made.warnings == []
+    and made.sheet.raised.at(65, 30) == 1
+    and made.sheet.raised.at(30, 88) == 1
+}
