@@ -1,3 +1,4 @@
+import widgets/dialog
 import widgets/toasts
 import widgets/tooltips
 import ./views/checks { Checks }
@@ -14,6 +15,7 @@ view Page() {
       <Workbench/>
       <div class="findings"><Checks/><KeyList/></div>
     </main>
+    <dialog.ConfirmDialog/>
     <toasts.ToastList/>
     <tooltips.Tooltips/>
   </div>

@@ -4,6 +4,7 @@ import widgets/dialog
 import ../drawing/drawing { Drawing }
 import ../drawing/key_pages
 import ../drawing/svg_file
+import ../state/documents { download }
 import ../state/studio
 import ../words/advice
 import ../words/tour
@@ -87,10 +88,4 @@ fn download_key(pages: [Drawing]) {
 
 fn download_drawing(page: Drawing, name: Str) {
   download("{name}.svg", "image/svg+xml", svg_file.write(page, studio.current.caption.heading()))
-}
-
-fn download(name: Str, content_type: Str, text: Str) {
-  Files.download(
-    Files.from_bytes("{studio.current.caption.heading()} - {name}", content_type, text)
-  )
 }

@@ -2,6 +2,7 @@ import icons { Icon }
 import ../state/studio
 import ./checks { WarningCount }
 import ./export_dialog { ExportDialog }
+import ./file_buttons { FileButtons }
 
 pub view TopBar() {
   var is_exporting = false
@@ -10,7 +11,7 @@ pub view TopBar() {
     <h1><Icon name={icons.pointer}/>"Pictures for Fingertips"</h1>
     <p id="picture-title" class="muted">{studio.current.caption.heading()}</p>
     <div class="row">
-      <WarningCount/>
+      <FileButtons/>
       <button
         class="icon ghost"
         aria-label="Undo"
@@ -29,6 +30,9 @@ pub view TopBar() {
       >
         <Icon name={icons.redo_2}/>
       </button>
+    </div>
+    <div class="row">
+      <WarningCount/>
       <button class="primary" on.click={@is_exporting = true}>"Export"</button>
     </div>
   </header>

@@ -1,0 +1,47 @@
+import test_tabs { BrowserTab, css, open_tab }
+
+with test_tabs
+
+fn open_file(tab: BrowserTab, body: [u8]) {
+  tab.add_file("picture.json", "application/json", body)
+  tab.type(css("header input[type=file]"), "picture.json")
+}
+
+test "a new sheet is for the same readers" {
+  tab = open_tab("/")
+  tab.click("Readers")
+  tab.type("Smallest gap", "4")
+  tab.click("New")
+  tab.click("Portrait sheet")
+  expect tab.attribute(css("#easel"), "viewBox") == "-120 -120 1920 2640"
+  expect tab.texts(css("#gap")) == ["6 mm"] and tab.count(css("#key li")) == 0
+}
+
+test "work is replaced only if the educator agrees" {
+  tab = open_tab("/")
+  tab.type("Name", "Sea")
+  for (answer, title) in [("Cancel", "The Great Wave"), ("Replace", "Girl with a Pearl Earring")] {
+    tab.click("New")
+    tab.click("Example: Girl with a Pearl Earring")
+    tab.click(answer)
+    expect tab.texts(css("#picture-title")) == [title]
+  }
+
+  expect tab.texts(css("#checks strong")) == ["The pearl disappears from the raised picture."]
+}
+
+test "a saved copy opens again" {
+  tab = open_tab("/")
+  tab.type("Name", "Sea")
+  tab.click("Save a copy")
+  other = open_tab("/", browser: "another")
+  open_file(other, tab.downloads()[0].body)
+  expect other.value("Name") == "Sea" and other.count(css("#key li")) == 6
+}
+
+test "a file of another kind is refused, and changes nothing" {
+  tab = open_tab("/")
+  open_file(tab, "[1, 2]")
+  expect tab.is_visible("That isn't a picture that was saved from this page.")
+    and tab.is_disabled("Undo")
+}
