@@ -9,11 +9,12 @@ import ../rules/textures { Texture }
 import ./drawing { Area, Drawing, Print }
 import ./patterns
 
-const line_pitch = 100
-const row_gap = 70
+const braille_pitch = 100
+const print_pitch = 70
+const row_gap = 60
 const swatch_left = 340
 const swatch_width = 280
-const swatch_height = 200
+const swatch_height = 180
 const name_left = 690
 
 // A letter of print is at most this wide, in the fixed-width font that the key uses.
@@ -22,7 +23,7 @@ const letter_width = 30
 // A name in print, and in braille if that's wanted and it can be spelled.
 type Lines { braille: List<List<Sign>>, print: List<Text> }
 
-fn Lines.height(self) -> Int { (@braille.size + @print.size) * line_pitch }
+fn Lines.height(self) -> Int { @braille.size * braille_pitch + @print.size * print_pitch }
 
 pub fn lay_out(picture: Picture, made: Master) -> List<Drawing> {
   (inner, style) = (drawing.extent(picture.paint), picture.readers.lettering)
@@ -73,11 +74,11 @@ fn wrapped<T: Equal + Copy>(items: [T], space: T, room: Int) -> List<List<T>> {
 
 fn write(edit page: Drawing, lines: Lines, left: Int, top: Int) {
   for i, signs in lines.braille {
-    page.strokes.push(lettering.draw_braille(signs, left, top + i * line_pitch))
+    page.strokes.push(lettering.draw_braille(signs, left, top + i * braille_pitch))
   }
 
   for i, text in lines.print {
-    baseline = top + (lines.braille.size + i) * line_pitch + drawing.print_size
+    baseline = top + lines.braille.size * braille_pitch + i * print_pitch + drawing.print_size
     page.prints.push(Print { text, left, baseline })
   }
 }

@@ -5,13 +5,13 @@ test "sixteen labels run on over several pages, and each is there once" {
   scene = picture_of(blocks)
   made = master.make(scene.plan())
   pages = lay_out(scene, made)
-  expect pages.map(page => page.areas.size) == [5, 6, 5]
+  expect pages.map(page => page.areas.size) == [6, 7, 3]
   for i, area in pages.flat_map(page => page.areas) {
     expect area.id == i + 1 and area.texture == made.texture(i + 1)
   }
 
   name = lettering.draw_braille([30, 10, 7, 17], name_left, 13)
-  expect pages[2].strokes[..3] == Lettering.both.draw(12, 0, 0) + [name]
+  expect pages[2].strokes[..3] == Lettering.both.draw(14, 0, 0) + [name]
 }
 
 test "a long name wraps, and loses nothing" {
