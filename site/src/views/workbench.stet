@@ -6,6 +6,7 @@ import ../state/painting { Tool }
 import ../state/studio
 import ./easel { Easel }
 import ./preview { Preview }
+import ./tracing { PhotoControls, PhotoOverlay }
 
 table Showing | label: Str {
   both        | "Side by side"
@@ -18,7 +19,7 @@ pub view Workbench() {
   live page = drawing.page_for(studio.current.paint)
 
   <div class="toolbar">
-    if @showing != :raised { <Tools/> }
+    if @showing != :raised { <Tools/><PhotoControls/> }
     <div class="segmented end" role="group" aria-label="Show">
       for choice in Showing.all {
         <button aria-pressed={@showing == choice} on.click={@showing = choice}>
@@ -76,7 +77,7 @@ view PaintingSheet() {
         }
       </span>
     </figcaption>
-    <div class="paper"><Easel/></div>
+    <div class="paper"><Easel/><PhotoOverlay/></div>
   </figure>
 }
 
