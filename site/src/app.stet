@@ -1,6 +1,7 @@
 import widgets/dialog
 import widgets/toasts
 import widgets/tooltips
+import ./state/commands
 import ./views/checks { Checks }
 import ./views/key_list { KeyList }
 import ./views/side_panel { SidePanel }
@@ -8,7 +9,7 @@ import ./views/top_bar { TopBar }
 import ./views/workbench { Workbench }
 
 view Page() {
-  <div class="studio">
+  <div class="studio" on.keydown={commands.press(event)}>
     <TopBar/>
     <aside><SidePanel/></aside>
     <main>

@@ -5,3 +5,20 @@ test "the page opens on a sample, painted and raised" with test_tabs {
   expect tab.count(css("#easel [data-region]")) == 6
   expect tab.count(css("#preview [data-region]")) == 6
 }
+
+test "keys pick a tool, undo and redo, but not while a name is being typed" with test_tabs {
+  tab = open_tab("/")
+  tab.click("Remove The wave")
+  tab.press("ctrl+z")
+  expect tab.count(css("#key li")) == 6
+  tab.press("ctrl+shift+z")
+  expect tab.count(css("#key li")) == 5
+  tab.press("e")
+  tab.press_in("Name", "b")
+  expect tab.attribute("Eraser", "aria-pressed") == "true"
+}
+
+test "nothing that's clicked or typed breaks the page" with test_tabs {
+  set_time_limit(120s)
+  open_tab("/").run_random_steps(120)
+}

@@ -6,11 +6,11 @@ import ../rules/picture { Region }
 import ../rules/pieces
 import ./studio
 
-pub table Tool | label: Str | hint: Str {
-  brush        | "Brush"    | "Drag to paint"
-  shape        | "Shape"    | "Draw round an area to fill it with"
-  fill         | "Fill"     | "Click a patch to turn it into"
-  eraser       | "Eraser"   | "Drag to leave smooth paper"
+pub table Tool | label: Str | shortcut: Str | hint: Str {
+  brush        | "Brush"    | "b"           | "Drag to paint"
+  shape        | "Shape"    | "s"           | "Draw round an area to fill it with"
+  fill         | "Fill"     | "f"           | "Click a patch to turn it into"
+  eraser       | "Eraser"   | "e"           | "Drag to leave smooth paper"
 }
 
 // In cells.

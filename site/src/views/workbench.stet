@@ -37,7 +37,12 @@ pub view Workbench() {
 view Tools() {
   <div class="segmented" role="group" aria-label="Tool">
     for tool in Tool.all {
-      <button aria-pressed={painting.tool == tool} on.click={painting.choose_tool(tool)}>
+      <button
+        data-tip={tool.label}
+        data-tip-keys={tool.shortcut.upper_ascii()}
+        aria-pressed={painting.tool == tool}
+        on.click={painting.choose_tool(tool)}
+      >
         <Icon name={icon_for(tool)}/>{tool.label}
       </button>
     }
