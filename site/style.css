@@ -27,3 +27,7 @@
 /* The margins are small enough that a browser never has to shrink a master to fit. */
 @page upright { size: portrait; margin: 6mm }
 @page level { size: landscape; margin: 6mm }
+
+/* A page's name is ignored inside a dialog, so it goes on the root. */
+:root:has(.leaf) { page: upright }
+:root:has(.leaf.level) { page: level }

@@ -1,15 +1,15 @@
 // Draws each texture as plain strokes, which stay sharp in any printer or drawing program. Lengths
 // are in tenths of a millimeter.
 import ../rules/grid { Block }
-import ../rules/lettering { Stroke }
+import ../rules/lettering { Stroke, dab }
 import ../rules/textures { Texture }
 
 // Covers at least `bounds`, which is measured on the paper.
 pub fn cover(texture: Texture, bounds: Block) -> Stroke {
   (width, height) = (bounds.right - bounds.left, bounds.bottom - bounds.top)
   (path, weight) = match texture {
-    :fine_dots => (scatter(bounds, 30, "h0"), 10)
-    :large_dots => (scatter(bounds, 58, "h0"), 30)
+    :fine_dots => (scatter(bounds, 30, dab), 10)
+    :large_dots => (scatter(bounds, 58, dab), 30)
     :rings => (scatter(bounds, 76, "a22 22 0 0 0 44 0a22 22 0 0 0 -44 0"), 8)
     :level_lines => (rows(bounds, 40, "h{width}"), 10)
     :upright_lines => (columns(bounds, 40, "v{height}"), 10)

@@ -14,6 +14,9 @@ pub Lettering is Json
 // Black ink along an SVG path, with round ends.
 pub data Stroke { path: Text, width: Int }
 
+// A line that's so short that its round ends make a dot. One with no length prints as an oval.
+pub const dab = "h0.1"
+
 // These are the measures of standard braille.
 const dot_width = 14
 const dot_pitch = 25
@@ -70,7 +73,7 @@ pub fn draw_braille(signs: [Sign], left: Int, top: Int) -> Stroke {
       if (sign >> dot) & 1 == 0 { continue }
       x = left + dot_width / 2 + position * sign_pitch + dot / 3 * dot_pitch
       y = top + dot_width / 2 + dot % 3 * dot_pitch
-      dots.push("M {x} {y} L {x} {y}")
+      dots.push("M {x} {y} {dab}")
     }
   }
 

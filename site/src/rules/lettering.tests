@@ -17,7 +17,7 @@ test "every number's ink stays in its box" {
 
 test "a 2 in braille is dots 3456 and then dots 12, at standard spacing" {
   dots = [(7, 57), (32, 7), (32, 32), (32, 57), (67, 7), (67, 32)]
-  path = dots.map(((x, y)) => "M {x} {y} L {x} {y}").join(" ")
+  path = dots.map(((x, y)) => "M {x} {y} h0.1").join(" ")
   expect Lettering.braille.draw(2, 0, 0) == [Stroke { path, width: 14 }]
 }
 

@@ -21,8 +21,7 @@ article p { margin: 0.15rem 0 0.9rem }
   .export { display: block; margin: 0; padding: 0; border: 0; max-width: none }
   .screen-only { display: none }
   .contents { margin: 0 }
-  .leaf { page: upright; break-inside: avoid }
-  .leaf.level { page: level }
+  .leaf { break-inside: avoid }
   .leaf + .leaf { break-before: page }
   .leaf svg { width: var(--true-width); max-width: none; margin: auto }
 }
