@@ -8,8 +8,8 @@ import ./studio
 
 pub table Tool | label: Str | shortcut: Str | hint: Str {
   brush        | "Brush"    | "b"           | "Drag to paint"
-  shape        | "Shape"    | "s"           | "Draw round an area to fill it with"
-  fill         | "Fill"     | "f"           | "Click a patch to turn it into"
+  shape        | "Shape"    | "s"           | "Draw round"
+  fill         | "Fill"     | "f"           | "Click to fill with"
   eraser       | "Eraser"   | "e"           | "Drag to leave smooth paper"
 }
 

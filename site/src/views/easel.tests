@@ -77,3 +77,13 @@ test "painting with no regions says what to do" {
   tab.press_in(css("#easel"), "space")
   expect tab.is_visible("Add a region first, and then paint it.")
 }
+
+test "on a phone, the page fits and the region is chosen just above the painting" {
+  tab = open_field()
+  tab.resize(360, 740)
+  tab.type("Region to paint", "Field")
+  tab.click("Fill")
+  expect not tab.overflows_horizontally(css("html"))
+  drag_through(tab, [(10, 10)])
+  expect painted_outline(tab, 2) == "M 0 0 L 2400 0 L 2400 1680 L 0 1680 Z"
+}

@@ -12,7 +12,9 @@ pub view RegionsPanel() {
   live is_full = studio.current.regions.size >= max_regions
 
   <section class="stack">
-    <p class="muted">"Choose a region, and paint it on the grid. A few large shapes read best."</p>
+    <p class="muted">
+      "Make a raised picture for blind visitors. Paint the artwork's main regions on the grid, and each gets a texture."
+    </p>
     <ul id="regions" tabindex="-1">
       for region in studio.current.regions { <Row region={region}/> }
     </ul>

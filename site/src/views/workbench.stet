@@ -9,7 +9,7 @@ import ./preview { Preview }
 import ./tracing { PhotoControls, PhotoOverlay }
 
 table Showing | label: Str {
-  both        | "Side by side"
+  both        | "Both"
   painting    | "Painting"
   raised      | "Raised"
 }
@@ -72,11 +72,16 @@ view PaintingSheet() {
   <figure>
     <figcaption>
       <h2>"For the eye"</h2>
-      <span id="hint" class="muted">
+      <span class="hint muted">
         if painting.tool == :eraser {
           {painting.tool.hint}
         } else if studio.selected is some(region) {
-          "{painting.tool.hint} " <strong>{region.title()}</strong>
+          <span>{painting.tool.hint}</span>
+          <select aria-label="Region to paint" value={region.id} on.change={studio.select(value)}>
+            for choice in studio.current.regions {
+              <option value="{choice.id}">{choice.title()}</option>
+            }
+          </select>
         } else {
           "Add a region to begin"
         }
