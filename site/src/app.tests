@@ -1,4 +1,4 @@
-import test_tabs { css, open_tab }
+import test_tabs { css, open_blank_tab, open_tab }
 
 test "the page opens on a sample, painted and raised" with test_tabs {
   tab = open_tab("/")
@@ -21,4 +21,11 @@ test "keys pick a tool, undo and redo, but not while a name is being typed" with
 test "nothing that's clicked or typed breaks the page" with test_tabs {
   set_time_limit(120s)
   open_tab("/").run_random_steps(120)
+}
+
+test "a saved picture that can't be read is reported" with test_tabs {
+  tab = open_blank_tab()
+  tab.store(:local, "picture", "[]")
+  tab.visit("/")
+  expect tab.is_visible("Your saved picture couldn't be read, so this is the example.")
 }

@@ -1,6 +1,7 @@
 // The picture that's open, its history, and the master that follows from it.
 import storage
 import extra/undo
+import widgets/toasts
 import ../drawing/drawing
 import ../rules/grid { RegionId }
 import ../rules/master
@@ -30,6 +31,16 @@ pub live selected: Region? = match @current.regions.first_where(it => it.id == @
 live plan = @current.plan()
 pub live made = master.make(@plan)
 pub live master_page = drawing.of_master(@made, @plan.readers)
+
+task report_unreadable {
+  run while @saved.is_unreadable
+
+  toasts.show(
+    "Your saved picture couldn't be read, so this is the example.",
+    kind: :error,
+    duration: 0s,
+  )
+}
 
 // Saves a change as one step. Several in a row from the same `field` are undone together.
 pub fn change(make_change: pure fn(edit Picture), field: Text? = none) {
