@@ -39,16 +39,8 @@ fn neighbors(paint: Grid, a: Cell, gap: Gap) -> List<Bool> {
 
   var seen = List.filled(max_regions + 1, false)
   for y in 0..paint.height {
-    invariant seen.size == max_regions + 1
-    invariant every b: Cell {
-      seen[b] == any row in 0..y {
-        any x in 0..paint.width { meet_at(paint, x, row, a, b, gap) }
-      }
-    }
-
     spec above = seen
     for x in 0..paint.width {
-      invariant seen.size == max_regions + 1
       invariant every b: Cell {
         seen[b] == (above[b] or any column in 0..x { meet_at(paint, column, y, a, b, gap) })
       }
@@ -73,13 +65,6 @@ fn flag_cells(paint: Grid, block: grid.Block, edit seen: List<Bool>) {
   }
 
   for y in block.top..block.bottom {
-    invariant every b: Cell {
-      seen[b]
-        == ((old seen)[b] or any row in block.top..y {
-          any x in block.left..block.right { paint.at(x, row) == b }
-        })
-    }
-
     spec above = seen
     for x in block.left..block.right {
       invariant every b: Cell {

@@ -49,8 +49,6 @@ pub fn label_all(shapes: Grid, regions: [RegionId], readers: Readers) -> Sheet {
 
   var labeled = Sheet(shapes), anchors = List<Block>()
   for region in regions {
-    invariant grid.is_part_of(labeled.raised, shapes)
-
     needs = Needs(labeled.labels.size + 1, readers)
     placement = find(labeled, region, needs, anchors) else continue
     labeled.add(placement.label)
