@@ -44,3 +44,14 @@ test "each region is drawn in its texture, with its place in the tour for a numb
   expect page.strokes.size == 4
   expect page.strokes[2].path == "M 270 517 L 290 500 L 290 580"
 }
+
+test "a lead is drawn all the way from its label to its region" {
+  lead = sheet.Lead {
+    from: Point { x: 11, y: 4 },
+    to: Point { x: 14, y: 4 },
+    lane: grid.block_at(11, 2, 4, 5),
+  }
+
+  label = Label { region: 1, plate: grid.block_at(0, 0, 11, 9), lead }
+  expect label_ink(label, 1, :braille).last()?.path == "M 172 67 L 217 67"
+}

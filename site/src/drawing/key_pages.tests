@@ -22,3 +22,14 @@ test "a long name wraps, and loses nothing" {
 test "a name that can't be spelled is in print alone" {
   expect set_lines("富士", 900, :both) == Lines { braille: [], print: ["富士"] }
 }
+
+test "the key's numbers follow the tour" {
+  var scene =
+    picture_of([("Sky", grid.block_at(0, 0, 160, 56)), ("Sea", grid.block_at(0, 56, 160, 56))])
+  scene.readers.lettering = :numerals
+  scene.move_region(2, 0)
+  page = lay_out(scene, master.make(scene.plan()))[0]
+  expect page.prints.map(line => line.text) == ["Key: Untitled", "Sea", "Sky"]
+  expect page.areas.map(area => area.texture) == [:waves, :fine_dots]
+  expect page.strokes == Lettering.numerals.draw(1, 0, 130) + Lettering.numerals.draw(2, 0, 370)
+}

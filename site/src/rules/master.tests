@@ -72,3 +72,14 @@ test "no painted piece goes missing without a warning about its region" (
     )
   }
 }
+
+test "a label that has to cut through another region is reported" {
+  // The dot's only way out is down, across the bar.
+  paint = Grid.filled_by(21, 60, (x, y) => {
+    if 9 <= x < 12 and y < 3 { 2 } else if 5 <= y < 8 or y >= 30 { 1 } else { bare }
+  })
+
+  parts = [Part { region: 1 }, Part { region: 2 }]
+  readers = Readers { lettering: :braille }  // Two larger labels wouldn't fit on this grid.
+  expect make(Plan { paint, parts, readers }).warnings == [:cut_by_label(1)]
+}

@@ -33,3 +33,9 @@ test "the tour follows the key, and says what's left out" {
 
     """
 }
+
+test "directions are as a reader's hand moves on the sheet" {
+  ends = Point { x: 5, y: 5 }.sides()
+  expect ends.map(to => direction(Point { x: 5, y: 5 }, to))
+    == ["to the right", "down", "to the left", "up"]
+}
