@@ -1,6 +1,10 @@
 import test_tabs { BrowserTab, css }
+import ../drawing/read_back { ink_in_file, ink_of, ink_on_page }
 import ../rules/grid { block_at }
-import ./hands { open_with, picture_of }
+import ../rules/master
+import ../rules/picture { Picture }
+import ../samples/great_wave
+import ./hands { open_with, picture_of, sixteen_tiles }
 
 with test_tabs
 
@@ -64,4 +68,51 @@ test "a printout has the master at true size, and none of the controls" {
   tab.set_printing(true)
   millimeters = tab.bounding_box(css("[aria-label='The master']")).width / 96.0 * 25.4
   expect 263.9 < millimeters < 264.1 and not tab.is_visible("Master (SVG)")
+}
+
+fn export_of(scene: Picture) -> BrowserTab {
+  tab = open_with(scene)
+  tab.click("Export")
+  tab
+}
+
+test "the preview, the printout and the file all have exactly the master's ink" {
+  var scene = if each(true, false) { great_wave.paint() } else { sixteen_tiles() }
+  scene.readers.gap = 3
+  ink = ink_of(drawing.of_master(master.make(scene.plan()), scene.readers))
+  tab = export_of(scene)
+  expect ink_on_page(tab, "#preview") == ink
+  expect ink_on_page(tab, "[aria-label='The master']") == ink
+  expect tab.count(css("#preview [data-region]")) == scene.regions.size
+  tab.click("Master (SVG)")
+  expect tab.downloads().map(file => ink_in_file(file.text())) == [ink]
+}
+
+test "every page of a long key is shown and downloaded, with exactly its ink" {
+  scene = sixteen_tiles()
+  pages = key_pages.lay_out(scene, master.make(scene.plan())).map(ink_of)
+  expect pages.flat_map(page => page.prints).map(line => line.text)
+    == ["Key: Untitled"] + List.filled_by(16, i => "Tile {i + 1}")
+
+  tab = export_of(scene)
+  expect tab.count(css("[aria-label='The key']")) == 3
+  for i, page in pages {
+    expect ink_on_page(tab, ".leaf:nth-child({i + 2}) > svg") == page
+  }
+
+  tab.click("Key (SVG)")
+  expect tab.downloads().map(file => file.name)
+    == List.filled_by(3, i => "Untitled - key {i + 1} of 3.svg")
+  expect tab.downloads().map(file => ink_in_file(file.text())) == pages
+}
+
+test "a printout has every page of a long key, at true size and one below another" {
+  tab = export_of(sixteen_tiles())
+  tab.set_printing(true)
+  leaves = tab.bounding_boxes(css(".leaf > svg"))
+  expect leaves.size == 4
+  for i, leaf in leaves {
+    expect 263.9 < leaf.width / 96.0 * 25.4 < 264.1 and 191.9 < leaf.height / 96.0 * 25.4 < 192.1
+    if i > 0 { expect leaf.y >= leaves[i - 1].y + leaves[i - 1].height }
+  }
 }

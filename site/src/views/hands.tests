@@ -1,7 +1,7 @@
 // Steps that the page tests share.
 import json
 import test_tabs { BrowserTab, css, open_blank_tab }
-import ../rules/grid { Block, Point }
+import ../rules/grid { Block, Point, block_at }
 import ../rules/picture { Picture, Region }
 
 // A landscape picture with a rectangular region for each name. Their ids go up from 1.
@@ -19,6 +19,12 @@ pub fn picture_of(blocks: [(Str, Block)]) -> Picture {
   }
 
   made
+}
+
+// As many regions as there can be, which are named "Tile 1" to "Tile 16". Its key has three pages.
+pub fn sixteen_tiles() -> Picture {
+  names = List.filled_by(16, i => "Tile {i + 1}")
+  picture_of(List.filled_by(16, i => (names[i][..], block_at(i % 4 * 40, i / 4 * 28, 40, 28))))
 }
 
 pub fn open_with(saved: Picture) -> BrowserTab {
