@@ -1,6 +1,6 @@
 import test_tabs { BrowserTab, css, open_tab }
 import ../rules/grid { block_at }
-import ./hands { open_with, picture_of }
+import ./hands { open_with, picture_of, sixteen_tiles, troubled_picture, troubles }
 
 with test_tabs
 
@@ -64,4 +64,22 @@ test "Blend away clears the sample's spray" {
   expect problems(tab) == ["Parts of Foam are too thin to read."]
   tab.click("Blend away the thin parts of Foam")
   expect tab.is_visible(all_clear) and tab.attribute(css(".lost"), "d") == ""
+}
+
+test "several warnings are all listed and counted" {
+  tab = open_with(troubled_picture())
+  expect problems(tab) == troubles and not tab.is_visible(all_clear)
+  expect tab.texts(css("#warning-count")) == ["6 warnings"]
+  expect tab.texts(css("#checks .serious strong")) == troubles[..4]
+}
+
+test "the last of sixteen regions is in the key, and is named and marked if it disappears" {
+  var scene = sixteen_tiles()
+  tab = open_with(scene)
+  expect tab.texts(css("#key strong")) == List.filled_by(16, i => "{i + 1}")
+  expect tab.texts(css("#key span")) == List.filled_by(16, i => "Tile {i + 1}")
+  scene.paint_cells(scene.paint.points_of(16)[1..], 15)
+  other = open_with(scene)
+  expect problems(other) == ["Tile 16 disappears from the raised picture."]
+  expect other.attribute(css(".lost"), "d") == "M 1800 1260 L 1815 1260 L 1815 1275 L 1800 1275 Z"
 }

@@ -4,7 +4,7 @@ import ../rules/grid { block_at }
 import ../rules/master
 import ../rules/picture { Picture }
 import ../samples/great_wave
-import ./hands { open_with, picture_of, sixteen_tiles }
+import ./hands { open_with, picture_of, sixteen_tiles, troubled_picture, troubles }
 
 with test_tabs
 
@@ -115,4 +115,19 @@ test "a printout has every page of a long key, at true size and one below anothe
     expect 263.9 < leaf.width / 96.0 * 25.4 < 264.1 and 191.9 < leaf.height / 96.0 * 25.4 < 192.1
     if i > 0 { expect leaf.y >= leaves[i - 1].y + leaves[i - 1].height }
   }
+}
+
+test "several warnings are all repeated, with or without braille, and the tour passes them on" {
+  var scene = troubled_picture()
+  scene.readers.lettering = each(:both, :numerals)
+  tab = export_of(scene)
+  expect tab.texts(css("#open-warnings li")) == troubles
+  expect tab.texts(css("#tour p")).last()
+    == [
+      "Star is in the artwork, but is too small to raise.",
+      "Moon is in the artwork, but is too small to raise.",
+      "Sky and Sea may feel alike, so feel for the channel between them.",
+      "Sea and Sand may feel alike, so feel for the channel between them.",
+      "The finest details of Sea are left out.",
+    ].join(" ")
 }

@@ -1,8 +1,9 @@
 // Steps that the page tests share.
 import json
 import test_tabs { BrowserTab, css, open_blank_tab }
-import ../rules/grid { Block, Point, block_at }
+import ../rules/grid { Block, Point, RegionId, block_at }
 import ../rules/picture { Picture, Region }
+import ../rules/textures { Texture }
 
 // A landscape picture with a rectangular region for each name. Their ids go up from 1.
 pub fn picture_of(blocks: [(Str, Block)]) -> Picture {
@@ -26,6 +27,37 @@ pub fn sixteen_tiles() -> Picture {
   names = List.filled_by(16, i => "Tile {i + 1}")
   picture_of(List.filled_by(16, i => (names[i][..], block_at(i % 4 * 40, i / 4 * 28, 40, 28))))
 }
+
+pub fn pin(edit scene: Picture, id: RegionId, texture: Texture) {
+  scene.update_region(Region { ..(scene.region(id) else panic("no such region")), pinned: texture })
+}
+
+// This has several warnings at once, which are `troubles`.
+pub fn troubled_picture() -> Picture {
+  var scene = picture_of([
+    ("Sky", block_at(0, 0, 160, 40)),
+    ("Sea", block_at(0, 40, 160, 36)),
+    ("Sand", block_at(0, 76, 160, 36)),
+    ("Star", block_at(20, 10, 3, 3)),
+    ("Moon", block_at(40, 10, 3, 3)),
+    ("Gull", block_at(0, 0, 0, 0)),
+  ])
+  scene.paint_cells([Point { x: 140, y: 5 }], 2)
+  for (id, texture) in [(1, Texture.zigzags), (2, :waves), (3, :waves)] {
+    pin(edit scene, id, texture)
+  }
+
+  scene
+}
+
+pub const troubles: List<Text> = [
+  "Star disappears from the raised picture.",
+  "Moon disappears from the raised picture.",
+  "Sky touches Sea, and zigzags and wavy lines feel alike.",
+  "Sea touches Sand, and both are wavy lines.",
+  "Parts of Sea are too thin to read.",
+  "Gull has no paint.",
+]
 
 pub fn open_with(saved: Picture) -> BrowserTab {
   tab = open_blank_tab()

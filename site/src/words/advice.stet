@@ -35,6 +35,10 @@ pub table remedy(warning: Warning) -> Str {
 
 // Every warning about the master, and then each name that the key can't give in braille.
 pub fn before_export(picture: Picture, made: Master) -> List<Text> {
+  // No warning is left out.
+  claim result.size >= made.warnings.size
+  claim every i in 0..made.warnings.size { result[i] == problem(made.warnings[i], picture, made) }
+
   var problems = made.warnings.map(warning => problem(warning, picture, made))
   if not picture.readers.lettering.has_braille { return problems }
   for name in [picture.caption.heading()]
