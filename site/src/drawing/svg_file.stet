@@ -18,7 +18,7 @@ pub fn write(page: Drawing, title: Str) -> Text {
     <g fill="black" font-family="monospace" font-size="{drawing.print_size}">{page.prints.map(print_markup)}</g>
     </svg>
     """
-  file.text()
+  file.xml()
 }
 
 fn area_markup(area: Area) -> Html {
@@ -44,4 +44,9 @@ test "a name can't break the file" {
 
   file = write(page, "a & b")
   expect file.contains(">&lt;b&gt; &amp; c</text>") and file.contains("<title>a &amp; b</title>")
+}
+
+test "a control character that's pasted into a name, which XML forbids, isn't written" {
+  file = write(Drawing { bounds: grid.square(0, 0, 100) }, "Sea\u{b}Sky")
+  expect file.contains("<title>Sea\u{fffd}Sky</title>")
 }
