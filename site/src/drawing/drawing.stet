@@ -46,6 +46,20 @@ pub fn extent(cells: grid.Grid) -> Block {
 }
 
 pub fn of_master(made: Master, readers: Readers) -> Drawing {
+  // A region is drawn exactly when it's raised, and in the texture that the warnings are about.
+  claim every region: RegionId {
+    result.areas.any(area => area.id == region) == made.sheet.raised.has(region)
+  }
+
+  claim every area in result.areas { is_true_to(area, made) }
+
+  // Every label is drawn, with the number that it has in the key.
+  claim every i in 0..made.sheet.labels.size {
+    every stroke in label_ink(made.sheet.labels[i], i + 1, readers.lettering) {
+      result.strokes.has(stroke)
+    }
+  }
+
   raised = made.sheet.raised
   var page = Drawing {
     bounds: page_for(raised),
@@ -61,6 +75,14 @@ pub fn of_master(made: Master, readers: Readers) -> Drawing {
   }
 
   page
+}
+
+// The area has its region's outline, and is filled with that region's texture.
+spec fn is_true_to(area: Area, made: Master) -> Bool {
+  1 <= area.id <= grid.max_regions
+    and area.texture == made.texture(area.id)
+    and area.outline == outlines.smooth(made.sheet.raised, area.id)
+    and area.fill == patterns.cover(area.texture, bounds_of(made.sheet.raised.points_of(area.id)))
 }
 
 fn area_of(made: Master, region: RegionId) -> Area {

@@ -26,12 +26,17 @@ type Lines { braille: List<List<Sign>>, print: List<Text> }
 fn Lines.height(self) -> Int { @braille.size * braille_pitch + @print.size * print_pitch }
 
 pub fn lay_out(picture: Picture, made: Master) -> List<Drawing> {
+  // Over all the pages there's one swatch for each label, in order, with its region's texture.
+  claim are_swatches_for(result.flat_map(page => page.areas), made.sheet.labels.size, made)
+
   (inner, style) = (drawing.extent(picture.paint), picture.readers.lettering)
   blank = Drawing { bounds: drawing.page_for(picture.paint) }
   heading = set_lines("Key: {picture.caption.heading()}", inner.right, style)
   var pages = List<Drawing>(), page = blank, top = heading.height() + row_gap
   write(edit page, heading, 0, 0)
-  for entry in made.sheet.key() {
+  for at, entry in made.sheet.key() {
+    invariant are_swatches_for(pages.flat_map(it => it.areas) + page.areas, at, made)
+
     name = set_lines(picture.title_of(entry.region), inner.right - name_left, style)
     height = max(name.height(), swatch_height)
     if top + height > inner.bottom {
@@ -46,6 +51,14 @@ pub fn lay_out(picture: Picture, made: Master) -> List<Drawing> {
   }
 
   pages + [page]
+}
+
+// These are the swatches of the first `count` labels.
+spec fn are_swatches_for(swatches: [Area], count: Int, made: Master) -> Bool {
+  swatches.size == count and every i in 0..count {
+    region = made.sheet.labels[i].region
+    swatches[i].id == region and swatches[i].texture == made.texture(region)
+  }
 }
 
 fn set_lines(text: Str, width: Int, style: Lettering) -> Lines {
@@ -73,6 +86,8 @@ fn wrapped<T: Equal + Copy>(items: [T], space: T, room: Int) -> List<List<T>> {
 }
 
 fn write(edit page: Drawing, lines: Lines, left: Int, top: Int) {
+  claim page.areas == old page.areas
+
   for i, signs in lines.braille {
     page.strokes.push(lettering.draw_braille(signs, left, top + i * braille_pitch))
   }

@@ -78,6 +78,13 @@ pub fn Picture.new(format: Format, readers: Readers = Readers {}) -> Picture {
 }
 
 pub fn Picture.plan(self) -> Plan {
+  // The master is made from this paint and these settings, with every region and its pin.
+  claim result.paint == @paint and result.readers == @readers
+  claim result.parts.size == @regions.size
+  claim every i in 0..@regions.size {
+    result.parts[i].region == @regions[i].id and result.parts[i].pinned == @regions[i].pinned
+  }
+
   parts = @regions.map(region => Part { region: region.id, pinned: region.pinned })
   Plan { paint: @paint, parts, readers: @readers }
 }
