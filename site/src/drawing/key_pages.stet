@@ -1,5 +1,6 @@
 // Lays out the raised key, on pages that are the same size as the master. Lengths are in tenths of
 // a millimeter.
+import unicode
 import ../rules/braille { Sign }
 import ../rules/grid
 import ../rules/lettering { Lettering, sign_pitch }
@@ -17,7 +18,8 @@ const swatch_width = 280
 const swatch_height = 180
 const name_left = 690
 
-// A letter of print is at most this wide, in the fixed-width font that the key uses.
+// A letter of print is at most this wide, in the fixed-width font that the key uses. A Chinese
+// character or an emoji takes the room of two.
 const letter_width = 30
 
 // A name in print, and in braille if that's wanted and it can be spelled.
@@ -63,11 +65,15 @@ spec fn are_swatches_for(swatches: [Area], count: Int, made: Master) -> Bool {
 
 fn set_lines(text: Str, width: Int, style: Lettering) -> Lines {
   signs = if style.has_braille { braille.spell(text) else [] } else { [] }
-  var letters = List<Text>()
-  for char in text.chars { letters.push("{char}") }
+  var letters = List<Text>(), widest = letter_width
+  for char in text.chars {
+    letters.push("{char}")
+    widest = max(widest, unicode.char_width(char) * letter_width)
+  }
+
   Lines {
     braille: wrapped(signs, 0, width / sign_pitch),
-    print: wrapped(letters, " ", width / letter_width).map(line => line.join("")),
+    print: wrapped(letters, " ", width / widest).map(line => line.join("")),
   }
 }
 

@@ -1,3 +1,7 @@
+import unicode
+import ../rules/grid { Block, Point }
+import ../rules/lettering { Stroke }
+import ../rules/picture { Format, Region }
 import ../views/hands { picture_of }
 
 test "sixteen labels run on over several pages, and each is there once" {
@@ -32,4 +36,75 @@ test "the key's numbers follow the tour" {
   expect page.prints.map(line => line.text) == ["Key: Untitled", "Sea", "Sky"]
   expect page.areas.map(area => area.texture) == [:waves, :fine_dots]
   expect page.strokes == Lettering.numerals.draw(1, 0, 130) + Lettering.numerals.draw(2, 0, 370)
+}
+
+// Sixteen small squares, which have the same name as the picture.
+fn sixteen_named(name: Str, format: Format, style: Lettering) -> Picture {
+  var scene = Picture(format)
+  (scene.caption.title, scene.readers.lettering) = (name, style)
+  for i in 0..16 {
+    id = scene.add_region() else panic("too many regions")
+    scene.update_region(Region { id, name, color: 0 })
+    (left, top) = (i % 4 * 28 + 12, i / 4 * 28)
+    scene.paint_cells(List.filled_by(16, at => Point { x: left + at % 4, y: top + at / 4 }), id)
+  }
+
+  scene
+}
+
+// The page's fields take 60 characters, and an "&" is two signs in braille.
+test "each number is beside its swatch just once, and nothing overlaps or leaves its page" {
+  set_time_limit(120s)
+  (style, format) = (each(Lettering.all), each(Format.all))
+  scene = sixteen_named("", format, style)
+  made = master.make(scene.plan())
+  expect made.sheet.labels.size == 16
+  for name in ["Sky"[..], "a wide bay ".repeat(5), "&".repeat(60), "富".repeat(60)] {
+    pages = lay_out(sixteen_named(name, format, style), made)
+    var number = 0
+    for page in pages {
+      for area in page.areas {
+        number += 1
+        ink = style.draw(number, 0, box_of_swatch(area).top)
+        expect area.id == number and ink.all(stroke => page.strokes.count(it => it == stroke) == 1)
+      }
+
+      boxes = page.areas.map(box_of_swatch)
+        + page.strokes.map(box_of_stroke)
+        + page.prints.map(box_of_print)
+      for i, box in boxes {
+        expect box.left >= 0 and box.right <= scene.paint.width * 15
+        expect box.top >= 0 and box.bottom <= scene.paint.height * 15
+        expect not boxes[..i].any(other => other.overlaps(box))
+      }
+    }
+
+    expect number == 16
+  }
+}
+
+fn box_of_swatch(area: Area) -> Block {
+  (_, some(rest)) = area.outline.cut(' ') else panic("no top")
+  top = rest.cut('h').0.to_int() else panic("no top")
+  expect area.outline == "M340 {top}h280v180h-280Z"
+  swatch = grid.block_at(340, top, 280, 180)
+  expect area.fill == patterns.cover(area.texture, swatch)
+  swatch
+}
+
+// The stroke's numbers are all pairs of x and y.
+fn box_of_stroke(stroke: Stroke) -> Block {
+  numbers = stroke.path.words().list().filter_map(word => word.to_int())
+  var box = grid.square(numbers[0], numbers[1], 0)
+  for point in numbers.chunks(2) {
+    (box.left, box.right) = (min(box.left, point[0]), max(box.right, point[0]))
+    (box.top, box.bottom) = (min(box.top, point[1]), max(box.bottom, point[1]))
+  }
+
+  box.grown(stroke.width / 2)
+}
+
+// A fixed-width letter is 0.6 of the type's size, and a Chinese one is at most two of those.
+fn box_of_print(line: Print) -> Block {
+  grid.block_at(line.left, line.baseline - 40, unicode.display_width(line.text) * 29, 50)
 }
