@@ -11,6 +11,7 @@ pub data Inked { view_box: Text, marks: List<Mark> = [], prints: List<Print> = [
 const pen = [
   ("fill", "none"), ("stroke", "black"), ("stroke-linecap", "round"), ("stroke-linejoin", "round"),
 ]
+
 const typeface = [("fill", "black"), ("font-family", "monospace"), ("font-size", "48")]
 
 // What a drawing means. An area's texture and its 1 mm edge both stop at its outline.

@@ -16,21 +16,42 @@ type Search {
   contacts: Contacts,
   likeness: Likeness,
   chosen: List<Choice>,
-  best: List<Choice> = [],
+  best: List<Choice>,
   fewest_clashes: Int = Int.max_value(),
   tries: Int = 0,
 }
 
 pub fn assign(wishes: [Wish], contacts: Contacts, likeness: Likeness) -> List<Choice> {
+  // Every pin is among the choices, and the others are only for regions that have no pin.
+  claim every wish in wishes {
+    if wish.pinned is some(texture) { result.has(Choice { region: wish.region, texture }) }
+  }
+
+  claim every choice in result {
+    any wish in wishes {
+      wish.region == choice.region and (wish.pinned is none or wish.pinned == choice.texture)
+    }
+  }
+
   pinned = wishes.filter_map(wish => Choice { region: wish.region, texture: try wish.pinned })
-  var search = Search { contacts, likeness, chosen: pinned }
+  var search = Search { contacts, likeness, chosen: pinned, best: pinned }
 
   // Going by id means that reordering the tour doesn't change the textures.
   search.extend(wishes.filter(wish => wish.pinned is none).sorted_by(wish => wish.region), 0)
   search.best
 }
 
+// `longer` has all the choices in `chosen`, and any others are for regions that are `waiting`.
+spec fn builds_on(longer: [Choice], chosen: [Choice], waiting: [Wish]) -> Bool {
+  (every choice in chosen { longer.has(choice) }) and every choice in longer {
+    chosen.has(choice) or any wish in waiting { wish.region == choice.region }
+  }
+}
+
 fn Search.extend(edit self, waiting: [Wish], clashes: Int) {
+  claim @chosen == old @chosen
+  claim @best == old @best or builds_on(@best, @chosen, waiting)
+
   // A region that's running out of textures goes first, which finds dead ends early.
   wish = waiting.min_by(it => min(@count_options(it.region), 3)) else {
     @best = @chosen

@@ -18,6 +18,9 @@ pub data Part { region: RegionId, pinned: Texture? = none }
 
 // All that a master depends on. The parts are in the order of the tour.
 pub data Plan { paint: Grid, parts: List<Part>, readers: Readers = Readers {} }
+  where every later in 0..parts.size {
+    every earlier in 0..later { parts[earlier].region != parts[later].region }
+  }
 
 pub type Master {
   pub readonly sheet: Sheet,
@@ -37,6 +40,11 @@ pub fn make(plan: Plan) -> Master {
       are_touching = contacts.are_touching(plan.paint, a, b, plan.readers.gap)
       result.warnings.has(:alike(a, b)) == (a < b and are_touching and are_alike)
     }
+  }
+
+  // A pinned texture is kept, even if that costs a warning.
+  claim every part in plan.parts {
+    if part.pinned is some(texture) { result.texture(part.region) == texture }
   }
 
   // There's a warning exactly when a region is painted and nothing of it is raised.
@@ -77,6 +85,9 @@ pub fn readable_shapes(paint: Grid, readers: Readers) -> Grid {
 // The result is indexed by a region's id. The ids that aren't in use are given a filler.
 fn choose_textures(plan: Plan, touching: Contacts) -> List<Texture> {
   claim result.size == max_regions + 1
+  claim every part in plan.parts {
+    if part.pinned is some(texture) { result[part.region] == texture }
+  }
 
   wishes = plan.parts.map(part => {
     is_small = 0 < plan.paint.count(part.region) < small_area
@@ -84,7 +95,14 @@ fn choose_textures(plan: Plan, touching: Contacts) -> List<Texture> {
   })
 
   var chosen = List.filled(max_regions + 1, Texture.solid)
-  for choice in assignment.assign(wishes, touching, plan.readers.likeness) {
+  choices = assignment.assign(wishes, touching, plan.readers.likeness)
+  for at, choice in choices {
+    invariant every part in plan.parts {
+      if part.pinned is some(texture) and any i in 0..at { choices[i].region == part.region } {
+        chosen[part.region] == texture
+      }
+    }
+
     chosen[choice.region] = choice.texture
   }
 
