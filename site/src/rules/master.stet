@@ -59,6 +59,12 @@ pub fn make(plan: Plan) -> Master {
     if result.sheet.raised.has(region) { is_labeled or result.warnings.has(:unlabeled(region)) }
   }
 
+  // However the later labels are placed, each one's region is still raised, and a finger can get
+  // there from the label.
+  claim every label in result.sheet.labels {
+    result.sheet.raised.has(label.region) and sheet.finds_its_region(label, result.sheet.raised)
+  }
+
   // A reader never meets a channel or a shape that's too narrow, or a texture that's out of place.
   claim gaps.has_gaps(result.sheet.raised, plan.readers.gap)
   claim thin.has_nothing_thin(result.sheet.raised, plan.readers.feature)

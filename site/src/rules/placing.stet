@@ -27,6 +27,7 @@ const directions = [(1, 0), (-1, 0), (0, 1), (0, -1)]
 
 // What one label needs, in cells.
 data Needs { width: Int, height: Int, margin: Int, feature: Feature }
+  where width > 0 and height > 0 and margin > 0
 
 fn Needs.new(number: Int, readers: Readers) -> Needs {
   margin = max(readers.gap, least_margin)
@@ -42,25 +43,92 @@ fn Needs.new(number: Int, readers: Readers) -> Needs {
 // alone.
 data Placement { label: Label, anchor: Block }
 
+// The label finds its region in its anchor, where the texture is wide enough to survive trimming.
+spec fn is_anchored(label: Label, anchor: Block, cells: Grid, feature: Feature) -> Bool {
+  lead = label.lead
+    else return sheet.is_ringed(label, cells, feature)
+      and anchor.left == label.plate.left - feature
+      and anchor.top == label.plate.top - feature
+      and anchor.right == label.plate.right + feature
+      and anchor.bottom == label.plate.bottom + feature
+
+  (dx, dy) = (sheet.sign(lead.to.x - lead.from.x), sheet.sign(lead.to.y - lead.from.y))
+  sheet.finds_its_region(label, cells)
+    and anchor.has(lead.to.x + dx, lead.to.y + dy)
+    and anchor.right == anchor.left + feature
+    and anchor.bottom == anchor.top + feature
+    and every y in anchor.top..anchor.bottom {
+      every x in anchor.left..anchor.right {
+        cells.at(x, y) == label.region and not sheet.occupies(label, x, y)
+      }
+    }
+}
+
+proof fn survives_trimming(
+  label: Label,
+  anchor: Block,
+  before: Grid,
+  after: Grid,
+  feature: Feature,
+) {
+  require is_anchored(label, anchor, before, feature)
+    and thin.keeps_fingertips(before, after, feature)
+  claim sheet.finds_its_region(label, after)
+
+  plate = label.plate
+  if label.lead is none {
+    prove every y in plate.top - 1..plate.bottom + 1 {
+      every x in plate.left - 1..plate.right + 1 {
+        plate.has(x, y) or thin.is_readable(before, x, y, feature)
+      }
+    } by {
+      left = if x < plate.left { anchor.left } else { x }
+      top = if y < plate.top { anchor.top } else { y }
+      prove plate.has(x, y) or thin.fingertip_fits(before, left, top, feature)
+    }
+  } else {
+    prove thin.fingertip_fits(before, anchor.left, anchor.top, feature)
+  }
+}
+
 // Labels each region in turn, and passes over any for which no place is found.
 pub fn label_all(shapes: Grid, regions: [RegionId], readers: Readers) -> Sheet {
   claim grid.is_part_of(result.raised, shapes)
   claim thin.has_nothing_thin(result.raised, readers.feature)
+  claim every label in result.labels { sheet.finds_its_region(label, result.raised) }
 
   var labeled = Sheet(shapes), anchors = List<Block>()
   for region in regions {
+    invariant anchors.size == labeled.labels.size
+    invariant every i in 0..anchors.size {
+      is_anchored(labeled.labels[i], anchors[i], labeled.raised, readers.feature)
+    }
+
     needs = Needs(labeled.labels.size + 1, readers)
     placement = find(labeled, region, needs, anchors) else continue
     labeled.add(placement.label)
     anchors.push(placement.anchor)
   }
 
+  spec untrimmed = labeled.raised
   labeled.trim(readers.feature)
+  prove every i in 0..anchors.size {
+    sheet.finds_its_region(labeled.labels[i], labeled.raised)
+  } by {
+    survives_trimming(labeled.labels[i], anchors[i], untrimmed, labeled.raised, readers.feature)
+  }
+
   labeled
 }
 
 // Returns none if the region has nothing raised, or there's no room in it or near it.
 fn find(on: Sheet, region: RegionId, needs: Needs, anchors: [Block]) -> Placement? {
+  claim if result is some(found) {
+    on.has_room_for(found.label)
+      and not anchors.any(anchor => found.label.overlaps(anchor))
+      and is_anchored(found.label, found.anchor, on.raised, needs.feature)
+  }
+
   points = on.raised.points_of(region)
   if points.is_empty() { return none }
   search = Search { sheet: on, region, points, center: grid.center_of(points), needs, anchors }
@@ -81,18 +149,42 @@ fn Search.is_free(self, label: Label) -> Bool {
   @sheet.has_room_for(label) and not @anchors.any(anchor => label.overlaps(anchor))
 }
 
+spec fn Search.can_use(self, placement: Placement) -> Bool {
+  placement.label.region == @region
+    and @is_free(placement.label)
+    and is_anchored(placement.label, placement.anchor, @sheet.raised, @needs.feature)
+}
+
 // The roomiest place that has a readable rim of the region's own texture all round it.
 fn Search.inside(self) -> Placement? {
+  claim if result is some(found) { @can_use(found) }
+
   own = Tally(@sheet.raised, (x, y) => if @sheet.raised.at(x, y) == @region { 1 } else { 0 })
   var options = List<(Int, Label)>()
   for point in @points {
+    invariant every option in options {
+      option.1.lead is none
+        and option.1.region == @region
+        and @is_free(option.1)
+        and sheet.is_ringed(option.1, @sheet.raised, @needs.feature)
+    }
+
     label = Label {
       region: @region,
       plate: block_at(point.x, point.y, @needs.width, @needs.height),
     }
 
     rim = rim_round(label.plate, own, @needs.feature + ample_rim)
-    if rim >= @needs.feature and @is_free(label) { options.push((rim, label)) }
+    if rim >= @needs.feature and @is_free(label) {
+      spec (left, top, right, bottom) = (
+        label.plate.left - rim,
+        label.plate.top - rim,
+        label.plate.right + rim,
+        label.plate.bottom + rim,
+      )
+      proof tally.full_block(own, left, top, right, bottom)
+      options.push((rim, label))
+    }
   }
 
   (_, label) = try options.min_by(((rim, it)) => (-rim, it.plate.center().steps_to(@center)))
@@ -101,6 +193,8 @@ fn Search.inside(self) -> Placement? {
 
 // How far a plate can grow and still be all on the cells that `own` counts, up to `most`.
 fn rim_round(plate: Block, own: Tally, most: Int) -> Int {
+  claim result == 0 or own.within(plate.grown(result)) == plate.grown(result).area()
+
   var rim = 0
   while rim < most and own.within(plate.grown(rim + 1)) == plate.grown(rim + 1).area() { rim += 1 }
   rim
@@ -108,6 +202,8 @@ fn rim_round(plate: Block, own: Tally, most: Int) -> Int {
 
 // The place at the end of a straight lead that costs the picture least.
 fn Search.beside(self) -> Placement? {
+  claim if result is some(found) { @can_use(found) }
+
   (shares, outlines) = (@share_tally(), @outline_tally())
   var best: Placement? = none, least_cost = Int.max_value()
   for edge in @points {

@@ -14,6 +14,34 @@ pub spec fn occupies(label: Label, x: Int, y: Int) -> Bool {
   label.plate.has(x, y) or (label.lead is some(lead) and lead.lane.has(x, y))
 }
 
+// A finger can get from the label to its region. Either that's all round the plate, or a straight
+// lead runs along its lane, from the edge of the plate to the edge of the region.
+pub spec fn finds_its_region(label: Label, raised: Grid) -> Bool {
+  lead = label.lead else return is_ringed(label, raised, 1)
+  (dx, dy) = (sign(lead.to.x - lead.from.x), sign(lead.to.y - lead.from.y))
+  (dx == 0) != (dy == 0)
+    and lead.lane.has(lead.from.x, lead.from.y)
+    and lead.lane.has(lead.to.x, lead.to.y)
+    and label.plate.has(lead.from.x - dx, lead.from.y - dy)
+    and raised.at(lead.to.x + dx, lead.to.y + dy) == label.region
+}
+
+// The label's region is all round its plate, for `rim` cells.
+pub spec fn is_ringed(label: Label, raised: Grid, rim: Int) -> Bool {
+  plate = label.plate
+  plate.left < plate.right
+    and plate.top < plate.bottom
+    and every y in plate.top - rim..plate.bottom + rim {
+      every x in plate.left - rim..plate.right + rim {
+        plate.has(x, y) or raised.at(x, y) == label.region
+      }
+    }
+}
+
+pub spec fn sign(n: Int) -> Int {
+  if n < 0 { -1 } else if n > 0 { 1 } else { 0 }
+}
+
 pub fn Label.overlaps(self, block: Block) -> Bool {
   @plate.overlaps(block) or (@lead is some(lead) and lead.lane.overlaps(block))
 }
@@ -58,6 +86,11 @@ pub fn Sheet.has_room_for(self, label: Label) -> Bool {
 pub fn Sheet.add(edit self, label: Label) {
   claim @labels == if (old self).has_room_for(label) { old @labels + [label] } else { old @labels }
   claim grid.is_part_of(@raised, old @raised)
+  claim every y: Int {
+    every x: Int {
+      occupies(label, x, y) or @raised.at(x, y) == (old @raised).at(x, y)
+    }
+  }
 
   if not @has_room_for(label) { return }
   @raised = cleared(@raised, label)
@@ -75,6 +108,7 @@ pub fn Sheet.trim(edit self, feature: Feature) {
   claim @labels == old @labels
   claim grid.is_part_of(@raised, old @raised)
   claim thin.has_nothing_thin(@raised, feature)
+  claim thin.keeps_fingertips(old @raised, @raised, feature)
 
   @raised = thin.trim(@raised, feature)
 }

@@ -11,7 +11,7 @@ pub spec fn is_readable(cells: Grid, x: Int, y: Int, feature: Feature) -> Bool {
   }
 }
 
-spec fn fingertip_fits(cells: Grid, left: Int, top: Int, feature: Feature) -> Bool {
+pub spec fn fingertip_fits(cells: Grid, left: Int, top: Int, feature: Feature) -> Bool {
   every y in top..top + feature {
     every x in left..left + feature { cells.at(x, y) == cells.at(left, top) }
   }
@@ -20,6 +20,15 @@ spec fn fingertip_fits(cells: Grid, left: Int, top: Int, feature: Feature) -> Bo
 pub spec fn has_nothing_thin(cells: Grid, feature: Feature) -> Bool {
   every y in 0..cells.height {
     every x in 0..cells.width { cells.at(x, y) == bare or is_readable(cells, x, y, feature) }
+  }
+}
+
+// Wherever a fingertip could rest on one region, all of it still feels that region.
+pub spec fn keeps_fingertips(before: Grid, after: Grid, feature: Feature) -> Bool {
+  every y in 0..before.height {
+    every x in 0..before.width {
+      if is_readable(before, x, y, feature) { after.at(x, y) == before.at(x, y) }
+    }
   }
 }
 
@@ -33,6 +42,7 @@ pub fn trim(cells: Grid, feature: Feature) -> Grid {
   }
 
   claim has_nothing_thin(result, feature)
+  claim keeps_fingertips(cells, result, feature)
 
   corners = fingertip_corners(cells, feature)
   trimmed = Grid.filled_by(cells.width, cells.height, (x, y) => {
