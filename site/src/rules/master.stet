@@ -70,6 +70,19 @@ pub fn make(plan: Plan) -> Master {
   claim thin.has_nothing_thin(result.sheet.raised, plan.readers.feature)
   claim grid.is_part_of(result.sheet.raised, plan.paint)
 
+  // Paint that isn't marked as lost is near a readable part of its region. A region that's marked
+  // has a warning that it's thin, unless it has the one that it's gone.
+  claim losses.has_far_losses(
+    result.lost,
+    plan.paint,
+    readable_shapes(plan.paint, plan.readers),
+    plan.readers.gap + plan.readers.feature,
+  )
+  claim every part in plan.parts {
+    is_thin = result.lost.has(part.region) and result.sheet.raised.has(part.region)
+    result.warnings.has(:thin(part.region)) == is_thin
+  }
+
   shapes = readable_shapes(plan.paint, plan.readers)
   labeled = placing.label_all(shapes, plan.parts.map(part => part.region), plan.readers)
   touching = contacts.find(plan.paint, plan.readers.gap)
@@ -185,10 +198,19 @@ fn clash(
 
 fn detail_warnings(plan: Plan, shapes: Grid, raised: Grid, lost: Grid) -> List<Warning> {
   claim every warning in result { not warning.is_serious() }
+  claim every region: RegionId {
+    is_listed = plan.parts.any(part => part.region == region)
+    result.has(:thin(region)) == (is_listed and lost.has(region) and raised.has(region))
+  }
 
   broken = losses.broken_regions(shapes, raised)
   var found = List<Warning>()
-  for part in plan.parts {
+  for at, part in plan.parts {
+    invariant every id: RegionId {
+      is_done = any i in 0..at { plan.parts[i].region == id }
+      found.has(:thin(id)) == (is_done and lost.has(id) and raised.has(id))
+    }
+
     region = part.region
     if not plan.paint.has(region) { found.push(:unpainted(region)) }
     if not raised.has(region) { continue }

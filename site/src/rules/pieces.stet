@@ -10,6 +10,10 @@ pub fn piece_at(cells: Grid, start: Point) -> List<Point> {
 
 // Every piece of every region. None of them is empty.
 pub fn all(cells: Grid) -> List<List<Point>> {
+  claim every piece in result {
+    every point in piece { cells.at(point.x, point.y) != bare }
+  }
+
   var seen = List.filled(cells.height, List.filled(cells.width, false))
   var found = List<List<Point>>()
   for y, row in cells.rows {
@@ -22,6 +26,8 @@ pub fn all(cells: Grid) -> List<List<Point>> {
 }
 
 fn flood(cells: Grid, start: Point, edit seen: List<List<Bool>>) -> List<Point> {
+  claim every point in result { cells.at(point.x, point.y) == cells.at(start.x, start.y) }
+
   cell = cells.at(start.x, start.y)
   var piece: List<Point> = [start], next = 0
   seen[start.y][start.x] = true
