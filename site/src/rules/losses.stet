@@ -2,6 +2,8 @@
 // Every shape gives up a little of its edge and the tips of its corners, which isn't counted.
 import ./grid { Grid, Point, RegionId, bare }
 import ./pieces
+import ./readers { Readers }
+import ./strips
 
 // How a painted cell is joined to the nearest raised piece of its region, which it meets at `end`.
 type Link { piece: Int, steps: Int, toward: Point, end: Point }
@@ -47,9 +49,30 @@ spec fn keeps_marks(after: [List<Bool>], before: [List<Bool>]) -> Bool {
   }
 }
 
-// The painted cells of details that were too thin to raise. Those are specks with nothing raised,
-// tails that go on for more than `reach` cells, and necks that joined two pieces.
-pub fn lost_details(paint: Grid, raised: Grid, reach: Int) -> Grid {
+// The painted cells of details that were too thin to raise.
+pub fn find(paint: Grid, raised: Grid, readers: Readers) -> Grid {
+  proved require grid.is_part_of(raised, paint)
+  claim has_far_losses(result, paint, raised, readers.allowance())
+
+  (details, stubs) =
+    (lost_details(paint, raised, readers.allowance()), lost_stubs(paint, raised, readers))
+  Grid.filled_by(paint.width, paint.height, (x, y) => {
+    if details.at(x, y) == bare and stubs.at(x, y) == bare { bare } else { paint.at(x, y) }
+  })
+}
+
+// A stub may be as short as the tip of a corner, but a reader could have felt it if it were wider.
+// It has to be longer than a region's share of a channel, which any blunt end gives up.
+fn lost_stubs(paint: Grid, raised: Grid, readers: Readers) -> Grid {
+  strips.find(paint, max(readers.feature, readers.gap.ceil_div(2) + 1), run => {
+    is_narrow = run.size() < readers.feature + readers.gap
+    if is_narrow and raised.is_filled(run.block(), bare) { run.read(paint, run.from) } else { bare }
+  })
+}
+
+// Specks with nothing raised, tails that go on for more than `reach` cells, and necks that joined
+// two pieces.
+fn lost_details(paint: Grid, raised: Grid, reach: Int) -> Grid {
   proved require grid.is_part_of(raised, paint)
   claim has_far_losses(result, paint, raised, reach)
 

@@ -87,7 +87,7 @@ pub fn make(plan: Plan) -> Master {
   labeled = placing.label_all(shapes, plan.parts.map(part => part.region), plan.readers)
   touching = contacts.find(plan.paint, plan.readers.gap)
   chosen = choose_textures(plan, touching)
-  lost = losses.lost_details(plan.paint, shapes, plan.readers.allowance())
+  lost = losses.find(plan.paint, shapes, plan.readers)
   found = missing_warnings(plan.paint, labeled)
     + alike_warnings(touching, chosen, plan.readers.likeness)
     + detail_warnings(plan, shapes, labeled.raised, lost)

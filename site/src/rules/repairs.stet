@@ -27,7 +27,7 @@ pub fn blend_away(edit picture: Picture, region: RegionId) {
 
 fn lost_points(picture: Picture, region: RegionId) -> List<Point> {
   shapes = master.readable_shapes(picture.paint, picture.readers)
-  losses.lost_details(picture.paint, shapes, picture.readers.allowance()).points_of(region)
+  losses.find(picture.paint, shapes, picture.readers).points_of(region)
 }
 
 fn surroundings(point: Point) -> List<Point> {

@@ -1,5 +1,6 @@
 import test_tabs { BrowserTab, css, open_tab }
 import ../rules/grid { block_at }
+import ../rules/readers { Readers }
 import ./hands { open_with, picture_of, sixteen_tiles, troubled_picture, troubles }
 
 with test_tabs
@@ -82,4 +83,20 @@ test "the last of sixteen regions is in the key, and is named and marked if it d
   other = open_with(scene)
   expect problems(other) == ["Tile 16 disappears from the raised picture."]
   expect other.attribute(css(".lost"), "d") == "M 1800 1260 L 1815 1260 L 1815 1275 L 1800 1275 Z"
+}
+
+test "a stub that's too thin is red and has a warning, until it's thickened or blended away" {
+  (readers, length) = each((Readers {}, 4), (Readers { feature: 8, gap: 6 }, 11))
+  var scene = picture_of([("Sky", block_at(0, 0, 160, 112)), ("Jug", block_at(20, 20, 60, 60))])
+  scene.paint_cells(List.filled_by(4 * length, i => grid.Point { x: 80 + i / 4, y: 40 + i % 4 }), 2)
+  scene.readers = readers
+  tab = open_with(scene)
+  expect problems(tab) == ["Parts of Jug are too thin to read."]
+  tip = 1200 + length * 15
+  expect tab.attribute(css(".lost"), "d") == "M 1200 600 L {tip} 600 L {tip} 660 L 1200 660 Z"
+  for repair in ["Thicken Jug", "Blend away the thin parts of Jug"] {
+    tab.click(repair)
+    expect tab.is_visible(all_clear)
+    tab.click("Undo")
+  }
 }
