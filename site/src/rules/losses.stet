@@ -146,6 +146,16 @@ fn mark_way_back(links: [List<Link?>], start: Point, edit is_lost: List<List<Boo
   }
 }
 
+// Bare strips within one region that are narrower than the readers' gap, so that the two sides feel
+// like one. Each cell holds the region that it's in.
+pub fn slits(raised: Grid, readers: Readers) -> Grid {
+  strips.find(raised, readers.feature, run => {
+    (before, after) = (run.read(raised, run.from - 1), run.read(raised, run.to))
+    is_narrow = run.size() < readers.gap and run.read(raised, run.from) == bare
+    if is_narrow and before == after { before } else { bare }
+  })
+}
+
 // The regions that have a piece in `before` which is gone from `after`, or is in several parts
 // there.
 pub fn broken_regions(before: Grid, after: Grid) -> List<RegionId> {

@@ -93,3 +93,33 @@ test "nothing that's marked is raised" (patches: List<Patch>, readers: Readers) 
     expect lost.points_of(region).all(point => raised.at(point.x, point.y) == bare)
   }
 }
+
+type SlitWidth = Int where 1 <= it <= 7
+
+test "a slit as long as the smallest feature is marked exactly when it's narrower than the gap" (
+  feature: Feature,
+  gap: Gap,
+  width: SlitWidth,
+  is_upright: Bool,
+) {
+  (across, down) = if is_upright { (width, feature) } else { (feature, width) }
+  slit = Patch { left: 10, top: 10, width: across, height: down, cell: bare }
+  marked = slits(patchwork([ground, slit]), Readers { feature, gap })
+  if width < gap {
+    expect marked == patchwork([Patch { ..slit, cell: 2 }])
+  } else if feature >= gap {  // Otherwise this hole is a slit the other way.
+    expect not marked.has(2)
+  }
+}
+
+test "a slanting slit is marked, but not a notch, a margin or a channel between two regions" {
+  readers = Readers { gap: 6 }
+  expect rows_of(slits(sketch(["1.111", "11.11", "111.1"]), readers)) == [".1...", "..1..", "...1."]
+  for rows in [
+    ["1.....1", "11...11", "111.111"],
+    [".111.", ".111.", ".111."],
+    ["11.22", "11.22", "11.22"],
+  ] {
+    expect slits(sketch(rows), readers).rows.all(row => row.all(cell => cell == bare))
+  }
+}

@@ -26,6 +26,7 @@ pub type Master {
   pub readonly sheet: Sheet,
   pub readonly contacts: Contacts,
   pub readonly lost: Grid,
+  pub readonly slits: Grid,
   pub readonly warnings: List<Warning>,
   textures: List<Texture>,
 }
@@ -65,7 +66,7 @@ pub fn make(plan: Plan) -> Master {
     result.sheet.raised.has(label.region) and sheet.finds_its_region(label, result.sheet.raised)
   }
 
-  // A reader never meets a channel or a shape that's too narrow, or a texture that's out of place.
+  // Different regions are a gap apart, no shape is too narrow, and no texture is out of place.
   claim gaps.has_gaps(result.sheet.raised, plan.readers.gap)
   claim thin.has_nothing_thin(result.sheet.raised, plan.readers.feature)
   claim grid.is_part_of(result.sheet.raised, plan.paint)
@@ -83,15 +84,23 @@ pub fn make(plan: Plan) -> Master {
     result.warnings.has(:thin(part.region)) == is_thin
   }
 
+  // A slit within one region isn't widened, but each one that's found has a warning.
+  claim result.slits == losses.slits(result.sheet.raised, plan.readers)
+  claim every part in plan.parts {
+    is_slit = result.slits.has(part.region) and result.sheet.raised.has(part.region)
+    result.warnings.has(:slit(part.region)) == is_slit
+  }
+
   shapes = readable_shapes(plan.paint, plan.readers)
   labeled = placing.label_all(shapes, plan.parts.map(part => part.region), plan.readers)
   touching = contacts.find(plan.paint, plan.readers.gap)
   chosen = choose_textures(plan, touching)
   lost = losses.find(plan.paint, shapes, plan.readers)
+  slits = losses.slits(labeled.raised, plan.readers)
   found = missing_warnings(plan.paint, labeled)
     + alike_warnings(touching, chosen, plan.readers.likeness)
-    + detail_warnings(plan, shapes, labeled.raised, lost)
-  Master { sheet: labeled, contacts: touching, lost, warnings: found, textures: chosen }
+    + detail_warnings(plan, shapes, labeled.raised, lost, slits)
+  Master { sheet: labeled, contacts: touching, lost, slits, warnings: found, textures: chosen }
 }
 
 // What's left of the paint once the gaps are open and the thin parts are smoothed away.
@@ -196,25 +205,34 @@ fn clash(
   a < b and touching.touch(a, b) and likeness.are_alike(chosen[a], chosen[b])
 }
 
-fn detail_warnings(plan: Plan, shapes: Grid, raised: Grid, lost: Grid) -> List<Warning> {
+fn detail_warnings(
+  plan: Plan,
+  shapes: Grid,
+  raised: Grid,
+  lost: Grid,
+  slits: Grid,
+) -> List<Warning> {
   claim every warning in result { not warning.is_serious() }
   claim every region: RegionId {
-    is_listed = plan.parts.any(part => part.region == region)
-    result.has(:thin(region)) == (is_listed and lost.has(region) and raised.has(region))
+    is_shown = plan.parts.any(part => part.region == region) and raised.has(region)
+    result.has(:thin(region)) == (is_shown and lost.has(region))
+      and result.has(:slit(region)) == (is_shown and slits.has(region))
   }
 
   broken = losses.broken_regions(shapes, raised)
   var found = List<Warning>()
   for at, part in plan.parts {
     invariant every id: RegionId {
-      is_done = any i in 0..at { plan.parts[i].region == id }
-      found.has(:thin(id)) == (is_done and lost.has(id) and raised.has(id))
+      is_shown = raised.has(id) and any i in 0..at { plan.parts[i].region == id }
+      found.has(:thin(id)) == (is_shown and lost.has(id))
+        and found.has(:slit(id)) == (is_shown and slits.has(id))
     }
 
     region = part.region
     if not plan.paint.has(region) { found.push(:unpainted(region)) }
     if not raised.has(region) { continue }
     if lost.has(region) { found.push(:thin(region)) }
+    if slits.has(region) { found.push(:slit(region)) }
     if broken.has(region) { found.push(:cut_by_label(region)) }
   }
 

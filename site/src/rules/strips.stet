@@ -42,17 +42,15 @@ pub fn find(cells: Grid, length: Int, region_of: fn(Run) -> Cell) -> Grid {
 }
 
 fn runs_along(cells: Grid, line: Int, is_upright: Bool) -> List<Run> {
-  var runs = List<Run>(), run = Run { line, from: 0, to: 0, is_upright }
-  for at in 0..if is_upright { cells.height } else { cells.width } {
-    if run.read(cells, at) != run.read(cells, run.from) {
-      runs.push(run)
-      run.from = at
-    }
-
-    run.to = at + 1
+  along = if is_upright { cells.rows.map(row => row[line]) } else { cells.rows[line] }
+  var runs = List<Run>(), from = 0
+  for to in 1..=along.size {
+    if to < along.size and along[to] == along[from] { continue }
+    runs.push(Run { line, from, to, is_upright })
+    from = to
   }
 
-  runs + [run]
+  runs
 }
 
 // The last `length` runs of the strip that `run` carries on, which it may touch at only a corner.

@@ -100,3 +100,19 @@ test "a stub that's too thin is red and has a warning, until it's thickened or b
     tab.click("Undo")
   }
 }
+
+test "a slit through one region is red and has a warning, once the gap is wider than it" {
+  var scene = picture_of([("Hand", block_at(20, 20, 100, 40))])
+  scene.paint_cells(List.filled_by(40, i => grid.Point { x: 70, y: 20 + i }), grid.bare)
+  scene.readers.gap = 1
+  tab = open_with(scene)
+  expect tab.is_visible(all_clear)
+  tab.click("Readers")
+  tab.type("Smallest gap", "4")
+  expect problems(tab) == ["A slit in Hand is too narrow to feel."]
+  expect tab.attribute(css(".lost"), "d") == "M 1050 300 L 1065 300 L 1065 900 L 1050 900 Z"
+  tab.click("Export")
+  expect tab.texts(css("#open-warnings li")) == problems(tab)
+  expect tab.texts(css("#tour p")).last()
+    == "Parts of Hand are so close that they may feel like one."
+}

@@ -13,8 +13,7 @@ const scale = F64(cell_length)
 live paint = studio.current.paint
 live bounds = drawing.page_for(@paint)
 
-live lost_outline =
-  List.filled_by(grid.max_regions, i => outlines.stepped(studio.made.lost, i + 1)).join("")
+live lost_outline = outline_of_all(studio.made.lost) + outline_of_all(studio.made.slits)
 
 var cursor: Spot? = none
 
@@ -42,6 +41,10 @@ pub view Easel() {
     if painting.gesture is some(gesture) { <WetPaint gesture={gesture}/> }
     if @cursor is some(cursor) { <Cursor spot={cursor}/> }
   </svg>
+}
+
+fn outline_of_all(cells: grid.Grid) -> Text {
+  List.filled_by(grid.max_regions, i => outlines.stepped(cells, i + 1)).join("")
 }
 
 fn spot_of(event: PointerEvent) -> Spot {
