@@ -1,4 +1,5 @@
 import ../rules/brushes { Spot }
+import ../rules/pieces
 import ../rules/sketches { Patch, patchwork, sketch }
 import ../rules/thin
 
@@ -18,16 +19,62 @@ test "a smooth outline never strays out of its region's cells" (
   patches: List<Patch>,
   strokes: List<Patch>,
 ) {
+  cells = shapes_of(patches, strokes)
+  for region in 1..=5 {
+    for spot in spots_along(smooth(cells, region)) { expect is_on(cells, region, spot) }
+  }
+}
+
+// A texture shows wherever its outline winds round. So a hole that was left out, or that ran the
+// wrong way, would put texture on a label.
+test "a smooth outline goes round all of its region but the edge, and round nothing else" (
+  patches: List<Patch>,
+  strokes: List<Patch>,
+) {
+  cells = shapes_of(patches, strokes)
+  var enclosed = Set<Point>()
+  for region in 1..=5 {
+    spots = smooth(cells, region).split('Z').list().map(loop_path => spots_along("{loop_path} Z"))
+    for y in 0..cells.height {
+      crossings = crossings_at(spots, F64(y * 15) + 7.5)
+      for x in 0..cells.width {
+        winding = crossings.sum(((at, way)) => if at < F64(x * 15) + 7.5 { way } else { 0 })
+        if cells.at(x, y) != region { expect winding == 0 }
+        if cells.is_filled(grid.square(x - 1, y - 1, 3), region) { expect winding == 1 }
+        if winding == 1 { enclosed.add(Point { x, y }) }
+      }
+    }
+  }
+
+  // Smoothing shaves a small piece, but never away.
+  for piece in pieces.all(cells) { expect piece.any(point => enclosed.has(point)) }
+}
+
+// Where loops cross a level line, and whether each is going up (1) or down (-1) there.
+fn crossings_at(loops: [List<Spot>], y: F64) -> List<(F64, Int)> {
+  var found = List<(F64, Int)>()
+  for spots in loops {
+    for i, from in spots {
+      to = spots[(i + 1) % spots.size]
+      if (from.y <= y) == (to.y <= y) { continue }
+      found.push(
+        (mix(from, to, (y - from.y) / (to.y - from.y)).x, if to.y < from.y { 1 } else { -1 })
+      )
+    }
+  }
+
+  found
+}
+
+// Rectangles, and then slanting strokes of a round brush.
+fn shapes_of(patches: [Patch], strokes: [Patch]) -> Grid {
   var paint = patchwork(patches)
   for it in strokes {
     ends = [Spot { x: F64(it.left), y: F64(it.top) }, Spot { x: F64(it.width), y: F64(it.height) }]
     for point in brushes.along(ends, F64(it.cell * 3 + 3)) { paint.set(point, it.cell) }
   }
 
-  cells = thin.trim(paint, 2)
-  for region in 1..=5 {
-    for spot in spots_along(smooth(cells, region)) { expect is_on(cells, region, spot) }
-  }
+  thin.trim(paint, 2)
 }
 
 // The path's numbers are rounded to a hundredth of a millimeter, so this allows that much.
@@ -38,15 +85,22 @@ fn is_on(cells: Grid, region: Cell, spot: Spot) -> Bool {
   })
 }
 
-// Takes 20 samples from each line and curve of a path.
+// Takes 20 samples from each line and curve of a path, and from the line that closes each loop.
 fn spots_along(path: Str) -> List<Spot> {
   words = path.words().list()
-  var samples = List<Spot>(), pen = Spot { x: 0.0, y: 0.0 }
+  var samples = List<Spot>(), pen = Spot { x: 0.0, y: 0.0 }, start = pen
   for i, word in words {
-    if word == "M" { pen = spot_at(words, i + 1) }
-    if word != "L" and word != "Q" { continue }
-    (control, end) =
-      (spot_at(words, i + 1), spot_at(words, if word == "Q" { i + 3 } else { i + 1 }))
+    if word == "M" {
+      (pen, start) = (spot_at(words, i + 1), spot_at(words, i + 1))
+    }
+
+    (control, end) = match word {
+      "L" => (spot_at(words, i + 1), spot_at(words, i + 1))
+      "Q" => (spot_at(words, i + 1), spot_at(words, i + 3))
+      "Z" => (start, start)
+      else => continue
+    }
+
     for step in 0..20 {
       share = F64(step) / 20.0
       samples.push(mix(mix(pen, control, share), mix(control, end, share), share))
