@@ -31,3 +31,8 @@
 /* A page's name is ignored inside a dialog, so it goes on the root. */
 :root:has(.leaf) { page: upright }
 :root:has(.leaf.level) { page: level }
+
+/* The page would be printed under the dialog, and a long side panel would add a blank sheet. */
+@media print {
+  .studio:has(.leaf) > :is(header, aside, main) { display: none }
+}
