@@ -55,3 +55,19 @@ test "a lead is drawn all the way from its label to its region" {
   label = Label { region: 1, plate: grid.block_at(0, 0, 11, 9), lead }
   expect label_ink(label, 1, :braille).last()?.path == "M 172 67 L 217 67"
 }
+
+test "a texture is spread over all of its region, whatever its shape" {
+  plus = sketches.sketch(["..1..", "11111", ".11.."])
+  expect bounds_of(plus.points_of(1)) == grid.block_at(0, 0, 75, 45)
+}
+
+test "the frame and its corner mark are a gap away from the picture, and on the page" {
+  readers = Readers { gap: each(1..=6) }
+  page = of_master(master_of([], readers), readers)
+  (near, far) = (-readers.gap * 15, 720 + readers.gap * 15)
+  expect page.strokes == [
+    Stroke { path: "M{near - 4} {near - 4}H{far + 4}V{far + 4}H{near - 4}Z", width: 8 },
+    Stroke { path: "M{far + 14 - 150} {near - 14}H{far + 14}v150", width: 28 },
+  ]
+  expect page.bounds.top <= near - 28 and far + 28 <= page.bounds.right
+}

@@ -28,7 +28,7 @@ pub fn along(path: [Spot], width: F64) -> List<Point> {
   covered
 }
 
-fn distance_to_segment(spot: Spot, from: Spot, to: Spot) -> F64 {
+pub fn distance_to_segment(spot: Spot, from: Spot, to: Spot) -> F64 {
   (run, rise) = (to.x - from.x, to.y - from.y)
   (x, y) = (spot.x - from.x, spot.y - from.y)
   squared_length = run * run + rise * rise

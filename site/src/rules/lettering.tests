@@ -25,3 +25,9 @@ test "17 in numerals is a 1 and then a 7" {
   path = "M 10 22 L 30 5 L 30 85 M 67 5 L 107 5 L 79 85"
   expect Lettering.numerals.draw(17, 0, 0) == [Stroke { path, width: 10 }]
 }
+
+test "no two labels have the same numerals, or the same braille" {
+  lettering = each(Lettering.numerals, :braille)
+  drawn = List.filled_by(max_regions, i => lettering.draw(i + 1, 0, 0)[0].path)
+  expect Set.of(drawn).size == max_regions
+}
