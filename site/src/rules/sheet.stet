@@ -61,7 +61,11 @@ pub type Sheet { pub readonly raised: Grid, pub readonly labels: List<Label> }
     every earlier in 0..later { are_apart(@labels[earlier], @labels[later]) }
   }
   // No label runs off the picture.
-  claim every label in @labels { is_within(label.plate, @raised) }
+  claim every label in @labels {
+    plate = label.plate
+    fits_across = 0 <= plate.left and plate.right <= @raised.width
+    fits_across and 0 <= plate.top and plate.bottom <= @raised.height
+  }
 
 spec fn are_apart(a: Label, b: Label) -> Bool {
   a.region != b.region and every y: Int {
@@ -131,5 +135,10 @@ pub fn Sheet.key(self) -> List<KeyEntry> {
 
 // The number on a region's label, if it has one.
 pub fn Sheet.number_of(self, region: RegionId) -> Int? {
+  claim match result {
+    some(number) => 1 <= number <= @labels.size and @labels[number - 1].region == region
+    none => not @labels.any(label => label.region == region)
+  }
+
   @key().first_where(entry => entry.region == region)?.number
 }

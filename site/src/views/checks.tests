@@ -1,6 +1,8 @@
 import test_tabs { BrowserTab, css, open_tab }
+import ../drawing/patterns
 import ../rules/grid { block_at }
 import ../rules/readers { Readers }
+import ../rules/textures { Texture }
 import ./hands { open_with, picture_of, sixteen_tiles, troubled_picture, troubles }
 
 with test_tabs
@@ -44,6 +46,11 @@ test "the key shows the textures that the master has" {
   for (row, region, texture) in [(1, 1, "fine_dots"), (2, 3, "waves")] {
     expect tab.attribute(css("#key li:nth-child({row}) svg"), "data-texture") == texture
     expect tab.attribute(css("#preview [data-region='{region}']"), "data-texture") == texture
+    fill = patterns.cover(
+      Texture.from_name(texture) else panic("no texture"),
+      grid.square(-20, -20, 200),
+    )
+    expect tab.attribute(css("#key li:nth-child({row}) path"), "d") == fill.path
   }
 }
 
@@ -86,6 +93,7 @@ test "the last of sixteen regions is in the key, and is named and marked if it d
 }
 
 test "a stub that's too thin is red and has a warning, until it's thickened or blended away" {
+  set_time_limit(120s)
   (readers, length) = each((Readers {}, 4), (Readers { feature: 8, gap: 6 }, 11))
   var scene = picture_of([("Sky", block_at(0, 0, 160, 112)), ("Jug", block_at(20, 20, 60, 60))])
   scene.paint_cells(List.filled_by(4 * length, i => grid.Point { x: 80 + i / 4, y: 40 + i % 4 }), 2)

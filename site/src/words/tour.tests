@@ -39,3 +39,23 @@ test "directions are as a reader's hand moves on the sheet" {
   expect ends.map(to => direction(Point { x: 5, y: 5 }, to))
     == ["to the right", "down", "to the left", "up"]
 }
+
+test "a raised region has a stop even if it has no label" {
+  scene = picture_of([("Dot", block_at(2, 2, 4, 4))])
+
+  // No label fits on a grid this small.
+  paint = Grid.filled_by(8, 8, (x, y) => scene.paint.at(x, y))
+  made = master.make(master.Plan { ..scene.plan(), paint })
+  expect made.warnings == [:unlabeled(1)]
+  expect write(scene, made)[2..] == [
+    Passage {
+      heading: "Dot",
+      text: "It has no label, but you can find it on the left. Its texture is solid, and it covers about 25% of the picture. It stands by itself.",
+    },
+  ]
+}
+
+test "the visitor is told when a label cuts through a region" {
+  scene = picture_of([("Sky", block_at(0, 0, 160, 56))])
+  expect caution(:cut_by_label(1), scene) == "A label interrupts Sky."
+}
