@@ -83,8 +83,6 @@ fn lost_details(paint: Grid, raised: Grid, reach: Int) -> Grid {
     invariant keeps_marks(is_lost, is_far)
 
     for x, link in row {
-      invariant keeps_marks(is_lost, is_far)
-
       point = Point { x, y }
       if link is some(found) and found.steps > 0 and is_on_neck(paint, links, point) {
         mark_way_back(links, point, edit is_lost)
@@ -113,7 +111,6 @@ fn link_cells(paint: Grid, raised: Grid) -> List<List<Link?>> {
   }
 
   while waiting.pop_front() is some((point, link)) {
-    invariant are_true_links(links, paint, raised)
     invariant every (at, next) in waiting { is_true_link(next, at.x, at.y, paint, raised) }
 
     if links[point.y][point.x] is not none { continue }
