@@ -28,7 +28,7 @@ function serve() {
     if (!existsSync(file)) return response.writeHead(404).end();
     response.setHeader("content-type", file.endsWith(".js") ? "text/javascript" : "text/html");
     response.end(readFileSync(file));
-  }).listen(Number(process.env.PORT), "127.0.0.1");
+  }).listen(0, "127.0.0.1");
 }
 
 // Chromium's sandbox won't start as root, and it opens nothing but this page.
@@ -111,12 +111,12 @@ const millimeters = (points) => (Math.abs(points) / 72) * 25.4;
 const isAbout = (size, [width, height], slack) =>
   Math.abs(size[0] - width) < slack && Math.abs(size[1] - height) < slack;
 
-async function check(chromium, { name, title, count, width, height }) {
+async function check(chromium, url, { name, title, count, width, height }) {
   const { browserContextId } = await chromium.send("Target.createBrowserContext");
   const { targetId } = await chromium.send("Target.createTarget", { url: "about:blank", browserContextId });
   const { sessionId } = await chromium.send("Target.attachToTarget", { targetId, flatten: true });
   const send = (method, params) => chromium.send(method, params, sessionId);
-  await send("Page.navigate", { url: process.env.URL });
+  await send("Page.navigate", { url });
   const expression = `(${openExport})(${JSON.stringify(name)}, ${JSON.stringify(title)})`;
   await send("Runtime.evaluate", { expression, awaitPromise: true });
 
@@ -137,10 +137,12 @@ async function check(chromium, { name, title, count, width, height }) {
 }
 
 const server = serve();
+await once(server, "listening");
+const url = `http://127.0.0.1:${server.address().port}`;
 const profile = mkdtempSync(join(tmpdir(), "print-"));
 const chromium = startChromium(profile);
 try {
-  for (const example of examples) await check(chromium, example);
+  for (const example of examples) await check(chromium, url, example);
 } finally {
   await chromium.stop();
   server.close();
