@@ -30,7 +30,7 @@ pub table remedy(warning: Warning) -> Str {
   :alike(_, _)     => "Change a texture, or erase a wider space between them."
   :unlabeled(_)    => "Paint it larger, or choose smaller labels under Readers."
   :thin(_)         => "They're red on the painting, and left off the master."
-  :slit(_) => "It's red on the painting. Erase it wider, or paint over it."
+  :slit(_)         => "It's red on the painting. Erase it wider, or paint over it."
   :cut_by_label(_) => "Erase a clear space for that label, or choose smaller labels."
   :unpainted(_)    => "It isn't in the key or the tour until it's painted."
 }
