@@ -83,3 +83,10 @@ test "a label that has to cut through another region is reported" {
   readers = Readers { lettering: :braille }  // Two larger labels wouldn't fit on this grid.
   expect make(Plan { paint, parts, readers }).warnings == [:cut_by_label(1)]
 }
+
+test "a neck of one cell between two wide parts is reported" {
+  upper = Patch { left: 0, top: 0, width: 24, height: 24, cell: 1 }
+  readers = Readers { feature: 8, lettering: :braille }
+  made = make(plan_of([upper, Patch { ..upper, left: 24, top: 23 }], readers: readers))
+  expect made.warnings.size == 1
+}
