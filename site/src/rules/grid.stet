@@ -115,6 +115,17 @@ pub fn Grid.has(self, cell: Cell) -> Bool {
 
 pub fn Grid.count(self, cell: Cell) -> Int { @rows.sum(row => row.count(it => it == cell)) }
 
+pub fn Grid.count_in(self, block: Block, cell: Cell) -> Int {
+  var count = 0
+  for y in block.top..block.bottom {
+    for x in block.left..block.right {
+      if @at(x, y) == cell { count += 1 }
+    }
+  }
+
+  count
+}
+
 // The cells that hold `cell`, in reading order.
 pub fn Grid.points_of(self, cell: Cell) -> List<Point> {
   var points = List<Point>()

@@ -4,6 +4,7 @@ import ./contacts { Contacts }
 import ./gaps
 import ./grid { Grid, RegionId, max_regions }
 import ./losses
+import ./necks
 import ./placing
 import ./readers { Readers }
 import ./sheet { Sheet }
@@ -26,6 +27,7 @@ pub type Master {
   pub readonly sheet: Sheet,
   pub readonly contacts: Contacts,
   pub readonly lost: Grid,
+  pub readonly necks: Grid,
   pub readonly slits: Grid,
   pub readonly warnings: List<Warning>,
   textures: List<Texture>,
@@ -66,7 +68,8 @@ pub fn make(plan: Plan) -> Master {
     result.sheet.raised.has(label.region) and sheet.finds_its_region(label, result.sheet.raised)
   }
 
-  // Different regions are a gap apart, no shape is too narrow, and no texture is out of place.
+  // Different regions are a gap apart, a fingertip fits over every raised cell, and no texture is
+  // out of place.
   claim gaps.has_gaps(result.sheet.raised, plan.readers.gap)
   claim thin.has_nothing_thin(result.sheet.raised, plan.readers.feature)
   claim grid.is_part_of(result.sheet.raised, plan.paint)
@@ -84,7 +87,14 @@ pub fn make(plan: Plan) -> Master {
     result.warnings.has(:thin(part.region)) == is_thin
   }
 
-  // A slit within one region isn't widened, but each one that's found has a warning.
+  // A slanting neck isn't widened, but each one that's found has a warning.
+  claim result.necks == necks.find(result.sheet.raised, plan.readers.feature)
+  claim every part in plan.parts {
+    is_pinched = result.necks.has(part.region) and result.sheet.raised.has(part.region)
+    result.warnings.has(:neck(part.region)) == is_pinched
+  }
+
+  // The same goes for a slit within one region.
   claim result.slits == losses.slits(result.sheet.raised, plan.readers)
   claim every part in plan.parts {
     is_slit = result.slits.has(part.region) and result.sheet.raised.has(part.region)
@@ -96,11 +106,20 @@ pub fn make(plan: Plan) -> Master {
   touching = contacts.find(plan.paint, plan.readers.gap)
   chosen = choose_textures(plan, touching)
   lost = losses.find(plan.paint, shapes, plan.readers)
+  pinched = necks.find(labeled.raised, plan.readers.feature)
   slits = losses.slits(labeled.raised, plan.readers)
   found = missing_warnings(plan.paint, labeled)
     + alike_warnings(touching, chosen, plan.readers.likeness)
-    + detail_warnings(plan, shapes, labeled.raised, lost, slits)
-  Master { sheet: labeled, contacts: touching, lost, slits, warnings: found, textures: chosen }
+    + detail_warnings(plan, shapes, labeled.raised, lost, pinched, slits)
+  Master {
+    sheet: labeled,
+    contacts: touching,
+    lost,
+    necks: pinched,
+    slits,
+    warnings: found,
+    textures: chosen,
+  }
 }
 
 // What's left of the paint once the gaps are open and the thin parts are smoothed away.
@@ -210,12 +229,14 @@ fn detail_warnings(
   shapes: Grid,
   raised: Grid,
   lost: Grid,
+  pinched: Grid,
   slits: Grid,
 ) -> List<Warning> {
   claim every warning in result { not warning.is_serious() }
   claim every region: RegionId {
     is_shown = plan.parts.any(part => part.region == region) and raised.has(region)
     result.has(:thin(region)) == (is_shown and lost.has(region))
+      and result.has(:neck(region)) == (is_shown and pinched.has(region))
       and result.has(:slit(region)) == (is_shown and slits.has(region))
   }
 
@@ -225,6 +246,7 @@ fn detail_warnings(
     invariant every id: RegionId {
       is_shown = raised.has(id) and any i in 0..at { plan.parts[i].region == id }
       found.has(:thin(id)) == (is_shown and lost.has(id))
+        and found.has(:neck(id)) == (is_shown and pinched.has(id))
         and found.has(:slit(id)) == (is_shown and slits.has(id))
     }
 
@@ -232,6 +254,7 @@ fn detail_warnings(
     if not plan.paint.has(region) { found.push(:unpainted(region)) }
     if not raised.has(region) { continue }
     if lost.has(region) { found.push(:thin(region)) }
+    if pinched.has(region) { found.push(:neck(region)) }
     if slits.has(region) { found.push(:slit(region)) }
     if broken.has(region) { found.push(:cut_by_label(region)) }
   }

@@ -88,7 +88,7 @@ test "a neck of one cell between two wide parts is reported" {
   upper = Patch { left: 0, top: 0, width: 24, height: 24, cell: 1 }
   readers = Readers { feature: 8, lettering: :braille }
   made = make(plan_of([upper, Patch { ..upper, left: 24, top: 23 }], readers: readers))
-  expect made.warnings.size == 1
+  expect made.warnings == [:neck(1)]
 }
 
 type Overlap = Int where 0 <= it <= 8
@@ -106,12 +106,12 @@ test "a neck is reported exactly when it's narrower than the smallest feature, t
   readers = Readers { feature, gap: 1, lettering: :numerals }
   made = make(Plan { paint, parts: [Part { region: 1 }], readers })
   is_narrow = F64(across).hypot(F64(down)).round() < F64(feature)
-  expect made.warnings.size == if is_narrow { 1 } else { 0 }
+  expect made.warnings == if is_narrow { [:neck(1)] } else { [] }
 }
 
 // A fingertip fits on each of this band's steps, but it's narrower between them.
 test "a slanting band of 2 mm is reported when the smallest feature is 3 mm" {
   paint = Grid.filled_by(48, 48, (x, y) => if (x - y).abs() <= 1 or y >= 24 { 1 } else { bare })
   readers = Readers { feature: 2, lettering: :numerals }
-  expect make(Plan { paint, parts: [Part { region: 1 }], readers }).warnings.size == 1
+  expect make(Plan { paint, parts: [Part { region: 1 }], readers }).warnings == [:neck(1)]
 }

@@ -6,6 +6,7 @@ pub type Warning =
   | alike(RegionId, RegionId)
   | unlabeled(RegionId)
   | thin(RegionId)
+  | neck(RegionId)
   | slit(RegionId)
   | cut_by_label(RegionId)
   | unpainted(RegionId)

@@ -124,3 +124,19 @@ test "a slit through one region is red and has a warning, once the gap is wider 
   expect tab.texts(css("#tour p")).last()
     == "Parts of Hand are so close that they may feel like one."
 }
+
+test "a slanting neck is red and has a warning, once the smallest feature is wider than it" {
+  var scene = picture_of([("Vase", block_at(20, 20, 40, 40))])
+  scene.paint_cells(List.filled_by(1600, i => grid.Point { x: 60 + i % 40, y: 57 + i / 40 }), 1)
+  tab = open_with(scene)
+  expect tab.is_visible(all_clear)
+  tab.click("Readers")
+  tab.type("Smallest feature", "4")
+  expect problems(tab) == ["A neck in Vase is too narrow to feel."]
+  expect tab.attribute(css(".lost"), "d")
+    == "M 885 840 L 900 840 L 900 855 L 915 855 L 915 915 L 900 915 L 900 900 L 885 900 Z"
+  tab.click("Export")
+  expect tab.texts(css("#open-warnings li")) == problems(tab)
+  expect tab.texts(css("#tour p")).last()
+    == "Parts of Vase are so thinly joined that they may feel separate."
+}

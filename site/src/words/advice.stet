@@ -19,6 +19,7 @@ pub fn problem(warning: Warning, picture: Picture, made: Master) -> Text {
     }
     :unlabeled(id) => "There's no room to label {picture.title_of(id)}."
     :thin(id) => "Parts of {picture.title_of(id)} are too thin to read."
+    :neck(id) => "A neck in {picture.title_of(id)} is too narrow to feel."
     :slit(id) => "A slit in {picture.title_of(id)} is too narrow to feel."
     :cut_by_label(id) => "A label cuts through part of {picture.title_of(id)}."
     :unpainted(id) => "{picture.title_of(id)} has no paint."
@@ -30,6 +31,7 @@ pub table remedy(warning: Warning) -> Str {
   :alike(_, _)     => "Change a texture, or erase a wider space between them."
   :unlabeled(_)    => "Paint it larger, or choose smaller labels under Readers."
   :thin(_)         => "They're red on the painting, and left off the master."
+  :neck(_)         => "It's red on the painting. Paint it wider, or erase a gap across it."
   :slit(_)         => "It's red on the painting. Erase it wider, or paint over it."
   :cut_by_label(_) => "Erase a clear space for that label, or choose smaller labels."
   :unpainted(_)    => "It isn't in the key or the tour until it's painted."

@@ -99,6 +99,7 @@ fn caution(warning: Warning, picture: Picture) -> Text? {
     :vanished(id) => "{picture.title_of(id)} is in the artwork, but is too small to raise."
     :alike(a, b) => "{picture.title_of(a)} and {picture.title_of(b)} may feel alike, so feel for the channel between them."
     :thin(id) => "The finest details of {picture.title_of(id)} are left out."
+    :neck(id) => "Parts of {picture.title_of(id)} are so thinly joined that they may feel separate."
     :slit(id) => "Parts of {picture.title_of(id)} are so close that they may feel like one."
     :cut_by_label(id) => "A label interrupts {picture.title_of(id)}."
     :unlabeled(_) | :unpainted(_) => none
