@@ -28,3 +28,12 @@ test "blending gives a neck and a tail to the region round them" {
     and made.sheet.raised.at(65, 30) == 1
     and made.sheet.raised.at(30, 88) == 1
 }
+
+test "blending the bridge from a pair of spectacles leaves both lenses" {
+  var scene = picture_of([("Face", block_at(0, 0, 160, 112)), ("Lenses", block_at(20, 20, 25, 5))])
+  scene.paint_cells(List.filled_by(30, i => Point { x: 25 + i / 2, y: 20 + i % 2 * 4 }), 1)
+  expect master.make(scene.plan()).warnings == [:thin(2)]
+  blend_away(edit scene, 2)
+  made = master.make(scene.plan())
+  expect made.warnings == [] and made.sheet.raised.count(2) == 2 * 3 * 3
+}
