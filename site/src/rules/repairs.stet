@@ -1,5 +1,5 @@
 // The two ways to mend a detail that's too thin: make it bolder, or simplify it away.
-import ./grid { Point, RegionId }
+import ./grid { Grid, Point, RegionId }
 import ./losses
 import ./master
 import ./picture { Picture }
@@ -18,6 +18,9 @@ pub fn thicken(edit picture: Picture, region: RegionId) {
 
 // Gives a region's thin parts to whatever is beside them, so that they leave no holes.
 pub fn blend_away(edit picture: Picture, region: RegionId) {
+  // All that a reader could feel of the region is still there.
+  claim keeps(shapes_of(old picture), shapes_of(picture), region)
+
   for _ in 0..max_rounds {
     lost = lost_points(picture, region)
     if lost.is_empty() { return }
@@ -25,9 +28,24 @@ pub fn blend_away(edit picture: Picture, region: RegionId) {
   }
 }
 
+fn keeps(before: Grid, after: Grid, region: RegionId) -> Bool {
+  claim result == every y in 0..before.height {
+    every x in 0..before.width { before.at(x, y) != region or after.at(x, y) == region }
+  }
+
+  for y in 0..before.height {
+    for x in 0..before.width {
+      if before.at(x, y) == region and after.at(x, y) != region { return false }
+    }
+  }
+
+  true
+}
+
+fn shapes_of(picture: Picture) -> Grid { master.readable_shapes(picture.paint, picture.readers) }
+
 fn lost_points(picture: Picture, region: RegionId) -> List<Point> {
-  shapes = master.readable_shapes(picture.paint, picture.readers)
-  losses.find(picture.paint, shapes, picture.readers).points_of(region)
+  losses.find(picture.paint, shapes_of(picture), picture.readers).points_of(region)
 }
 
 fn surroundings(point: Point) -> List<Point> {

@@ -1,5 +1,8 @@
 import ../views/hands { picture_of }
+import ./gaps { Gap }
 import ./grid { block_at }
+import ./thin { Feature }
+import ./readers
 
 // Two sails that are joined by a thin spar, and a thin mast that hangs from one.
 fn ship() -> Picture {
@@ -36,4 +39,37 @@ test "blending the bridge from a pair of spectacles leaves both lenses" {
   blend_away(edit scene, 2)
   made = master.make(scene.plan())
   expect made.warnings == [] and made.sheet.raised.count(2) == 2 * 3 * 3
+}
+
+type Spare = Int where 0 <= it <= 2
+type Length = Int where 1 <= it <= 12
+
+test "blending a neck ends its warning, and takes nothing from the parts that it joined" (
+  feature: Feature,
+  gap: Gap,
+  spare: Spare,
+  length: Length,
+  is_upright: Bool,
+) {
+  set_time_limit(120s)
+  (size, neck) = (feature + gap + spare, feature + gap - 1)
+  var scene = Picture(:square, readers: readers.Readers { feature, gap })
+  for (block, id) in [
+    (block_at(0, 0, 56, 56), 1),
+    (grid.square(8, 8, size), 2),
+    (block_at(8 + size, 8, length, neck), 2),
+    (grid.square(8 + size + length, 8, size), 2),
+  ] {
+    if scene.region(id) is none { _ = scene.add_region() }
+    for y in block.top..block.bottom {
+      for x in block.left..block.right {
+        scene.paint_cells([if is_upright { Point { x: y, y: x } } else { Point { x, y } }], id)
+      }
+    }
+  }
+
+  before = shapes_of(scene).points_of(2)
+  expect not before.is_empty() and not lost_points(scene, 2).is_empty()
+  blend_away(edit scene, 2)
+  expect shapes_of(scene).points_of(2) == before and lost_points(scene, 2).is_empty()
 }
