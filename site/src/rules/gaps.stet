@@ -1,5 +1,5 @@
 // Opens a smooth channel wherever two regions meet or come close.
-import ./grid { Block, Cell, Grid, bare }
+import ./grid { Block, Cell, Grid, Point, bare }
 
 // The narrowest smooth channel that the readers can feel, in cells.
 pub type Gap = Int where 1 <= it <= 6
@@ -55,4 +55,9 @@ fn window(paint: Grid, x: Int, y: Int, gap: Gap) -> Block {
     right: min(left + gap + 1, paint.width),
     bottom: min(top + gap + 1, paint.height),
   }
+}
+
+// The cells that a region gives up if another is painted at `point`, since it's in their windows.
+pub fn worn_by(point: Point, gap: Gap) -> Block {
+  grid.square(point.x + gap / 2 - gap, point.y + gap / 2 - gap, gap + 1)
 }

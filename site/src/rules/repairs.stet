@@ -1,5 +1,6 @@
 // The two ways to mend a detail that's too thin: make it bolder, or simplify it away.
-import ./grid { Grid, Point, RegionId }
+import ./gaps
+import ./grid { Grid, Point, RegionId, bare }
 import ./losses
 import ./master
 import ./picture { Picture }
@@ -21,10 +22,14 @@ pub fn blend_away(edit picture: Picture, region: RegionId) {
   // All that a reader could feel of the region is still there.
   claim keeps(shapes_of(old picture), shapes_of(picture), region)
 
+  raised = shapes_of(picture)
   for _ in 0..max_rounds {
-    lost = lost_points(picture, region)
-    if lost.is_empty() { return }
-    fill_from_outside(edit picture, lost, region)
+    invariant keeps(raised, shapes_of(picture), region)
+
+    var next = copy picture
+    fill_from_outside(edit next, lost_points(picture, region), region, raised)
+    if next == picture or not keeps(raised, shapes_of(next), region) { return }
+    picture = next
   }
 }
 
@@ -52,14 +57,23 @@ fn surroundings(point: Point) -> List<Point> {
   List.filled_by(9, i => Point { x: point.x + i % 3 - 1, y: point.y + i / 3 - 1 })
 }
 
-fn fill_from_outside(edit picture: Picture, take waiting: List<Point>, region: RegionId) {
+fn fill_from_outside(
+  edit picture: Picture,
+  take waiting: List<Point>,
+  region: RegionId,
+  raised: Grid,
+) {
   loop {
     before = copy picture.paint
     for point in waiting {
       side = point.sides()
           .first_where(it => before.covers(it.x, it.y) and before.at(it.x, it.y) != region)
         else continue
-      picture.paint_cells([point], before.at(side.x, side.y))
+      filler = before.at(side.x, side.y)
+
+      // A raised part needs the paint at its edge, which is its share of the gap.
+      is_needed = raised.count_in(gaps.worn_by(point, picture.readers.gap), region) > 0
+      if filler == bare or not is_needed { picture.paint_cells([point], filler) }
     }
 
     if picture.paint == before { return }

@@ -1,5 +1,6 @@
 // The warnings about the master.
 import icons { Icon }
+import widgets/toasts
 import ../rules/grid { RegionId }
 import ../rules/repairs
 import ../rules/warnings { Warning }
@@ -61,7 +62,13 @@ view Repairs(id: RegionId, can_blend: Bool) {
 
 fn thicken(id: RegionId) { studio.change(it => repairs.thicken(edit it, id)) }
 
-fn blend_away(id: RegionId) { studio.change(it => repairs.blend_away(edit it, id)) }
+fn blend_away(id: RegionId) {
+  before = copy studio.current
+  studio.change(it => repairs.blend_away(edit it, id))
+  if studio.current == before {
+    toasts.show("That would wear away parts that can be felt. Thicken it, or repaint it by hand.")
+  }
+}
 
 // This stays in sight when the warnings themselves are scrolled away.
 pub view WarningCount() {

@@ -140,3 +140,14 @@ test "a slanting neck is red and has a warning, once the smallest feature is wid
   expect tab.texts(css("#tour p")).last()
     == "Parts of Vase are so thinly joined that they may feel separate."
 }
+
+test "Blend away says why, if all of a neck is needed by the parts that it joins" {
+  var scene = picture_of([("Sky", block_at(0, 0, 160, 112)), ("Stars", block_at(20, 20, 5, 5))])
+  scene.paint_cells(List.filled_by(25, i => grid.Point { x: 25 + i % 5, y: 22 + i / 5 }), 2)
+  tab = open_with(scene)
+  tab.click("Blend away the thin parts of Stars")
+  expect tab.is_visible(
+    "That would wear away parts that can be felt. Thicken it, or repaint it by hand."
+  )
+  expect problems(tab) == ["Parts of Stars are too thin to read."] and tab.is_disabled("Undo")
+}
