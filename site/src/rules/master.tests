@@ -115,3 +115,13 @@ test "a slanting band of 2 mm is reported when the smallest feature is 3 mm" {
   readers = Readers { feature: 2, lettering: :numerals }
   expect make(Plan { paint, parts: [Part { region: 1 }], readers }).warnings == [:neck(1)]
 }
+
+test "one star's label doesn't wipe out another star" {
+  stars = [(14, 18), (9, 6), (32, 11), (0, 22)]
+  paint = Grid.filled_by(40, 40, (x, y) => {
+    (stars.find_where(((left, top)) => grid.square(left, top, 5).has(x, y)) else 4) + 1
+  })
+
+  made = make(Plan { paint, parts: List.filled_by(5, i => Part { region: i + 1 }) })
+  for star in 1..=4 { expect made.sheet.raised.has(star) }
+}
