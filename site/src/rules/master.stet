@@ -56,6 +56,11 @@ pub fn make(plan: Plan) -> Master {
     result.warnings.has(:vanished(region)) == is_gone
   }
 
+  // Only being too thin makes a region disappear, and never another region's label.
+  claim every region: RegionId {
+    result.sheet.raised.has(region) == readable_shapes(plan.paint, plan.readers).has(region)
+  }
+
   // A reader never meets a region that has no label, unless there's a warning.
   claim every region: RegionId {
     is_labeled = result.sheet.labels.any(label => label.region == region)
