@@ -130,6 +130,7 @@ pub fn make(plan: Plan) -> Master {
 // What's left of the paint once the gaps are open and the thin parts are smoothed away.
 pub fn readable_shapes(paint: Grid, readers: Readers) -> Grid {
   claim gaps.has_gaps(result, readers.gap) and grid.is_part_of(result, paint)
+  claim thin.has_nothing_thin(result, readers.feature)
 
   thin.trim(gaps.open(paint, readers.gap), readers.feature)
 }
@@ -174,7 +175,7 @@ fn missing_warnings(paint: Grid, labeled: Sheet) -> List<Warning> {
 
     if not labeled.raised.has(region) {
       if paint.has(region) { found.push(:vanished(region)) }
-    } else if not labeled.labels.any(label => label.region == region) {
+    } else if not labeled.is_labeled(region) {
       found.push(:unlabeled(region))
     }
   }

@@ -91,12 +91,57 @@ proof fn survives_trimming(
   }
 }
 
+// A fingertip's worth of a region, which labels leave alone until the region has one of its own.
+data Foothold { region: RegionId, block: Block }
+
+// One for each region that a fingertip fits on.
+fn footholds_in(shapes: Grid, feature: Feature) -> List<Foothold> {
+  claim every it in result {
+    it.block.right == it.block.left + feature
+      and it.block.bottom == it.block.top + feature
+      and shapes.is_filled(it.block, it.region)
+  }
+
+  claim every y in 0..shapes.height {
+    every x in 0..shapes.width { has_foothold(result, shapes, x, y, feature) }
+  }
+
+  var found = List<Foothold>()
+  for y in 0..shapes.height {
+    for x in 0..shapes.width {
+      region = RegionId.of(shapes.at(x, y)) else continue
+      block = grid.square(x, y, feature)
+      if not found.any(it => it.region == region) and shapes.is_filled(block, region) {
+        found.push(Foothold { region, block })
+      }
+    }
+  }
+
+  found
+}
+
+spec fn has_foothold(
+  footholds: [Foothold],
+  shapes: Grid,
+  x: Int,
+  y: Int,
+  feature: Feature,
+) -> Bool {
+  shapes.at(x, y) == bare
+    or not thin.fingertip_fits(shapes, x, y, feature)
+    or any it in footholds { it.region == shapes.at(x, y) }
+}
+
 // Labels each region in turn, and passes over any for which no place is found.
 pub fn label_all(shapes: Grid, regions: [RegionId], readers: Readers) -> Sheet {
   claim grid.is_part_of(result.raised, shapes)
   claim thin.has_nothing_thin(result.raised, readers.feature)
   claim every label in result.labels { sheet.finds_its_region(label, result.raised) }
+  claim if thin.has_nothing_thin(shapes, readers.feature) {
+    every region: RegionId { result.raised.has(region) == shapes.has(region) }
+  }
 
+  footholds = footholds_in(shapes, readers.feature)
   var labeled = Sheet(shapes), anchors = List<Block>()
   for region in regions {
     invariant anchors.size == labeled.labels.size
@@ -104,8 +149,13 @@ pub fn label_all(shapes: Grid, regions: [RegionId], readers: Readers) -> Sheet {
       is_anchored(labeled.labels[i], anchors[i], labeled.raised, readers.feature)
     }
 
+    invariant every it in footholds {
+      labeled.is_labeled(it.region) or labeled.raised.is_filled(it.block, it.region)
+    }
+
     needs = Needs(labeled.labels.size + 1, readers)
-    placement = find(labeled, region, needs, anchors) else continue
+    waiting = footholds.filter(it => it.region != region and not labeled.is_labeled(it.region))
+    placement = find(labeled, region, needs, anchors + waiting.map(it => it.block)) else continue
     labeled.add(placement.label)
     anchors.push(placement.anchor)
   }
@@ -118,13 +168,31 @@ pub fn label_all(shapes: Grid, regions: [RegionId], readers: Readers) -> Sheet {
     survives_trimming(labeled.labels[i], anchors[i], untrimmed, labeled.raised, readers.feature)
   }
 
+  // A region is still raised at its label if it has one, and otherwise at its foothold.
+  prove every label in labeled.labels { labeled.raised.has(label.region) }
+  prove every it in footholds { labeled.raised.has(it.region) } by {
+    (left, top) = (it.block.left, it.block.top)
+    prove labeled.is_labeled(it.region)
+      or thin.fingertip_fits(untrimmed, left, top, readers.feature)
+    prove labeled.is_labeled(it.region) or labeled.raised.at(left, top) == it.region
+  }
+
+  prove every y in 0..shapes.height {
+    every x in 0..shapes.width {
+      if shapes.at(x, y) != bare and thin.is_readable(shapes, x, y, readers.feature) {
+        any it in footholds { it.region == shapes.at(x, y) }
+      }
+    }
+  }
+
   labeled
 }
 
 // Returns none if the region has nothing raised, or there's no room in it or near it.
 fn find(on: Sheet, region: RegionId, needs: Needs, anchors: [Block]) -> Placement? {
   claim if result is some(found) {
-    on.has_room_for(found.label)
+    found.label.region == region
+      and on.has_room_for(found.label)
       and not anchors.any(anchor => found.label.overlaps(anchor))
       and is_anchored(found.label, found.anchor, on.raised, needs.feature)
   }
