@@ -125,3 +125,16 @@ test "one star's label doesn't wipe out another star" {
   made = make(Plan { paint, parts: List.filled_by(5, i => Part { region: i + 1 }) })
   for star in 1..=4 { expect made.sheet.raised.has(star) }
 }
+
+// The `ring` is so many cells thick, round a dot that's too small to hold its own label.
+fn haloed_dot(ring: Int, radius: Int) -> Grid {
+  Grid.filled_by(64, 64, (x, y) => {
+    distance = max((x - 32).abs(), (y - 32).abs())
+    if distance < radius { 2 } else if 0 <= distance - radius - 2 < ring { 1 } else { bare }
+  })
+}
+
+test "a label that cuts a ring open is reported, though the ring is still one piece" {
+  made = make(Plan { paint: haloed_dot(3, 5), parts: [Part { region: 1 }, Part { region: 2 }] })
+  expect made.warnings == [:cut_by_label(1)]
+}
