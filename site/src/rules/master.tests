@@ -1,4 +1,5 @@
 import ./grid { bare }
+import ./lettering { Lettering }
 import ./pieces
 import ./sketches { Patch, patchwork }
 
@@ -137,4 +138,22 @@ fn haloed_dot(ring: Int, radius: Int) -> Grid {
 test "a label that cuts a ring open is reported, though the ring is still one piece" {
   made = make(Plan { paint: haloed_dot(3, 5), parts: [Part { region: 1 }, Part { region: 2 }] })
   expect made.warnings == [:cut_by_label(1)]
+}
+
+type Thickness = Int where 3 <= it <= 26
+type Radius = Int where 2 <= it <= 12
+
+test "there's a warning exactly when a finger can get out of a ring without crossing it" (
+  ring: Thickness,
+  radius: Radius,
+  lettering: Lettering,
+  is_dot_first: Bool,
+) {
+  first: RegionId = if is_dot_first { 2 } else { 1 }
+  parts = [Part { region: first }, Part { region: 3 - first }]
+  paint = haloed_dot(min(ring, 29 - radius), radius)
+  made = make(Plan { paint, parts, readers: Readers { lettering } })
+  wall = Grid.filled_by(64, 64, (x, y) => if made.sheet.raised.at(x, y) == 1 { 1 } else { bare })
+  is_open = pieces.piece_at(wall, grid.Point { x: 32, y: 32 }).has(grid.Point { x: 0, y: 0 })
+  expect made.warnings.has(:cut_by_label(1)) == is_open
 }
