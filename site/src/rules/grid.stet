@@ -29,6 +29,11 @@ pub fn Point.sides(self) -> List<Point> {
   ]
 }
 
+// This cell and the eight round it.
+pub fn Point.surroundings(self) -> List<Point> {
+  List.filled_by(9, i => Point { x: @x + i % 3 - 1, y: @y + i / 3 - 1 })
+}
+
 pub fn Point.steps_to(self, other: Point) -> Int { (@x - other.x).abs() + (@y - other.y).abs() }
 
 pub fn center_of(points: [Point]) -> Point {

@@ -153,17 +153,30 @@ pub fn slits(raised: Grid, readers: Readers) -> Grid {
   })
 }
 
-// The regions that have a piece in `before` which is gone from `after`, or is in several parts
-// there.
+// The regions that have been cut right through, or have lost a whole piece. Counting pieces
+// wouldn't tell, since a ring that's cut once is still in one.
 pub fn broken_regions(before: Grid, after: Grid) -> List<RegionId> {
-  starts = Set.of(pieces.all(after).map(piece => piece[0]))
+  taken = Grid.filled_by(before.width, before.height, (x, y) => {
+    if after.at(x, y) == bare { before.at(x, y) } else { bare }
+  })
+
   var broken = List<RegionId>()
-  for piece in pieces.all(before) {
-    region = RegionId(before.at(piece[0].x, piece[0].y))
-    if piece.count(point => starts.has(point)) != 1 and not broken.has(region) {
-      broken.push(region)
-    }
+  for clearing in pieces.all(taken) {
+    region = RegionId(taken.at(clearing[0].x, clearing[0].y))
+    if not broken.has(region) and count_banks(clearing, after, region) != 1 { broken.push(region) }
   }
 
   broken
+}
+
+// How many separate stretches of a region run beside a clearing. A hole or a bite has just one.
+fn count_banks(clearing: [Point], cells: Grid, region: RegionId) -> Int {
+  var banks = Grid.blank(cells.width, cells.height)
+  for point in clearing {
+    for near in point.surroundings() {
+      if cells.at(near.x, near.y) == region { banks.set(near, region) }
+    }
+  }
+
+  pieces.all(banks).size
 }

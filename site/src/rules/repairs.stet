@@ -13,7 +13,7 @@ pub fn thicken(edit picture: Picture, region: RegionId) {
   for _ in 0..max_rounds {
     lost = lost_points(picture, region)
     if lost.is_empty() { return }
-    picture.paint_cells(lost.flat_map(surroundings), region)
+    picture.paint_cells(lost.flat_map(point => point.surroundings()), region)
   }
 }
 
@@ -51,10 +51,6 @@ fn shapes_of(picture: Picture) -> Grid { master.readable_shapes(picture.paint, p
 
 fn lost_points(picture: Picture, region: RegionId) -> List<Point> {
   losses.find(picture.paint, shapes_of(picture), picture.readers).points_of(region)
-}
-
-fn surroundings(point: Point) -> List<Point> {
-  List.filled_by(9, i => Point { x: point.x + i % 3 - 1, y: point.y + i / 3 - 1 })
 }
 
 fn fill_from_outside(

@@ -55,7 +55,7 @@ const swell = Layer {
   color: 0x86b3c9,
   story: "A smaller wave in front has the same peaked shape as the mountain.",
   stop: 5,
-  shapes: ["0,96* 18,92 32,82 40,72* 50,88 68,102 80,106 82,112* 0,112*"],
+  shapes: ["0,96* 14,92 26,82 33,72* 42,88 53,102 61,107 62,112* 0,112*"],
 }
 
 const sky = Layer {
