@@ -59,3 +59,12 @@ test "the visitor is told when a label cuts through a region" {
   scene = picture_of([("Sky", block_at(0, 0, 160, 56))])
   expect caution(:cut_by_label(1), scene) == "A label interrupts Sky."
 }
+
+test "a speck that isn't raised doesn't make neighbors of two regions" {
+  var scene = picture_of([("Sun", block_at(0, 0, 40, 40)), ("Sea", block_at(0, 80, 160, 32))])
+  scene.paint_cells([Point { x: 40, y: 10 }], 2)
+  for id in [1, 2] { hands.pin(edit scene, id, :waves) }
+  passages = write(scene, master.make(scene.plan()))
+  expect passages[2..4].all(stop => stop.text.ends_with("It stands by itself."))
+  expect passages[4].text == "The finest details of Sea are left out."
+}
