@@ -1,4 +1,6 @@
 import ../rules/grid { block_at }
+import ../rules/readers { Readers }
+import ../rules/sketches { Patch, patchwork }
 import ../views/hands { picture_of }
 
 test "the tour follows the key, and says what's left out" {
@@ -67,4 +69,38 @@ test "a speck that isn't raised doesn't make neighbors of two regions" {
   passages = write(scene, master.make(scene.plan()))
   expect passages[2..4].all(stop => stop.text.ends_with("It stands by itself."))
   expect passages[4].text == "The finest details of Sea are left out."
+}
+
+// In cells, across or down, whichever is more. It's none unless both regions are raised.
+fn distance_between(a: RegionId, b: RegionId, raised: Grid) -> Int? {
+  others = raised.points_of(b)
+  raised.points_of(a)
+    .filter_map(from => others.map(to => max((from.x - to.x).abs(), (from.y - to.y).abs())).min())
+    .min()
+}
+
+test "the tour names each border that a finger meets, and none that's out of its reach" (
+  patches: List<Patch>,
+  threads: List<Patch>,
+  readers: Readers,
+) {
+  set_time_limit(120s)
+  var scene = picture_of(["A", "B", "C", "D", "E"].map(name => (name, block_at(0, 0, 0, 0))))
+  scene.readers = readers
+  paint = patchwork(patches + threads.map(it => Patch { ..it, height: 1 }))
+  parts = List.filled_by(5, i => master.Part { region: i + 1, pinned: :waves })
+  made = master.make(master.Plan { paint, parts, readers })
+  passages = write(scene, made)
+  for a in 1..=5 {
+    stop = passages.first_where(it => it.heading.ends_with(scene.title_of(a)))?.text else ""
+    for b in (a + 1)..=5 {
+      is_named = (stop.cut_text("It borders").1 else "").contains(scene.title_of(b))
+      caution = "{scene.title_of(a)} and {scene.title_of(b)} may feel alike"
+      expect as_text(passages).contains(caution) == is_named
+
+      distance = distance_between(a, b, made.sheet.raised) else 48
+      if distance <= readers.gap + 1 { expect is_named }
+      if distance > readers.gap + 1 + 2 * readers.feature { expect not is_named }
+    }
+  }
 }
