@@ -1,8 +1,10 @@
 // Writes the tour, which is read aloud or by a screen reader while a visitor feels the picture. It
 // describes what's raised, and says what had to be left out.
+import ../rules/contacts { Contacts }
 import ../rules/grid { Grid, Point, RegionId, in_millimeters }
 import ../rules/master { Master }
 import ../rules/picture { Caption, Picture, Region }
+import ../rules/readers { Readers }
 import ../rules/warnings { Warning }
 
 pub data Passage { heading: Text, text: Text }
@@ -13,13 +15,29 @@ const places: List<Str> = [
   "at the bottom left", "at the bottom", "at the bottom right",
 ]
 
+// Two regions border if they're painted side by side, and what's raised of each comes within a
+// fingertip of a channel between them. Paint that isn't raised would send a reader astray.
+type Borders { painted: Contacts, within_reach: Contacts }
+
+fn Borders.new(made: Master, readers: Readers) -> Borders {
+  within_reach = contacts.find(made.sheet.raised.spread(readers.feature), readers.gap)
+  Borders { painted: made.contacts, within_reach }
+}
+
+fn Borders.has(self, a: RegionId, b: RegionId) -> Bool {
+  @painted.touch(a, b) and @within_reach.touch(a, b)
+}
+
 pub fn write(picture: Picture, made: Master) -> List<Passage> {
+  borders = Borders(made, picture.readers)
   var passages: List<Passage> = [opening(picture.caption), bearings(picture.paint)]
   for region in picture.regions {
-    if made.sheet.raised.has(region.id) { passages.push(stop_at(region, picture, made)) }
+    if made.sheet.raised.has(region.id) { passages.push(stop_at(region, picture, made, borders)) }
   }
 
-  cautions = made.warnings.filter_map(warning => caution(warning, picture))
+  cautions = made.warnings
+    .filter(warning => not (warning is :alike(a, b) and not borders.has(a, b)))
+    .filter_map(warning => caution(warning, picture))
   if not cautions.is_empty() {
     passages.push(Passage { heading: "Good to know", text: cautions.join(" ") })
   }
@@ -45,12 +63,12 @@ fn bearings(paint: Grid) -> Passage {
   Passage { heading: "Finding your way", text }
 }
 
-fn stop_at(region: Region, picture: Picture, made: Master) -> Passage {
+fn stop_at(region: Region, picture: Picture, made: Master, borders: Borders) -> Passage {
   raised = made.sheet.raised
   text = paragraph([
     label_directions(region.id, made),
     "Its texture is {made.texture(region.id).label}, and it covers {share(raised.count(region.id), raised)} of the picture.",
-    neighbors(region.id, picture, made),
+    neighbors(region.id, picture, borders),
     region.story,
   ])
 
@@ -86,10 +104,8 @@ fn share(count: Int, cells: Grid) -> Text {
   if count * 100 < total { "less than 1%" } else { "about {(count * 100 + total / 2) / total}%" }
 }
 
-fn neighbors(id: RegionId, picture: Picture, made: Master) -> Text {
-  var names = picture.regions
-    .filter(other => made.contacts.touch(id, other.id) and made.sheet.raised.has(other.id))
-    .map(other => other.title())
+fn neighbors(id: RegionId, picture: Picture, borders: Borders) -> Text {
+  var names = picture.regions.filter(other => borders.has(id, other.id)).map(other => other.title())
   last = names.pop() else return "It stands by itself."
   if names.is_empty() { "It borders {last}." } else { "It borders {names.join(", ")} and {last}." }
 }

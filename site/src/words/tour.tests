@@ -1,5 +1,4 @@
 import ../rules/grid { block_at }
-import ../rules/readers { Readers }
 import ../rules/sketches { Patch, patchwork }
 import ../views/hands { picture_of }
 
