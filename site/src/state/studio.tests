@@ -29,3 +29,48 @@ test "a change in a tab that has been asleep keeps what another tab did" {
   _ = expected.add_region()
   expect stored_picture(tab) == expected
 }
+
+test "so do Undo, Redo and each field, which change nothing but their own part" {
+  tab = open_with(seascape())
+  for _ in 0..2 { tab.click("Add a region") }
+  tab.click("Undo")
+  tab.click("Paint Sky")
+  control = each("Undo", "Redo", "Name", "Texture", "Color", "Title", "About Sky", "Smallest gap")
+  if control is "Title" | "About Sky" { tab.click("Tour") }
+  if control == "Smallest gap" { tab.click("Readers") }
+
+  var expected = work_elsewhere(tab)
+  var sky = copy expected.regions[0]
+  match control {
+    "Undo" | "Redo" => tab.click(control)
+    "Name" => {
+      tab.type(control, "X")
+      sky.name = "X"
+    }
+    "Texture" => {
+      tab.type(control, "Always rings")
+      sky.pinned = :rings
+    }
+    "Color" => {
+      tab.type(control, "#000102")
+      sky.color = 0x000102
+    }
+    "Title" => {
+      tab.type(control, "X")
+      expected.caption.title = "X"
+    }
+    "About Sky" => {
+      tab.type(control, "X")
+      sky.story = "X"
+    }
+    else => {
+      tab.type(control, "3")
+      expected.readers.gap = 3
+    }
+  }
+
+  expected.update_region(sky)
+  expect stored_picture(tab) == expected
+  expect tab.attribute(css("#easel [data-region='1']"), "d")
+    == "M 0 0 L 2400 0 L 2400 855 L 0 855 Z"
+}
