@@ -42,25 +42,45 @@ task report_unreadable {
   )
 }
 
-// Saves a change as one step. Several in a row from the same `field` are undone together.
+// Saves a change as one step. Several in a row from the same `field` are undone together. It's made
+// to the newest saved picture, since a tab that has been asleep may not have heard of that.
 pub fn change(make_change: pure fn(edit Picture), field: Text? = none) {
-  var next = copy @current
-  make_change(edit next)
-  if next == @current { return }
-  if field is none or field != @last_field { @history.record(@current) }
+  shown = copy @current
+  before = @saved.change(it => {
+    newest = copy it
+    make_change(edit it)
+    newest
+  })
+
+  if before != shown { forget_history() }
+  if before == @current { return }
+  if field is none or field != @last_field { @history.record(before) }
   @last_field = field
-  @saved.set(next)
+}
+
+pub fn change_region(id: RegionId, make_change: pure fn(edit Region), field: Str) {
+  change(it => {
+    var region = it.region(id) else return
+    make_change(edit region)
+    it.update_region(region)
+  }, field: "{field} {id}")
 }
 
 pub fn step_back() {
   var restored = copy @current
-  if @history.undo(edit restored) { @saved.set(restored) }
-  @last_field = none
+  if @history.undo(edit restored) { restore(restored) }
 }
 
 pub fn step_forward() {
   var restored = copy @current
-  if @history.redo(edit restored) { @saved.set(restored) }
+  if @history.redo(edit restored) { restore(restored) }
+}
+
+// Does nothing if another tab has changed the picture.
+fn restore(restored: Picture) {
+  shown = copy @current
+  @saved.change(it => if it == shown { it = copy restored })
+  if @current != restored { forget_history() }
   @last_field = none
 }
 

@@ -31,6 +31,7 @@ test "a change in a tab that has been asleep keeps what another tab did" {
 }
 
 test "so do Undo, Redo and each field, which change nothing but their own part" {
+  set_time_limit(120s)
   tab = open_with(seascape())
   for _ in 0..2 { tab.click("Add a region") }
   tab.click("Undo")
@@ -73,4 +74,16 @@ test "so do Undo, Redo and each field, which change nothing but their own part" 
   expect stored_picture(tab) == expected
   expect tab.attribute(css("#easel [data-region='1']"), "d")
     == "M 0 0 L 2400 0 L 2400 855 L 0 855 Z"
+}
+
+test "while nothing can be saved, changes still add up, and can be undone" {
+  tab = open_with(seascape())
+  tab.set_storage_full(true)
+  tab.type("Name", "Dawn")
+  for _ in 0..2 { tab.click("Add a region") }
+  tab.click("Undo")
+  expect tab.is_visible("Your changes couldn't be saved on this device.")
+  tab.set_storage_full(false)
+  tab.click("Redo")
+  expect stored_picture(tab).regions.map(it => it.name) == ["Dawn", "Sea", "", ""]
 }

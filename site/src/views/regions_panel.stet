@@ -50,10 +50,6 @@ view Row(region: Region) {
 }
 
 view Editor(region: Region) {
-  fn update(changed: Region, field: Str) {
-    studio.change(it => it.update_region(changed), field: "{field} {changed.id}")
-  }
-
   <div class="editor">
     <label>
       "Name"
@@ -62,7 +58,7 @@ view Editor(region: Region) {
         maxlength="60"
         placeholder="Region {region.id}"
         value={region.name}
-        on.input={update(Region { ..region, name: value }, "name")}
+        on.input={studio.change_region(region.id, it => it.name = copy value, "name")}
       />
     </label>
     <label>
@@ -72,7 +68,7 @@ view Editor(region: Region) {
         value="#{region.color.hex(6)}"
         on.input={
           if colors.parse(value) is some(color) {
-            update(Region { ..region, color: color.rgba >> 8 }, "color")
+            studio.change_region(region.id, it => it.color = color.rgba >> 8, "color")
           }
         }
       />
@@ -81,7 +77,11 @@ view Editor(region: Region) {
       "Texture"
       <select
         value={region.pinned?.name else "automatic"}
-        on.change={update(Region { ..region, pinned: Texture.from_name(value) }, "texture")}
+        on.change={studio.change_region(
+          region.id,
+          it => it.pinned = Texture.from_name(value),
+          "texture",
+        )}
       >
         <option value="automatic">"Choose for me"</option>
         for texture in Texture.all {

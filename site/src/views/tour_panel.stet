@@ -56,11 +56,7 @@ view Stop(region: Region) {
       aria-label="About {region.title()}"
       placeholder="What should a visitor know?"
       value={region.story}
-      on.input={tell(region, value)}
+      on.input={studio.change_region(region.id, it => it.story = copy value, "story")}
     ></textarea>
   </label>
-}
-
-fn tell(region: Region, story: Str) {
-  studio.change(it => it.update_region(Region { ..region, story }), field: "story {region.id}")
 }
