@@ -1,5 +1,5 @@
 import json
-import test_tabs { BrowserTab, css }
+import test_tabs { BrowserTab, css, open_blank_tab }
 import ../rules/grid { block_at }
 import ../views/hands { open_with, picture_of }
 
@@ -86,4 +86,16 @@ test "while nothing can be saved, changes still add up, and can be undone" {
   tab.set_storage_full(false)
   tab.click("Redo")
   expect stored_picture(tab).regions.map(it => it.name) == ["Dawn", "Sea", "", ""]
+}
+
+// A test can't kill its browser, but only this area is copied to disk at each save.
+test "work is saved where a crash can't take it, starting from a picture that was in the local area" {
+  tab = open_blank_tab()
+  tab.store(:local, "picture", json.encode(seascape()))
+  tab.visit("/")
+  tab.type("Name", "Dawn")
+  kept = json.try_decode<Picture>(tab.stored(:unsent, "picture") else "")
+  expect kept.map(it => it.regions.map(region => region.name)) == ["Dawn", "Sea"]
+  tab.reload()
+  expect tab.value("Name") == "Dawn"
 }
