@@ -29,3 +29,10 @@ test "a saved picture that can't be read is reported" with test_tabs {
   tab.visit("/")
   expect tab.is_visible("Your saved picture couldn't be read, so this is the example.")
 }
+
+test "so is one in the area that the page now saves to" with test_tabs {
+  tab = open_tab("/")
+  tab.store(:unsent, "picture", "[]")
+  tab.reload()
+  expect tab.is_visible("Your saved picture couldn't be read, so this is the example.")
+}

@@ -10,7 +10,13 @@ import ../samples/great_wave
 
 const undo_steps = 100
 
-live saved = storage.slot("picture", great_wave.paint(), on.outside_change: forget_history())
+// Only the :unsent area outlasts a crash. A browser that has nothing there yet may have a picture
+// in the local area, from an earlier version of the page.
+live earlier = storage.slot("picture", great_wave.paint())
+
+live saved =
+  storage.slot("picture", @earlier.value, area: :unsent, on.outside_change: forget_history())
+
 var history = undo.History<Picture>.new(max_steps: undo_steps)
 
 // The field that made the latest change, if one did.
@@ -33,7 +39,7 @@ pub live made = master.make(@plan)
 pub live master_page = drawing.of_master(@made, @plan.readers)
 
 task report_unreadable {
-  run while @saved.is_unreadable
+  run while @saved.is_unreadable or (@saved.found is none and @earlier.is_unreadable)
 
   toasts.show(
     "Your saved picture couldn't be read, so this is the example.",

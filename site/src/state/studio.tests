@@ -10,7 +10,8 @@ fn seascape() -> Picture {
 }
 
 fn stored_picture(tab: BrowserTab) -> Picture {
-  json.try_decode<Picture>(tab.stored(:local, "picture") else "") else panic("nothing is saved")
+  text = tab.stored(:unsent, "picture") else tab.stored(:local, "picture")
+  json.try_decode<Picture>(text else "") else panic("nothing is saved")
 }
 
 // Another tab paints and writes, while this one is frozen in the background and doesn't hear of it.
@@ -18,7 +19,7 @@ fn work_elsewhere(tab: BrowserTab) -> Picture {
   var newer = stored_picture(tab)
   newer.paint_cells(List.filled_by(160, x => grid.Point { x, y: 56 }), 1)
   newer.update_region(Region { ..newer.regions[0], story: "It's dark." })
-  tab.store(:local, "picture", json.encode(newer), is_heard: false)
+  tab.store(:unsent, "picture", json.encode(newer), is_heard: false)
   newer
 }
 

@@ -59,6 +59,7 @@ pub const troubles: List<Text> = [
   "Gull has no paint.",
 ]
 
+// A test can only fill the :unsent area once the page is open, so this uses the page's fallback.
 pub fn open_with(saved: Picture) -> BrowserTab {
   tab = open_blank_tab()
   tab.store(:local, "picture", json.encode(saved))
