@@ -155,7 +155,9 @@ pub fn label_all(shapes: Grid, regions: [RegionId], readers: Readers) -> Sheet {
 
     needs = Needs(labeled.labels.size + 1, readers)
     waiting = footholds.filter(it => it.region != region and not labeled.is_labeled(it.region))
-    placement = find(labeled, region, needs, anchors + waiting.map(it => it.block)) else continue
+    var reserved = waiting.map(it => it.block)
+    reserved.extend(anchors)
+    placement = find(labeled, region, needs, reserved) else continue
     labeled.add(placement.label)
     anchors.push(placement.anchor)
   }

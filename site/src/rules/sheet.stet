@@ -79,7 +79,9 @@ fn is_within(block: Block, cells: Grid) -> Bool {
 
 pub fn Sheet.new(take raised: Grid) -> Sheet { Sheet { raised, labels: [] } }
 
-pub fn Sheet.is_labeled(self, region: RegionId) -> Bool { @labels.any(label => label.region == region) }
+pub fn Sheet.is_labeled(self, region: RegionId) -> Bool {
+  @labels.any(label => label.region == region)
+}
 
 pub fn Sheet.has_room_for(self, label: Label) -> Bool {
   is_within(label.plate, @raised) and @labels.all(other => {

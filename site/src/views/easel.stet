@@ -13,7 +13,9 @@ const scale = F64(cell_length)
 live paint = studio.current.paint
 live bounds = drawing.page_for(@paint)
 
-live lost_outline = outline_of_all(studio.made.lost) + outline_of_all(studio.made.necks) + outline_of_all(studio.made.slits)
+live lost_outline = outline_of_all(studio.made.lost)
+  + outline_of_all(studio.made.necks)
+  + outline_of_all(studio.made.slits)
 
 var cursor: Spot? = none
 
