@@ -45,3 +45,12 @@ test "a file of another kind is refused, and changes nothing" {
   expect tab.is_visible("That isn't a picture that was saved from this page.")
     and tab.is_disabled("Undo")
 }
+
+test "a file doesn't replace the readers' settings without asking" {
+  tab = open_tab("/")
+  tab.click("Save a copy")
+  tab.click("Readers")
+  tab.click("Unmark large dots and rings")
+  open_file(tab, tab.downloads()[0].body)
+  expect tab.is_visible("Replace The Great Wave?")
+}
