@@ -54,3 +54,22 @@ test "a file doesn't replace the readers' settings without asking" {
   open_file(tab, tab.downloads()[0].body)
   expect tab.is_visible("Replace The Great Wave?")
 }
+
+test "any one change to an example is enough for Open to ask, and Cancel keeps it" {
+  set_time_limit(120s)
+  (section, field, text) = each(
+    ("Readers", "Smallest feature", "4"),
+    ("Readers", "Smallest gap", "3"),
+    ("Readers", "Labels", "Braille only"),
+    ("Tour", "Artist and date", "X"),
+  )
+
+  tab = open_tab("/")
+  tab.click("Save a copy")
+  tab.click(section)
+  tab.type(field, text)
+  changed = tab.value(field)
+  open_file(tab, tab.downloads()[0].body)
+  tab.click("Cancel")
+  expect tab.value(field) == changed
+}
