@@ -3,6 +3,7 @@ import json
 import widgets/dialog
 import widgets/toasts
 import ../rules/picture { Format, Picture }
+import ../rules/readers { Readers }
 import ../samples/great_wave
 import ../samples/pearl_earring
 import ./studio
@@ -50,10 +51,17 @@ pub fn download(name: Str, content_type: Str, text: Str) {
   Files.download(Files.from_bytes(full_name, content_type, text))
 }
 
+// An untouched example is no loss, but a file brings its own settings for the readers.
+fn would_lose_work(next: Picture) -> Bool {
+  readers = studio.current.readers
+  loses_settings = readers != next.readers and readers != Readers {}
+  loses_settings or not Sample.all.any(sample => picture_for(sample) == studio.current)
+}
+
 action switch_to(next: Picture) {
   queue if running
 
-  if not Sample.all.any(sample => picture_for(sample) == studio.current) {
+  if would_lose_work(next) {
     question = "Replace {studio.current.caption.heading()}?"
     detail = "This browser keeps one picture at a time. Save a copy first if you'll want it again."
     if not await dialog.confirm(question, detail: detail, accept: "Replace") { return }
