@@ -108,3 +108,8 @@ fn box_of_stroke(stroke: Stroke) -> Block {
 fn box_of_print(line: Print) -> Block {
   grid.block_at(line.left, line.baseline - 40, unicode.display_width(line.text) * 29, 50)
 }
+
+test "a year that runs on to the next line is still a number there" {
+  expect set_lines("Self-portrait-1889", 16 * sign_pitch, :braille).braille.map(line => some(line))
+    == [braille.spell("Self-portrait-1"), braille.spell("889")]
+}
