@@ -113,3 +113,21 @@ test "a year that runs on to the next line is still a number there" {
   expect set_lines("Self-portrait-1889", 16 * sign_pitch, :braille).braille.map(line => some(line))
     == [braille.spell("Self-portrait-1"), braille.spell("889")]
 }
+
+type Room = Int where 2 <= it <= 16
+
+test "each line of braille spells the next part of the name by itself" (
+  keys: List<u8>,
+  room: Room,
+) {
+  name = keys.map(key => ["a", "z", "1", "8", ".", "-", "&", "(", " "][key % 9]).join("")
+  var rest = name.trim()
+  for line in set_lines(rest, room * sign_pitch, :braille).braille {
+    expect line.size <= room
+    starts = List.filled_by(rest.size + 1, size => braille.spell(rest[..size]))
+    size = starts.find(line) else panic("a line isn't the start of what's left")
+    rest = rest[size..].strip_prefix(" ") else rest[size..]
+  }
+
+  expect rest == ""
+}
