@@ -1,5 +1,6 @@
 // Lays out the raised key, on pages that are the same size as the master. Lengths are in tenths of
 // a millimeter.
+import text_search
 import unicode
 import ../rules/braille { Sign }
 import ../rules/grid
@@ -64,30 +65,42 @@ spec fn are_swatches_for(swatches: [Area], count: Int, made: Master) -> Bool {
 }
 
 fn set_lines(text: Str, width: Int, style: Lettering) -> Lines {
-  signs = if style.has_braille { braille.spell(text) else [] } else { [] }
-  var letters = List<Text>(), widest = letter_width
+  var widest = letter_width
   for char in text.chars {
-    letters.push("{char}")
     widest = max(widest, unicode.char_width(char) * letter_width)
   }
 
   Lines {
-    braille: wrapped(signs, 0, width / sign_pitch),
-    print: wrapped(letters, " ", width / widest).map(line => line.join("")),
+    braille: if style.has_braille { braille_lines(text, width) } else { [] },
+    print: wrapped(text, line => line.char_count() * widest <= width),
   }
 }
 
+// Each line is spelled by itself, since a digit with no number sign before it reads as a letter.
+fn braille_lines(text: Str, width: Int) -> List<List<Sign>> {
+  if braille.spell(text) is none { return [] }
+  wrapped(text_search.fold(text), line => signs_of(line).size * sign_pitch <= width)
+    .map(line => signs_of(line))
+}
+
+fn signs_of(part: Str) -> List<Sign> {
+  braille.spell(part) else panic("the whole name can be spelled")
+}
+
 // Breaks lines at a space where it can, and otherwise within a word.
-fn wrapped<T: Equal + Copy>(items: [T], space: T, room: Int) -> List<List<T>> {
-  most = max(room, 1)
-  var lines = List<List<T>>(), start = 0
-  while items.size - start > most {
-    last_space = items[start..start + most + 1].find_last_where(item => item == space)
-    lines.push(items[start..start + (last_space else most)])
-    start += if last_space is some(at) { at + 1 } else { most }
+fn wrapped(text: Str, fits: fn(Str) -> Bool) -> List<Text> {
+  var lines = List<Text>(), line = ""
+  for char in text.chars {
+    line.push_char(char)
+    while line.char_count() > 1 and not fits(line) {
+      space = line.find_last(' ')
+      end = space else (line.size - "{char}".size)
+      lines.push(line[..end])
+      line = Text(line[if space is none { end } else { end + 1 }..])
+    }
   }
 
-  if start < items.size { lines.push(items[start..]) }
+  if not line.is_empty() { lines.push(line) }
   lines
 }
 

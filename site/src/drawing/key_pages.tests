@@ -124,7 +124,7 @@ test "each line of braille spells the next part of the name by itself" (
   var rest = name.trim()
   for line in set_lines(rest, room * sign_pitch, :braille).braille {
     expect line.size <= room
-    starts = List.filled_by(rest.size + 1, size => braille.spell(rest[..size]))
+    starts = List.filled_by(min(rest.size, room) + 1, size => braille.spell(rest[..size]))
     size = starts.find(line) else panic("a line isn't the start of what's left")
     rest = rest[size..].strip_prefix(" ") else rest[size..]
   }
