@@ -84,10 +84,10 @@ test "each number is beside its swatch just once, and nothing overlaps or leaves
 }
 
 fn box_of_swatch(area: Area) -> Block {
-  (_, some(rest)) = area.outline.cut(' ') else panic("no top")
-  top = rest.cut('h').0.to_int() else panic("no top")
-  expect area.outline == "M340 {top}h280v180h-280Z"
-  swatch = grid.block_at(340, top, 280, 180)
+  [left, top] = area.outline[1..].cut('h').0.words().list().filter_map(word => word.to_int())
+    else panic("no corner")
+  expect area.outline == "M{left} {top}h280v180h-280Z"
+  swatch = grid.block_at(left, top, 280, 180)
   expect area.fill == patterns.cover(area.texture, swatch)
   swatch
 }
@@ -130,4 +130,12 @@ test "each line of braille spells the next part of the name by itself" (
   }
 
   expect rest == ""
+}
+
+test "readers who need a gap of 9 mm get one between the key's swatches" {
+  var scene =
+    picture_of([("Sky", grid.block_at(0, 0, 160, 56)), ("Sea", grid.block_at(0, 56, 160, 56))])
+  scene.readers.gap = 6
+  boxes = lay_out(scene, master.make(scene.plan()))[0].areas.map(box_of_swatch)
+  expect boxes[1].top - boxes[0].bottom >= 90
 }
