@@ -139,3 +139,28 @@ test "readers who need a gap of 9 mm get one between the key's swatches" {
   boxes = lay_out(scene, master.make(scene.plan()))[0].areas.map(box_of_swatch)
   expect boxes[1].top - boxes[0].bottom >= 90
 }
+
+test "every swatch has the readers' gap all round it, and all of them are in one column" {
+  set_time_limit(120s)
+  (style, format) = (each(Lettering.all), each(Format.all))
+  made = master.make(sixteen_named("", format, style).plan())
+  for name in ["Sky"[..], "&".repeat(60)] {
+    var scene = sixteen_named(name, format, style)
+    for gap in 1..=6 {
+      scene.readers.gap = gap
+      pages = lay_out(scene, made)
+      expect Set.of(pages.flat_map(page => page.areas).map(it => box_of_swatch(it).left)).size == 1
+      for page in pages {
+        swatches = page.areas.map(box_of_swatch)
+        boxes = swatches + page.strokes.map(box_of_stroke) + page.prints.map(box_of_print)
+        for it in swatches {
+          expect boxes.count(box => box.overlaps(it.grown(gap * 15))) == 1
+        }
+
+        expect boxes.all(
+          box => box.right <= scene.paint.width * 15 and box.bottom <= scene.paint.height * 15
+        )
+      }
+    }
+  }
+}
