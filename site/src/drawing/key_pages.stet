@@ -13,11 +13,12 @@ import ./patterns
 
 const braille_pitch = 100
 const print_pitch = 70
-const row_gap = 60
-const swatch_left = 340
 const swatch_width = 280
 const swatch_height = 180
-const name_left = 690
+
+// The least room between two rows, and between a swatch and its name, however narrow the gap is.
+const least_row_gap = 60
+const least_name_gap = 70
 
 // A letter of print is at most this wide, in the fixed-width font that the key uses. A Chinese
 // character or an emoji takes the room of two.
@@ -33,6 +34,10 @@ pub fn lay_out(picture: Picture, made: Master) -> List<Drawing> {
   claim are_swatches_for(result.flat_map(page => page.areas), made.sheet.labels.size, made)
 
   (inner, style) = (drawing.extent(picture.paint), picture.readers.lettering)
+  gap = picture.readers.gap * grid.cell_length
+  row_gap = max(gap, least_row_gap)
+  swatch_left = Lettering.both.width(grid.max_regions) + gap
+  name_left = swatch_left + swatch_width + max(gap, least_name_gap)
   blank = Drawing { bounds: drawing.page_for(picture.paint) }
   heading = set_lines("Key: {picture.caption.heading()}", inner.right, style)
   var pages = List<Drawing>(), page = blank, top = heading.height() + row_gap
@@ -48,7 +53,7 @@ pub fn lay_out(picture: Picture, made: Master) -> List<Drawing> {
     }
 
     page.strokes.append(style.draw(entry.number, 0, top))
-    page.areas.push(swatch(entry.region, made.texture(entry.region), top))
+    page.areas.push(swatch(entry.region, made.texture(entry.region), swatch_left, top))
     write(edit page, name, name_left, top + (style.height() - lettering.sign_height) / 2)
     top += height + row_gap
   }
@@ -117,8 +122,8 @@ fn write(edit page: Drawing, lines: Lines, left: Int, top: Int) {
   }
 }
 
-fn swatch(id: Int, texture: Texture, top: Int) -> Area {
-  outline = "M{swatch_left} {top}h{swatch_width}v{swatch_height}h-{swatch_width}Z"
-  fill = patterns.cover(texture, grid.block_at(swatch_left, top, swatch_width, swatch_height))
+fn swatch(id: Int, texture: Texture, left: Int, top: Int) -> Area {
+  outline = "M{left} {top}h{swatch_width}v{swatch_height}h-{swatch_width}Z"
+  fill = patterns.cover(texture, grid.block_at(left, top, swatch_width, swatch_height))
   Area { id, outline, texture, fill }
 }

@@ -14,7 +14,7 @@ test "sixteen labels run on over several pages, and each is there once" {
     expect area.id == i + 1 and area.texture == made.texture(i + 1)
   }
 
-  name = lettering.draw_braille([30, 10, 7, 17], name_left, 13)
+  name = lettering.draw_braille([30, 10, 7, 17], 691, 13)
   expect pages[2].strokes[..3] == Lettering.both.draw(14, 0, 0) + [name]
 }
 
