@@ -87,3 +87,14 @@ test "on a phone, the page fits and the region is chosen just above the painting
   drag_through(tab, [(10, 10)])
   expect painted_outline(tab, 2) == "M 0 0 L 2400 0 L 2400 1680 L 0 1680 Z"
 }
+
+test "a stroke that's made with the keys isn't thrown off by the mouse" {
+  tab = open_field()
+  tab.click("Shape")
+  tab.focus(css("#easel"))
+  for key in ["space", "shift+right"] { tab.press(key) }
+  point_at_cell(tab, 10, 10)
+  if each(false, true) { tab.hover("Export") }
+  for key in ["up", "up", "shift+left", "space"] { tab.press(key) }
+  expect painted_outline(tab, 1) == "M 1200 810 L 1320 810 L 1320 840 L 1200 840 Z"
+}
