@@ -76,10 +76,17 @@ fn press(event: KeyEvent) {
   event.prevent_default()
 }
 
-// The keys start from the middle of the grid, and stay on it.
+// The keys start from the middle of the grid, and stay on it. Their stroke goes on from its own
+// end, wherever a pointer has moved the cursor since.
 fn nudged(right: F64, down: F64) -> Spot {
   (width, height) = (F64(@paint.width), F64(@paint.height))
-  from = @cursor else Spot { x: width / 2.0, y: height / 2.0 }
+  end = if painting.gesture is some(active) and active.source == :keyboard {
+    active.path.last()
+  } else {
+    @cursor
+  }
+
+  from = end else Spot { x: width / 2.0, y: height / 2.0 }
   Spot { x: (from.x + right).clamp(0.0, width - 0.5), y: (from.y + down).clamp(0.0, height - 0.5) }
 }
 
