@@ -25,6 +25,7 @@ test "a region that a wider gap wears away is named, marked, and left out of the
   expect problems(tab) == ["Star disappears from the raised picture."]
   expect tab.texts(css("#warning-count")) == ["1 warning"] and not tab.is_visible(all_clear)
   expect tab.attribute(css(".lost"), "d") == "M 300 300 L 375 300 L 375 375 L 300 375 Z"
+  expect tab.attribute(css(".lost"), "fill") == "#e5262b"
   expect tab.texts(css("#key strong")) == ["1", "2"]
     and tab.texts(css("#key span")) == ["Sky", "Sea"]
 }

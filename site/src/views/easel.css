@@ -4,7 +4,7 @@ svg * { pointer-events: none }
 .grid { stroke: #0004; stroke-width: 3 }
 .grid-line { fill: none; stroke: #7774; stroke-width: 2 }
 
-.lost { fill: #e5262b; stroke: white; stroke-width: 10; stroke-linejoin: round; paint-order: stroke }
+.lost { stroke: white; stroke-width: 10; stroke-linejoin: round; paint-order: stroke }
 
 polyline.wet { fill: none; stroke-linecap: round; stroke-linejoin: round }
 polygon.wet { fill-rule: evenodd; fill-opacity: 0.8; stroke: #222; stroke-width: 5; stroke-dasharray: 16 12 }

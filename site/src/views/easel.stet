@@ -39,7 +39,7 @@ pub view Easel() {
   >
     for region in studio.current.regions { <Paint region={region}/> }
     <GridLines/>
-    <path class="lost" d={@lost_outline}/>
+    <path class="lost" fill="#e5262b" d={@lost_outline}/>
     if painting.gesture is some(gesture) { <WetPaint gesture={gesture}/> }
     if @cursor is some(cursor) { <Cursor spot={cursor}/> }
   </svg>
