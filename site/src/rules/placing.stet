@@ -91,7 +91,7 @@ proof fn survives_trimming(
   }
 }
 
-// A fingertip's worth of a region, which labels leave alone until the region has one of its own.
+// A fingertip's worth of a region. While a region has one, trimming can't remove it.
 data Foothold { region: RegionId, block: Block }
 
 // One for each region that a fingertip fits on.
@@ -141,8 +141,9 @@ pub fn label_all(shapes: Grid, regions: [RegionId], readers: Readers) -> Sheet {
     every region: RegionId { result.raised.has(region) == shapes.has(region) }
   }
 
-  footholds = footholds_in(shapes, readers.feature)
+  var footholds = footholds_in(shapes, readers.feature)
   var labeled = Sheet(shapes), anchors = List<Block>()
+  spec first_footholds = footholds
   for region in regions {
     invariant anchors.size == labeled.labels.size
     invariant every i in 0..anchors.size {
@@ -150,14 +151,30 @@ pub fn label_all(shapes: Grid, regions: [RegionId], readers: Readers) -> Sheet {
     }
 
     invariant every it in footholds {
-      labeled.is_labeled(it.region) or labeled.raised.is_filled(it.block, it.region)
+      it.block.right == it.block.left + readers.feature
+        and it.block.bottom == it.block.top + readers.feature
+        and (labeled.is_labeled(it.region) or labeled.raised.is_filled(it.block, it.region))
+    }
+
+    invariant every it in first_footholds {
+      any kept in footholds { kept.region == it.region }
     }
 
     needs = Needs(labeled.labels.size + 1, readers)
-    waiting = footholds.filter(it => it.region != region and not labeled.is_labeled(it.region))
-    var reserved = waiting.map(it => it.block)
-    reserved.extend(anchors)
-    placement = find(labeled, region, needs, reserved) else continue
+    var placement = find(labeled, region, needs, anchors) else continue
+    var trial = copy labeled
+    trial.add(placement.label)
+    moved = footholds_in(trial.raised, readers.feature)
+    if footholds.all(it => moved.any(other => other.region == it.region)) {
+      footholds = moved
+    } else {
+      // The best place would wipe a region out, so look for one that's clear of every foothold.
+      waiting = footholds.filter(it => it.region != region and not labeled.is_labeled(it.region))
+      var reserved = waiting.map(it => it.block)
+      reserved.extend(anchors)
+      placement = find(labeled, region, needs, reserved) else continue
+    }
+
     labeled.add(placement.label)
     anchors.push(placement.anchor)
   }
