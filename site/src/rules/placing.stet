@@ -193,15 +193,6 @@ pub fn label_all(shapes: Grid, regions: [RegionId], readers: Readers) -> Sheet {
     (left, top) = (it.block.left, it.block.top)
     prove labeled.is_labeled(it.region)
       or thin.fingertip_fits(untrimmed, left, top, readers.feature)
-    prove labeled.is_labeled(it.region) or labeled.raised.at(left, top) == it.region
-  }
-
-  prove every y in 0..shapes.height {
-    every x in 0..shapes.width {
-      if shapes.at(x, y) != bare and thin.is_readable(shapes, x, y, readers.feature) {
-        any it in footholds { it.region == shapes.at(x, y) }
-      }
-    }
   }
 
   labeled

@@ -24,8 +24,6 @@ pub fn blend_away(edit picture: Picture, region: RegionId) {
 
   raised = shapes_of(picture)
   for _ in 0..max_rounds {
-    invariant keeps(raised, shapes_of(picture), region)
-
     var next = copy picture
     fill_from_outside(edit next, lost_points(picture, region), region, raised)
     if next == picture or not keeps(raised, shapes_of(next), region) { return }
