@@ -152,3 +152,24 @@ test "Blend away says why, if all of a neck is needed by the parts that it joins
   )
   expect problems(tab) == ["Parts of Stars are too thin to read."] and tab.is_disabled("Undo")
 }
+
+const much_of_hat = "Labels take more than a quarter of Hat."
+
+fn open_with_hat(width: Int, height: Int, trimmings: [(Str, grid.Block)]) -> BrowserTab {
+  open_with(picture_of([("Hat", block_at(0, 0, width, height))][..] + trimmings))
+}
+
+test "labels that take most of a region have a warning, which the export and the tour repeat" {
+  tab = open_with_hat(30, 24, [("Pin", block_at(0, 0, 8, 8)), ("Bead", block_at(0, 16, 8, 8))])
+  expect problems(tab) == [much_of_hat] and not tab.is_visible(all_clear)
+  expect tab.count(css("#checks .serious")) == 0
+  tab.click("Export")
+  expect tab.texts(css("#open-warnings li")) == [much_of_hat]
+  expect tab.texts(css("#tour p")).last() == "Labels cover much of Hat."
+}
+
+test "what's under a region's own label doesn't count toward the quarter" {
+  pin = [("Pin", block_at(0, 0, 8, 8))]
+  expect problems(open_with_hat(24, 24, pin)) == [much_of_hat]
+  expect open_with_hat(32, 30, pin).is_visible(all_clear)
+}
