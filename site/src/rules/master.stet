@@ -1,5 +1,6 @@
 // Turns a painted grid into its raised version, and says what went wrong on the way.
 import ./assignment { Wish }
+import ./bites
 import ./contacts { Contacts }
 import ./gaps
 import ./grid { Grid, RegionId, max_regions }
@@ -59,6 +60,12 @@ pub fn make(plan: Plan) -> Master {
   // Only being too thin makes a region disappear, and never another region's label.
   claim every region: RegionId {
     result.sheet.raised.has(region) == readable_shapes(plan.paint, plan.readers).has(region)
+  }
+
+  // There's a warning exactly when labels take more than a quarter of a region.
+  claim every part in plan.parts {
+    result.warnings.has(:covered_by_labels(part.region))
+      == bites.is_covered(part.region, readable_shapes(plan.paint, plan.readers), result.sheet)
   }
 
   // A reader never meets a region that has no label, unless there's a warning.

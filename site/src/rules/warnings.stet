@@ -9,6 +9,7 @@ pub type Warning =
   | neck(RegionId)
   | slit(RegionId)
   | cut_by_label(RegionId)
+  | covered_by_labels(RegionId)
   | unpainted(RegionId)
 
 // A serious warning means that a reader would miss a whole region, or not know what it is.

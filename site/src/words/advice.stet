@@ -22,19 +22,21 @@ pub fn problem(warning: Warning, picture: Picture, made: Master) -> Text {
     :neck(id) => "A neck in {picture.title_of(id)} is too narrow to feel."
     :slit(id) => "A slit in {picture.title_of(id)} is too narrow to feel."
     :cut_by_label(id) => "A label cuts through part of {picture.title_of(id)}."
+    :covered_by_labels(id) => "Labels take more than a quarter of {picture.title_of(id)}."
     :unpainted(id) => "{picture.title_of(id)} has no paint."
   }
 }
 
 pub table remedy(warning: Warning) -> Str {
-  :vanished(_)     => "No part of it is wide enough once the gaps are open."
-  :alike(_, _)     => "Change a texture, or erase a wider space between them."
-  :unlabeled(_)    => "Paint it larger, or choose smaller labels under Readers."
-  :thin(_)         => "They're red on the painting, and left off the master."
-  :neck(_)         => "It's red on the painting. Paint it wider, or erase a gap across it."
-  :slit(_)         => "It's red on the painting. Erase it wider, or paint over it."
-  :cut_by_label(_) => "Erase a clear space for that label, or choose smaller labels."
-  :unpainted(_)    => "It isn't in the key or the tour until it's painted."
+  :vanished(_)          => "No part of it is wide enough once the gaps are open."
+  :alike(_, _)          => "Change a texture, or erase a wider space between them."
+  :unlabeled(_)         => "Paint it larger, or choose smaller labels under Readers."
+  :thin(_)              => "They're red on the painting, and left off the master."
+  :neck(_)              => "It's red on the painting. Paint it wider, or erase a gap across it."
+  :slit(_)              => "It's red on the painting. Erase it wider, or paint over it."
+  :cut_by_label(_)      => "Erase a clear space for that label, or choose smaller labels."
+  :covered_by_labels(_) => "Erase a clear space for those labels, or choose smaller ones."
+  :unpainted(_)         => "It isn't in the key or the tour until it's painted."
 }
 
 // Every warning about the master, and then each name that the key can't give in braille.

@@ -118,6 +118,7 @@ fn caution(warning: Warning, picture: Picture) -> Text? {
     :neck(id) => "Parts of {picture.title_of(id)} are so thinly joined that they may feel separate."
     :slit(id) => "Parts of {picture.title_of(id)} are so close that they may feel like one."
     :cut_by_label(id) => "A label interrupts {picture.title_of(id)}."
+    :covered_by_labels(id) => "Labels cover much of {picture.title_of(id)}."
     :unlabeled(_) | :unpainted(_) => none
   }
 }
