@@ -1,18 +1,57 @@
 // Measures what the labels take from each region. `shapes` is what would be raised without them.
-import ./grid { Grid, RegionId }
+import ./grid { Grid, RegionId, max_regions }
 import ./sheet { Sheet }
 
 // Labels take more than a quarter of the region.
 pub spec fn is_covered(region: RegionId, shapes: Grid, labeled: Sheet) -> Bool {
-  (columns, rows) = (range_list(0, shapes.width), range_list(0, shapes.height))
-  whole = rows.sum(y => columns.count(x => shapes.at(x, y) == region))
-  taken = rows.sum(y => columns.count(x => is_taken(region, x, y, shapes, labeled)))
+  rows = range_list(0, shapes.height)
+  whole = rows.sum(y => own_cells(region, shapes, shapes.width, y))
+  taken = rows.sum(y => taken_cells(region, shapes, labeled, shapes.width, y))
   4 * taken > whole
 }
 
+// This and the next count along row `y`, as far as `end`.
+spec fn own_cells(region: RegionId, shapes: Grid, end: Int, y: Int) -> Int {
+  range_list(0, end).count(x => shapes.at(x, y) == region)
+}
+
 // The slivers that are trimmed beside a label count, but what's under the region's own doesn't.
-spec fn is_taken(region: RegionId, x: Int, y: Int, shapes: Grid, labeled: Sheet) -> Bool {
-  shapes.at(x, y) == region
-    and labeled.raised.at(x, y) != region
-    and not any label in labeled.labels { label.region == region and sheet.occupies(label, x, y) }
+spec fn taken_cells(region: RegionId, shapes: Grid, labeled: Sheet, end: Int, y: Int) -> Int {
+  range_list(0, end).count(x => {
+    shapes.at(x, y) == region
+      and labeled.raised.at(x, y) != region
+      and not any label in labeled.labels { label.region == region and sheet.occupies(label, x, y) }
+  })
+}
+
+// The result is indexed by a region's id.
+pub fn find_covered(shapes: Grid, labeled: Sheet) -> List<Bool> {
+  claim result.size == max_regions + 1
+  claim every region: RegionId { result[region] == is_covered(region, shapes, labeled) }
+  claim every region: RegionId { shapes.has(region) or not result[region] }
+
+  var whole = List.filled(max_regions + 1, 0), taken = List.filled(max_regions + 1, 0)
+  for y in 0..shapes.height {
+    invariant every id: RegionId {
+      done = range_list(0, y)
+      whole[id] == done.sum(row => own_cells(id, shapes, shapes.width, row))
+        and taken[id] == done.sum(row => taken_cells(id, shapes, labeled, shapes.width, row))
+    }
+
+    spec (whole_above, taken_above) = (whole, taken)
+    for x in 0..shapes.width {
+      invariant every id: RegionId {
+        whole[id] == whole_above[id] + own_cells(id, shapes, x, y)
+          and taken[id] == taken_above[id] + taken_cells(id, shapes, labeled, x, y)
+      }
+
+      cell = shapes.at(x, y)
+      whole[cell] += 1
+      if labeled.raised.at(x, y) == cell { continue }
+      spot = grid.square(x, y, 1)
+      if not labeled.labels.any(it => it.region == cell and it.overlaps(spot)) { taken[cell] += 1 }
+    }
+  }
+
+  List.filled_by(max_regions + 1, cell => 4 * taken[cell] > whole[cell])
 }

@@ -122,7 +122,7 @@ pub fn make(plan: Plan) -> Master {
   slits = losses.slits(labeled.raised, plan.readers)
   found = missing_warnings(plan.paint, labeled)
     + alike_warnings(touching, chosen, plan.readers.likeness)
-    + detail_warnings(plan, shapes, labeled.raised, lost, pinched, slits)
+    + detail_warnings(plan, shapes, labeled, lost, pinched, slits)
   Master {
     sheet: labeled,
     contacts: touching,
@@ -240,20 +240,24 @@ fn clash(
 fn detail_warnings(
   plan: Plan,
   shapes: Grid,
-  raised: Grid,
+  labeled: Sheet,
   lost: Grid,
   pinched: Grid,
   slits: Grid,
 ) -> List<Warning> {
   claim every warning in result { not warning.is_serious() }
   claim every region: RegionId {
-    is_shown = plan.parts.any(part => part.region == region) and raised.has(region)
+    is_shown = plan.parts.any(part => part.region == region) and labeled.raised.has(region)
     result.has(:thin(region)) == (is_shown and lost.has(region))
       and result.has(:neck(region)) == (is_shown and pinched.has(region))
       and result.has(:slit(region)) == (is_shown and slits.has(region))
+      and result.has(:covered_by_labels(region))
+        == (is_shown and bites.is_covered(region, shapes, labeled))
   }
 
+  raised = labeled.raised
   broken = losses.broken_regions(shapes, raised)
+  covered = bites.find_covered(shapes, labeled)
   var found = List<Warning>()
   for at, part in plan.parts {
     invariant every id: RegionId {
@@ -261,6 +265,7 @@ fn detail_warnings(
       found.has(:thin(id)) == (is_shown and lost.has(id))
         and found.has(:neck(id)) == (is_shown and pinched.has(id))
         and found.has(:slit(id)) == (is_shown and slits.has(id))
+        and found.has(:covered_by_labels(id)) == (is_shown and covered[id])
     }
 
     region = part.region
@@ -270,6 +275,7 @@ fn detail_warnings(
     if pinched.has(region) { found.push(:neck(region)) }
     if slits.has(region) { found.push(:slit(region)) }
     if broken.has(region) { found.push(:cut_by_label(region)) }
+    if covered[region] { found.push(:covered_by_labels(region)) }
   }
 
   found

@@ -157,3 +157,14 @@ test "there's a warning exactly when a finger can get out of a ring without cros
   is_open = pieces.piece_at(wall, grid.Point { x: 32, y: 32 }).has(grid.Point { x: 0, y: 0 })
   expect made.warnings.has(:cut_by_label(1)) == is_open
 }
+
+test "labels can both cut through a region and take more than a quarter of it" {
+  // The dot's only way out is down, across the short bar.
+  paint = Grid.filled_by(21, 60, (x, y) => {
+    if 9 <= x < 12 and y < 3 { 2 } else if 5 <= y < 8 and 2 <= x < 19 { 1 } else { bare }
+  })
+
+  parts = [Part { region: 2 }, Part { region: 1 }]
+  made = make(Plan { paint, parts, readers: Readers { lettering: :braille } })
+  expect made.warnings.has(:cut_by_label(1)) and made.warnings.has(:covered_by_labels(1))
+}
