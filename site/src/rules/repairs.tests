@@ -73,3 +73,16 @@ test "blending a neck ends its warning, and takes nothing from the parts that it
   blend_away(edit scene, 2)
   expect shapes_of(scene).points_of(2) == before and lost_points(scene, 2).is_empty()
 }
+
+// The bare column beside the buoy counts as its own beside the mast, but as the sky's beside that.
+test "blending a mast into the sky doesn't wipe out the buoy beside it" {
+  var scene = picture_of([
+    ("Ship", block_at(13, 20, 20, 20)),
+    ("Buoy", block_at(10, 4, 3, 5)),
+    ("Sky", block_at(15, 0, 40, 18)),
+  ])
+  scene.paint_cells(List.filled_by(20, y => Point { x: 14, y }), 1)
+  expect master.make(scene.plan()).warnings == [:thin(1)]
+  blend_away(edit scene, 1)
+  expect shapes_of(scene).has(2) and scene.paint.at(14, 12) == 3
+}

@@ -173,3 +173,41 @@ test "what's under a region's own label doesn't count toward the quarter" {
   expect problems(open_with_hat(24, 24, pin)) == [much_of_hat]
   expect open_with_hat(32, 30, pin).is_visible(all_clear)
 }
+
+test "Thicken stops short of the last of a neighbor's paint" {
+  tab = open_with(picture_of([
+    ("Face", block_at(0, 0, 160, 112)),
+    ("Lashes", block_at(60, 50, 30, 1)),
+    ("Pupil", block_at(74, 51, 2, 2)),
+  ]))
+  tab.click("Thicken Lashes")
+  expect problems(tab).has("Pupil disappears from the raised picture.")
+  expect tab.texts(css("#key span")) == ["Face", "Lashes"]
+}
+
+test "Thicken leaves a raised neighbor raised, and is still one step to undo" {
+  tab = open_with(picture_of([
+    ("Dress", block_at(0, 0, 160, 112)),
+    ("Wire", block_at(60, 50, 30, 1)),
+    ("Pearl", block_at(72, 51, 6, 6)),
+  ]))
+  first_painting = [1, 2, 3].map(id => hands.painted_outline(tab, id))
+  tab.click("Thicken Wire")
+  expect tab.texts(css("#key span")) == ["Dress", "Wire", "Pearl"]
+  tab.click("Undo")
+  expect [1, 2, 3].map(id => hands.painted_outline(tab, id)) == first_painting
+  expect tab.is_disabled("Undo")
+}
+
+test "Thicken says why, if the last of other regions is all round it" {
+  tab = open_with(picture_of([
+    ("Speck", block_at(0, 0, 1, 1)),
+    ("Right", block_at(1, 0, 1, 1)),
+    ("Below", block_at(0, 1, 1, 1)),
+    ("Across", block_at(1, 1, 1, 1)),
+  ]))
+  before = problems(tab)
+  tab.click("Thicken Speck")
+  expect tab.is_visible("That would wipe out another region. Make room, or repaint it by hand.")
+  expect problems(tab) == before and tab.is_disabled("Undo")
+}
