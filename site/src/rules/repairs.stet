@@ -9,7 +9,17 @@ import ./picture { Picture }
 // warning.
 const max_rounds = 14
 
+// Every region that had paint still has some, and every one that was raised still is.
+spec fn spares_regions(before: Picture, after: Picture) -> Bool {
+  every id: RegionId {
+    (after.paint.has(id) or not before.paint.has(id))
+      and (shapes_of(after).has(id) or not shapes_of(before).has(id))
+  }
+}
+
 pub fn thicken(edit picture: Picture, region: RegionId) {
+  claim spares_regions(old picture, picture)
+
   for _ in 0..max_rounds {
     lost = lost_points(picture, region)
     if lost.is_empty() { return }
@@ -21,6 +31,7 @@ pub fn thicken(edit picture: Picture, region: RegionId) {
 pub fn blend_away(edit picture: Picture, region: RegionId) {
   // All that a reader could feel of the region is still there.
   claim keeps(shapes_of(old picture), shapes_of(picture), region)
+  claim spares_regions(old picture, picture)
 
   raised = shapes_of(picture)
   for _ in 0..max_rounds {

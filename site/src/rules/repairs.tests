@@ -1,3 +1,4 @@
+import json
 import ../views/hands { picture_of }
 import ./gaps { Gap }
 import ./grid { block_at }
@@ -85,4 +86,49 @@ test "blending a mast into the sky doesn't wipe out the buoy beside it" {
   expect master.make(scene.plan()).warnings == [:thin(1)]
   blend_away(edit scene, 1)
   expect shapes_of(scene).has(2) and scene.paint.at(14, 12) == 3
+}
+
+type Offset = Int where 0 <= it <= 11
+type Extent = Int where 0 <= it <= 3
+
+// A small neighbor, which is `extra` cells larger than either a speck or a fingertip.
+data Crumb { left: Offset, top: Offset, is_wide: Bool, extra: (Extent, Extent) }
+type Crumbs = List<Crumb> where it.size <= 4
+
+// Region 1 is a wire among the crumbs, and a speck that's far from them at (4, 44). They're on
+// region 6, or on bare paper. The grid is small, so that many can be tried.
+fn crowded_wire(crumbs: [Crumb], has_ground: Bool, settings: readers.Readers) -> Picture {
+  var scene = Picture(:square, readers: settings)
+  for _ in 1..=6 { _ = scene.add_region() }
+  paint = Grid.filled_by(32, 48, (x, y) => {
+    if (y == 11 and x < 20) or (x, y) == (4, 44) { return 1 }
+    at = crumbs.find_where(it => {
+      size = if it.is_wide { settings.feature } else { 1 }
+      block_at(it.left, it.top + 4, size + it.extra.0, size + it.extra.1).has(x, y)
+    })
+
+    at.map(it => it + 2) else if has_ground { 6 } else { bare }
+  })
+
+  saved = json.encode(scene).replace(json.encode(scene.paint), json.encode(paint))
+  json.try_decode<Picture>(saved) else panic("the picture can't be read")
+}
+
+test "Thicken wipes out no region, and still thickens where none is in the way" (
+  crumbs: Crumbs,
+  has_ground: Bool,
+  feature: Feature,
+  gap: Gap,
+) {
+  set_time_limit(120s)
+  before = crowded_wire(crumbs, has_ground, readers.Readers { feature, gap })
+  var after = copy before
+  thicken(edit after, 1)
+  (was_raised, is_raised) = (shapes_of(before), shapes_of(after))
+  for id in 1..=6 {
+    expect after.paint.has(id) == before.paint.has(id)
+    expect is_raised.has(id) or not was_raised.has(id)
+  }
+
+  expect is_raised.at(4, 44) == 1
 }
