@@ -61,3 +61,22 @@ fn window(paint: Grid, x: Int, y: Int, gap: Gap) -> Block {
 pub fn worn_by(point: Point, gap: Gap) -> Block {
   grid.square(point.x + gap / 2 - gap, point.y + gap / 2 - gap, gap + 1)
 }
+
+// The cells that decide whether the gaps wear into a raised block. They're those in its windows,
+// and all round any bare one as far as the nearest paint, whose territory it is.
+pub fn relied_on(paint: Grid, block: Block, gap: Gap) -> List<Point> {
+  first = window(paint, block.left, block.top, gap)
+  last = window(paint, block.right - 1, block.bottom - 1, gap)
+  var found = List<Point>()
+  for y in first.top..last.bottom {
+    for x in first.left..last.right {
+      for steps in 0..=gap + 1 {
+        ring = Point { x, y }.ring(steps)
+        found.extend(ring)
+        if ring.any(it => paint.at(it.x, it.y) != bare) { break }
+      }
+    }
+  }
+
+  found
+}

@@ -34,6 +34,14 @@ pub fn Point.surroundings(self) -> List<Point> {
   List.filled_by(9, i => Point { x: @x + i % 3 - 1, y: @y + i / 3 - 1 })
 }
 
+// The cells that are exactly so many steps from this one, across and down. Two are listed twice.
+pub fn Point.ring(self, steps: Int) -> List<Point> {
+  List.filled_by(2 * steps + 1, i => i - steps).flat_map(across => {
+    down = steps - across.abs()
+    [Point { x: @x + across, y: @y - down }, Point { x: @x + across, y: @y + down }]
+  })
+}
+
 pub fn Point.steps_to(self, other: Point) -> Int { (@x - other.x).abs() + (@y - other.y).abs() }
 
 pub fn center_of(points: [Point]) -> Point {

@@ -9,6 +9,8 @@ import ./picture { Picture }
 // warning.
 const max_rounds = 14
 
+const all_ids = List<RegionId>.filled_by(grid.max_regions, i => i + 1)
+
 // Every region that had paint still has some, and every one that was raised still is.
 spec fn spares_regions(before: Picture, after: Picture) -> Bool {
   every id: RegionId {
@@ -20,11 +22,14 @@ spec fn spares_regions(before: Picture, after: Picture) -> Bool {
 pub fn thicken(edit picture: Picture, region: RegionId) {
   claim spares_regions(old picture, picture)
 
+  var draft = Draft(picture)
   for _ in 0..max_rounds {
-    lost = lost_points(picture, region)
-    if lost.is_empty() { return }
-    picture.paint_cells(lost.flat_map(point => point.surroundings()), region)
+    var wanted = copy draft.picture
+    wanted.paint_cells(draft.lost_points(region).flat_map(point => point.surroundings()), region)
+    draft = draft.toward(wanted) else break
   }
+
+  picture = draft.picture
 }
 
 // Gives a region's thin parts to whatever is beside them, so that they leave no holes.
@@ -33,13 +38,60 @@ pub fn blend_away(edit picture: Picture, region: RegionId) {
   claim keeps(shapes_of(old picture), shapes_of(picture), region)
   claim spares_regions(old picture, picture)
 
-  raised = shapes_of(picture)
+  var draft = Draft(picture)
+  raised = copy draft.shapes
   for _ in 0..max_rounds {
-    var next = copy picture
-    fill_from_outside(edit next, lost_points(picture, region), region, raised)
-    if next == picture or not keeps(raised, shapes_of(next), region) { return }
-    picture = next
+    var wanted = copy draft.picture
+    fill_from_outside(edit wanted, draft.lost_points(region), region, raised)
+    next = draft.toward(wanted) else break
+    if not keeps(raised, next.shapes, region) { break }
+    draft = next
   }
+
+  picture = draft.picture
+}
+
+// A picture that's being repaired, with its readable shapes, which are slow to work out.
+type Draft { picture: Picture, shapes: Grid }
+  claim @shapes == shapes_of(@picture)
+
+fn Draft.new(take picture: Picture) -> Draft { Draft { shapes: shapes_of(picture), picture } }
+
+fn Draft.lost_points(self, region: RegionId) -> List<Point> {
+  losses.find(@picture.paint, @shapes, @picture.readers).points_of(region)
+}
+
+// Takes one round of a repair, but stops short wherever that would wipe a region out. Returns none
+// if nothing can be changed.
+fn Draft.toward(self, take wanted: Picture) -> Draft? {
+  claim if result is some(next) { spares_regions(@picture, next.picture) }
+
+  if wanted == @picture { return none }
+  bold = Draft(wanted)
+  wiped_out = @missing_from(bold)
+  if wiped_out.is_empty() { return bold }
+  for point in wiped_out.flat_map(id => @last_hold(id)) {
+    wanted.paint_cells([point], @picture.paint.at(point.x, point.y))
+  }
+
+  careful = Draft(wanted)
+  if wanted == @picture or not @missing_from(careful).is_empty() { none } else { careful }
+}
+
+// The regions that would no longer have paint, or no longer be raised.
+fn Draft.missing_from(self, next: Draft) -> List<RegionId> {
+  all_ids.filter(id => {
+    (@picture.paint.has(id) and not next.picture.paint.has(id))
+      or (@shapes.has(id) and not next.shapes.has(id))
+  })
+}
+
+// The cells to leave alone, for a region to keep a raised fingertip, or else one cell of paint.
+fn Draft.last_hold(self, region: RegionId) -> List<Point> {
+  // The first raised cell in reading order is the top left corner of a fingertip.
+  corner = @shapes.points_of(region).first() else return @picture.paint.points_of(region)[..1]
+  fingertip = grid.square(corner.x, corner.y, @picture.readers.feature)
+  gaps.relied_on(@picture.paint, fingertip, @picture.readers.gap)
 }
 
 fn keeps(before: Grid, after: Grid, region: RegionId) -> Bool {
@@ -57,10 +109,6 @@ fn keeps(before: Grid, after: Grid, region: RegionId) -> Bool {
 }
 
 fn shapes_of(picture: Picture) -> Grid { master.readable_shapes(picture.paint, picture.readers) }
-
-fn lost_points(picture: Picture, region: RegionId) -> List<Point> {
-  losses.find(picture.paint, shapes_of(picture), picture.readers).points_of(region)
-}
 
 fn fill_from_outside(
   edit picture: Picture,

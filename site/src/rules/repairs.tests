@@ -70,9 +70,9 @@ test "blending a neck ends its warning, and takes nothing from the parts that it
   }
 
   before = shapes_of(scene).points_of(2)
-  expect not before.is_empty() and not lost_points(scene, 2).is_empty()
+  expect not before.is_empty() and not Draft(scene).lost_points(2).is_empty()
   blend_away(edit scene, 2)
-  expect shapes_of(scene).points_of(2) == before and lost_points(scene, 2).is_empty()
+  expect shapes_of(scene).points_of(2) == before and Draft(scene).lost_points(2).is_empty()
 }
 
 // The bare column beside the buoy counts as its own beside the mast, but as the sky's beside that.

@@ -60,7 +60,13 @@ view Repairs(id: RegionId, can_blend: Bool) {
   </div>
 }
 
-fn thicken(id: RegionId) { studio.change(it => repairs.thicken(edit it, id)) }
+fn thicken(id: RegionId) {
+  before = copy studio.current
+  studio.change(it => repairs.thicken(edit it, id))
+  if studio.current == before {
+    toasts.show("That would wipe out another region. Make room, or repaint it by hand.")
+  }
+}
 
 fn blend_away(id: RegionId) {
   before = copy studio.current
