@@ -2,6 +2,7 @@ import ../rules/brushes { Spot }
 import ../rules/pieces
 import ../rules/sketches { Patch, patchwork, sketch }
 import ../rules/thin
+import ./rulers { mix, spots_along }
 
 test "a stepped outline goes round a region, and the other way round its hole" {
   ring = sketch(["111", "1.1", "111"])
@@ -83,42 +84,4 @@ fn is_on(cells: Grid, region: Cell, spot: Spot) -> Bool {
     point = Spot { x: (spot.x + dx) / 15.0, y: (spot.y + dy) / 15.0 }.cell()
     cells.at(point.x, point.y) == region
   })
-}
-
-// Takes 20 samples from each line and curve of a path, and from the line that closes each loop.
-fn spots_along(path: Str) -> List<Spot> {
-  words = path.words().list()
-  var samples = List<Spot>(), pen = Spot { x: 0.0, y: 0.0 }, start = pen
-  for i, word in words {
-    if word == "M" {
-      (pen, start) = (spot_at(words, i + 1), spot_at(words, i + 1))
-    }
-
-    (control, end) = match word {
-      "L" => (spot_at(words, i + 1), spot_at(words, i + 1))
-      "Q" => (spot_at(words, i + 1), spot_at(words, i + 3))
-      "Z" => (start, start)
-      else => continue
-    }
-
-    for step in 0..20 {
-      share = F64(step) / 20.0
-      samples.push(mix(mix(pen, control, share), mix(control, end, share), share))
-    }
-
-    pen = end
-  }
-
-  samples
-}
-
-fn spot_at(words: [Str], at: Int) -> Spot {
-  Spot {
-    x: words[at].to_float() else panic("no x"),
-    y: words[at + 1].to_float() else panic("no y"),
-  }
-}
-
-fn mix(a: Spot, b: Spot, share: F64) -> Spot {
-  Spot { x: a.x + share * (b.x - a.x), y: a.y + share * (b.y - a.y) }
 }

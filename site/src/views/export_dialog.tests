@@ -1,5 +1,6 @@
 import test_tabs { BrowserTab, css }
 import ../drawing/read_back { ink_in_file, ink_of, ink_on_page }
+import ../drawing/rulers
 import ../rules/grid { block_at }
 import ../rules/master
 import ../rules/picture { Picture }
@@ -130,4 +131,18 @@ test "several warnings are all repeated, with or without braille, and the tour p
       "Sea and Sand may feel alike, so feel for the channel between them.",
       "The finest details of Sea are left out.",
     ].join(" ")
+}
+
+test "a gently slanting band is at most 0.75 mm under the smallest feature in the master's file" {
+  var scene = picture_of([("Horizon", block_at(20, 20, 3, 3))])
+  for i in 0..80 {
+    scene.paint_cells(grid.Point { x: 21 + i, y: 21 + i / 20 }.surroundings(), 1)
+  }
+
+  tab = export_of(scene)
+  expect tab.count(css("#open-warnings")) == 0
+  tab.click("Master (SVG)")
+  outline = ink_in_file(tab.downloads()[0].text()).marks[0].clip else panic("no outline")
+  expect rulers.narrow_places(outline, 37.5).size == 0
+  expect rulers.narrow_places(outline, 45.1).size > 0
 }

@@ -1,0 +1,94 @@
+// Measures an outline from its path alone, in tenths of a millimeter.
+import ../rules/brushes { Spot }
+
+// A short piece of an outline, which starts `along` from the start of its loop.
+type Edge { from: Spot, to: Spot, loop_number: Int, along: F64 }
+
+// The middle of each place where the shape is less than `width` across. The tip of a corner doesn't
+// count, and that's where it's less than four times as far to go round by the outline.
+pub fn narrow_places(path: Str, width: F64) -> List<Spot> {
+  var edges = List<Edge>(), lengths = List<F64>()
+  for loop_number, loop_path in path.split('Z').list() {
+    spots = spots_along("{loop_path} Z")
+    var along = 0.0
+    for i, from in spots {
+      to = spots[(i + 1) % spots.size]
+      if from != to { edges.push(Edge { from, to, loop_number, along }) }
+      along += distance(from, to)
+    }
+
+    lengths.push(along)
+  }
+
+  var found = List<Spot>()
+  for far in edges {
+    reach = width + distance(far.from, far.to)
+    for near in edges {
+      if (near.from.x - far.from.x).abs() > reach or (near.from.y - far.from.y).abs() > reach {
+        continue
+      }
+
+      across = far.nearest_to(near.from)
+      apart = (far.along + distance(far.from, across) - near.along).abs()
+      way_round = min(apart, lengths[near.loop_number] - apart)
+      if near.loop_number == far.loop_number and way_round < 4.0 * width { continue }
+      if distance(near.from, across) < width and near.faces(across) and far.faces(near.from) {
+        found.push(mix(near.from, across, 0.5))
+      }
+    }
+  }
+
+  found
+}
+
+fn Edge.nearest_to(self, spot: Spot) -> Spot {
+  (run, rise) = (@to.x - @from.x, @to.y - @from.y)
+  share = ((spot.x - @from.x) * run + (spot.y - @from.y) * rise) / (run * run + rise * rise)
+  mix(@from, @to, share.clamp(0.0, 1.0))
+}
+
+// Whether a spot is on the shape's side of this edge, within 60 degrees of straight across.
+fn Edge.faces(self, spot: Spot) -> Bool {
+  inward = (@to.x - @from.x) * (spot.y - @from.y) - (@to.y - @from.y) * (spot.x - @from.x)
+  inward / distance(@from, @to) > 0.5 * distance(@nearest_to(spot), spot)
+}
+
+fn distance(a: Spot, b: Spot) -> F64 { (a.x - b.x).hypot(a.y - b.y) }
+
+// Takes 20 samples from each line and curve of a path, and from the line that closes each loop.
+pub fn spots_along(path: Str) -> List<Spot> {
+  words = path.words().list()
+  var samples = List<Spot>(), pen = Spot { x: 0.0, y: 0.0 }, start = pen
+  for i, word in words {
+    if word == "M" {
+      (pen, start) = (spot_at(words, i + 1), spot_at(words, i + 1))
+    }
+
+    (control, end) = match word {
+      "L" => (spot_at(words, i + 1), spot_at(words, i + 1))
+      "Q" => (spot_at(words, i + 1), spot_at(words, i + 3))
+      "Z" => (start, start)
+      else => continue
+    }
+
+    for step in 0..20 {
+      share = F64(step) / 20.0
+      samples.push(mix(mix(pen, control, share), mix(control, end, share), share))
+    }
+
+    pen = end
+  }
+
+  samples
+}
+
+fn spot_at(words: [Str], at: Int) -> Spot {
+  Spot {
+    x: words[at].to_float() else panic("no x"),
+    y: words[at + 1].to_float() else panic("no y"),
+  }
+}
+
+pub fn mix(a: Spot, b: Spot, share: F64) -> Spot {
+  Spot { x: a.x + share * (b.x - a.x), y: a.y + share * (b.y - a.y) }
+}
