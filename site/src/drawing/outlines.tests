@@ -1,7 +1,8 @@
 import ../rules/brushes { Spot }
+import ../rules/necks
 import ../rules/pieces
-import ../rules/sketches { Patch, patchwork, sketch }
-import ../rules/thin
+import ../rules/sketches { Offset, Patch, patchwork, sketch }
+import ../rules/thin { Feature }
 import ./rulers { mix, spots_along }
 
 test "a stepped outline goes round a region, and the other way round its hole" {
@@ -49,6 +50,48 @@ test "a smooth outline goes round all of its region but the edge, and round noth
 
   // Smoothing shaves a small piece, but never away.
   for piece in pieces.all(cells) { expect piece.any(point => enclosed.has(point)) }
+}
+
+type Spare = Int where 0 <= it <= 2
+type Turns = List<(Offset, Offset)> where it.size <= 3
+
+// A band that's `spare` cells wider than the smallest feature, from a square nib or a round one.
+data Band { start: (Offset, Offset), turns: Turns, spare: Spare, is_round: Bool }
+type Bands = List<Band> where it.size <= 2
+
+fn painted_bands(bands: [Band], feature: Feature) -> Grid {
+  var paint = Grid.blank(56, 56)
+  for band in bands {
+    size = feature + band.spare
+    path = ([band.start][..] + band.turns).map(((x, y)) => brushes.middle_of(Point { x, y }))
+    nib = List.filled_by(size * size, i => Point { x: i % size, y: i / size })
+    covered = if band.is_round {
+      brushes.along(path, F64(size) * 1.3)
+    } else {
+      brushes.along(path, 1.0)
+        .flat_map(at => nib.map(it => Point { x: at.x + it.x, y: at.y + it.y }))
+    }
+
+    for point in covered { paint.set(point, 1) }
+  }
+
+  thin.trim(paint, feature)
+}
+
+test "no band is drawn more than 0.75 mm under the smallest feature, except at a marked neck" (
+  first: Band,
+  others: Bands,
+  feature: Feature,
+) {
+  set_time_limit(120s)
+  cells = painted_bands([first][..] + others, feature)
+  marked = necks.find(cells, feature)
+  for spot in rulers.narrow_places(smooth(cells, 1), F64(feature * 15) - 7.5) {
+    point = Spot { x: spot.x / 15.0, y: spot.y / 15.0 }.cell()
+
+    // The mouth of a neck is narrow too.
+    expect marked.count_in(grid.square(point.x, point.y, 1).grown(feature / 2), 1) > 0
+  }
 }
 
 // Where loops cross a level line, and whether each is going up (1) or down (-1) there.
