@@ -51,7 +51,7 @@ pub fn of_master(made: Master, readers: Readers) -> Drawing {
     result.areas.any(area => area.id == region) == made.sheet.raised.has(region)
   }
 
-  claim every area in result.areas { is_true_to(area, made) }
+  claim every area in result.areas { is_true_to(area, made, readers) }
 
   // Every label is drawn, with the number that it has in the key.
   claim every i in 0..made.sheet.labels.size {
@@ -67,7 +67,7 @@ pub fn of_master(made: Master, readers: Readers) -> Drawing {
   }
 
   for region in 1..=grid.max_regions {
-    if raised.has(region) { page.areas.push(area_of(made, region)) }
+    if raised.has(region) { page.areas.push(area_of(made, region, readers)) }
   }
 
   for index, label in made.sheet.labels {
@@ -78,17 +78,18 @@ pub fn of_master(made: Master, readers: Readers) -> Drawing {
 }
 
 // The area has its region's outline, and is filled with that region's texture.
-spec fn is_true_to(area: Area, made: Master) -> Bool {
+spec fn is_true_to(area: Area, made: Master, readers: Readers) -> Bool {
   1 <= area.id <= grid.max_regions
     and area.texture == made.texture(area.id)
-    and area.outline == outlines.smooth(made.sheet.raised, area.id)
+    and area.outline == outlines.smooth(made.sheet.raised, area.id, readers.feature)
     and area.fill == patterns.cover(area.texture, bounds_of(made.sheet.raised.points_of(area.id)))
 }
 
-fn area_of(made: Master, region: RegionId) -> Area {
+fn area_of(made: Master, region: RegionId, readers: Readers) -> Area {
   texture = made.texture(region)
   fill = patterns.cover(texture, bounds_of(made.sheet.raised.points_of(region)))
-  Area { id: region, outline: outlines.smooth(made.sheet.raised, region), texture, fill }
+  outline = outlines.smooth(made.sheet.raised, region, readers.feature)
+  Area { id: region, outline, texture, fill }
 }
 
 // The points are in reading order, and there's at least one.

@@ -1,11 +1,17 @@
 // Traces the edge of a region as an SVG path, in tenths of a millimeter.
+import ../rules/brushes { Spot }
 import ../rules/grid { Cell, Grid, Point, cell_length }
+import ../rules/thin { Feature }
+import ./notches { Notch, Notches }
 
 // One straight line replaces at most this many corners of a staircase.
 const longest_shortcut = 48
 
-// A rounded corner begins at most this far from its tip.
-const widest_rounding = 45.0
+// A rounded corner begins at most this far from its tip, or nearer if the shape can't spare that.
+const roundings = [45.0, 30.0, 15.0, 7.5]
+
+// A curve is measured as this many straight lines.
+const lines_in_curve = 8
 
 // A closed path through corners of cells, which has its region on the right.
 type Loop = List<Point>
@@ -16,9 +22,16 @@ pub fn stepped(cells: Grid, region: Cell) -> Text {
 }
 
 // A finger would feel the grid's steps, so this straightens them and rounds the corners. It only
-// ever cuts into the region, so gaps and labels keep all their room.
-pub fn smooth(cells: Grid, region: Cell) -> Text {
-  trace_loops(cells, region).map(corners => rounded(straightened(corners))).join(" ")
+// ever cuts into the region, so gaps and labels keep all their room. Where a cut would leave a band
+// too narrow for the smallest `feature`, it keeps the steps.
+pub fn smooth(cells: Grid, region: Cell, feature: Feature) -> Text {
+  loops = trace_loops(cells, region)
+  notches = Notches(loops.flat_map(corners => notches_in(corners)), feature)
+  loops.map(corners => rounded(straightened(corners, notches), notches)).join(" ")
+}
+
+fn on_paper(corner: Point) -> Spot {
+  Spot { x: F64(corner.x * cell_length), y: F64(corner.y * cell_length) }
 }
 
 fn position(corner: Point) -> Text { "{corner.x * cell_length} {corner.y * cell_length}" }
@@ -65,22 +78,38 @@ fn is_step(corners: [Point], index: Int) -> Bool {
   bulge(before, here, after) > 0 and min(here.steps_to(before), here.steps_to(after)) == 1
 }
 
-fn straightened(corners: [Point]) -> Loop {
+fn notches_in(corners: [Point]) -> List<Notch> {
+  var found = List<Notch>()
+  for index, here in corners {
+    (before, after) = (corner_at(corners, index - 1), corner_at(corners, index + 1))
+    if bulge(before, here, after) >= 0 { continue }
+    heading = F64(after.y - before.y).sign().atan2(F64(after.x - before.x).sign())
+    found.push(Notch { at: on_paper(here), heading })
+  }
+
+  found
+}
+
+fn straightened(corners: [Point], notches: Notches) -> Loop {
   var first = 0
   while first < corners.size and is_step(corners, first) { first += 1 }
   var kept = Loop(), from = first
   while from < first + corners.size {
     kept.push(corner_at(corners, from))
     var to = min(from + longest_shortcut, first + corners.size)
-    while to > from + 1 and (is_step(corners, to) or not is_shortcut(corners, from, to)) { to -= 1 }
+    while to > from + 1 and (is_step(corners, to) or not is_shortcut(corners, from, to, notches)) {
+      to -= 1
+    }
+
     from = to
   }
 
   kept
 }
 
-// Whether a straight line between two corners only shaves the tips off the steps between them.
-fn is_shortcut(corners: [Point], from: Int, to: Int) -> Bool {
+// Whether a straight line between two corners only shaves the tips off the steps between them,
+// and leaves the shape wide enough.
+fn is_shortcut(corners: [Point], from: Int, to: Int, notches: Notches) -> Bool {
   (start, end) = (corner_at(corners, from), corner_at(corners, to))
   for index in from + 1..to {
     if not (0 <= bulge(start, corner_at(corners, index), end) < start.steps_to(end)) {
@@ -88,16 +117,16 @@ fn is_shortcut(corners: [Point], from: Int, to: Int) -> Bool {
     }
   }
 
-  true
+  not notches.pinch_line(on_paper(start), on_paper(end))
 }
 
 // Only the corners that stick out are rounded, since rounding the others would add to the region.
-fn rounded(corners: [Point]) -> Text {
+fn rounded(corners: [Point], notches: Notches) -> Text {
   var parts = List<Text>()
   for index, here in corners {
     (before, after) = (corner_at(corners, index - 1), corner_at(corners, index + 1))
-    if bulge(before, here, after) > 0 {
-      parts.push("{partway(here, before)} Q {position(here)} {partway(here, after)}")
+    if bulge(before, here, after) > 0 and curve_round(before, here, after, notches) is some(curve) {
+      parts.push("{written(curve.from)} Q {position(here)} {written(curve.to)}")
     } else {
       parts.push(position(here))
     }
@@ -106,9 +135,38 @@ fn rounded(corners: [Point]) -> Text {
   "M {parts.join(" L ")} Z"
 }
 
-fn partway(from: Point, to: Point) -> Text {
-  (run, rise) = (F64((to.x - from.x) * cell_length), F64((to.y - from.y) * cell_length))
-  share = min(0.5, widest_rounding / run.hypot(rise))
-  (x, y) = (F64(from.x * cell_length) + share * run, F64(from.y * cell_length) + share * rise)
-  "{x.to_fixed(1)} {y.to_fixed(1)}"
+// A quadratic curve, which bends toward `tip`.
+type Curve { from: Spot, tip: Spot, to: Spot }
+
+fn Curve.spots(self) -> List<Spot> {
+  List.filled_by(lines_in_curve + 1, step => {
+    share = F64(step) / F64(lines_in_curve)
+    between(between(@from, @tip, share), between(@tip, @to, share), share)
+  })
 }
+
+// The widest curve that leaves the shape wide enough, if any does.
+fn curve_round(before: Point, here: Point, after: Point, notches: Notches) -> Curve? {
+  tip = on_paper(here)
+  for reach in roundings {
+    curve = Curve {
+      from: partway(tip, on_paper(before), reach),
+      tip,
+      to: partway(tip, on_paper(after), reach),
+    }
+
+    if not notches.pinch_curve(curve.spots()) { return curve }
+  }
+
+  none
+}
+
+fn partway(from: Spot, to: Spot, reach: F64) -> Spot {
+  between(from, to, min(0.5, reach / (to.x - from.x).hypot(to.y - from.y)))
+}
+
+fn between(from: Spot, to: Spot, share: F64) -> Spot {
+  Spot { x: from.x + share * (to.x - from.x), y: from.y + share * (to.y - from.y) }
+}
+
+fn written(spot: Spot) -> Text { "{spot.x.to_fixed(1)} {spot.y.to_fixed(1)}" }

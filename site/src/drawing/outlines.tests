@@ -13,17 +13,19 @@ test "a stepped outline goes round a region, and the other way round its hole" {
 
 test "a staircase becomes one line" {
   stairs = sketch(["11....", "11....", "111...", "1111..", "111111", "111111"])
-  corners = straightened(trace_loops(stairs, 1)[0]).map(it => (it.x, it.y))
+  steps = trace_loops(stairs, 1)[0]
+  corners = straightened(steps, Notches(notches_in(steps), 2)).map(it => (it.x, it.y))
   expect corners == [(0, 0), (2, 0), (2, 2), (4, 4), (6, 4), (6, 6), (0, 6)]
 }
 
 test "a smooth outline never strays out of its region's cells" (
   patches: List<Patch>,
   strokes: List<Patch>,
+  feature: Feature,
 ) {
   cells = shapes_of(patches, strokes)
   for region in 1..=5 {
-    for spot in spots_along(smooth(cells, region)) { expect is_on(cells, region, spot) }
+    for spot in spots_along(smooth(cells, region, feature)) { expect is_on(cells, region, spot) }
   }
 }
 
@@ -32,11 +34,15 @@ test "a smooth outline never strays out of its region's cells" (
 test "a smooth outline goes round all of its region but the edge, and round nothing else" (
   patches: List<Patch>,
   strokes: List<Patch>,
+  feature: Feature,
 ) {
   cells = shapes_of(patches, strokes)
   var enclosed = Set<Point>()
   for region in 1..=5 {
-    spots = smooth(cells, region).split('Z').list().map(loop_path => spots_along("{loop_path} Z"))
+    spots = smooth(cells, region, feature)
+      .split('Z')
+      .list()
+      .map(loop_path => spots_along("{loop_path} Z"))
     for y in 0..cells.height {
       crossings = crossings_at(spots, F64(y * 15) + 7.5)
       for x in 0..cells.width {
@@ -84,14 +90,51 @@ test "no band is drawn more than 0.75 mm under the smallest feature, except at a
   feature: Feature,
 ) {
   set_time_limit(120s)
-  cells = painted_bands([first][..] + others, feature)
+  expect_wide_enough(painted_bands([first][..] + others, feature), feature)
+}
+
+type Radius = Int where 4 <= it <= 26
+type Tenths = Int where 0 <= it <= 9
+
+// A thin ring slants every way, and has necks with short bands between them.
+test "nor is a curved one" (radius: Radius, feature: Feature, extra: Tenths, shift: Tenths) {
+  set_time_limit(120s)
+  (middle, width) = (32.0 + F64(shift) / 10.0, F64(feature) * (1.0 + F64(extra) / 20.0))
+  ring = Grid.filled_by(64, 64, (x, y) => {
+    from_middle = (F64(x) - middle).hypot(F64(y) - 32.0)
+    if (from_middle - F64(radius)).abs() < width / 2.0 { 1 } else { grid.bare }
+  })
+
+  expect_wide_enough(thin.trim(ring, feature), feature)
+}
+
+test "a neck doesn't excuse the band that leads to it" {
+  expect_wide_enough(sketch(["111111111111....", "1111111111111111", "............1111"]), 2)
+}
+
+fn expect_wide_enough(cells: Grid, feature: Feature) {
   marked = necks.find(cells, feature)
-  for spot in rulers.narrow_places(smooth(cells, 1), F64(feature * 15) - 7.5) {
-    point = Spot { x: spot.x / 15.0, y: spot.y / 15.0 }.cell()
+  for (from, to) in rulers.narrow_places(smooth(cells, 1, feature), F64(feature * 15) - 7.5) {
+    across = List.filled_by(19, i => mix(from, to, F64(i + 1) / 20.0))
+
+    // Two edges can also have a slit between them.
+    if not across.all(spot => is_on(cells, 1, spot)) { continue }
 
     // The mouth of a neck is narrow too.
-    expect marked.count_in(grid.square(point.x, point.y, 1).grown(feature / 2), 1) > 0
+    middle = Spot { x: across[9].x / 15.0, y: across[9].y / 15.0 }.cell()
+    expect marked.count_in(grid.square(middle.x, middle.y, 1).grown(feature / 2), 1) > 0
   }
+}
+
+type Run = Int where 1 <= it <= 30
+
+test "a band that has a cell to spare is as smooth as it can be" (run: Run, feature: Feature) {
+  nibs = List.filled_by(60, i => grid.square(i, i / run, feature + 1))
+  cells = Grid.filled_by(70, 70, (x, y) => if nibs.any(it => it.has(x, y)) { 1 } else { grid.bare })
+
+  unhindered = Notches([], feature)
+  steps = trace_loops(cells, 1)[0]
+  expect smooth(cells, 1, feature) == rounded(straightened(steps, unhindered), unhindered)
 }
 
 // Where loops cross a level line, and whether each is going up (1) or down (-1) there.

@@ -4,9 +4,10 @@ import ../rules/brushes { Spot }
 // A short piece of an outline, which starts `along` from the start of its loop.
 type Edge { from: Spot, to: Spot, loop_number: Int, along: F64 }
 
-// The middle of each place where the shape is less than `width` across. The tip of a corner doesn't
-// count, and that's where it's less than four times as far to go round by the outline.
-pub fn narrow_places(path: Str, width: F64) -> List<Spot> {
+// Each pair of spots that are less than `width` apart, on edges that have the shape between them.
+// The tip of a corner doesn't count. That's where the way round by the outline is less than four
+// widths, or 15 mm if that's more, since the narrowest diagonal band ends in a long point.
+pub fn narrow_places(path: Str, width: F64) -> List<(Spot, Spot)> {
   var edges = List<Edge>(), lengths = List<F64>()
   for loop_number, loop_path in path.split('Z').list() {
     spots = spots_along("{loop_path} Z")
@@ -20,7 +21,7 @@ pub fn narrow_places(path: Str, width: F64) -> List<Spot> {
     lengths.push(along)
   }
 
-  var found = List<Spot>()
+  var found = List<(Spot, Spot)>()
   for far in edges {
     reach = width + distance(far.from, far.to)
     for near in edges {
@@ -31,9 +32,9 @@ pub fn narrow_places(path: Str, width: F64) -> List<Spot> {
       across = far.nearest_to(near.from)
       apart = (far.along + distance(far.from, across) - near.along).abs()
       way_round = min(apart, lengths[near.loop_number] - apart)
-      if near.loop_number == far.loop_number and way_round < 4.0 * width { continue }
+      if near.loop_number == far.loop_number and way_round < max(4.0 * width, 150.0) { continue }
       if distance(near.from, across) < width and near.faces(across) and far.faces(near.from) {
-        found.push(mix(near.from, across, 0.5))
+        found.push((near.from, across))
       }
     }
   }
