@@ -100,3 +100,13 @@ test "work is saved where a crash can't take it, starting from a picture that wa
   tab.reload()
   expect tab.value("Name") == "Dawn"
 }
+
+test "New in a tab that has been asleep asks before it replaces another tab's work" {
+  tab = open_with(great_wave.paint())
+  newer = work_elsewhere(tab)
+  tab.click("New")
+  tab.click("Portrait sheet")
+  expect tab.is_visible("Replace The Great Wave?")
+  tab.click("Cancel")
+  expect stored_picture(tab) == newer
+}
