@@ -1,4 +1,9 @@
+import json
 import test_tabs { BrowserTab, css, open_tab }
+import ../rules/picture { Picture }
+import ../samples/great_wave
+import ../samples/pearl_earring
+import ../rules/grid
 
 with test_tabs
 
@@ -72,4 +77,37 @@ test "any one change to an example is enough for Open to ask, and Cancel keeps i
   open_file(tab, tab.downloads()[0].body)
   tab.click("Cancel")
   expect tab.value(field) == changed
+}
+
+type Elsewhere = painted | set_gap | started_over
+
+test "in a tab that has been asleep, New and Open go by the newest saved picture" {
+  set_time_limit(120s)
+  (news, choice) = (each(Elsewhere.all), each("Square sheet", "Example: The Great Wave", "Open"))
+  tab = open_tab("/")
+  var newest = great_wave.paint()
+  match news {
+    :painted => newest.paint_cells([grid.Point { x: 0, y: 0 }], 2)
+    :set_gap => newest.readers.gap = 3
+    :started_over => {
+      tab.type("Name", "Sea")
+      newest = pearl_earring.paint()
+    }
+  }
+
+  tab.store(:unsent, "picture", json.encode(newest), is_heard: false)
+  if choice == "Open" {
+    open_file(tab, json.encode(Picture(:square)))
+  } else {
+    tab.click("New")
+    tab.click(choice)
+  }
+
+  // A new picture keeps the readers' settings, so only a file would lose those.
+  would_lose_work = news == :painted or (news == :set_gap and choice == "Open")
+  expect tab.is_visible("Cancel") == would_lose_work
+  if would_lose_work { tab.click("Cancel") }
+  saved = json.try_decode<Picture>(tab.stored(:unsent, "picture") else "") else panic("unsaved")
+  expect saved.readers == newest.readers
+  if would_lose_work { expect saved == newest }
 }
