@@ -24,9 +24,13 @@ fn picture_for(sample: Sample) -> Picture {
   made
 }
 
-pub fn start_sample(sample: Sample) { switch_to(picture_for(sample)) }
+pub fn start_sample(sample: Sample) {
+  studio.catch_up()
+  switch_to(picture_for(sample))
+}
 
 pub fn start_blank(format: Format) {
+  studio.catch_up()
   var blank = Picture(format, readers: studio.current.readers)
   _ = blank.add_region()
   switch_to(blank)
@@ -61,6 +65,7 @@ fn would_lose_work(next: Picture) -> Bool {
 action switch_to(next: Picture) {
   queue if running
 
+  studio.catch_up()
   if would_lose_work(next) {
     question = "Replace {studio.current.caption.heading()}?"
     detail = "This browser keeps one picture at a time. Save a copy first if you'll want it again."

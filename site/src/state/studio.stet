@@ -48,6 +48,9 @@ task report_unreadable {
   )
 }
 
+// A tab that has been asleep may not have heard of the newest saved picture.
+pub fn catch_up() { @saved.read_again() }
+
 // Saves a change as one step. Several in a row from the same `field` are undone together. It's made
 // to the newest saved picture, since a tab that has been asleep may not have heard of that.
 pub fn change(make_change: pure fn(edit Picture), field: Text? = none) {

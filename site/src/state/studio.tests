@@ -110,3 +110,21 @@ test "New in a tab that has been asleep asks before it replaces another tab's wo
   tab.click("Cancel")
   expect stored_picture(tab) == newer
 }
+
+test "after Cancel, that tab shows the other's work, and has no Undo that would erase it" {
+  tab = open_with(seascape())
+  tab.click("Add a region")
+  _ = work_elsewhere(tab)
+  for control in ["New", "Portrait sheet", "Cancel"] { tab.click(control) }
+  expect hands.painted_outline(tab, 1) == "M 0 0 L 2400 0 L 2400 855 L 0 855 Z"
+  expect tab.is_disabled("Undo")
+}
+
+test "New asks about work that couldn't be saved, and Cancel keeps it" {
+  tab = open_with(great_wave.paint())
+  for control in ["Add a region", "Undo"] { tab.click(control) }
+  tab.set_storage_full(true)
+  tab.type("Name", "Dawn")
+  for control in ["New", "Portrait sheet", "Cancel"] { tab.click(control) }
+  expect tab.value("Name") == "Dawn" and tab.is_enabled("Undo")
+}
