@@ -2,13 +2,8 @@
 // Prints the built page to a PDF, which a page test can't do, and measures each sheet. A master that
 // has been shrunk to fit has gaps and braille that are too small to feel.
 import assert from "node:assert/strict";
-import { spawn } from "node:child_process";
-import { once } from "node:events";
-import { existsSync, mkdtempSync, readFileSync, rmSync } from "node:fs";
-import { createServer } from "node:http";
-import { tmpdir } from "node:os";
-import { join } from "node:path";
 import { inflateSync } from "node:zlib";
+import { withChromium } from "./chromium.mjs";
 
 const papers = { A4: [210, 297], Letter: [215.9, 279.4] };
 
@@ -22,52 +17,8 @@ const examples = [
 // The frame's line is a 3 mm gap away from the picture, and 0.8 mm wide.
 const frameMargin = 2 * 3.4;
 
-function serve() {
-  return createServer((request, response) => {
-    const file = join(process.env.SITE, request.url === "/" ? "index.html" : request.url);
-    if (!existsSync(file)) return response.writeHead(404).end();
-    response.setHeader("content-type", file.endsWith(".js") ? "text/javascript" : "text/html");
-    response.end(readFileSync(file));
-  }).listen(0, "127.0.0.1");
-}
-
-// Chromium's sandbox won't start as root, and it opens nothing but this page.
-function startChromium(profile) {
-  const flags = ["--headless", "--remote-debugging-pipe", `--user-data-dir=${profile}`];
-  if (process.getuid() === 0) flags.push("--no-sandbox");
-  const stdio = ["ignore", "ignore", "ignore", "pipe", "pipe"];
-  const child = spawn(process.env.CHROME_PATH || "chromium", flags, { stdio, timeout: 120_000 });
-  const replies = new Map();
-  let unread = "";
-  child.stdio[4].setEncoding("utf8").on("data", (text) => {
-    const messages = (unread + text).split("\0");
-    unread = messages.pop();
-    for (const message of messages.map((it) => JSON.parse(it))) replies.get(message.id)?.(message);
-  });
-
-  const ended = once(child, "exit");
-  async function send(method, params, sessionId) {
-    const id = replies.size + 1;
-    const answered = new Promise((resolve) => replies.set(id, resolve));
-    child.stdio[3].write(JSON.stringify({ id, method, params, sessionId }) + "\0");
-    const reply = await Promise.race([answered, ended]);
-    assert.ok(reply.result && !reply.result.exceptionDetails, `${method}: ${JSON.stringify(reply)}`);
-    return reply.result;
-  }
-
-  return { send, stop: () => (child.kill(), ended) };
-}
-
 // This runs in the page.
 async function openExport(example, title) {
-  async function find(selector, text = "") {
-    for (;;) {
-      const found = [...document.querySelectorAll(selector)].find((it) => it.textContent.includes(text));
-      if (found) return found;
-      await new Promise((resolve) => setTimeout(resolve, 20));
-    }
-  }
-
   (await find("button", "New")).click();
   (await find("[role=menuitem]", example)).click();
   await find("#picture-title", example);
@@ -111,18 +62,12 @@ const millimeters = (points) => (Math.abs(points) / 72) * 25.4;
 const isAbout = (size, [width, height], slack) =>
   Math.abs(size[0] - width) < slack && Math.abs(size[1] - height) < slack;
 
-async function check(chromium, url, { name, title, count, width, height }) {
-  const { browserContextId } = await chromium.send("Target.createBrowserContext");
-  const { targetId } = await chromium.send("Target.createTarget", { url: "about:blank", browserContextId });
-  const { sessionId } = await chromium.send("Target.attachToTarget", { targetId, flatten: true });
-  const send = (method, params) => chromium.send(method, params, sessionId);
-  await send("Page.navigate", { url });
-  const expression = `(${openExport})(${JSON.stringify(name)}, ${JSON.stringify(title)})`;
-  await send("Runtime.evaluate", { expression, awaitPromise: true });
+async function check(tab, { name, title, count, width, height }) {
+  await tab.run(openExport, name, title);
 
   for (const [paper, [short, long]] of Object.entries(papers)) {
     const settings = { paperWidth: short / 25.4, paperHeight: long / 25.4, preferCSSPageSize: true };
-    const sheets = sheetsOf(Buffer.from((await send("Page.printToPDF", settings)).data, "base64"));
+    const sheets = sheetsOf(Buffer.from((await tab.send("Page.printToPDF", settings)).data, "base64"));
     const about = `${name} on ${paper}`;
     assert.equal(sheets.length, count, `${about}: there are ${sheets.length} sheets`);
     for (const sheet of sheets) {
@@ -136,15 +81,6 @@ async function check(chromium, url, { name, title, count, width, height }) {
   }
 }
 
-const server = serve();
-await once(server, "listening");
-const url = `http://127.0.0.1:${server.address().port}`;
-const profile = mkdtempSync(join(tmpdir(), "print-"));
-const chromium = startChromium(profile);
-try {
-  for (const example of examples) await check(chromium, url, example);
-} finally {
-  await chromium.stop();
-  server.close();
-  rmSync(profile, { recursive: true, maxRetries: 10 });
-}
+await withChromium(async (openTab) => {
+  for (const example of examples) await check(await openTab(), example);
+});
