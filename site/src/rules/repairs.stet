@@ -9,8 +9,6 @@ import ./picture { Picture }
 // warning.
 const max_rounds = 14
 
-const all_ids = List<RegionId>.filled_by(grid.max_regions, i => i + 1)
-
 // Every region that had paint still has some, and every one that was raised still is.
 spec fn spares_regions(before: Picture, after: Picture) -> Bool {
   every id: RegionId {
@@ -80,7 +78,7 @@ fn Draft.toward(self, take wanted: Picture) -> Draft? {
 
 // The regions that would no longer have paint, or no longer be raised.
 fn Draft.missing_from(self, next: Draft) -> List<RegionId> {
-  all_ids.filter(id => {
+  @picture.regions.map(it => it.id).filter(id => {
     (@picture.paint.has(id) and not next.picture.paint.has(id))
       or (@shapes.has(id) and not next.shapes.has(id))
   })
