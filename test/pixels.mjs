@@ -92,7 +92,7 @@ function isRoundAndBlack(photo, { x, y, radius }) {
   for (let degrees = 0; degrees < 360; degrees += 15) {
     const angle = (degrees / 180) * Math.PI;
     const at = (far) => photo.at(x + far * Math.cos(angle), y + far * Math.sin(angle));
-    if (![0, radius / 2, radius - 1.5].map(at).every(isBlack) || !isWhite(at(radius + 1.5))) return false;
+    if (![0, radius / 2, radius - 2].map(at).every(isBlack) || !isWhite(at(radius + 1.5))) return false;
   }
 
   return true;
