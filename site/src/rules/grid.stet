@@ -19,6 +19,8 @@ pub type Cell = Int where 0 <= it <= max_regions
 
 pub data Point { x: Int, y: Int }
 
+pub Point is Json
+
 // The four cells that share an edge with this one.
 pub fn Point.sides(self) -> List<Point> {
   [
@@ -44,6 +46,11 @@ pub fn Point.ring(self, steps: Int) -> List<Point> {
 
 pub fn Point.steps_to(self, other: Point) -> Int { (@x - other.x).abs() + (@y - other.y).abs() }
 
+// No more than so many cells away, whether across, down or diagonally.
+pub fn Point.is_within(self, reach: Int, other: Point) -> Bool {
+  (@x - other.x).abs() <= reach and (@y - other.y).abs() <= reach
+}
+
 pub fn center_of(points: [Point]) -> Point {
   require points.size > 0
 
@@ -58,6 +65,32 @@ pub fn block_at(left: Int, top: Int, width: Int, height: Int) -> Block {
 }
 
 pub fn square(left: Int, top: Int, size: Int) -> Block { block_at(left, top, size, size) }
+
+// The smallest block that has all the points.
+pub fn extent_of(points: [Point]) -> Block {
+  require points.size > 0
+
+  var extent = square(points[0].x, points[0].y, 1)
+  for point in points {
+    extent = Block {
+      left: min(extent.left, point.x),
+      top: min(extent.top, point.y),
+      right: max(extent.right, point.x + 1),
+      bottom: max(extent.bottom, point.y + 1),
+    }
+  }
+
+  extent
+}
+
+pub fn Block.points(self) -> List<Point> {
+  var points = List<Point>()
+  for y in @top..@bottom {
+    for x in @left..@right { points.push(Point { x, y }) }
+  }
+
+  points
+}
 
 pub fn Block.has(self, x: Int, y: Int) -> Bool { @left <= x < @right and @top <= y < @bottom }
 

@@ -1,6 +1,8 @@
 // The document that the educator works on, and that's saved.
 import colors
 import json { Json }
+import ./brushes { Spot }
+import ./details { Detail, DetailId, max_details }
 import ./grid { Cell, Grid, Point, RegionId, Side, bare, max_regions }
 import ./master { Part, Plan }
 import ./readers { Readers }
@@ -47,12 +49,13 @@ pub fn Caption.heading(self) -> Text {
   if @title.is_blank() { "Untitled" } else { @title.trim() }
 }
 
-// The regions are in the order of the tour.
+// The regions are in the order of the tour, and so are the details.
 pub type Picture {
   pub caption: Caption,
   pub readers: Readers,
   pub readonly paint: Grid,
   pub readonly regions: List<Region>,
+  pub readonly details: List<Detail> = [],
 }
   // allow(slow-guard): There are only 16 ids, so a longer list fails by its 17th region.
   claim every later in 0..@regions.size {
@@ -63,6 +66,11 @@ pub type Picture {
   claim every row in @paint.rows {
     every cell in row { cell == bare or is_listed(cell, @regions) }
   }
+  // allow(slow-guard): There are only 16 ids, so a longer list fails by its 17th detail.
+  claim every later in 0..@details.size {
+    every earlier in 0..later { @details[earlier].id != @details[later].id }
+  }
+  claim every detail in @details { detail.fits(@paint) }
 
 pub Picture is Json
 
@@ -133,6 +141,60 @@ pub fn Picture.move_region(edit self, id: RegionId, position: Size) {
 
 // Paints with a region, or erases if `cell` is bare.
 pub fn Picture.paint_cells(edit self, points: [Point], cell: Cell) {
+  claim @details == old @details
+
   if cell != bare and not is_listed(cell, @regions) { return }
   for point in points { @paint.set(point, cell) }
+}
+
+pub fn Picture.detail(self, id: DetailId) -> Detail? { @details.first_where(it => it.id == id) }
+
+// Returns none if the picture already has all the details that it can.
+pub fn Picture.add_detail(edit self) -> DetailId? {
+  for id in 1..=max_details {
+    if @details.any(it => it.id == id) { continue }
+    @details.push(Detail { id })
+    return id
+  }
+
+  none
+}
+
+// Replaces the detail that has the same id.
+pub fn Picture.update_detail(edit self, detail: Detail) {
+  require detail.fits(@paint)
+  claim @paint == old @paint
+
+  at = @details.find_where(it => it.id == detail.id) else return
+  @details[at] = detail
+}
+
+pub fn Picture.remove_detail(edit self, id: DetailId) {
+  claim @paint == old @paint
+
+  at = @details.find_where(it => it.id == id) else return
+  _ = @details.remove(at)
+}
+
+// Moves a detail to another position among the details.
+pub fn Picture.move_detail(edit self, id: DetailId, position: Size) {
+  at = @details.find_where(it => it.id == id) else return
+  detail = @details.remove(at)
+  @details.insert(min(position, @details.size), detail)
+}
+
+pub fn Picture.draw(edit self, id: DetailId, path: [Spot]) {
+  claim @paint == old @paint
+
+  var detail = @detail(id) else return
+  detail.draw(path, @paint, @readers.feature)
+  @update_detail(detail)
+}
+
+pub fn Picture.rub_out(edit self, id: DetailId, cells: [Point]) {
+  claim @paint == old @paint
+
+  var detail = @detail(id) else return
+  detail.rub_out(cells, @paint, @readers.feature)
+  @update_detail(detail)
 }

@@ -41,3 +41,35 @@ test "a picture reads back from its file, unless that has been damaged" {
     expect json.try_decode<Picture>(text.replace(good, bad)) is none
   }
 }
+
+test "a picture has up to 16 details, which can be reordered and removed" {
+  var made = Picture(:square)
+  for id in 1..=16 { expect made.add_detail() == id }
+  expect made.add_detail() is none
+  made.move_detail(1, 2)
+  made.remove_detail(2)
+  expect made.details[..3].map(it => it.id) == [3, 1, 4]
+  expect made.add_detail() == 2
+}
+
+test "details read back from a file, unless one is off the sheet, broken or there twice" {
+  var made = Picture(:square)
+  for _ in 0..2 { _ = made.add_detail() }
+  made.draw(1, [Spot { x: 109.5, y: 0.5 }, Spot { x: 111.5, y: 0.5 }])
+  made.draw(2, [Spot { x: 7.5, y: 111.5 }])
+  text = json.encode(made)
+  expect json.try_decode<Picture>(text) == made
+  for (good, bad) in [
+    (`{"x":111,"y":0}`, `{"x":111,"y":0},{"x":112,"y":0}`),
+    (`{"x":111,"y":0}`, `{"x":111,"y":-1}`),
+    (`{"x":7,"y":111}`, `{"x":7,"y":112}`),
+    (`{"x":7,"y":111}`, `{"x":-1,"y":111}`),
+    (`{"x":110,"y":0}`, `{"x":9223372036854775807,"y":-9223372036854775808}`),
+    (`{"x":110,"y":0},`, ""),
+    (`"lines":[]`, `"lines":[[]]`),
+    (`"id":2`, `"id":1`),
+    (`"id":2`, `"id":17`),
+  ] {
+    expect json.try_decode<Picture>(text.replace(good, bad)) is none
+  }
+}

@@ -1,0 +1,67 @@
+// The lines and dots that are raised by themselves, with no texture and no label.
+import json { Json }
+import ./brushes { Spot }
+import ./chains { Chain }
+import ./grid { Block, Grid, Point }
+import ./thin { Feature }
+
+pub const max_details = 16
+
+pub type DetailId = Int where 1 <= it <= max_details
+
+// A dot is kept as the cell where it was made, since its width follows the readers' setting.
+pub data Detail {
+  key id: DetailId,
+  name: Text = "",
+  story: Text = "",
+  lines: List<Chain> = [],
+  dots: List<Point> = [],
+}
+
+pub Detail is Json
+
+pub fn Detail.title(self) -> Text {
+  if @name.is_blank() { "Detail {@id}" } else { @name.trim() }
+}
+
+pub fn Detail.is_drawn(self) -> Bool { not @lines.is_empty() or not @dots.is_empty() }
+
+pub fn Detail.fits(self, sheet: Grid) -> Bool {
+  @lines.all(line => line.all(it => sheet.covers(it.x, it.y)))
+    and @dots.all(it => sheet.covers(it.x, it.y))
+}
+
+// The cells of a dot, which are moved in to fit the sheet.
+pub fn dot_square(dot: Point, sheet: Grid, feature: Feature) -> Block {
+  grid.square(
+    max(min(dot.x - feature / 2, sheet.width - feature), 0),
+    max(min(dot.y - feature / 2, sheet.height - feature), 0),
+    feature,
+  )
+}
+
+// Whether these cells span less than the smallest feature, both across and down.
+pub fn is_short(cells: [Point], feature: Feature) -> Bool {
+  extent = grid.extent_of(cells)
+  extent.right - extent.left < feature and extent.bottom - extent.top < feature
+}
+
+// Adds a line, or a dot if the stroke is short. What's off the sheet is dropped.
+pub fn Detail.draw(edit self, path: [Spot], sheet: Grid, feature: Feature) {
+  cells = chains.along(path)
+  if is_short(cells, feature) {
+    if sheet.covers(cells[0].x, cells[0].y) and not @dots.has(cells[0]) { @dots.push(cells[0]) }
+    return
+  }
+
+  for line in chains.kept(cells, it => sheet.covers(it.x, it.y)) {
+    if not @lines.has(line) { @lines.push(line) }
+  }
+}
+
+// Takes these cells out of the lines, and removes each dot that has one of them.
+pub fn Detail.rub_out(edit self, cells: [Point], sheet: Grid, feature: Feature) {
+  rubbed = Set.of(cells)
+  @lines = @lines.flat_map(line => chains.kept(line, it => not rubbed.has(it)))
+  @dots.retain(dot => not dot_square(dot, sheet, feature).points().any(it => rubbed.has(it)))
+}
