@@ -40,6 +40,14 @@ pub fn dot_square(dot: Point, sheet: Grid, feature: Feature) -> Block {
   )
 }
 
+// The cells of the lines and the dots. One may be listed more than once.
+pub fn Detail.cells(self, sheet: Grid, feature: Feature) -> List<Point> {
+  in_dots = @dots.flat_map(dot => dot_square(dot, sheet, feature).points())
+  (@line_cells() + in_dots).filter(it => sheet.covers(it.x, it.y))
+}
+
+fn Detail.line_cells(self) -> List<Point> { @lines.flat_map(line => line) }
+
 // Whether these cells span less than the smallest feature, both across and down.
 pub fn is_short(cells: [Point], feature: Feature) -> Bool {
   extent = grid.extent_of(cells)

@@ -11,6 +11,9 @@ pub const max_regions = 16
 // What a cell holds when no region is on it.
 pub const bare = 0
 
+// What a cell holds in a grid that only says yes or no.
+pub const marked = 1
+
 pub type Side = Int where 1 <= it <= max_side
 pub type RegionId = Int where 1 <= it <= max_regions
 
@@ -182,6 +185,31 @@ pub fn Grid.points_of(self, cell: Cell) -> List<Point> {
   }
 
   points
+}
+
+// This grid, with bare paper wherever `marks` isn't bare.
+pub fn Grid.outside(self, marks: Grid) -> Grid {
+  Grid.filled_by(@width, @height, (x, y) => if marks.at(x, y) == bare { @at(x, y) } else { bare })
+}
+
+// A grid of this size, which is `marked` within `reach` of any of the points, and otherwise bare.
+pub fn Grid.marked_near(self, points: [Point], reach: Int) -> Grid {
+  claim result.width == @width and result.height == @height
+  claim every y in 0..@height {
+    every x in 0..@width {
+      (result.at(x, y) != bare) == any point in points { point.is_within(reach, Point { x, y }) }
+    }
+  }
+
+  var marks = Grid.blank(@width, @height)
+  for point in points { marks.fill(square(point.x, point.y, 1).grown(reach), marked) }
+  marks
+}
+
+fn Grid.fill(edit self, block: Block, cell: Cell) {
+  for y in block.top..block.bottom {
+    for x in block.left..block.right { @set(Point { x, y }, cell) }
+  }
 }
 
 // Extends each region over the bare cells that are nearest to it, for up to `reach` steps.

@@ -1,9 +1,11 @@
 // Turns a painted grid into its raised version, and says what went wrong on the way.
 import ./assignment { Wish }
 import ./bites
+import ./clearings
 import ./contacts { Contacts }
+import ./details { Detail }
 import ./gaps
-import ./grid { Grid, RegionId, max_regions }
+import ./grid { Grid, RegionId, bare, max_regions }
 import ./losses
 import ./necks
 import ./placing
@@ -18,14 +20,22 @@ const small_area = 670
 
 pub data Part { region: RegionId, pinned: Texture? = none }
 
-// All that a master depends on. The parts are in the order of the tour.
-pub data Plan { paint: Grid, parts: List<Part>, readers: Readers = Readers {} }
+// All that a master depends on. The parts and the details are in the order of the tour.
+pub data Plan {
+  paint: Grid,
+  parts: List<Part>,
+  details: List<Detail> = [],
+  readers: Readers = Readers {},
+}
   where every later in 0..parts.size {
     every earlier in 0..later { parts[earlier].region != parts[later].region }
   }
 
+// `cleared` has the cells that would be raised if it weren't for the details.
 pub type Master {
   pub readonly sheet: Sheet,
+  pub readonly details: List<Detail>,
+  pub readonly cleared: Grid,
   pub readonly contacts: Contacts,
   pub readonly lost: Grid,
   pub readonly necks: Grid,
@@ -57,15 +67,27 @@ pub fn make(plan: Plan) -> Master {
     result.warnings.has(:vanished(region)) == is_gone
   }
 
-  // Only being too thin makes a region disappear, and never another region's label.
+  // A region only disappears by being too thin or under a detail, and never because of a label.
   claim every region: RegionId {
-    result.sheet.raised.has(region) == readable_shapes(plan.paint, plan.readers).has(region)
+    result.sheet.raised.has(region) == left_shapes(plan).has(region)
   }
 
-  // There's a warning exactly when labels take more than a quarter of a region.
+  // Every line and dot is kept, a gap from every texture, and no label covers any of its cells.
+  claim result.details == plan.details
+  claim every detail in plan.details {
+    every cell in detail.cells(plan.paint, plan.readers.feature) {
+      (every y in cell.y - plan.readers.gap..=cell.y + plan.readers.gap {
+        every x in cell.x - plan.readers.gap..=cell.x + plan.readers.gap {
+          result.sheet.raised.at(x, y) == bare
+        }
+      }) and every label in result.sheet.labels { not sheet.occupies(label, cell.x, cell.y) }
+    }
+  }
+
+  // There's a warning exactly when labels take more than a quarter of what the details leave.
   claim every part in plan.parts {
     result.warnings.has(:covered_by_labels(part.region))
-      == bites.is_covered(part.region, readable_shapes(plan.paint, plan.readers), result.sheet)
+      == bites.is_covered(part.region, left_shapes(plan), result.sheet)
   }
 
   // A reader never meets a region that has no label, unless there's a warning.
@@ -114,7 +136,9 @@ pub fn make(plan: Plan) -> Master {
   }
 
   shapes = readable_shapes(plan.paint, plan.readers)
-  labeled = placing.label_all(shapes, plan.parts.map(part => part.region), plan.readers)
+  left = clearings.leave(shapes, plan.details, plan.readers)
+  drawn = clearings.round(plan.details, 0, plan.paint, plan.readers)
+  labeled = placing.label_all(left, drawn, plan.parts.map(part => part.region), plan.readers)
   touching = contacts.find(plan.paint, plan.readers.gap)
   chosen = choose_textures(plan, touching)
   lost = losses.find(plan.paint, shapes, plan.readers)
@@ -122,9 +146,11 @@ pub fn make(plan: Plan) -> Master {
   slits = losses.slits(labeled.raised, plan.readers)
   found = missing_warnings(plan.paint, labeled)
     + alike_warnings(touching, chosen, plan.readers.likeness)
-    + detail_warnings(plan, shapes, labeled, lost, pinched, slits)
+    + shape_warnings(plan, left, labeled, lost, pinched, slits)
   Master {
     sheet: labeled,
+    details: plan.details,
+    cleared: shapes.outside(left),
     contacts: touching,
     lost,
     necks: pinched,
@@ -140,6 +166,11 @@ pub fn readable_shapes(paint: Grid, readers: Readers) -> Grid {
   claim thin.has_nothing_thin(result, readers.feature)
 
   thin.trim(gaps.open(paint, readers.gap), readers.feature)
+}
+
+// What would be raised if there were no labels.
+pub spec fn left_shapes(plan: Plan) -> Grid {
+  clearings.leave(readable_shapes(plan.paint, plan.readers), plan.details, plan.readers)
 }
 
 // The result is indexed by a region's id. The ids that aren't in use are given a filler.
@@ -237,7 +268,7 @@ fn clash(
   a < b and touching.touch(a, b) and likeness.are_alike(chosen[a], chosen[b])
 }
 
-fn detail_warnings(
+fn shape_warnings(
   plan: Plan,
   shapes: Grid,
   labeled: Sheet,

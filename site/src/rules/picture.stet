@@ -93,8 +93,16 @@ pub fn Picture.plan(self) -> Plan {
     result.parts[i].region == @regions[i].id and result.parts[i].pinned == @regions[i].pinned
   }
 
+  // It has every line and dot too, but none of the words.
+  claim result.details.size == @details.size
+  claim every i in 0..@details.size {
+    (planned, detail) = (result.details[i], @details[i])
+    planned.id == detail.id and planned.lines == detail.lines and planned.dots == detail.dots
+  }
+
+  unnamed = @details.map(it => Detail { id: it.id, lines: it.lines, dots: it.dots })
   parts = @regions.map(region => Part { region: region.id, pinned: region.pinned })
-  Plan { paint: @paint, parts, readers: @readers }
+  Plan { paint: @paint, parts, details: unnamed, readers: @readers }
 }
 
 pub fn Picture.region(self, id: Cell) -> Region? { @regions.first_where(region => region.id == id) }

@@ -132,9 +132,10 @@ spec fn has_foothold(
     or any it in footholds { it.region == shapes.at(x, y) }
 }
 
-// Labels each region in turn, and passes over any for which no place is found.
-pub fn label_all(shapes: Grid, regions: [RegionId], readers: Readers) -> Sheet {
-  claim grid.is_part_of(result.raised, shapes)
+// Labels each region in turn, clear of the cells that are `drawn` on, and passes over any for which
+// no place is found.
+pub fn label_all(shapes: Grid, drawn: Grid, regions: [RegionId], readers: Readers) -> Sheet {
+  claim grid.is_part_of(result.raised, shapes) and result.drawn == drawn
   claim thin.has_nothing_thin(result.raised, readers.feature)
   claim every label in result.labels { sheet.finds_its_region(label, result.raised) }
   claim if thin.has_nothing_thin(shapes, readers.feature) {
@@ -142,7 +143,7 @@ pub fn label_all(shapes: Grid, regions: [RegionId], readers: Readers) -> Sheet {
   }
 
   var footholds = footholds_in(shapes, readers.feature)
-  var labeled = Sheet(shapes), anchors = List<Block>()
+  var labeled = Sheet(shapes, drawn: drawn), anchors = List<Block>()
   spec first_footholds = footholds
   for region in regions {
     invariant anchors.size == labeled.labels.size
@@ -238,13 +239,13 @@ fn Search.inside(self) -> Placement? {
   claim if result is some(found) { @can_use(found) }
 
   own = Tally(@sheet.raised, (x, y) => if @sheet.raised.at(x, y) == @region { 1 } else { 0 })
-  var options = List<(Int, Label)>()
+  var best: Label? = none, best_rank = (0, 0)
   for point in @points {
-    invariant every option in options {
-      option.1.lead is none
-        and option.1.region == @region
-        and @is_free(option.1)
-        and sheet.is_ringed(option.1, @sheet.raised, @needs.feature)
+    invariant if best is some(found) {
+      found.lead is none
+        and found.region == @region
+        and @is_free(found)
+        and sheet.is_ringed(found, @sheet.raised, @needs.feature)
     }
 
     label = Label {
@@ -253,7 +254,9 @@ fn Search.inside(self) -> Placement? {
     }
 
     rim = rim_round(label.plate, own, @needs.feature + ample_rim)
-    if rim >= @needs.feature and @is_free(label) {
+    if rim < @needs.feature { continue }
+    rank = (-rim, label.plate.center().steps_to(@center))
+    if rank < best_rank and @is_free(label) {
       spec (left, top, right, bottom) = (
         label.plate.left - rim,
         label.plate.top - rim,
@@ -261,11 +264,11 @@ fn Search.inside(self) -> Placement? {
         label.plate.bottom + rim,
       )
       proof tally.full_block(own, left, top, right, bottom)
-      options.push((rim, label))
+      (best, best_rank) = (label, rank)
     }
   }
 
-  (_, label) = try options.min_by(((rim, it)) => (-rim, it.plate.center().steps_to(@center)))
+  label = try best
   Placement { label, anchor: label.plate.grown(@needs.feature) }
 }
 

@@ -46,8 +46,21 @@ pub fn Label.overlaps(self, block: Block) -> Bool {
   @plate.overlaps(block) or (@lead is some(lead) and lead.lane.overlaps(block))
 }
 
-// The labels are numbered from 1, in the order that they're listed.
-pub type Sheet { pub readonly raised: Grid, pub readonly labels: List<Label> }
+// The labels are numbered from 1, in the order that they're listed. `drawn` marks the cells of the
+// details.
+pub type Sheet {
+  pub readonly raised: Grid,
+  pub readonly drawn: Grid,
+  pub readonly labels: List<Label>,
+}
+  // No label covers a line or a dot.
+  claim every label in @labels {
+    every y in 0..@drawn.height {
+      every x in 0..@drawn.width {
+        if occupies(label, x, y) { @drawn.at(x, y) == bare }
+      }
+    }
+  }
   // No label overlaps a texture.
   claim every label in @labels {
     every y in 0..@raised.height {
@@ -77,7 +90,11 @@ fn is_within(block: Block, cells: Grid) -> Bool {
   block.left >= 0 and block.top >= 0 and block.right <= cells.width and block.bottom <= cells.height
 }
 
-pub fn Sheet.new(take raised: Grid) -> Sheet { Sheet { raised, labels: [] } }
+const nothing_drawn = Grid.blank(1, 1)
+
+pub fn Sheet.new(take raised: Grid, take drawn: Grid = nothing_drawn) -> Sheet {
+  Sheet { raised, drawn, labels: [] }
+}
 
 pub fn Sheet.is_labeled(self, region: RegionId) -> Bool {
   @labels.any(label => label.region == region)
@@ -87,13 +104,18 @@ pub fn Sheet.has_room_for(self, label: Label) -> Bool {
   is_within(label.plate, @raised) and @labels.all(other => {
     crosses_lead = label.lead is some(lead) and other.overlaps(lead.lane)
     other.region != label.region and not other.overlaps(label.plate) and not crosses_lead
-  })
+  }) and @spares_details(label)
+}
+
+fn Sheet.spares_details(self, label: Label) -> Bool {
+  crosses_lane = label.lead is some(lead) and not @drawn.is_filled(lead.lane, bare)
+  not crosses_lane and @drawn.is_filled(label.plate, bare)
 }
 
 // Adds a label if there's room for it, and smooths away the texture that was under it.
 pub fn Sheet.add(edit self, label: Label) {
   claim @labels == if (old self).has_room_for(label) { old @labels + [label] } else { old @labels }
-  claim grid.is_part_of(@raised, old @raised)
+  claim grid.is_part_of(@raised, old @raised) and @drawn == old @drawn
   claim every y: Int {
     every x: Int {
       occupies(label, x, y) or @raised.at(x, y) == (old @raised).at(x, y)
@@ -113,7 +135,7 @@ fn cleared(cells: Grid, label: Label) -> Grid {
 
 // Smooths away any slivers that the labels have left beside them.
 pub fn Sheet.trim(edit self, feature: Feature) {
-  claim @labels == old @labels
+  claim @labels == old @labels and @drawn == old @drawn
   claim grid.is_part_of(@raised, old @raised)
   claim thin.has_nothing_thin(@raised, feature)
   claim thin.keeps_fingertips(old @raised, @raised, feature)

@@ -1,5 +1,8 @@
 // Grids for tests, which are written as text or generated.
-import ./grid { Cell, Grid, bare }
+import ./brushes { middle_of }
+import ./details { Detail }
+import ./grid { Cell, Grid, Point, bare }
+import ./thin { Feature }
 
 // Reads rows such as "11.2", in which a dot is bare paper.
 pub fn sketch(rows: [Str]) -> Grid {
@@ -20,5 +23,24 @@ pub fn patchwork(patches: [Patch]) -> Grid {
   Grid.filled_by(48, 48, (x, y) => {
     patches.last_where(it => 0 <= x - it.left < it.width and 0 <= y - it.top < it.height)?.cell
       else bare
+  })
+}
+
+// A stroke for one of three details. With no turns, it's a click.
+pub data Scribble { detail: FewDetails, start: (Offset, Offset), turns: Turns }
+pub type FewDetails = Int where 1 <= it <= 3
+pub type Turns = List<(Offset, Offset)> where it.size <= 2
+pub type Scribbles = List<Scribble> where it.size <= 5
+
+// Three details for a patchwork. They aren't in the order of their ids.
+pub fn scribbled(scribbles: [Scribble], feature: Feature) -> List<Detail> {
+  [2, 3, 1].map(id => {
+    var detail = Detail { id }
+    for it in scribbles.filter(it => it.detail == id) {
+      path = ([it.start][..] + it.turns).map(((x, y)) => middle_of(Point { x, y }))
+      detail.draw(path, Grid.blank(48, 48), feature)
+    }
+
+    detail
   })
 }

@@ -1,6 +1,8 @@
 // Steps that the page tests share.
 import json
 import test_tabs { BrowserTab, css, open_blank_tab }
+import ../rules/brushes { middle_of }
+import ../rules/details { Detail }
 import ../rules/grid { Block, Point, RegionId, block_at }
 import ../rules/picture { Picture, Region }
 import ../rules/textures { Texture }
@@ -20,6 +22,13 @@ pub fn picture_of(blocks: [(Str, Block)]) -> Picture {
   }
 
   made
+}
+
+// Adds a detail, whose strokes go straight from the middle of one cell to the next.
+pub fn add_detail(edit scene: Picture, name: Str, strokes: [List<(Int, Int)>]) {
+  id = scene.add_detail() else panic("too many details")
+  scene.update_detail(Detail { id, name })
+  for stroke in strokes { scene.draw(id, stroke.map(((x, y)) => middle_of(Point { x, y }))) }
 }
 
 // As many regions as there can be, which are named "Tile 1" to "Tile 16". Its key has three pages.

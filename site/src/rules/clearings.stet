@@ -1,0 +1,47 @@
+// Clears the texture round the details, so that a finger meets each one on smooth paper.
+import ./details { Detail }
+import ./grid { Grid, bare }
+import ./readers { Readers }
+import ./thin
+
+// Some detail has a cell that's within `reach` of this one.
+pub spec fn is_near(
+  x: Int,
+  y: Int,
+  reach: Int,
+  drawn: [Detail],
+  sheet: Grid,
+  readers: Readers,
+) -> Bool {
+  any detail in drawn {
+    any cell in detail.cells(sheet, readers.feature) { cell.is_within(reach, grid.Point { x, y }) }
+  }
+}
+
+// Marks every cell that's within `reach` of a detail.
+pub fn round(drawn: [Detail], reach: Int, sheet: Grid, readers: Readers) -> Grid {
+  claim every y in 0..sheet.height {
+    every x in 0..sheet.width {
+      (result.at(x, y) != bare) == is_near(x, y, reach, drawn, sheet, readers)
+    }
+  }
+
+  sheet.marked_near(drawn.flat_map(it => it.cells(sheet, readers.feature)), reach)
+}
+
+// What the details leave of the readable shapes.
+pub fn leave(shapes: Grid, drawn: [Detail], readers: Readers) -> Grid {
+  claim grid.is_part_of(result, shapes)
+  claim if thin.has_nothing_thin(shapes, readers.feature) {
+    thin.has_nothing_thin(result, readers.feature)
+  }
+
+  claim every y in 0..shapes.height {
+    every x in 0..shapes.width {
+      if is_near(x, y, readers.gap, drawn, shapes, readers) { result.at(x, y) == bare }
+    }
+  }
+
+  if drawn.is_empty() { return shapes }
+  thin.trim(shapes.outside(round(drawn, readers.gap, shapes, readers)), readers.feature)
+}
