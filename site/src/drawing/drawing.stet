@@ -6,6 +6,7 @@ import ../rules/master { Master }
 import ../rules/readers { Readers }
 import ../rules/sheet { Label }
 import ../rules/textures { Texture }
+import ./detail_ink
 import ./outlines
 import ./patterns
 
@@ -60,6 +61,13 @@ pub fn of_master(made: Master, readers: Readers) -> Drawing {
     }
   }
 
+  // So is every line and dot, with nothing to clip it.
+  claim every detail in made.details {
+    every stroke in detail_ink.strokes(detail, made.sheet.raised, readers.feature) {
+      result.strokes.has(stroke)
+    }
+  }
+
   raised = made.sheet.raised
   var page = Drawing {
     bounds: page_for(raised),
@@ -72,6 +80,10 @@ pub fn of_master(made: Master, readers: Readers) -> Drawing {
 
   for index, label in made.sheet.labels {
     page.strokes.append(label_ink(label, index + 1, readers.lettering))
+  }
+
+  for detail in made.details {
+    page.strokes.append(detail_ink.strokes(detail, raised, readers.feature))
   }
 
   page

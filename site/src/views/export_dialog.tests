@@ -5,7 +5,7 @@ import ../rules/grid { block_at }
 import ../rules/master
 import ../rules/picture { Picture }
 import ../samples/great_wave
-import ./hands { open_with, picture_of, sixteen_tiles, troubled_picture, troubles }
+import ./hands { add_detail, open_with, picture_of, sixteen_tiles, troubled_picture, troubles }
 
 with test_tabs
 
@@ -145,4 +145,21 @@ test "a gently slanting band is at most 0.75 mm under the smallest feature in th
   outline = ink_in_file(tab.downloads()[0].text()).marks[0].clip else panic("no outline")
   expect rulers.narrow_places(outline, 37.5).size == 0
   expect rulers.narrow_places(outline, 45.1).size > 0
+}
+
+test "a horizon is one even slope in the master's file, and on the page" {
+  var scene = picture_of([])
+  add_detail(edit scene, "Horizon", [[(10, 40), (150, 47)]])
+  add_detail(edit scene, "Sun", [[(20, 20)]])
+  tab = export_of(scene)
+  tab.click("Master (SVG)")
+  ink = ink_in_file(tab.downloads()[0].text())
+
+  // The frame comes first.
+  expect ink.marks[2..] == [
+    read_back.Mark { path: "M 157.5 607.5 L 2257.5 712.5", width: 15 },
+    read_back.Mark { path: "M 307.5 307.5 h0.1", width: 45 },
+  ]
+  expect ink_on_page(tab, "#preview") == ink
+    and ink_on_page(tab, "[aria-label='The master']") == ink
 }
