@@ -22,8 +22,8 @@ const line_width = 8
 const corner_mark_width = 28
 const corner_mark_length = 150
 
-// A shape that's filled with a texture, and has a raised edge.
-pub data Area { key id: Int, outline: Text, texture: Texture, fill: Stroke }
+// A shape that's filled with a texture, and has a raised `edge` along some or all of its outline.
+pub data Area { key id: Int, outline: Text, edge: Text, texture: Texture, fill: Stroke }
 
 // A line of ordinary type, for sighted readers.
 pub data Print { text: Text, left: Int, baseline: Int }
@@ -93,15 +93,16 @@ pub fn of_master(made: Master, readers: Readers) -> Drawing {
 spec fn is_true_to(area: Area, made: Master, readers: Readers) -> Bool {
   1 <= area.id <= grid.max_regions
     and area.texture == made.texture(area.id)
-    and area.outline == outlines.smooth(made.sheet.raised, area.id, readers.feature)
+    and outlines.Outline { whole: area.outline, edge: area.edge }
+      == outlines.smooth(made.sheet.raised, area.id, readers.feature, cleared: made.cleared)
     and area.fill == patterns.cover(area.texture, bounds_of(made.sheet.raised.points_of(area.id)))
 }
 
 fn area_of(made: Master, region: RegionId, readers: Readers) -> Area {
   texture = made.texture(region)
   fill = patterns.cover(texture, bounds_of(made.sheet.raised.points_of(region)))
-  outline = outlines.smooth(made.sheet.raised, region, readers.feature)
-  Area { id: region, outline, texture, fill }
+  outline = outlines.smooth(made.sheet.raised, region, readers.feature, cleared: made.cleared)
+  Area { id: region, outline: outline.whole, edge: outline.edge, texture, fill }
 }
 
 // The points are in reading order, and there's at least one.

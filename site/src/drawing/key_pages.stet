@@ -125,5 +125,5 @@ fn write(edit page: Drawing, lines: Lines, left: Int, top: Int) {
 fn swatch(id: Int, texture: Texture, left: Int, top: Int) -> Area {
   outline = "M{left} {top}h{swatch_width}v{swatch_height}h-{swatch_width}Z"
   fill = patterns.cover(texture, grid.block_at(left, top, swatch_width, swatch_height))
-  Area { id, outline, texture, fill }
+  Area { id, outline, edge: outline, texture, fill }
 }

@@ -16,6 +16,14 @@ const lines_in_curve = 8
 // A closed path through corners of cells, which has its region on the right.
 type Loop = List<Point>
 
+// The `whole` way round a shape, and the parts of that which have a raised `edge`.
+pub data Outline { whole: Text, edge: Text }
+
+// Part of a loop, which either runs beside a detail's clearing all the way, or never does.
+type Stretch { corners: List<Point>, is_cleared: Bool }
+
+const nothing_cleared = Grid.blank(1, 1)
+
 // Follows the cells exactly.
 pub fn stepped(cells: Grid, region: Cell) -> Text {
   trace_loops(cells, region).map(corners => "M {corners.map(position).join(" L ")} Z").join(" ")
@@ -23,11 +31,72 @@ pub fn stepped(cells: Grid, region: Cell) -> Text {
 
 // A finger would feel the grid's steps, so this straightens them and rounds the corners. It only
 // ever cuts into the region, so gaps and labels keep all their room. Where a cut would leave a band
-// too narrow for the smallest `feature`, it keeps the steps.
-pub fn smooth(cells: Grid, region: Cell, feature: Feature) -> Text {
+// too narrow for the smallest `feature`, it keeps the steps. There's no edge beside the cells that
+// details have `cleared` of the region.
+pub fn smooth(
+  cells: Grid,
+  region: Cell,
+  feature: Feature,
+  cleared: Grid = nothing_cleared,
+) -> Outline {
   loops = trace_loops(cells, region)
   notches = Notches(loops.flat_map(corners => notches_in(corners)), feature)
-  loops.map(corners => rounded(straightened(corners, notches), notches)).join(" ")
+  var whole = List<Text>(), edge = List<Text>()
+  for corners in loops {
+    stretches = stretches_of(corners, cleared, region)
+    if stretches is [only] {
+      path = rounded(straightened(corners, notches), notches)
+      whole.push(path)
+      if not only.is_cleared { edge.push(path) }
+      continue
+    }
+
+    paths = stretches.map(it => smooth_between_ends(it.corners, corners, notches))
+    whole.push("M {paths.join(" L ")} Z")
+    for i, path in paths {
+      if not stretches[i].is_cleared { edge.push("M {path}") }
+    }
+  }
+
+  Outline { whole: whole.join(" "), edge: edge.join(" ") }
+}
+
+// Each stretch ends at the point where the next begins.
+fn stretches_of(corners: [Point], cleared: Grid, region: Cell) -> List<Stretch> {
+  var stretches = List<Stretch>()
+  for index, from in corners {
+    to = corner_at(corners, index + 1)
+    (dx, dy) = ((to.x - from.x).clamp(-1, 1), (to.y - from.y).clamp(-1, 1))
+    for step in 0..from.steps_to(to) {
+      at = Point { x: from.x + step * dx, y: from.y + step * dy }
+      is_cleared = cleared.at(at.x + (dx + dy - 1) / 2, at.y + (dy - dx - 1) / 2) == region
+      is_new = stretches.last()?.is_cleared != is_cleared
+      if not stretches.is_empty() and (is_new or step == 0) {
+        stretches[stretches.size - 1].corners.push(at)
+      }
+
+      if is_new { stretches.push(Stretch { corners: [at], is_cleared }) }
+    }
+  }
+
+  // The loop may have begun partway along one.
+  is_parted = stretches.size > 1 and stretches.size % 2 == 1
+  rest: List<Point> = if is_parted { stretches.remove(0).corners } else { [corners[0]] }
+  stretches[stretches.size - 1].corners.append(rest)
+  stretches
+}
+
+// The ends stay where they are, so that a region's own edge runs right up to a clearing.
+fn smooth_between_ends(corners: [Point], whole_loop: [Point], notches: Notches) -> Text {
+  // An end that's partway along a side would make the next corner look like a step to shave.
+  first = if whole_loop.has(corners[0]) { 0 } else { 1 }
+  last = max(first, corners.size - if whole_loop.has(corners[corners.size - 1]) { 1 } else { 2 })
+  kept = corners[..first] + straightened_between(corners, first, last, notches) + corners[last..]
+  List
+    .filled_by(kept.size, i => {
+      if 0 < i < kept.size - 1 { turn_at(kept, i, notches) } else { position(kept[i]) }
+    })
+    .join(" L ")
 }
 
 fn on_paper(corner: Point) -> Spot {
@@ -93,11 +162,20 @@ fn notches_in(corners: [Point]) -> List<Notch> {
 fn straightened(corners: [Point], notches: Notches) -> Loop {
   var first = 0
   while first < corners.size and is_step(corners, first) { first += 1 }
-  var kept = Loop(), from = first
-  while from < first + corners.size {
+  straightened_between(corners, first, first + corners.size, notches)
+}
+
+// The corners to keep, from `first` until just before `last`.
+fn straightened_between(corners: [Point], first: Int, last: Int, notches: Notches) -> List<Point> {
+  var kept = List<Point>(), from = first
+  while from < last {
     kept.push(corner_at(corners, from))
-    var to = min(from + longest_shortcut, first + corners.size)
-    while to > from + 1 and (is_step(corners, to) or not is_shortcut(corners, from, to, notches)) {
+    var to = min(from + longest_shortcut, last)
+    while to > from + 1 {
+      if (to == last or not is_step(corners, to)) and is_shortcut(corners, from, to, notches) {
+        break
+      }
+
       to -= 1
     }
 
@@ -120,19 +198,19 @@ fn is_shortcut(corners: [Point], from: Int, to: Int, notches: Notches) -> Bool {
   not notches.pinch_line(on_paper(start), on_paper(end))
 }
 
-// Only the corners that stick out are rounded, since rounding the others would add to the region.
 fn rounded(corners: [Point], notches: Notches) -> Text {
-  var parts = List<Text>()
-  for index, here in corners {
-    (before, after) = (corner_at(corners, index - 1), corner_at(corners, index + 1))
-    if bulge(before, here, after) > 0 and curve_round(before, here, after, notches) is some(curve) {
-      parts.push("{written(curve.from)} Q {position(here)} {written(curve.to)}")
-    } else {
-      parts.push(position(here))
-    }
-  }
+  "M {List.filled_by(corners.size, index => turn_at(corners, index, notches)).join(" L ")} Z"
+}
 
-  "M {parts.join(" L ")} Z"
+// Only the corners that stick out are rounded, since rounding the others would add to the region.
+fn turn_at(corners: [Point], index: Int, notches: Notches) -> Text {
+  (before, here, after) =
+    (corner_at(corners, index - 1), corner_at(corners, index), corner_at(corners, index + 1))
+  if bulge(before, here, after) > 0 and curve_round(before, here, after, notches) is some(curve) {
+    "{written(curve.from)} Q {position(here)} {written(curve.to)}"
+  } else {
+    position(here)
+  }
 }
 
 // A quadratic curve, which bends toward `tip`.

@@ -1,7 +1,9 @@
 import ../rules/brushes { Spot }
+import ../rules/clearings
 import ../rules/necks
 import ../rules/pieces
-import ../rules/sketches { Offset, Patch, patchwork, sketch }
+import ../rules/readers { Readers }
+import ../rules/sketches { Offset, Patch, Scribbles, patchwork, scribbled, sketch }
 import ../rules/thin { Feature }
 import ./rulers { mix, spots_along }
 
@@ -25,7 +27,9 @@ test "a smooth outline never strays out of its region's cells" (
 ) {
   cells = shapes_of(patches, strokes)
   for region in 1..=5 {
-    for spot in spots_along(smooth(cells, region, feature)) { expect is_on(cells, region, spot) }
+    for spot in spots_along(smooth(cells, region, feature).whole) {
+      expect is_on(cells, region, spot)
+    }
   }
 }
 
@@ -39,7 +43,7 @@ test "a smooth outline goes round all of its region but the edge, and round noth
   cells = shapes_of(patches, strokes)
   var enclosed = Set<Point>()
   for region in 1..=5 {
-    spots = smooth(cells, region, feature)
+    spots = smooth(cells, region, feature).whole
       .split('Z')
       .list()
       .map(loop_path => spots_along("{loop_path} Z"))
@@ -112,9 +116,12 @@ test "a neck doesn't excuse the band that leads to it" {
   expect_wide_enough(sketch(["111111111111....", "1111111111111111", "............1111"]), 2)
 }
 
-fn expect_wide_enough(cells: Grid, feature: Feature) {
+fn expect_wide_enough(cells: Grid, feature: Feature, cleared: Grid = nothing_cleared) {
   marked = necks.find(cells, feature)
-  for (from, to) in rulers.narrow_places(smooth(cells, 1, feature), F64(feature * 15) - 7.5) {
+  for (from, to) in rulers.narrow_places(
+    smooth(cells, 1, feature, cleared: cleared).whole,
+    F64(feature * 15) - 7.5,
+  ) {
     across = List.filled_by(19, i => mix(from, to, F64(i + 1) / 20.0))
 
     // Two edges can also have a slit between them.
@@ -134,7 +141,66 @@ test "a band that has a cell to spare is as smooth as it can be" (run: Run, feat
 
   unhindered = Notches([], feature)
   steps = trace_loops(cells, 1)[0]
-  expect smooth(cells, 1, feature) == rounded(straightened(steps, unhindered), unhindered)
+  expect smooth(cells, 1, feature).whole == rounded(straightened(steps, unhindered), unhindered)
+}
+
+test "an edge stops square at a clearing, and doesn't go round one" {
+  cells = sketch(["111..", "111..", "111..", ".....", "....."])
+  cleared = sketch(["...11", "...11", ".....", ".....", "....."])
+  expect smooth(cells, 1, 2, cleared: cleared).edge
+    == "M 45 30 L 45.0 37.5 Q 45 45 22.5 45.0 L 22.5 45.0 Q 0 45 0.0 22.5 L 0.0 22.5 Q 0 0 22.5 0.0 L 45 0"
+
+  ring = Grid.filled_by(9, 9, (x, y) => if grid.square(3, 3, 3).has(x, y) { grid.bare } else { 1 })
+  solid = Grid.filled_by(9, 9, (_, _) => 1)
+  expect smooth(ring, 1, 3, cleared: solid.outside(ring)).edge == smooth(solid, 1, 3).whole
+}
+
+test "a band keeps its width when a clearing takes only some of its end" {
+  band = Grid.filled_by(42, 3, (x, _) => if x < 40 { 1 } else { grid.bare })
+  row = each(0..3)
+  cleared = Grid.filled_by(42, 3, (x, y) => if x >= 40 and y != row { 1 } else { grid.bare })
+  expect rulers.narrow_places(smooth(band, 1, 3, cleared: cleared).whole, 44.9).is_empty()
+}
+
+test "among details, an outline stays in its cells, and has an edge just where it had one" (
+  patches: List<Patch>,
+  strokes: List<Patch>,
+  scribbles: Scribbles,
+  readers: Readers,
+) {
+  set_time_limit(120s)
+  shapes = thin.trim(shapes_of(patches, strokes), readers.feature)
+  cells = clearings.leave(shapes, scribbled(scribbles, readers.feature), readers)
+  cleared = shapes.outside(cells)
+  for region in 1..=5 {
+    outline = smooth(cells, region, readers.feature, cleared: cleared)
+    edge = spots_along(outline.edge)
+    on_edge = Set.of(edge.map(written))
+
+    // Smoothing moves an outline by up to a cell and a half.
+    for spot in edge { expect not shapes.is_filled(cells_round(spot), region) }
+
+    for spot in spots_along(outline.whole) {
+      expect is_on(cells, region, spot)
+      if cleared.count_in(cells_round(spot), region) == 0 { expect on_edge.has(written(spot)) }
+    }
+  }
+}
+
+fn cells_round(spot: Spot) -> grid.Block {
+  cell = Spot { x: spot.x / 15.0, y: spot.y / 15.0 }.cell()
+  grid.square(cell.x, cell.y, 1).grown(2)
+}
+
+test "a band beside a clearing is drawn wide enough too" (
+  first: Band,
+  scribbles: Scribbles,
+  readers: Readers,
+) {
+  set_time_limit(120s)
+  shapes = painted_bands([first], 8)
+  cells = clearings.leave(shapes, scribbled(scribbles, readers.feature), readers)
+  expect_wide_enough(cells, readers.feature, cleared: shapes.outside(cells))
 }
 
 // Where loops cross a level line, and whether each is going up (1) or down (-1) there.

@@ -19,7 +19,7 @@ pub fn ink_of(page: Drawing) -> Inked {
   var marks = List<Mark>()
   for area in page.areas {
     marks.push(Mark { path: area.fill.path, width: area.fill.width, clip: area.outline })
-    marks.push(Mark { path: area.outline, width: 20, clip: area.outline })
+    marks.push(Mark { path: area.edge, width: 20, clip: area.outline })
   }
 
   marks.append(page.strokes.map(stroke => Mark { path: stroke.path, width: stroke.width }))

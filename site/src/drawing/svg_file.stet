@@ -24,7 +24,7 @@ pub fn write(page: Drawing, title: Str) -> Text {
 fn area_markup(area: Area) -> Html {
   """
     <clipPath id="area-{area.id}"><path d="{area.outline}"/></clipPath>
-    <g clip-path="url(#area-{area.id})">{stroke_markup(area.fill)}<path d="{area.outline}" stroke-width="{drawing.edge_width}"/></g>
+    <g clip-path="url(#area-{area.id})">{stroke_markup(area.fill)}<path d="{area.edge}" stroke-width="{drawing.edge_width}"/></g>
     """
 }
 

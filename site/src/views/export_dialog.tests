@@ -163,3 +163,23 @@ test "a horizon is one even slope in the master's file, and on the page" {
   expect ink_on_page(tab, "#preview") == ink
     and ink_on_page(tab, "[aria-label='The master']") == ink
 }
+
+test "a mast's clearing has no edge round it, on the page or in the file" {
+  var scene = picture_of([("Sky", block_at(0, 0, 160, 56)), ("Sea", block_at(0, 56, 160, 56))])
+  add_detail(edit scene, "Mast", [[(80, 20), (80, 70)]])
+  tab = export_of(scene)
+  tab.click("Master (SVG)")
+  ink = ink_in_file(tab.downloads()[0].text())
+  expect ink_on_page(tab, "#preview") == ink
+    and ink_on_page(tab, "[aria-label='The master']") == ink
+
+  // Sea's outline goes down round the clearing. Its edge begins on one side, and ends on the other.
+  sea = ink.marks[3]
+  expect (sea.clip else "").contains("1170 855 L 1170 1095 L 1245 1095 L 1245 855")
+  expect sea.path.starts_with("M 1245 855 L") and sea.path.contains(" L 1170 855 M ")
+  for edge in [ink.marks[1], sea] {
+    for spot in rulers.spots_along(edge.path) {
+      expect not (1169.0 < spot.x < 1246.0 and (269.0 < spot.y < 824.0 or 856.0 < spot.y < 1096.0))
+    }
+  }
+}

@@ -9,7 +9,7 @@ pub view Ink(page: Drawing, name: Literal) {
       <clipPath id="{name}-{area.id}"><path d={area.outline}/></clipPath>
       <g clip-path="url(#{name}-{area.id})" data-region={area.id} data-texture={area.texture.name}>
         <Line stroke={area.fill}/>
-        <path d={area.outline} stroke-width={drawing.edge_width}/>
+        <path d={area.edge} stroke-width={drawing.edge_width}/>
       </g>
     }
     for i, stroke in page.strokes key i { <Line stroke={stroke}/> }
