@@ -3,6 +3,7 @@ import json { Json }
 import ./brushes { Spot }
 import ./chains { Chain }
 import ./grid { Block, Grid, Point }
+import ./pieces
 import ./thin { Feature }
 
 pub const max_details = 16
@@ -47,6 +48,11 @@ pub fn Detail.cells(self, sheet: Grid, feature: Feature) -> List<Point> {
 }
 
 fn Detail.line_cells(self) -> List<Point> { @lines.flat_map(line => line) }
+
+// The separate pieces of line. Lines that touch are in the same one.
+pub fn Detail.pieces(self, sheet: Grid) -> List<List<Point>> {
+  pieces.all(sheet.marked_near(@line_cells(), 0), by_corners: true)
+}
 
 // Whether these cells span less than the smallest feature, both across and down.
 pub fn is_short(cells: [Point], feature: Feature) -> Bool {

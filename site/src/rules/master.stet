@@ -3,6 +3,7 @@ import ./assignment { Wish }
 import ./bites
 import ./clearings
 import ./contacts { Contacts }
+import ./detail_checks
 import ./details { Detail }
 import ./gaps
 import ./grid { Grid, RegionId, bare, max_regions }
@@ -31,11 +32,13 @@ pub data Plan {
     every earlier in 0..later { parts[earlier].region != parts[later].region }
   }
 
-// `cleared` has the cells that would be raised if it weren't for the details.
+// `cleared` has the cells that would be raised if it weren't for the details, and `faults` has
+// those of the details that have a warning.
 pub type Master {
   pub readonly sheet: Sheet,
   pub readonly details: List<Detail>,
   pub readonly cleared: Grid,
+  pub readonly faults: Grid,
   pub readonly contacts: Contacts,
   pub readonly lost: Grid,
   pub readonly necks: Grid,
@@ -45,6 +48,11 @@ pub type Master {
 }
 
 pub fn Master.texture(self, region: RegionId) -> Texture { @textures[region] }
+
+// Some of this region is wide enough to raise, but the details take all of that.
+pub fn Master.is_under_details(self, region: RegionId) -> Bool {
+  @cleared.has(region) and not @sheet.raised.has(region)
+}
 
 pub fn make(plan: Plan) -> Master {
   // There's a warning exactly when two regions touch and their textures feel alike.
@@ -81,6 +89,22 @@ pub fn make(plan: Plan) -> Master {
           result.sheet.raised.at(x, y) == bare
         }
       }) and every label in result.sheet.labels { not sheet.occupies(label, cell.x, cell.y) }
+    }
+  }
+
+  // There's a warning exactly when details take more than half of a region that's still raised.
+  claim every part in plan.parts {
+    whole = readable_shapes(plan.paint, plan.readers).count(part.region)
+    taken = whole - left_shapes(plan).count(part.region)
+    result.warnings.has(:covered_by_lines(part.region))
+      == (2 * taken > whole and result.sheet.raised.has(part.region))
+  }
+
+  // There's one exactly when two details are too close, or one has a short piece or nothing drawn.
+  claim every warning: Warning {
+    if warning is :crowded(_, _) | :short(_) | :undrawn(_) {
+      result.warnings.has(warning)
+        == detail_checks.applies(warning, plan.details, plan.paint, plan.readers)
     }
   }
 
@@ -144,13 +168,18 @@ pub fn make(plan: Plan) -> Master {
   lost = losses.find(plan.paint, shapes, plan.readers)
   pinched = necks.find(labeled.raised, plan.readers.feature)
   slits = losses.slits(labeled.raised, plan.readers)
+  overrun = plan.parts.filter(part => detail_checks.is_overrun(part.region, shapes, left))
+  checked = detail_checks.check(plan.details, plan.paint, plan.readers)
   found = missing_warnings(plan.paint, labeled)
     + alike_warnings(touching, chosen, plan.readers.likeness)
     + shape_warnings(plan, left, labeled, lost, pinched, slits)
+    + overrun.map(part => Warning.covered_by_lines(part.region))
+    + checked.warnings
   Master {
     sheet: labeled,
     details: plan.details,
     cleared: shapes.outside(left),
+    faults: checked.faults,
     contacts: touching,
     lost,
     necks: pinched,

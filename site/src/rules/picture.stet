@@ -157,6 +157,8 @@ pub fn Picture.paint_cells(edit self, points: [Point], cell: Cell) {
 
 pub fn Picture.detail(self, id: DetailId) -> Detail? { @details.first_where(it => it.id == id) }
 
+pub fn Picture.detail_title(self, id: DetailId) -> Text { @detail(id)?.title() else "Detail {id}" }
+
 // Returns none if the picture already has all the details that it can.
 pub fn Picture.add_detail(edit self) -> DetailId? {
   for id in 1..=max_details {

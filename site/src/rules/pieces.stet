@@ -1,15 +1,16 @@
-// Finds the connected pieces of a grid. Cells are connected if they share an edge.
+// Finds the connected pieces of a grid. Cells are connected if they share an edge, or with
+// `by_corners`, if they meet at all.
 import ./grid { Grid, Point, bare }
 
 // The cells that can be reached from `start` without leaving its region, or its bare paper.
 pub fn piece_at(cells: Grid, start: Point) -> List<Point> {
   if not cells.covers(start.x, start.y) { return [] }
   var seen = List.filled(cells.height, List.filled(cells.width, false))
-  flood(cells, start, edit seen)
+  flood(cells, start, false, edit seen)
 }
 
 // Every piece of every region. None of them is empty.
-pub fn all(cells: Grid) -> List<List<Point>> {
+pub fn all(cells: Grid, by_corners: Bool = false) -> List<List<Point>> {
   claim every piece in result {
     every point in piece { cells.at(point.x, point.y) != bare }
   }
@@ -18,21 +19,21 @@ pub fn all(cells: Grid) -> List<List<Point>> {
   var found = List<List<Point>>()
   for y, row in cells.rows {
     for x, cell in row {
-      if cell != bare and not seen[y][x] { found.push(flood(cells, Point { x, y }, edit seen)) }
+      if cell != bare and not seen[y][x] { found.push(flood(cells, Point { x, y }, by_corners, edit seen)) }
     }
   }
 
   found
 }
 
-fn flood(cells: Grid, start: Point, edit seen: List<List<Bool>>) -> List<Point> {
+fn flood(cells: Grid, start: Point, by_corners: Bool, edit seen: List<List<Bool>>) -> List<Point> {
   claim every point in result { cells.at(point.x, point.y) == cells.at(start.x, start.y) }
 
   cell = cells.at(start.x, start.y)
   var piece: List<Point> = [start], next = 0
   seen[start.y][start.x] = true
   while next < piece.size {
-    for side in piece[next].sides() {
+    for side in if by_corners { piece[next].surroundings() } else { piece[next].sides() } {
       if not cells.covers(side.x, side.y) or seen[side.y][side.x] { continue }
       if cells.at(side.x, side.y) == cell {
         seen[side.y][side.x] = true

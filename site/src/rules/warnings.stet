@@ -1,4 +1,5 @@
 // What the educator has to be told about a master.
+import ./details { DetailId }
 import ./grid { RegionId }
 
 pub type Warning =
@@ -11,6 +12,10 @@ pub type Warning =
   | cut_by_label(RegionId)
   | covered_by_labels(RegionId)
   | unpainted(RegionId)
+  | covered_by_lines(RegionId)
+  | crowded(DetailId, DetailId)
+  | short(DetailId)
+  | undrawn(DetailId)
 
 // A serious warning means that a reader would miss a whole region, or not know what it is.
 pub fn Warning.is_serious(self) -> Bool { self is :vanished(_) | :alike(_, _) | :unlabeled(_) }

@@ -10,7 +10,7 @@ import ../words/advice
 pub view Checks() {
   <section id="checks" tabindex="-1">
     <h2>"Touch check"</h2>
-    if studio.current.regions.is_empty() {
+    if studio.current.regions.is_empty() and studio.current.details.is_empty() {
       <p class="muted">"There's nothing to check until a region is painted."</p>
     } else if studio.made.warnings.is_empty() {
       <p class="note clear">
@@ -29,9 +29,11 @@ view Note(warning: Warning) {
     <Icon name={if warning.is_serious() { icons.octagon_alert } else { icons.triangle_alert }}/>
     <div class="words">
       <strong>{advice.problem(warning, studio.current, studio.made)}</strong>
-      <small>{advice.remedy(warning)}</small>
+      <small>{advice.remedy(warning, studio.made)}</small>
     </div>
-    if warning is :vanished(id) | :thin(id) { <Repairs id={id} can_blend={warning is :thin(_)}/> }
+    if warning is :vanished(id) | :thin(id) and not studio.made.is_under_details(id) {
+      <Repairs id={id} can_blend={warning is :thin(_)}/>
+    }
   </li>
 }
 

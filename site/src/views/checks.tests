@@ -1,9 +1,10 @@
 import test_tabs { BrowserTab, css, open_tab }
 import ../drawing/patterns
+import ../rules/brushes { Spot }
 import ../rules/grid { block_at }
 import ../rules/readers { Readers }
 import ../rules/textures { Texture }
-import ./hands { open_with, picture_of, sixteen_tiles, troubled_picture, troubles }
+import ./hands { add_detail, open_with, picture_of, sixteen_tiles, troubled_picture, troubles }
 
 with test_tabs
 
@@ -210,4 +211,103 @@ test "Thicken says why, if the last of other regions is all round it" {
   tab.click("Thicken Speck")
   expect tab.is_visible("That would wipe out another region. Make room, or repaint it by hand.")
   expect problems(tab) == before and tab.is_disabled("Undo")
+}
+
+fn red_outline(tab: BrowserTab) -> Text? { tab.attribute(css(".lost"), "d") }
+
+// The export's warnings, and then the last passage of the tour.
+fn exported_words(tab: BrowserTab) -> List<Text> {
+  tab.click("Export")
+  tab.texts(css("#open-warnings li")) + [tab.texts(css("#tour p")).last() else panic("no tour")]
+}
+
+fn open_with_lips(row: Int) -> BrowserTab {
+  var scene = picture_of([])
+  add_detail(edit scene, "Upper lip", [[(60, 60), (100, 60)]])
+  add_detail(edit scene, "Lower lip", [[(60, row), (100, row)]])
+  open_with(scene)
+}
+
+const lips_too_close = "Upper lip and Lower lip are too close to tell apart."
+
+test "details with less than a gap between them are raised whole, and are red with a warning" {
+  tab = open_with_lips(62)
+  expect problems(tab) == [lips_too_close] and tab.count(css("#checks .muted")) == 0
+  expect red_outline(tab)
+    == "M 900 900 L 1515 900 L 1515 915 L 900 915 Z M 900 930 L 1515 930 L 1515 945 L 900 945 Z"
+  for y in ["907.5", "937.5"] {
+    expect tab.count(css("#preview path[d='M 907.5 {y} L 1507.5 {y}'][stroke-width='15']")) == 1
+  }
+
+  expect exported_words(tab)
+    == [lips_too_close, "Upper lip and Lower lip are so close that they may feel like one."]
+}
+
+test "details that are a gap apart have no warning, until the gap is wider" {
+  tab = open_with_lips(63)
+  expect problems(tab) == [] and red_outline(tab) == ""
+  tab.click("Readers")
+  tab.type("Smallest gap", "3")
+  expect problems(tab) == [lips_too_close]
+}
+
+fn open_with_rope(name: Str, block: grid.Block, row: Int) -> BrowserTab {
+  var scene = picture_of([(name, block)])
+  add_detail(edit scene, "Rope", [[(10, row), (50, row)]])
+  open_with(scene)
+}
+
+test "a line may take half of a region, and has a warning if its slivers make that more" {
+  sail = block_at(20, 20, 20, 10)
+  expect problems(open_with_rope("Sail", sail, 22)) == []
+  tab = open_with_rope("Sail", sail, 23)
+  expect problems(tab) == ["Lines take more than half of Sail."] and red_outline(tab) == ""
+  expect exported_words(tab) == ["Lines take more than half of Sail.", "Lines cover much of Sail."]
+}
+
+test "a region that a line takes all of disappears, and the advice is to erase the line" {
+  tab = open_with_rope("Buoy", block_at(20, 20, 8, 8), 23)
+  expect problems(tab) == ["Buoy disappears from the raised picture."] and red_outline(tab) == ""
+  expect tab.texts(css("#checks small"))
+    == ["Lines or dots take all of it. Erase the line or dot that's over it."]
+  expect tab.count(css("#checks button")) == 0 and tab.count(css("#key li")) == 0
+  expect hands.painted_outline(tab, 1) == "M 300 300 L 420 300 L 420 420 L 300 420 Z"
+  expect exported_words(tab)[1] == "Buoy is in the artwork, but lines leave no room to raise it."
+}
+
+test "a piece of line that's shorter than the smallest feature is raised, and red with a warning" {
+  var scene = picture_of([])
+  add_detail(edit scene, "Lash", [[(20, 20), (23, 20)], [(20, 30), (40, 30)]])
+  tab = open_with(scene)
+  tab.click("Readers")
+  tab.type("Smallest feature", "4")
+  expect problems(tab) == []
+  tab.type("Smallest feature", "5")
+  expect problems(tab) == ["Part of Lash is too short to feel."]
+  expect red_outline(tab) == "M 300 300 L 360 300 L 360 315 L 300 315 Z"
+  expect tab.count(css("#preview path[d^='M 307.5 307.5 L 352.5 307.5 M']")) == 1
+  expect exported_words(tab)
+    == ["Part of Lash is too short to feel.", "Part of Lash may be too short to feel."]
+}
+
+test "a detail with nothing drawn has a warning, which the tour leaves out" {
+  var scene = picture_of([("Sky", sky)])
+  add_detail(edit scene, "Mast", [])
+  tab = open_with(scene)
+  expect problems(tab) == ["Mast has nothing drawn."]
+  expect exported_words(tab)[0] == "Mast has nothing drawn."
+  expect tab.texts(css("#tour h3")) == ["Untitled", "Finding your way", "1. Sky"]
+}
+
+// Hat has 879 cells without details. With these, Pin's label takes 188 of them.
+test "the labels' quarter is counted from what details leave" {
+  var scene = picture_of([("Hat", block_at(0, 0, 32, 30)), ("Pin", block_at(0, 0, 8, 8))])
+
+  // This leaves 762, and what it takes isn't put down to the labels.
+  add_detail(edit scene, "Brim", [[(31, 29), (0, 29), (0, 22)]])
+  expect problems(open_with(scene)) == []
+
+  // This leaves 750.
+  scene.draw(1, [Spot { x: 0.5, y: 22.5 }, Spot { x: 0.5, y: 18.5 }])
+  expect problems(open_with(scene)) == [much_of_hat]
 }

@@ -4,6 +4,10 @@ svg * { pointer-events: none }
 .grid { stroke: #0004; stroke-width: 3 }
 .grid-line { fill: none; stroke: #7774; stroke-width: 2 }
 
+.drawn { fill: none; stroke-linecap: round; stroke-linejoin: round }
+.drawn .rim { stroke: white }
+.drawn .ink { stroke: #222 }
+
 .lost { stroke: white; stroke-width: 10; stroke-linejoin: round; paint-order: stroke }
 
 polyline.wet { fill: none; stroke-linecap: round; stroke-linejoin: round }

@@ -1,8 +1,10 @@
 // The grid that the educator paints on, with a pointer or with the keys.
 import colors
+import ../drawing/detail_ink
 import ../drawing/drawing
 import ../drawing/outlines
 import ../rules/brushes { Spot }
+import ../rules/details { Detail }
 import ../rules/grid { cell_length }
 import ../rules/picture { Region }
 import ../state/painting { Gesture }
@@ -16,6 +18,7 @@ live bounds = drawing.page_for(@paint)
 live lost_outline = outline_of_all(studio.made.lost)
   + outline_of_all(studio.made.necks)
   + outline_of_all(studio.made.slits)
+  + outlines.stepped(studio.made.faults, grid.marked)
 
 var cursor: Spot? = none
 
@@ -39,6 +42,7 @@ pub view Easel() {
   >
     for region in studio.current.regions { <Paint region={region}/> }
     <GridLines/>
+    for detail in studio.current.details { <Drawn detail={detail}/> }
     <path class="lost" fill="#e5262b" d={@lost_outline}/>
     if painting.gesture is some(gesture) { <WetPaint gesture={gesture}/> }
     if @cursor is some(cursor) { <Cursor spot={cursor}/> }
@@ -103,6 +107,18 @@ view Paint(region: Region) {
   live outline = outlines.stepped(@paint, @id)
 
   <path data-region={@id} d={@outline} fill="{region.tint()}"/>
+}
+
+// A white rim shows it up on dark paint.
+view Drawn(detail: Detail) {
+  live strokes = detail_ink.strokes(detail, @paint, studio.current.readers.feature)
+
+  <g class="drawn" data-detail={detail.id}>
+    for i, stroke in @strokes key i {
+      <path class="rim" d={stroke.path} stroke-width={stroke.width + 10}/>
+      <path class="ink" d={stroke.path} stroke-width={stroke.width}/>
+    }
+  </g>
 }
 
 view GridLines() {

@@ -37,7 +37,7 @@ pub fn write(picture: Picture, made: Master) -> List<Passage> {
 
   cautions = made.warnings
     .filter(warning => not (warning is :alike(a, b) and not borders.has(a, b)))
-    .filter_map(warning => caution(warning, picture))
+    .filter_map(warning => caution(warning, picture, made))
   if not cautions.is_empty() {
     passages.push(Passage { heading: "Good to know", text: cautions.join(" ") })
   }
@@ -110,8 +110,10 @@ fn neighbors(id: RegionId, picture: Picture, borders: Borders) -> Text {
   if names.is_empty() { "It borders {last}." } else { "It borders {names.join(", ")} and {last}." }
 }
 
-fn caution(warning: Warning, picture: Picture) -> Text? {
+fn caution(warning: Warning, picture: Picture, made: Master) -> Text? {
   match warning {
+    :vanished(id) if made.is_under_details(id) =>
+      "{picture.title_of(id)} is in the artwork, but lines leave no room to raise it."
     :vanished(id) => "{picture.title_of(id)} is in the artwork, but is too small to raise."
     :alike(a, b) => "{picture.title_of(a)} and {picture.title_of(b)} may feel alike, so feel for the channel between them."
     :thin(id) => "The finest details of {picture.title_of(id)} are left out."
@@ -119,7 +121,10 @@ fn caution(warning: Warning, picture: Picture) -> Text? {
     :slit(id) => "Parts of {picture.title_of(id)} are so close that they may feel like one."
     :cut_by_label(id) => "A label interrupts {picture.title_of(id)}."
     :covered_by_labels(id) => "Labels cover much of {picture.title_of(id)}."
-    :unlabeled(_) | :unpainted(_) => none
+    :covered_by_lines(id) => "Lines cover much of {picture.title_of(id)}."
+    :crowded(a, b) => "{picture.detail_title(a)} and {picture.detail_title(b)} are so close that they may feel like one."
+    :short(id) => "Part of {picture.detail_title(id)} may be too short to feel."
+    :unlabeled(_) | :unpainted(_) | :undrawn(_) => none
   }
 }
 

@@ -58,7 +58,7 @@ test "a raised region has a stop even if it has no label" {
 
 test "the visitor is told when a label cuts through a region" {
   scene = picture_of([("Sky", block_at(0, 0, 160, 56))])
-  expect caution(:cut_by_label(1), scene) == "A label interrupts Sky."
+  expect caution(:cut_by_label(1), scene, master.make(scene.plan())) == "A label interrupts Sky."
 }
 
 test "a speck that isn't raised doesn't make neighbors of two regions" {
