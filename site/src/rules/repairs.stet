@@ -1,4 +1,5 @@
 // The two ways to mend a detail that's too thin: make it bolder, or simplify it away.
+import ./clearings
 import ./gaps
 import ./grid { Grid, Point, RegionId, bare }
 import ./losses
@@ -9,11 +10,13 @@ import ./picture { Picture }
 // warning.
 const max_rounds = 14
 
-// Every region that had paint still has some, and every one that was raised still is.
+// Every region that had paint still has some, and every one that was raised still is, both with the
+// details in place and if they're erased. The details themselves are as they were.
 spec fn spares_regions(before: Picture, after: Picture) -> Bool {
-  every id: RegionId {
+  after.details == before.details and every id: RegionId {
     (after.paint.has(id) or not before.paint.has(id))
       and (shapes_of(after).has(id) or not shapes_of(before).has(id))
+      and (left_of(after).has(id) or not left_of(before).has(id))
   }
 }
 
@@ -34,26 +37,32 @@ pub fn thicken(edit picture: Picture, region: RegionId) {
 pub fn blend_away(edit picture: Picture, region: RegionId) {
   // All that a reader could feel of the region is still there.
   claim keeps(shapes_of(old picture), shapes_of(picture), region)
+  claim keeps(left_of(old picture), left_of(picture), region)
   claim spares_regions(old picture, picture)
 
   var draft = Draft(picture)
   raised = copy draft.shapes
+  left = copy draft.left
   for _ in 0..max_rounds {
     var wanted = copy draft.picture
     fill_from_outside(edit wanted, draft.lost_points(region), region, raised)
     next = draft.toward(wanted) else break
-    if not keeps(raised, next.shapes, region) { break }
+    if not keeps(raised, next.shapes, region) or not keeps(left, next.left, region) { break }
     draft = next
   }
 
   picture = draft.picture
 }
 
-// A picture that's being repaired, with its readable shapes, which are slow to work out.
-type Draft { picture: Picture, shapes: Grid }
-  claim @shapes == shapes_of(@picture)
+// A picture that's being repaired, with its readable shapes and what the details leave of them,
+// which are slow to work out.
+type Draft { picture: Picture, shapes: Grid, left: Grid }
+  claim @shapes == shapes_of(@picture) and @left == left_of(@picture)
 
-fn Draft.new(take picture: Picture) -> Draft { Draft { shapes: shapes_of(picture), picture } }
+fn Draft.new(take picture: Picture) -> Draft {
+  shapes = shapes_of(picture)
+  Draft { left: clearings.leave(shapes, picture.details, picture.readers), shapes, picture }
+}
 
 fn Draft.lost_points(self, region: RegionId) -> List<Point> {
   losses.find(@picture.paint, @shapes, @picture.readers).points_of(region)
@@ -62,6 +71,7 @@ fn Draft.lost_points(self, region: RegionId) -> List<Point> {
 // Takes one round of a repair, but stops short wherever that would wipe a region out. Returns none
 // if nothing can be changed.
 fn Draft.toward(self, take wanted: Picture) -> Draft? {
+  proved require wanted.details == @picture.details
   claim if result is some(next) { spares_regions(@picture, next.picture) }
 
   if wanted == @picture { return none }
@@ -81,13 +91,15 @@ fn Draft.missing_from(self, next: Draft) -> List<RegionId> {
   @picture.regions.map(it => it.id).filter(id => {
     (@picture.paint.has(id) and not next.picture.paint.has(id))
       or (@shapes.has(id) and not next.shapes.has(id))
+      or (@left.has(id) and not next.left.has(id))
   })
 }
 
 // The cells to leave alone, for a region to keep a raised fingertip, or else one cell of paint.
 fn Draft.last_hold(self, region: RegionId) -> List<Point> {
   // The first raised cell in reading order is the top left corner of a fingertip.
-  corner = @shapes.points_of(region).first() else return @picture.paint.points_of(region)[..1]
+  held = if @left.has(region) { @left } else { @shapes }
+  corner = held.points_of(region).first() else return @picture.paint.points_of(region)[..1]
   fingertip = grid.square(corner.x, corner.y, @picture.readers.feature)
   gaps.relied_on(@picture.paint, fingertip, @picture.readers.gap)
 }
@@ -107,6 +119,10 @@ fn keeps(before: Grid, after: Grid, region: RegionId) -> Bool {
 }
 
 fn shapes_of(picture: Picture) -> Grid { master.readable_shapes(picture.paint, picture.readers) }
+
+spec fn left_of(picture: Picture) -> Grid {
+  clearings.leave(shapes_of(picture), picture.details, picture.readers)
+}
 
 fn fill_from_outside(
   edit picture: Picture,

@@ -1,5 +1,5 @@
 import json
-import ../views/hands { picture_of }
+import ../views/hands { add_detail, picture_of }
 import ./gaps { Gap }
 import ./grid { block_at }
 import ./thin { Feature }
@@ -131,4 +131,41 @@ test "Thicken wipes out no region, and still thickens where none is in the way" 
   }
 
   expect is_raised.at(4, 44) == 1
+}
+
+test "Thicken spares the part of a neighbor that a line has left raised" {
+  var scene = picture_of([
+    ("Dress", block_at(0, 0, 160, 112)),
+    ("Wire", block_at(60, 50, 30, 1)),
+    ("Pearl", block_at(72, 40, 6, 10)),
+  ])
+  add_detail(edit scene, "Chain", [[(60, 42), (90, 42)]])
+  expect master.make(scene.plan()).sheet.raised.has(3)
+  thicken(edit scene, 2)
+  raised = master.make(scene.plan()).sheet.raised
+  expect raised.has(3) and raised.at(62, 50) == 2
+}
+
+test "with a line through the crowd, neither repair wipes out a region or alters the line" (
+  crumbs: Crumbs,
+  has_ground: Bool,
+  feature: Feature,
+  gap: Gap,
+  line: (Offset, Offset),
+  is_thickened: Bool,
+) {
+  set_time_limit(120s)
+  var before = crowded_wire(crumbs, has_ground, readers.Readers { feature, gap })
+  add_detail(edit before, "Line", [[(0, 2 * line.0), (24, 2 * line.1)]])
+  var after = copy before
+  if is_thickened { thicken(edit after, 1) } else { blend_away(edit after, 1) }
+  (was_raised, is_raised) =
+    (master.make(before.plan()).sheet.raised, master.make(after.plan()).sheet.raised)
+  for id in 1..=6 {
+    expect after.paint.has(id) == before.paint.has(id)
+    expect is_raised.has(id) or not was_raised.has(id)
+  }
+
+  expect after.details == before.details
+  if is_thickened { expect is_raised.at(4, 44) == 1 }
 }
