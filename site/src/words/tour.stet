@@ -1,7 +1,8 @@
 // Writes the tour, which is read aloud or by a screen reader while a visitor feels the picture. It
 // describes what's raised, and says what had to be left out.
 import ../rules/contacts { Contacts }
-import ../rules/grid { Grid, Point, RegionId, in_millimeters }
+import ../rules/details { Detail }
+import ../rules/grid { Grid, Point, RegionId, bare, in_millimeters }
 import ../rules/master { Master }
 import ../rules/picture { Caption, Picture, Region }
 import ../rules/readers { Readers }
@@ -20,8 +21,18 @@ const places: List<Str> = [
 type Borders { painted: Contacts, within_reach: Contacts }
 
 fn Borders.new(made: Master, readers: Readers) -> Borders {
-  within_reach = contacts.find(made.sheet.raised.spread(readers.feature), readers.gap)
+  within_reach = contacts.find(with_clearings(made).spread(readers.feature), readers.gap)
   Borders { painted: made.contacts, within_reach }
+}
+
+// A line between two regions doesn't part them, so a raised region's clearings count as its own.
+fn with_clearings(made: Master) -> Grid {
+  raised = made.sheet.raised
+  is_raised = List.filled_by(grid.max_regions + 1, cell => raised.has(cell))
+  Grid.filled_by(raised.width, raised.height, (x, y) => {
+    cleared = made.cleared.at(x, y)
+    if cleared != bare and is_raised[cleared] { cleared } else { raised.at(x, y) }
+  })
 }
 
 fn Borders.has(self, a: RegionId, b: RegionId) -> Bool {
@@ -33,6 +44,10 @@ pub fn write(picture: Picture, made: Master) -> List<Passage> {
   var passages: List<Passage> = [opening(picture.caption), bearings(picture.paint)]
   for region in picture.regions {
     if made.sheet.raised.has(region.id) { passages.push(stop_at(region, picture, made, borders)) }
+  }
+
+  for detail in picture.details {
+    if detail.is_drawn() { passages.push(stop_at_detail(detail, picture, made)) }
   }
 
   cautions = made.warnings
@@ -76,6 +91,24 @@ fn stop_at(region: Region, picture: Picture, made: Master, borders: Borders) -> 
   Passage { heading: number + region.title(), text }
 }
 
+fn stop_at_detail(detail: Detail, picture: Picture, made: Master) -> Passage {
+  (paint, feature) = (picture.paint, picture.readers.feature)
+  lines = detail.pieces(paint).size
+
+  // Two dots that were moved in to the same square are raised as one.
+  dots = Set.of(detail.dots.map(dot => details.dot_square(dot, paint, feature))).size
+  var things = List<Text>()
+  if lines > 0 { things.push(lines.with_noun("line", "lines")) }
+  if dots > 0 { things.push(dots.with_noun("dot", "dots")) }
+
+  cells = detail.cells(paint, feature)
+  under = Set.of(cells.map(it => paint.at(it.x, it.y)))
+  grounds = picture.regions.filter(it => under.has(it.id) and made.sheet.raised.has(it.id))
+  on = if grounds.is_empty() { "" } else { ", on {listed(grounds.map(it => it.title()))}" }
+  directions = "Feel for {listed(things)} {place_of_middle(grid.extent_of(cells), paint)}{on}."
+  Passage { heading: detail.title(), text: paragraph([directions, detail.story]) }
+}
+
 fn label_directions(id: RegionId, made: Master) -> Text {
   label = made.sheet.labels.first_where(it => it.region == id) else {
     points = made.sheet.raised.points_of(id)
@@ -89,6 +122,12 @@ fn label_directions(id: RegionId, made: Master) -> Text {
 
 fn place(point: Point, cells: Grid) -> Str {
   places[point.y * 3 / cells.height * 3 + point.x * 3 / cells.width]
+}
+
+// The middle of a block can be halfway through a cell.
+fn place_of_middle(block: grid.Block, cells: Grid) -> Str {
+  row = (block.top + block.bottom) * 3 / (2 * cells.height)
+  places[row * 3 + (block.left + block.right) * 3 / (2 * cells.width)]
 }
 
 fn direction(from: Point, to: Point) -> Str {
@@ -105,9 +144,16 @@ fn share(count: Int, cells: Grid) -> Text {
 }
 
 fn neighbors(id: RegionId, picture: Picture, borders: Borders) -> Text {
-  var names = picture.regions.filter(other => borders.has(id, other.id)).map(other => other.title())
-  last = names.pop() else return "It stands by itself."
-  if names.is_empty() { "It borders {last}." } else { "It borders {names.join(", ")} and {last}." }
+  names = picture.regions.filter(other => borders.has(id, other.id)).map(other => other.title())
+  if names.is_empty() { "It stands by itself." } else { "It borders {listed(names)}." }
+}
+
+// As in "A, B and C".
+fn listed(names: [Text]) -> Text {
+  require names.size > 0
+
+  last = names[names.size - 1]
+  if names.size == 1 { last } else { "{names[..names.size - 1].join(", ")} and {last}" }
 }
 
 fn caution(warning: Warning, picture: Picture, made: Master) -> Text? {

@@ -1,6 +1,7 @@
+import ../rules/brushes
 import ../rules/grid { block_at }
 import ../rules/sketches { Patch, patchwork }
-import ../views/hands { picture_of }
+import ../views/hands { add_detail, picture_of }
 
 test "the tour follows the key, and says what's left out" {
   var scene = picture_of([
@@ -102,4 +103,81 @@ test "the tour names each border that a finger meets, and none that's out of its
       if distance > readers.gap + 1 + 2 * readers.feature { expect not is_named }
     }
   }
+}
+
+fn stops_of(scene: Picture) -> List<(Text, Text)> {
+  write(scene, master.make(scene.plan()))[2..].map(it => (it.heading, it.text))
+}
+
+test "each detail that's drawn has an unnumbered stop, after the regions" {
+  var scene = picture_of([("Face", block_at(40, 16, 80, 80))])
+  add_detail(edit scene, "Mouth", [[(65, 80), (95, 80)]])
+  add_detail(edit scene, "Nose", [])
+  add_detail(edit scene, "Eyes", [[(65, 35)], [(95, 35)]])
+  scene.update_detail(Detail { ..scene.details[2], story: " She looks at us" })
+  scene.move_detail(3, 0)
+  expect stops_of(scene)[0].0 == "1. Face"
+  expect stops_of(scene)[1..] == [
+    ("Eyes", "Feel for 2 dots at the top, on Face. She looks at us."),
+    ("Mouth", "Feel for 1 line at the bottom, on Face."),
+  ]
+}
+
+test "a stop names the raised regions that are painted under it, in the tour's order" {
+  var scene = picture_of([
+    ("Sky", block_at(0, 0, 160, 56)),
+    ("Sea", block_at(0, 56, 160, 56)),
+    ("Buoy", block_at(78, 60, 5, 5)),
+    ("Sun", block_at(120, 10, 30, 30)),
+  ])
+  add_detail(edit scene, "Mast", [[(80, 20), (80, 70)]])
+  stop = stops_of(scene)[3]
+  expect stop == ("Mast", "Feel for 1 line in the middle, on Sky and Sea.")
+
+  // Only the corner of this dot's square is on Sun.
+  scene.draw(1, [brushes.middle_of(Point { x: 119, y: 9 })])
+  scene.move_region(1, 3)
+  expect stops_of(scene)[3].1 == "Feel for 1 line and 1 dot in the middle, on Sea, Sun and Sky."
+}
+
+fn directions_to(strokes: [List<(Int, Int)>]) -> Text {
+  var scene = picture_of([])
+  add_detail(edit scene, "It", strokes)
+  stops_of(scene)[0].1
+}
+
+test "lines that touch count as one, and so do dots in the same place" {
+  corners = [(72, 48), (87, 48), (87, 63), (72, 63)]
+  ring: List<List<(Int, Int)>> = List.filled_by(4, i => [corners[i], corners[(i + 1) % 4]])
+  expect directions_to(ring) == "Feel for 1 line in the middle."
+  expect directions_to([[(60, 63), (100, 63)]]) == "Feel for 1 line in the middle."
+  expect directions_to([[(0, 0), (9, 0)], [(10, 1), (19, 1)]]) == "Feel for 1 line at the top left."
+  expect directions_to([[(0, 0), (9, 0)], [(11, 0), (19, 0)]])
+    == "Feel for 2 lines at the top left."
+  expect directions_to([[(159, 111)], [(158, 110)]]) == "Feel for 1 dot at the bottom right."
+}
+
+// The first third ends 53.3 cells across, and 37.3 down.
+test "a detail's place is that of the middle of its extent" {
+  expect directions_to([[(0, 0), (105, 0), (105, 73)]]) == "Feel for 1 line at the top left."
+  expect directions_to([[(0, 0), (106, 0), (106, 74)]]) == "Feel for 1 line in the middle."
+}
+
+test "two regions still border with a line between them" {
+  set_time_limit(120s)
+  var scene = picture_of([
+    ("Sky", block_at(0, 0, 48, 24)),
+    ("Sea", block_at(0, 24, 48, 24)),
+  ])
+  scene.readers = Readers { feature: each(2, 8), gap: each(1..=6) }
+  for id in [1, 2] { hands.pin(edit scene, id, :waves) }
+  add_detail(edit scene, "Horizon", [[(0, 24), (47, 24)]])
+  tour = as_text(write(scene, master.make(scene.plan())))
+  expect tour.contains("It borders Sea.") and tour.contains("Sky and Sea may feel alike")
+}
+
+test "a region that lines take all of is nobody's neighbor" {
+  var scene = picture_of([("Sky", block_at(0, 0, 160, 56)), ("Buoy", block_at(20, 56, 8, 8))])
+  add_detail(edit scene, "Rope", [[(10, 60), (50, 60)]])
+  expect stops_of(scene)[0].1.ends_with("It stands by itself.")
 }
