@@ -3,6 +3,7 @@ import storage
 import extra/undo
 import widgets/toasts
 import ../drawing/drawing
+import ../rules/details { Detail, DetailId }
 import ../rules/grid { RegionId }
 import ../rules/master
 import ../rules/picture { Picture, Region }
@@ -22,6 +23,7 @@ var history = undo.History<Picture>.new(max_steps: undo_steps)
 // The field that made the latest change, if one did.
 var last_field: Text? = none
 var chosen_id: RegionId? = none
+var chosen_detail_id: DetailId? = none
 
 pub live current = @saved.value
 pub live can_undo = @history.can_undo()
@@ -31,6 +33,12 @@ pub live can_redo = @history.can_redo()
 pub live selected: Region? = match @current.regions.first_where(it => it.id == @chosen_id) {
   some(region) => region
   none => @current.regions.first()
+}
+
+// The same goes for the detail that's being drawn.
+pub live selected_detail: Detail? = match @current.details.first_where(it => it.id == @chosen_detail_id) {
+  some(detail) => detail
+  none => @current.details.first()
 }
 
 // The plan has none of the picture's words, so typing doesn't make the master again.
@@ -75,6 +83,14 @@ pub fn change_region(id: RegionId, make_change: pure fn(edit Region), field: Str
   }, field: "{field} {id}")
 }
 
+pub fn change_detail(id: DetailId, make_change: pure fn(edit Detail), field: Str) {
+  change(it => {
+    var detail = it.detail(id) else return
+    make_change(edit detail)
+    it.update_detail(detail)
+  }, field: "detail {field} {id}")
+}
+
 pub fn step_back() {
   var restored = copy @current
   if @history.undo(edit restored) { restore(restored) }
@@ -104,4 +120,11 @@ pub fn select(id: RegionId) { @chosen_id = id }
 pub fn add_region() {
   change(it => { _ = it.add_region() })
   @chosen_id = @current.regions.last()?.id
+}
+
+pub fn select_detail(id: DetailId) { @chosen_detail_id = id }
+
+pub fn add_detail() {
+  change(it => { _ = it.add_detail() })
+  @chosen_detail_id = @current.details.last()?.id
 }

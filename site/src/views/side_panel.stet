@@ -1,10 +1,12 @@
 import widgets/tabs
+import ./details_panel { DetailsPanel }
 import ./readers_panel { ReadersPanel }
 import ./regions_panel { RegionsPanel }
 import ./tour_panel { TourPanel }
 
 table Section | label: Str {
   regions     | "Regions"
+  details     | "Details"
   readers     | "Readers"
   tour        | "Tour"
 }
@@ -24,6 +26,7 @@ pub view SidePanel() {
   <tabs.Panel id="sections">
     match @section {
       :regions => <RegionsPanel/>
+      :details => <DetailsPanel/>
       :readers => <ReadersPanel/>
       :tour => <TourPanel/>
     }

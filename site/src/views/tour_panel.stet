@@ -1,5 +1,6 @@
 // Where the educator orders the tour, and adds her own words to it.
 import extra/sortable { Sortable }
+import ../rules/details { Detail }
 import ../rules/picture { Region }
 import ../state/studio
 
@@ -44,6 +45,20 @@ pub view TourPanel() {
     >
       view row(region) { <Stop region={region}/> }
     </Sortable>
+    if not studio.current.details.is_empty() {
+      <h2>"Then the details"</h2>
+      <small class="muted">"These stops come after the regions, and have no numbers."</small>
+      <Sortable
+        items={studio.current.details}
+        id={detail => detail.id}
+        name={detail => detail.title()}
+        label="Stops at details"
+        by_handle_only
+        on.move={studio.change(it => it.move_detail(value.id, value.to.index))}
+      >
+        view row(detail) { <DetailStop detail={detail}/> }
+      </Sortable>
+    }
   </section>
 }
 
@@ -57,6 +72,18 @@ view Stop(region: Region) {
       placeholder="What should a visitor know?"
       value={region.story}
       on.input={studio.change_region(region.id, it => it.story = copy value, "story")}
+    ></textarea>
+  </label>
+}
+
+view DetailStop(detail: Detail) {
+  <label class="stop">
+    <strong>{detail.title()}</strong>
+    <textarea
+      aria-label="About {detail.title()}"
+      placeholder="What should a visitor know?"
+      value={detail.story}
+      on.input={studio.change_detail(detail.id, it => it.story = copy value, "story")}
     ></textarea>
   </label>
 }
