@@ -3,6 +3,7 @@ import storage
 import extra/undo
 import widgets/toasts
 import ../drawing/drawing
+import ../rules/brushes { Spot }
 import ../rules/details { Detail, DetailId }
 import ../rules/grid { RegionId }
 import ../rules/master
@@ -126,5 +127,16 @@ pub fn select_detail(id: DetailId) { @chosen_detail_id = id }
 
 pub fn add_detail() {
   change(it => { _ = it.add_detail() })
+  @chosen_detail_id = @current.details.last()?.id
+}
+
+// This is one step to undo, and adds nothing if the stroke missed the sheet.
+pub fn draw_new_detail(path: [Spot]) {
+  change(it => {
+    id = it.add_detail() else return
+    it.draw(id, path)
+    if it.detail(id)?.is_drawn() == false { it.remove_detail(id) }
+  })
+
   @chosen_detail_id = @current.details.last()?.id
 }

@@ -137,7 +137,11 @@ view GridLines() {
 view WetPaint(gesture: Gesture) {
   live corners =
     (gesture.path[..1] + gesture.path).map(spot => "{spot.x * scale},{spot.y * scale}").join(" ")
-  live tint = gesture.region?.tint() else colors.rgb(255, 255, 255)
+  live tint = if gesture.target is :region(region) {
+    region.tint()
+  } else {
+    colors.rgb(255, 255, 255)
+  }
 
   match gesture.tool {
     :brush | :eraser => <polyline
@@ -147,6 +151,7 @@ view WetPaint(gesture: Gesture) {
       stroke-width={gesture.width * cell_length}
     />
     :shape => <polygon class="wet" points={@corners} fill="{@tint}"/>
+    :line => <polyline class="wet" points={@corners} stroke="#222" stroke-width={cell_length}/>
     :fill => {}
   }
 }

@@ -2,6 +2,8 @@
 .toolbar .end { margin-inline-start: auto }
 .segmented { background: light-dark(#e6dfd1, #2c2926) }
 
+.option { font-weight: normal }
+
 .width { display: flex; align-items: center; gap: 0.6rem; font-weight: normal; font-variant-numeric: tabular-nums }
 .width input { width: 6rem }
 .width span { min-width: 4rem }
@@ -19,3 +21,9 @@ figcaption h2 { margin: 0; color: var(--foreground); font-size: 1.1rem }
 figcaption label { font-size: inherit }
 
 .paper { position: relative; box-shadow: 0 1px 2px #0003, 0 8px 24px -8px #3d2c1455 }
+
+/* Five tools only fit across a phone if each has its name under its icon. */
+@media (width < 30rem) {
+  [aria-label="Tool"] { width: 100% }
+  [aria-label="Tool"] button { flex: 1; flex-direction: column; gap: 0; height: auto; padding: 0.25rem }
+}

@@ -2,7 +2,7 @@
 import icons { Icon }
 import ../drawing/drawing
 import ../rules/grid
-import ../state/painting { Tool }
+import ../state/painting { Layer, Tool }
 import ../state/studio
 import ./easel { Easel }
 import ./preview { Preview }
@@ -47,13 +47,31 @@ view Tools() {
       </button>
     }
   </div>
+  if painting.tool == :line {
+    <label class="option">
+      <input
+        type="checkbox"
+        role="switch"
+        checked={painting.is_straight}
+        on.change={painting.set_straight(checked)}
+      />"Straight"
+    </label>
+  } else if painting.tool == :eraser {
+    <div class="segmented" role="group" aria-label="What to erase">
+      for layer in Layer.all {
+        <button aria-pressed={painting.erased_layer == layer} on.click={painting.choose_erased_layer(layer)}>
+          {layer.label}
+        </button>
+      }
+    </div>
+  }
   <label class="width">
     <input
       type="range"
       aria-label="Brush width"
       min="2"
       max="24"
-      disabled={painting.tool is :shape | :fill}
+      disabled={painting.tool is :shape | :fill | :line}
       value={painting.brush_width}
       on.input={painting.set_brush_width(value)}
     />
@@ -65,6 +83,7 @@ table icon_for(tool: Tool) -> icons.Drawing {
   :brush  => icons.brush
   :shape  => icons.lasso
   :fill   => icons.paint_bucket
+  :line => icons.spline
   :eraser => icons.eraser
 }
 
@@ -73,7 +92,9 @@ view PaintingSheet() {
     <figcaption>
       <h2>"For the eye"</h2>
       <span class="hint muted">
-        if painting.tool == :eraser {
+        if painting.is_on_details {
+          <DetailHint/>
+        } else if painting.tool == :eraser {
           {painting.tool.hint}
         } else if studio.selected is some(region) {
           <span>{painting.tool.hint}</span>
@@ -89,6 +110,23 @@ view PaintingSheet() {
     </figcaption>
     <div class="paper"><Easel/><PhotoOverlay/></div>
   </figure>
+}
+
+view DetailHint() {
+  live is_erasing = painting.tool == :eraser
+
+  if studio.selected_detail is some(detail) {
+    <span>if @is_erasing { "Drag to rub out" } else { {painting.tool.hint} }</span>
+    <select aria-label="Detail to work on" value={detail.id} on.change={studio.select_detail(value)}>
+      for choice in studio.current.details {
+        <option value="{choice.id}">{choice.title()}</option>
+      }
+    </select>
+  } else if @is_erasing {
+    "There are no lines yet"
+  } else {
+    "Drag for a line, or click for a dot"
+  }
 }
 
 view RaisedSheet() {
