@@ -19,7 +19,9 @@ pub fn all(cells: Grid, by_corners: Bool = false) -> List<List<Point>> {
   var found = List<List<Point>>()
   for y, row in cells.rows {
     for x, cell in row {
-      if cell != bare and not seen[y][x] { found.push(flood(cells, Point { x, y }, by_corners, edit seen)) }
+      if cell != bare and not seen[y][x] {
+        found.push(flood(cells, Point { x, y }, by_corners, edit seen))
+      }
     }
   }
 

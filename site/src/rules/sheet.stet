@@ -101,10 +101,12 @@ pub fn Sheet.is_labeled(self, region: RegionId) -> Bool {
 }
 
 pub fn Sheet.has_room_for(self, label: Label) -> Bool {
-  is_within(label.plate, @raised) and @labels.all(other => {
-    crosses_lead = label.lead is some(lead) and other.overlaps(lead.lane)
-    other.region != label.region and not other.overlaps(label.plate) and not crosses_lead
-  }) and @spares_details(label)
+  is_within(label.plate, @raised)
+    and @labels.all(other => {
+      crosses_lead = label.lead is some(lead) and other.overlaps(lead.lane)
+      other.region != label.region and not other.overlaps(label.plate) and not crosses_lead
+    })
+    and @spares_details(label)
 }
 
 fn Sheet.spares_details(self, label: Label) -> Bool {

@@ -11,7 +11,7 @@ pub table Tool | label: Str | shortcut: Str | hint: Str {
   brush        | "Brush"    | "b"           | "Drag to paint"
   shape        | "Shape"    | "s"           | "Draw round"
   fill         | "Fill"     | "f"           | "Click to fill with"
-  line         | "Line"     | "l"           | "Drag or click for"
+  line         | "Line"     | "l"           | "Drag to draw"
   eraser       | "Eraser"   | "e"           | "Drag to leave smooth paper"
 }
 

@@ -37,7 +37,9 @@ pub live selected: Region? = match @current.regions.first_where(it => it.id == @
 }
 
 // The same goes for the detail that's being drawn.
-pub live selected_detail: Detail? = match @current.details.first_where(it => it.id == @chosen_detail_id) {
+pub live selected_detail: Detail? = match @current.details.first_where(
+  it => it.id == @chosen_detail_id
+) {
   some(detail) => detail
   none => @current.details.first()
 }

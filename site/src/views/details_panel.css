@@ -3,7 +3,7 @@ ul { display: grid; grid-template-columns: minmax(0, 1fr); gap: 2px; margin: 0; 
 li { margin: 0; border: 1px solid transparent; border-radius: var(--radius) }
 li.selected { border-color: var(--primary); background: var(--background) }
 
-.choose { display: flex; align-items: center; gap: 0.75rem; width: 100%; padding: 0.5rem 0.6rem; border-radius: inherit; text-align: start; overflow-wrap: anywhere }
+.choose { display: flex; align-items: center; justify-content: start; gap: 0.75rem; width: 100%; padding: 0.5rem 0.6rem; border-radius: inherit; text-align: start; overflow-wrap: anywhere }
 .choose[aria-pressed="true"] { background: none }
 
 .editor { display: grid; grid-template-columns: 1fr 2.75rem; gap: 0.6rem; align-items: end; padding: 0.3rem 0.6rem 0.7rem }

@@ -28,7 +28,9 @@ pub fn picture_of(blocks: [(Str, Block)]) -> Picture {
 pub fn add_detail(edit scene: Picture, name: Str, strokes: [List<(Int, Int)>]) {
   id = scene.add_detail() else panic("too many details")
   scene.update_detail(Detail { id, name })
-  for stroke in strokes { scene.draw(id, stroke.map(((x, y)) => middle_of(Point { x, y }))) }
+  for stroke in strokes {
+    scene.draw(id, stroke.map(((x, y)) => middle_of(Point { x, y })))
+  }
 }
 
 // As many regions as there can be, which are named "Tile 1" to "Tile 16". Its key has three pages.

@@ -15,7 +15,7 @@ figure { flex: 1 1 19rem; min-width: 0; max-width: max(19rem, (100dvh - 12rem) *
 figure:not(:only-child) { max-width: max(22rem, (100dvh - 20rem) * var(--shape)) }
 
 figcaption { display: flex; align-items: center; justify-content: space-between; gap: 0.75rem; height: 1.75rem; margin: 0 0 0.35rem; white-space: nowrap }
-figcaption h2 { margin: 0; color: var(--foreground); font-size: 1.1rem }
+figcaption h2 { flex: none; margin: 0; color: var(--foreground); font-size: 1.1rem }
 .hint { display: flex; align-items: center; gap: 0.5rem; min-width: 0 }
 .hint select { width: 9rem; min-width: 0; height: 1.75rem; min-height: 0; padding-block: 0; font-size: inherit; text-overflow: ellipsis }
 figcaption label { font-size: inherit }

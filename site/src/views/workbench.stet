@@ -54,12 +54,16 @@ view Tools() {
         role="switch"
         checked={painting.is_straight}
         on.change={painting.set_straight(checked)}
-      />"Straight"
+      />
+      "Straight"
     </label>
   } else if painting.tool == :eraser {
     <div class="segmented" role="group" aria-label="What to erase">
       for layer in Layer.all {
-        <button aria-pressed={painting.erased_layer == layer} on.click={painting.choose_erased_layer(layer)}>
+        <button
+          aria-pressed={painting.erased_layer == layer}
+          on.click={painting.choose_erased_layer(layer)}
+        >
           {layer.label}
         </button>
       }
@@ -83,7 +87,7 @@ table icon_for(tool: Tool) -> icons.Drawing {
   :brush  => icons.brush
   :shape  => icons.lasso
   :fill   => icons.paint_bucket
-  :line => icons.spline
+  :line   => icons.spline
   :eraser => icons.eraser
 }
 
@@ -116,8 +120,14 @@ view DetailHint() {
   live is_erasing = painting.tool == :eraser
 
   if studio.selected_detail is some(detail) {
-    <span>if @is_erasing { "Drag to rub out" } else { {painting.tool.hint} }</span>
-    <select aria-label="Detail to work on" value={detail.id} on.change={studio.select_detail(value)}>
+    <span>
+      if @is_erasing { "Drag to rub out" } else { {painting.tool.hint} }
+    </span>
+    <select
+      aria-label="Detail to work on"
+      value={detail.id}
+      on.change={studio.select_detail(value)}
+    >
       for choice in studio.current.details {
         <option value="{choice.id}">{choice.title()}</option>
       }

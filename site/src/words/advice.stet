@@ -25,7 +25,8 @@ pub fn problem(warning: Warning, picture: Picture, made: Master) -> Text {
     :covered_by_labels(id) => "Labels take more than a quarter of {picture.title_of(id)}."
     :unpainted(id) => "{picture.title_of(id)} has no paint."
     :covered_by_lines(id) => "Lines take more than half of {picture.title_of(id)}."
-    :crowded(a, b) => "{picture.detail_title(a)} and {picture.detail_title(b)} are too close to tell apart."
+    :crowded(a, b) =>
+      "{picture.detail_title(a)} and {picture.detail_title(b)} are too close to tell apart."
     :short(id) => "Part of {picture.detail_title(id)} is too short to feel."
     :undrawn(id) => "{picture.detail_title(id)} has nothing drawn."
   }
@@ -33,8 +34,10 @@ pub fn problem(warning: Warning, picture: Picture, made: Master) -> Text {
 
 pub fn remedy(warning: Warning, made: Master) -> Str {
   match warning {
-    :vanished(id) if made.is_under_details(id) => "Lines or dots take all of it. Erase the line or dot that's over it."
-    :unlabeled(_) if made.details.any(it => it.is_drawn()) => "Paint it larger, choose smaller labels under Readers, or erase any line in the way."
+    :vanished(id) if made.is_under_details(id) =>
+      "Lines or dots take all of it. Erase the line or dot that's over it."
+    :unlabeled(_) if made.details.any(it => it.is_drawn()) =>
+      "Paint it larger, choose smaller labels under Readers, or erase any line in the way."
     else => usual_remedy(warning)
   }
 }
@@ -49,10 +52,10 @@ table usual_remedy(warning: Warning) -> Str {
   :cut_by_label(_)      => "Erase a clear space for that label, or choose smaller labels."
   :covered_by_labels(_) => "Erase a clear space for those labels, or choose smaller ones."
   :unpainted(_)         => "It isn't in the key or the tour until it's painted."
-  :covered_by_lines(_) => "Erase some of the lines or dots on it, or paint it larger."
-  :crowded(_, _) => "They're red on the painting. Erase them there, or draw them farther apart."
-  :short(_) => "It's red on the painting. Draw it longer, or erase it."
-  :undrawn(_) => "It isn't in the tour until it's drawn with the Line tool."
+  :covered_by_lines(_)  => "Erase some of the lines or dots on it, or paint it larger."
+  :crowded(_, _)        => "They're red on the painting. Erase them there, or draw them farther apart."
+  :short(_)             => "It's red on the painting. Draw it longer, or erase it."
+  :undrawn(_)           => "It isn't in the tour until it's drawn with the Line tool."
 }
 
 // Every warning about the master, and then each name that the key can't give in braille.
