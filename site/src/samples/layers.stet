@@ -1,5 +1,6 @@
 // Paints a sample picture from outlines.
 import ../rules/brushes { Spot }
+import ../rules/details { Detail }
 import ../rules/grid { RegionId }
 import ../rules/picture { Caption, Color, Format, Picture, Region }
 
@@ -22,6 +23,15 @@ pub fn paint(format: Format, caption: Caption, layers: [Layer]) -> Picture {
 
   for position, (_, id) in stops.sorted() { made.move_region(id, position) }
   made
+}
+
+// Each stroke is a list of positions, which it goes through. One that has just one is a dot.
+pub data Sketch { name: Str, story: Str, strokes: List<Str> }
+
+pub fn draw(edit made: Picture, sketch: Sketch) {
+  id = made.add_detail() else panic("a sample has too many details")
+  made.update_detail(Detail { id, name: sketch.name, story: sketch.story })
+  for stroke in sketch.strokes { made.draw(id, corners_of(stroke)) }
 }
 
 fn corners_of(shape: Str) -> List<Spot> {

@@ -1,5 +1,5 @@
 import ../rules/picture { Caption, Picture }
-import ./layers { Layer }
+import ./layers { Layer, Sketch }
 
 pub fn paint() -> Picture {
   caption = Caption {
@@ -8,7 +8,9 @@ pub fn paint() -> Picture {
     introduction: "A girl looks at us over her shoulder. The darkness behind her is left smooth.",
   }
 
-  layers.paint(:portrait, caption, [face, scarf, jacket, turban, pearl])
+  var made = layers.paint(:portrait, caption, [face, scarf, jacket, turban, pearl])
+  for sketch in [eyes, nose, lips] { layers.draw(edit made, sketch) }
+  made
 }
 
 const face = Layer {
@@ -49,4 +51,22 @@ const jacket = Layer {
   story: "Her shoulder points toward us, in heavy yellow-brown cloth.",
   stop: 5,
   shapes: ["48,110* 62,106 76,100* 86,116 96,136 101,160* 20,160* 24,138 34,121"],
+}
+
+const eyes = Sketch {
+  name: "Eyes",
+  story: "They're wide open, and look straight at us.",
+  strokes: ["30,56", "44,56"],
+}
+
+const nose = Sketch {
+  name: "Nose",
+  story: "The line runs down its bridge, and turns under its tip.",
+  strokes: ["37,65 34,73 39,73"],
+}
+
+const lips = Sketch {
+  name: "Lips",
+  story: "There's a line for each, as if she were about to speak.",
+  strokes: ["34,80 46,80", "36,84 37.5,85.5 39,86.2 42,86.2 43.5,85.5 44,84"],
 }
