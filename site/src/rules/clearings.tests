@@ -1,4 +1,6 @@
+import ../samples/pearl_earring
 import ../views/hands { add_detail, picture_of }
+import ../words/advice
 import ./grid { Point, block_at }
 import ./master { Part, Plan }
 import ./sketches { Patch, Scribbles, patchwork, scribbled }
@@ -32,6 +34,21 @@ test "a line between two regions doesn't stop them touching" {
   expect master.make(scene.plan()).warnings == [:alike(1, 2)]
 }
 
+test "a sliver that's cleared isn't red, even if it leaves a slit" {
+  var scene = pearl_earring.paint()
+  (scene.readers.feature, scene.readers.gap) = each((4, 6), (5, 5))
+  made = master.make(scene.plan())
+  expect made.slits.outside(made.cleared) == made.slits
+}
+
+test "a neck between two clearings is still raised, so it has its warning" {
+  var scene = picture_of([("Face", block_at(40, 16, 80, 80))])
+  add_detail(edit scene, "Moles", [[(60, 30)], [(68, 38)]])
+  made = master.make(scene.plan())
+  expect made.warnings == [:neck(1)] and made.cleared.count(1) == 2 * 7 * 7
+  expect advice.remedy(:neck(1), made).ends_with("or move any line or dot beside it.")
+}
+
 test "details take just their gap and the slivers, none of it is red, and no label is on them" (
   patches: List<Patch>,
   scribbles: Scribbles,
@@ -61,6 +78,7 @@ test "details take just their gap and the slivers, none of it is red, and no lab
 
   expect leave(shapes, drawn, readers) == left and made.cleared == shapes.outside(left)
   expect made.lost == master.make(plain).lost
+  for red in [made.lost, made.necks, made.slits] { expect red.outside(made.cleared) == red }
   for cell in cells {
     spot = grid.square(cell.x, cell.y, 1)
     expect made.sheet.raised.is_filled(spot.grown(gap), bare)

@@ -152,8 +152,9 @@ pub fn make(plan: Plan) -> Master {
     result.warnings.has(:neck(part.region)) == is_pinched
   }
 
-  // The same goes for a slit within one region.
-  claim result.slits == losses.slits(result.sheet.raised, plan.readers)
+  // The same goes for a slit within one region. What the details have cleared is never one.
+  claim result.cleared == readable_shapes(plan.paint, plan.readers).outside(left_shapes(plan))
+  claim result.slits == losses.slits(result.sheet.raised, plan.readers).outside(result.cleared)
   claim every part in plan.parts {
     is_slit = result.slits.has(part.region) and result.sheet.raised.has(part.region)
     result.warnings.has(:slit(part.region)) == is_slit
@@ -161,13 +162,14 @@ pub fn make(plan: Plan) -> Master {
 
   shapes = readable_shapes(plan.paint, plan.readers)
   left = clearings.leave(shapes, plan.details, plan.readers)
+  cleared = shapes.outside(left)
   drawn = clearings.round(plan.details, 0, plan.paint, plan.readers)
   labeled = placing.label_all(left, drawn, plan.parts.map(part => part.region), plan.readers)
   touching = contacts.find(plan.paint, plan.readers.gap)
   chosen = choose_textures(plan, touching)
   lost = losses.find(plan.paint, shapes, plan.readers)
   pinched = necks.find(labeled.raised, plan.readers.feature)
-  slits = losses.slits(labeled.raised, plan.readers)
+  slits = losses.slits(labeled.raised, plan.readers).outside(cleared)
   overrun = plan.parts.filter(part => detail_checks.is_overrun(part.region, shapes, left))
   checked = detail_checks.check(plan.details, plan.paint, plan.readers)
   found = missing_warnings(plan.paint, labeled)
@@ -178,7 +180,7 @@ pub fn make(plan: Plan) -> Master {
   Master {
     sheet: labeled,
     details: plan.details,
-    cleared: shapes.outside(left),
+    cleared,
     faults: checked.faults,
     contacts: touching,
     lost,

@@ -33,11 +33,13 @@ pub fn problem(warning: Warning, picture: Picture, made: Master) -> Text {
 }
 
 pub fn remedy(warning: Warning, made: Master) -> Str {
+  has_lines = made.details.any(it => it.is_drawn())
   match warning {
     :vanished(id) if made.is_under_details(id) =>
       "Lines or dots take all of it. Erase the line or dot that's over it."
-    :unlabeled(_) if made.details.any(it => it.is_drawn()) =>
+    :unlabeled(_) if has_lines =>
       "Paint it larger, choose smaller labels under Readers, or erase any line in the way."
+    :neck(_) if has_lines => "It's red on the painting. Paint it wider, erase a gap across it, or move any line or dot beside it."
     else => usual_remedy(warning)
   }
 }
