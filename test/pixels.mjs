@@ -4,6 +4,7 @@
 import assert from "node:assert/strict";
 import { inflateSync } from "node:zlib";
 import { withChromium } from "./chromium.mjs";
+import { chain, load, picture } from "./pictures.mjs";
 
 // The middles of the three specks of Foam in The Great Wave, in cells.
 const specks = [[103, 36], [98, 49], [107, 46]];
@@ -148,14 +149,66 @@ async function checkInk(tab, name, openTab) {
   }
 }
 
-await withChromium(async (openTab) => {
-  const tab = await openLargeTab(openTab);
-  await checkLostDetails(tab);
+async function openExport(tab) {
   await tab.run(async () => {
     (await find("button", "Export")).click();
     const dialog = await find("dialog[open]");
     await Promise.allSettled(dialog.getAnimations().map((it) => it.finished));
   });
+}
 
+// A mast from Sky down into Sea, a dot, and two lips that are too close.
+const seascape = picture((x, y) => (y < 56 ? 1 : 2), [
+  { lines: [chain(51, (i) => [80, 20 + i])] },
+  { dots: [{ x: 20, y: 20 }] },
+  { lines: [chain(20, (i) => [130 + i, 100])] },
+  { lines: [chain(20, (i) => [130 + i, 102])] },
+]);
+
+const range = (from, to) => Array.from({ length: to - from }, (_, i) => from + i);
+
+function checkMast(photo, about) {
+  // Its clearing is the block (78, 18, 5, 55). An edge of ink is blurred for 0.2 mm each way.
+  for (const y of range(18 * cellLength + 2, 73 * cellLength - 2)) {
+    for (const x of range(78 * cellLength + 2, 83 * cellLength - 2)) {
+      const far = Math.hypot(x - 1207, Math.max(307 - y, 0, y - 1057));
+      if (far < 5.5) assert.ok(isBlack(photo.at(x, y)), `${about}: the mast is broken at ${x}, ${y}`);
+      if (far > 9.5) assert.ok(isWhite(photo.at(x, y)), `${about}: the clearing has ink at ${x}, ${y}`);
+    }
+  }
+
+  // Sky's dots are mostly paper, and an edge would be all ink.
+  for (const x of [78 * cellLength - 5, 83 * cellLength + 5]) {
+    const beside = range(300, 800).map((y) => photo.at(x, y));
+    assert.ok(beside.filter(isWhite).length > beside.length / 2, `${about}: the clearing has an edge`);
+  }
+
+  const ownEdge = [...range(1000, 78 * cellLength - 2), ...range(83 * cellLength + 2, 1400)];
+  assert.ok(ownEdge.every((x) => isBlack(photo.at(x, 55 * cellLength - 5))), `${about}: Sky's edge stops short`);
+}
+
+async function checkLinesAndDots(tab) {
+  await load(tab, seascape);
+  const easel = await photograph(tab, "#easel");
+  const colorAt = (x, y) => easel.at((x + 0.5) * cellLength, (y + 0.5) * cellLength);
+  for (const [x, y] of [[80, 40], [20, 20]]) {
+    assert.ok(colorAt(x, y).every((it) => it < 64), `the painting has no detail at ${x}, ${y}`);
+  }
+
+  assert.ok(isRed(colorAt(140, 100)) && isRed(colorAt(140, 102)), "the lips aren't red");
+  await openExport(tab);
+  for (const media of ["screen", "print"]) {
+    await tab.send("Emulation.setEmulatedMedia", { media });
+    const photo = await photograph(tab, "[aria-label='The master']");
+    checkMast(photo, `the master, for ${media}`);
+    assert.ok(isRoundAndBlack(photo, { x: 307.5, y: 307.5, radius: 22.5 }), `for ${media}, the dot isn't round`);
+  }
+}
+
+await withChromium(async (openTab) => {
+  const tab = await openLargeTab(openTab);
+  await checkLostDetails(tab);
+  await openExport(tab);
   for (const name of ["master", "key"]) await checkInk(tab, name, openTab);
+  await checkLinesAndDots(await openLargeTab(openTab));
 });
