@@ -42,6 +42,42 @@ pub fn leave(shapes: Grid, drawn: [Detail], readers: Readers) -> Grid {
     }
   }
 
+  // They take nothing more. A fingertip still fits wherever it did, if that's a gap from them all.
+  claim every top in 0..shapes.height {
+    every left in 0..shapes.width {
+      if is_clear_fingertip(shapes, left, top, drawn, readers) {
+        thin.fingertip_fits(result, left, top, readers.feature)
+          and result.at(left, top) == shapes.at(left, top)
+      }
+    }
+  }
+
   if drawn.is_empty() { return shapes }
-  thin.trim(shapes.outside(round(drawn, readers.gap, shapes, readers)), readers.feature)
+  untrimmed = shapes.outside(round(drawn, readers.gap, shapes, readers))
+  trimmed = thin.trim(untrimmed, readers.feature)
+  prove every top in 0..shapes.height {
+    every left in 0..shapes.width {
+      if is_clear_fingertip(shapes, left, top, drawn, readers) {
+        thin.fingertip_fits(untrimmed, left, top, readers.feature)
+          and untrimmed.at(left, top) == shapes.at(left, top)
+      }
+    }
+  }
+
+  trimmed
+}
+
+spec fn is_clear_fingertip(
+  shapes: Grid,
+  left: Int,
+  top: Int,
+  drawn: [Detail],
+  readers: Readers,
+) -> Bool {
+  thin.fingertip_fits(shapes, left, top, readers.feature)
+    and every y in top..top + readers.feature {
+      every x in left..left + readers.feature {
+        not is_near(x, y, readers.gap, drawn, shapes, readers)
+      }
+    }
 }

@@ -1,6 +1,6 @@
-// Finds the lines and dots that a reader would miss or mix up, and the regions that they overrun.
-import ./details { Detail, DetailId }
-import ./grid { Grid, Point, RegionId, bare }
+// Finds the lines and dots that a reader would miss or mix up.
+import ./details { Detail }
+import ./grid { Grid, Point, bare }
 import ./readers { Readers }
 import ./warnings { Warning }
 
@@ -16,26 +16,40 @@ pub spec fn are_crowded(a: Detail, b: Detail, sheet: Grid, readers: Readers) -> 
 
 // Whether this warning is about the details themselves, and is true of them.
 pub spec fn applies(warning: Warning, drawn: [Detail], sheet: Grid, readers: Readers) -> Bool {
-  match warning {
-    :crowded(a, b) => any first in 0..drawn.size {
-      any second in first + 1..drawn.size {
-        drawn[first].id == a
-          and drawn[second].id == b
-          and are_crowded(drawn[first], drawn[second], sheet, readers)
-      }
-    }
-    :short(id) => any detail in drawn {
-      detail.id == id
-        and any piece in detail.pieces(sheet) { details.is_short(piece, readers.feature) }
-    }
-    :undrawn(id) => any detail in drawn {
-      detail.id == id and detail.lines.size + detail.dots.size == 0
-    }
-    else => false
+  opaque
+  any at in 0..drawn.size { applies_to(warning, at, drawn, sheet, readers) }
+}
+
+spec fn applies_to(
+  warning: Warning,
+  at: Int,
+  drawn: [Detail],
+  sheet: Grid,
+  readers: Readers,
+) -> Bool {
+  detail = drawn[at]
+  is_crowding(warning, at, drawn.size, drawn, sheet, readers)
+    or (warning == :short(detail.id) and not detail.short_cells(sheet, readers.feature).is_empty())
+    or (warning == :undrawn(detail.id) and detail.lines.size + detail.dots.size == 0)
+}
+
+// The warning rightly says that this detail crowds a later one, which comes before `end`.
+spec fn is_crowding(
+  warning: Warning,
+  at: Int,
+  end: Int,
+  drawn: [Detail],
+  sheet: Grid,
+  readers: Readers,
+) -> Bool {
+  any later in at + 1..end {
+    warning == :crowded(drawn[at].id, drawn[later].id)
+      and are_crowded(drawn[at], drawn[later], sheet, readers)
   }
 }
 
 pub fn check(drawn: [Detail], sheet: Grid, readers: Readers) -> Findings {
+  claim every warning in result.warnings { warning is :crowded(_, _) | :short(_) | :undrawn(_) }
   claim every warning: Warning {
     result.warnings.has(warning) == applies(warning, drawn, sheet, readers)
   }
@@ -44,16 +58,26 @@ pub fn check(drawn: [Detail], sheet: Grid, readers: Readers) -> Findings {
   zones = cells.map(it => sheet.marked_near(it, readers.gap))
   var found = List<Warning>(), faults = List<Point>()
   for at, detail in drawn {
-    for later in at + 1..drawn.size {
-      if cells[at].any(it => is_in(zones[later], it)) {
-        found.push(:crowded(detail.id, drawn[later].id))
-      }
+    invariant every warning: Warning {
+      found.has(warning) == any i in 0..at { applies_to(warning, i, drawn, sheet, readers) }
     }
 
-    short = detail.pieces(sheet).filter(piece => details.is_short(piece, readers.feature))
+    spec earlier = found
+    for later in at + 1..drawn.size {
+      invariant every warning: Warning {
+        found.has(warning)
+          == (earlier.has(warning) or is_crowding(warning, at, later, drawn, sheet, readers))
+      }
+
+      is_crowded = cells[at].any(it => is_in(zones[later], it))
+      prove is_crowded == are_crowded(detail, drawn[later], sheet, readers)
+      if is_crowded { found.push(:crowded(detail.id, drawn[later].id)) }
+    }
+
+    short = detail.short_cells(sheet, readers.feature)
     if not short.is_empty() { found.push(:short(detail.id)) }
     if not detail.is_drawn() { found.push(:undrawn(detail.id)) }
-    faults.append(short.flat_map(piece => piece))
+    faults.append(short)
     faults.append(cells[at].filter(it => is_in_another(zones, at, it)))
   }
 
@@ -68,9 +92,4 @@ fn is_in_another(zones: [Grid], own: Int, cell: Point) -> Bool {
   }
 
   false
-}
-
-// Details take more than half of what would be raised of a region, but they leave some.
-pub fn is_overrun(region: RegionId, shapes: Grid, left: Grid) -> Bool {
-  left.has(region) and 2 * left.count(region) < shapes.count(region)
 }

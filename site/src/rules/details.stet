@@ -34,6 +34,9 @@ pub fn Detail.fits(self, sheet: Grid) -> Bool {
 
 // The cells of a dot, which are moved in to fit the sheet.
 pub fn dot_square(dot: Point, sheet: Grid, feature: Feature) -> Block {
+  claim result.right == result.left + feature and result.bottom == result.top + feature
+  claim if sheet.covers(dot.x, dot.y) { result.has(dot.x, dot.y) }
+
   grid.square(
     max(min(dot.x - feature / 2, sheet.width - feature), 0),
     max(min(dot.y - feature / 2, sheet.height - feature), 0),
@@ -43,8 +46,25 @@ pub fn dot_square(dot: Point, sheet: Grid, feature: Feature) -> Block {
 
 // The cells of the lines and the dots. One may be listed more than once.
 pub fn Detail.cells(self, sheet: Grid, feature: Feature) -> List<Point> {
-  in_dots = @dots.flat_map(dot => dot_square(dot, sheet, feature).points())
-  (@line_cells() + in_dots).filter(it => sheet.covers(it.x, it.y))
+  claim every cell: Point {
+    is_in_line = any line in @lines { line.has(cell) }
+    is_in_dot = any dot in @dots { dot_square(dot, sheet, feature).has(cell.x, cell.y) }
+    result.has(cell) == (sheet.covers(cell.x, cell.y) and (is_in_line or is_in_dot))
+  }
+
+  var found = @line_cells()
+  spec in_lines = found
+  for at, dot in @dots {
+    invariant every cell: Point {
+      found.has(cell)
+        == (in_lines.has(cell)
+          or any i in 0..at { dot_square(@dots[i], sheet, feature).has(cell.x, cell.y) })
+    }
+
+    found.append(dot_square(dot, sheet, feature).points())
+  }
+
+  found.filter(it => sheet.covers(it.x, it.y))
 }
 
 fn Detail.line_cells(self) -> List<Point> { @lines.flat_map(line => line) }
@@ -54,8 +74,13 @@ pub fn Detail.pieces(self, sheet: Grid) -> List<List<Point>> {
   pieces.all(sheet.marked_near(@line_cells(), 0), by_corners: true)
 }
 
+// The cells of each piece of line that's too short to feel.
+pub fn Detail.short_cells(self, sheet: Grid, feature: Feature) -> List<Point> {
+  @pieces(sheet).filter(piece => is_short(piece, feature)).flat_map(piece => piece)
+}
+
 // Whether these cells span less than the smallest feature, both across and down.
-pub fn is_short(cells: [Point], feature: Feature) -> Bool {
+fn is_short(cells: [Point], feature: Feature) -> Bool {
   extent = grid.extent_of(cells)
   extent.right - extent.left < feature and extent.bottom - extent.top < feature
 }

@@ -87,6 +87,8 @@ pub fn extent_of(points: [Point]) -> Block {
 }
 
 pub fn Block.points(self) -> List<Point> {
+  claim every point: Point { result.has(point) == @has(point.x, point.y) }
+
   var points = List<Point>()
   for y in @top..@bottom {
     for x in @left..@right { points.push(Point { x, y }) }
@@ -202,13 +204,53 @@ pub fn Grid.marked_near(self, points: [Point], reach: Int) -> Grid {
   }
 
   var marks = Grid.blank(@width, @height)
-  for point in points { marks.fill(square(point.x, point.y, 1).grown(reach), marked) }
+  for at, point in points {
+    invariant marks.width == @width and marks.height == @height
+    invariant every y in 0..@height {
+      every x in 0..@width {
+        (marks.at(x, y) != bare) == any i in 0..at { points[i].is_within(reach, Point { x, y }) }
+      }
+    }
+
+    marks.fill(square(point.x, point.y, 1).grown(reach), marked)
+  }
+
   marks
 }
 
 fn Grid.fill(edit self, block: Block, cell: Cell) {
+  claim @width == old @width and @height == old @height
+  claim every y in 0..@height {
+    every x in 0..@width {
+      @at(x, y) == if block.has(x, y) { cell } else { (old self).at(x, y) }
+    }
+  }
+
   for y in block.top..block.bottom {
-    for x in block.left..block.right { @set(Point { x, y }, cell) }
+    invariant is_filled_to(self, old self, block, cell, block.left, y)
+
+    for x in block.left..block.right {
+      invariant is_filled_to(self, old self, block, cell, x, y)
+
+      @set(Point { x, y }, cell)
+    }
+  }
+}
+
+// In reading order, the block has been filled until just before this cell.
+spec fn is_filled_to(
+  after: Grid,
+  before: Grid,
+  block: Block,
+  cell: Cell,
+  end_x: Int,
+  end_y: Int,
+) -> Bool {
+  after.width == before.width and after.height == before.height and every y in 0..after.height {
+    every x in 0..after.width {
+      is_done = block.has(x, y) and (y < end_y or (y == end_y and x < end_x))
+      after.at(x, y) == if is_done { cell } else { before.at(x, y) }
+    }
   }
 }
 

@@ -81,23 +81,14 @@ pub fn make(plan: Plan) -> Master {
   }
 
   // Every line and dot is kept, a gap from every texture, and no label covers any of its cells.
-  claim result.details == plan.details
-  claim every detail in plan.details {
-    every cell in detail.cells(plan.paint, plan.readers.feature) {
-      (every y in cell.y - plan.readers.gap..=cell.y + plan.readers.gap {
-        every x in cell.x - plan.readers.gap..=cell.x + plan.readers.gap {
-          result.sheet.raised.at(x, y) == bare
-        }
-      }) and every label in result.sheet.labels { not sheet.occupies(label, cell.x, cell.y) }
-    }
-  }
+  claim result.details == plan.details and keeps_off_details(result.sheet, plan)
 
   // There's a warning exactly when details take more than half of a region that's still raised.
-  claim every part in plan.parts {
-    whole = readable_shapes(plan.paint, plan.readers).count(part.region)
-    taken = whole - left_shapes(plan).count(part.region)
-    result.warnings.has(:covered_by_lines(part.region))
-      == (2 * taken > whole and result.sheet.raised.has(part.region))
+  claim every region: RegionId {
+    whole = readable_shapes(plan.paint, plan.readers).count(region)
+    taken = whole - left_shapes(plan).count(region)
+    result.warnings.has(:covered_by_lines(region))
+      == (2 * taken > whole and result.sheet.raised.has(region))
   }
 
   // There's one exactly when two details are too close, or one has a short piece or nothing drawn.
@@ -161,22 +152,30 @@ pub fn make(plan: Plan) -> Master {
   }
 
   shapes = readable_shapes(plan.paint, plan.readers)
-  left = clearings.leave(shapes, plan.details, plan.readers)
+  (left, labeled) = lay_out(plan, shapes)
+  prove identical(left, left_shapes(plan))
   cleared = shapes.outside(left)
-  drawn = clearings.round(plan.details, 0, plan.paint, plan.readers)
-  labeled = placing.label_all(left, drawn, plan.parts.map(part => part.region), plan.readers)
   touching = contacts.find(plan.paint, plan.readers.gap)
   chosen = choose_textures(plan, touching)
   lost = losses.find(plan.paint, shapes, plan.readers)
   pinched = necks.find(labeled.raised, plan.readers.feature)
   slits = losses.slits(labeled.raised, plan.readers).outside(cleared)
-  overrun = plan.parts.filter(part => detail_checks.is_overrun(part.region, shapes, left))
   checked = detail_checks.check(plan.details, plan.paint, plan.readers)
-  found = missing_warnings(plan.paint, labeled)
-    + alike_warnings(touching, chosen, plan.readers.likeness)
-    + shape_warnings(plan, left, labeled, lost, pinched, slits)
-    + overrun.map(part => Warning.covered_by_lines(part.region))
-    + checked.warnings
+  missing = missing_warnings(plan.paint, labeled)
+  alike = alike_warnings(touching, chosen, plan.readers.likeness)
+  misshapen = shape_warnings(plan, left, labeled, lost, pinched, slits)
+  found =
+    missing[..] + alike[..] + misshapen[..] + overrun_warnings(shapes, left) + checked.warnings
+  prove every a: RegionId {
+    every b: RegionId { found.has(:alike(a, b)) == alike.has(:alike(a, b)) }
+  }
+
+  prove every id: RegionId { found.has(:vanished(id)) == missing.has(:vanished(id)) }
+  prove every id: RegionId { found.has(:unlabeled(id)) == missing.has(:unlabeled(id)) }
+  prove every id: RegionId {
+    found.has(:covered_by_labels(id)) == misshapen.has(:covered_by_labels(id))
+  }
+
   Master {
     sheet: labeled,
     details: plan.details,
@@ -202,6 +201,62 @@ pub fn readable_shapes(paint: Grid, readers: Readers) -> Grid {
 // What would be raised if there were no labels.
 pub spec fn left_shapes(plan: Plan) -> Grid {
   clearings.leave(readable_shapes(plan.paint, plan.readers), plan.details, plan.readers)
+}
+
+// Returns what the details leave of the readable shapes, and then that with its labels.
+fn lay_out(plan: Plan, shapes: Grid) -> (Grid, Sheet) {
+  proved require grid.is_part_of(shapes, plan.paint)
+    and gaps.has_gaps(shapes, plan.readers.gap)
+    and thin.has_nothing_thin(shapes, plan.readers.feature)
+  claim identical(result.0, clearings.leave(shapes, plan.details, plan.readers))
+  claim keeps_off_details(result.1, plan)
+  claim gaps.has_gaps(result.1.raised, plan.readers.gap)
+  claim thin.has_nothing_thin(result.1.raised, plan.readers.feature)
+  claim grid.is_part_of(result.1.raised, plan.paint)
+  claim every label in result.1.labels { sheet.finds_its_region(label, result.1.raised) }
+  claim every region: RegionId { result.1.raised.has(region) == result.0.has(region) }
+
+  left = clearings.leave(shapes, plan.details, plan.readers)
+  drawn = clearings.round(plan.details, 0, plan.paint, plan.readers)
+  labeled = placing.label_all(left, drawn, plan.parts.map(part => part.region), plan.readers)
+  prove grid.is_part_of(labeled.raised, shapes)
+  prove every detail in plan.details {
+    every cell in detail.cells(plan.paint, plan.readers.feature) {
+      plan.paint.covers(cell.x, cell.y) and drawn.at(cell.x, cell.y) != bare
+    }
+  }
+
+  prove every detail in plan.details {
+    every cell in detail.cells(plan.paint, plan.readers.feature) {
+      detail.cells(shapes, plan.readers.feature).has(cell)
+    }
+  }
+
+  prove every detail in plan.details {
+    every cell in detail.cells(plan.paint, plan.readers.feature) {
+      every y in cell.y - plan.readers.gap..=cell.y + plan.readers.gap {
+        every x in cell.x - plan.readers.gap..=cell.x + plan.readers.gap {
+          clearings.is_near(x, y, plan.readers.gap, plan.details, shapes, plan.readers)
+        }
+      }
+    }
+  }
+
+  (left, labeled)
+}
+
+// There's no texture within a gap of a detail's cell, and no label on one.
+spec fn keeps_off_details(labeled: Sheet, plan: Plan) -> Bool {
+  gap = plan.readers.gap
+  every detail in plan.details {
+    every cell in detail.cells(plan.paint, plan.readers.feature) {
+      is_smooth = every y in cell.y - gap..=cell.y + gap {
+        every x in cell.x - gap..=cell.x + gap { labeled.raised.at(x, y) == bare }
+      }
+
+      is_smooth and every label in labeled.labels { not sheet.occupies(label, cell.x, cell.y) }
+    }
+  }
 }
 
 // The result is indexed by a region's id. The ids that aren't in use are given a filler.
@@ -307,7 +362,15 @@ fn shape_warnings(
   pinched: Grid,
   slits: Grid,
 ) -> List<Warning> {
-  claim every warning in result { not warning.is_serious() }
+  claim every warning in result {
+    warning is :unpainted(_)
+      | :thin(_)
+      | :neck(_)
+      | :slit(_)
+      | :cut_by_label(_)
+      | :covered_by_labels(_)
+  }
+
   claim every region: RegionId {
     is_shown = plan.parts.any(part => part.region == region) and labeled.raised.has(region)
     result.has(:thin(region)) == (is_shown and lost.has(region))
@@ -315,6 +378,10 @@ fn shape_warnings(
       and result.has(:slit(region)) == (is_shown and slits.has(region))
       and result.has(:covered_by_labels(region))
         == (is_shown and bites.is_covered(region, shapes, labeled))
+  }
+
+  claim every region: RegionId {
+    shapes.has(region) or not bites.is_covered(region, shapes, labeled)
   }
 
   raised = labeled.raised
@@ -341,4 +408,28 @@ fn shape_warnings(
   }
 
   found
+}
+
+fn overrun_warnings(shapes: Grid, left: Grid) -> List<Warning> {
+  claim every warning: Warning {
+    result.has(warning) == (warning is :covered_by_lines(id) and is_overrun(id, shapes, left))
+  }
+
+  var found = List<Warning>()
+  if left == shapes { return found }
+  for region in 1..=max_regions {
+    invariant every warning: Warning {
+      found.has(warning)
+        == (warning is :covered_by_lines(id) and id < region and is_overrun(id, shapes, left))
+    }
+
+    if is_overrun(region, shapes, left) { found.push(:covered_by_lines(region)) }
+  }
+
+  found
+}
+
+// Details take more than half of a region, but they leave some.
+fn is_overrun(region: RegionId, shapes: Grid, left: Grid) -> Bool {
+  left.has(region) and left.count(region) < shapes.count(region) - left.count(region)
 }

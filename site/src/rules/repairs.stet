@@ -58,8 +58,11 @@ pub fn blend_away(edit picture: Picture, region: RegionId) {
 // which are slow to work out.
 type Draft { picture: Picture, shapes: Grid, left: Grid }
   claim @shapes == shapes_of(@picture) and @left == left_of(@picture)
+  claim grid.is_part_of(@left, @shapes) and grid.is_part_of(@shapes, @picture.paint)
 
 fn Draft.new(take picture: Picture) -> Draft {
+  claim result.picture == picture
+
   shapes = shapes_of(picture)
   Draft { left: clearings.leave(shapes, picture.details, picture.readers), shapes, picture }
 }
@@ -88,6 +91,16 @@ fn Draft.toward(self, take wanted: Picture) -> Draft? {
 
 // The regions that would no longer have paint, or no longer be raised.
 fn Draft.missing_from(self, next: Draft) -> List<RegionId> {
+  proved require next.picture.details == @picture.details
+  claim if result.is_empty() { spares_regions(@picture, next.picture) }
+
+  // Only a region that has paint can be raised, so it's enough to look at those that are listed.
+  prove every id: RegionId { @shapes.has(id) or not @left.has(id) }
+  prove every id: RegionId { @picture.paint.has(id) or not @shapes.has(id) }
+  prove every id: RegionId {
+    @picture.regions.any(it => it.id == id) or not @picture.paint.has(id)
+  }
+
   @picture.regions.map(it => it.id).filter(id => {
     (@picture.paint.has(id) and not next.picture.paint.has(id))
       or (@shapes.has(id) and not next.shapes.has(id))
