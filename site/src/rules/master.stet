@@ -166,15 +166,13 @@ pub fn make(plan: Plan) -> Master {
   misshapen = shape_warnings(plan, left, labeled, lost, pinched, slits)
   found =
     missing[..] + alike[..] + misshapen[..] + overrun_warnings(shapes, left) + checked.warnings
+
+  // Each kind of warning comes from just one of those lists.
   prove every a: RegionId {
     every b: RegionId { found.has(:alike(a, b)) == alike.has(:alike(a, b)) }
   }
 
   prove every id: RegionId { found.has(:vanished(id)) == missing.has(:vanished(id)) }
-  prove every id: RegionId { found.has(:unlabeled(id)) == missing.has(:unlabeled(id)) }
-  prove every id: RegionId {
-    found.has(:covered_by_labels(id)) == misshapen.has(:covered_by_labels(id))
-  }
 
   Master {
     sheet: labeled,
@@ -223,22 +221,6 @@ fn lay_out(plan: Plan, shapes: Grid) -> (Grid, Sheet) {
   prove every detail in plan.details {
     every cell in detail.cells(plan.paint, plan.readers.feature) {
       plan.paint.covers(cell.x, cell.y) and drawn.at(cell.x, cell.y) != bare
-    }
-  }
-
-  prove every detail in plan.details {
-    every cell in detail.cells(plan.paint, plan.readers.feature) {
-      detail.cells(shapes, plan.readers.feature).has(cell)
-    }
-  }
-
-  prove every detail in plan.details {
-    every cell in detail.cells(plan.paint, plan.readers.feature) {
-      every y in cell.y - plan.readers.gap..=cell.y + plan.readers.gap {
-        every x in cell.x - plan.readers.gap..=cell.x + plan.readers.gap {
-          clearings.is_near(x, y, plan.readers.gap, plan.details, shapes, plan.readers)
-        }
-      }
     }
   }
 

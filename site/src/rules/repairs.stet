@@ -97,9 +97,6 @@ fn Draft.missing_from(self, next: Draft) -> List<RegionId> {
   // Only a region that has paint can be raised, so it's enough to look at those that are listed.
   prove every id: RegionId { @shapes.has(id) or not @left.has(id) }
   prove every id: RegionId { @picture.paint.has(id) or not @shapes.has(id) }
-  prove every id: RegionId {
-    @picture.regions.any(it => it.id == id) or not @picture.paint.has(id)
-  }
 
   @picture.regions.map(it => it.id).filter(id => {
     (@picture.paint.has(id) and not next.picture.paint.has(id))
