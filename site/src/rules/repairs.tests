@@ -167,5 +167,7 @@ test "with a line through the crowd, neither repair wipes out a region or alters
   }
 
   expect after.details == before.details
-  if is_thickened { expect is_raised.at(4, 44) == 1 }
+
+  // This is before the labels take their room, since one may be put on the speck.
+  if is_thickened { expect Draft(after).left.at(4, 44) == 1 }
 }
