@@ -77,16 +77,21 @@ fn Draft.toward(self, take wanted: Picture) -> Draft? {
   proved require wanted.details == @picture.details
   claim if result is some(next) { spares_regions(@picture, next.picture) }
 
-  if wanted == @picture { return none }
-  bold = Draft(wanted)
-  wiped_out = @missing_from(bold)
-  if wiped_out.is_empty() { return bold }
-  for point in wiped_out.flat_map(id => @last_hold(id)) {
-    wanted.paint_cells([point], @picture.paint.at(point.x, point.y))
+  // Sparing one region can leave another without the room that it would have had instead.
+  var spared = List<RegionId>()
+  while wanted != @picture {
+    next = Draft(wanted)
+    wiped_out = @missing_from(next)
+    if wiped_out.is_empty() { return next }
+    if wiped_out.all(id => spared.has(id)) { break }
+    for point in wiped_out.flat_map(id => @last_hold(id)) {
+      wanted.paint_cells([point], @picture.paint.at(point.x, point.y))
+    }
+
+    spared.extend(wiped_out)
   }
 
-  careful = Draft(wanted)
-  if wanted == @picture or not @missing_from(careful).is_empty() { none } else { careful }
+  none
 }
 
 // The regions that would no longer have paint, or no longer be raised.

@@ -133,6 +133,17 @@ test "Thicken wipes out no region, and still thickens where none is in the way" 
   expect is_raised.at(4, 44) == 1
 }
 
+test "Thicken carries on when sparing one neighbor puts another at risk" {
+  crumbs = [
+    Crumb { left: 10, top: 11, is_wide: true, extra: (2, 3) },
+    Crumb { left: 8, top: 8, is_wide: false, extra: (0, 1) },
+  ]
+
+  var scene = crowded_wire(crumbs, false, readers.Readers { feature: 4, gap: 6 })
+  thicken(edit scene, 1)
+  expect shapes_of(scene).at(4, 44) == 1 and shapes_of(scene).has(2) and scene.paint.has(3)
+}
+
 test "Thicken spares the part of a neighbor that a line has left raised" {
   var scene = picture_of([
     ("Dress", block_at(0, 0, 160, 112)),
