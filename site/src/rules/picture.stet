@@ -23,18 +23,25 @@ const first_colors: List<Color> = [
   0x2b3f66, 0xa8c256, 0xb03a48, 0x9db7d5, 0x2f6048, 0xf0c9a0, 0x5c3566, 0x8c8c8c,
 ]
 
+// The `spot` is the cell that the educator chose for the middle of its label.
 pub data Region {
   key id: RegionId,
   name: Text = "",
   color: Color,
   story: Text = "",
   pinned: Texture? = none,
+  spot: Point? = none,
 }
 
 pub Region is Json
 
 pub fn Region.title(self) -> Text {
   if @name.is_blank() { "Region {@id}" } else { @name.trim() }
+}
+
+fn Region.fits(self, sheet: Grid) -> Bool {
+  spot = @spot else return true
+  sheet.covers(spot.x, spot.y)
 }
 
 pub fn Region.tint(self) -> colors.Color {
@@ -71,6 +78,7 @@ pub type Picture {
     every earlier in 0..later { @details[earlier].id != @details[later].id }
   }
   claim every detail in @details { detail.fits(@paint) }
+  claim every region in @regions { region.fits(@paint) }
 
 pub Picture is Json
 
@@ -122,8 +130,26 @@ pub fn Picture.add_region(edit self) -> RegionId? {
 
 // Replaces the region that has the same id.
 pub fn Picture.update_region(edit self, region: Region) {
+  require region.fits(@paint)
+
   at = @regions.find_where(it => it.id == region.id) else return
   @regions[at] = region
+}
+
+// Chooses where a region's label goes, or leaves that to the page. A spot off the sheet is ignored.
+pub fn Picture.set_spot(edit self, id: RegionId, spot: Point?) {
+  // It changes nothing but that region's spot.
+  claim identical(self, Picture { ..old self, regions: @regions })
+  claim @regions.size == old @regions.size
+  claim every i in 0..@regions.size {
+    before = (old @regions)[i]
+    wanted = Region { ..before, spot }
+    @regions[i] == if before.id == id and wanted.fits(@paint) { wanted } else { before }
+  }
+
+  at = @regions.find_where(it => it.id == id) else return
+  region = Region { ..@regions[at], spot }
+  if region.fits(@paint) { @regions[at] = region }
 }
 
 pub fn Picture.remove_region(edit self, id: RegionId) {

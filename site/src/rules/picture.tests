@@ -73,3 +73,24 @@ test "details read back from a file, unless one is off the sheet, broken or ther
     expect json.try_decode<Picture>(text.replace(good, bad)) is none
   }
 }
+
+test "a spot can be any cell of the sheet, and is kept until it's forgotten" {
+  var made = with_regions(2)
+  made.set_spot(2, Point { x: 111, y: 111 })
+  made.set_spot(2, Point { x: 112, y: 0 })
+  made.move_region(2, 0)
+  expect made.regions.map(it => it.spot) == [Point { x: 111, y: 111 }, none]
+  made.set_spot(2, none)
+  expect made.regions.all(it => it.spot is none)
+}
+
+test "a spot reads back from a file, unless it's off the sheet" {
+  var made = Picture(:landscape)
+  _ = made.add_region()
+  made.set_spot(1, Point { x: 159, y: 20 })
+  text = json.encode(made)
+  expect json.try_decode<Picture>(text) == made
+  for bad in [`"x":160,"y":20`, `"x":-1,"y":20`, `"x":159,"y":112`, `"x":159,"y":-1`, `"x":159`] {
+    expect json.try_decode<Picture>(text.replace(`"x":159,"y":20`, bad)) is none
+  }
+}
