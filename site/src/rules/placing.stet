@@ -142,58 +142,100 @@ pub fn label_all(shapes: Grid, drawn: Grid, regions: [RegionId], readers: Reader
     every region: RegionId { result.raised.has(region) == shapes.has(region) }
   }
 
-  var footholds = footholds_in(shapes, readers.feature)
-  var labeled = Sheet(shapes, drawn: drawn), anchors = List<Block>()
-  spec first_footholds = footholds
+  var layout = Layout(shapes, drawn, readers.feature)
+  spec start = layout
   for region in regions {
-    invariant anchors.size == labeled.labels.size
-    invariant every i in 0..anchors.size {
-      is_anchored(labeled.labels[i], anchors[i], labeled.raised, readers.feature)
-    }
+    invariant layout.follows(start)
 
-    invariant every it in footholds {
-      it.block.right == it.block.left + readers.feature
-        and it.block.bottom == it.block.top + readers.feature
-        and (labeled.is_labeled(it.region) or labeled.raised.is_filled(it.block, it.region))
-    }
-
-    invariant every it in first_footholds {
-      any kept in footholds { kept.region == it.region }
-    }
-
-    needs = Needs(labeled.labels.size + 1, readers)
-    var placement = find(labeled, region, needs, anchors) else continue
-    var trial = copy labeled
-    trial.add(placement.label)
-    moved = footholds_in(trial.raised, readers.feature)
-    if footholds.all(it => moved.any(other => other.region == it.region)) {
-      footholds = moved
-    } else {
-      // The best place would wipe a region out, so look for one that's clear of every foothold.
-      waiting = footholds.filter(it => it.region != region and not labeled.is_labeled(it.region))
-      var reserved = waiting.map(it => it.block)
-      reserved.extend(anchors)
-      placement = find(labeled, region, needs, reserved) else continue
-    }
-
-    labeled.add(placement.label)
-    anchors.push(placement.anchor)
+    layout.place_anywhere(region, Needs(layout.sheet.labels.size + 1, readers))
   }
 
-  spec untrimmed = labeled.raised
-  labeled.trim(readers.feature)
-  prove every i in 0..anchors.size {
+  layout.trimmed()
+}
+
+// A sheet that's being labeled, with the texture that has to stay on it.
+type Layout { sheet: Sheet, feature: Feature, anchors: List<Block>, footholds: List<Foothold> }
+  claim @anchors.size == @sheet.labels.size
+  claim every i in 0..@anchors.size {
+    is_anchored(@sheet.labels[i], @anchors[i], @sheet.raised, @feature)
+  }
+  claim every it in @footholds {
+    it.block.right == it.block.left + @feature
+      and it.block.bottom == it.block.top + @feature
+      and (@sheet.is_labeled(it.region) or @sheet.raised.is_filled(it.block, it.region))
+  }
+
+fn Layout.new(shapes: Grid, drawn: Grid, feature: Feature) -> Layout {
+  footholds = footholds_in(shapes, feature)
+  Layout { sheet: Sheet(shapes, drawn: drawn), feature, anchors: [], footholds }
+}
+
+// Only texture has gone since then, and no region has lost its foothold.
+spec fn Layout.follows(self, earlier: Layout) -> Bool {
+  grid.is_part_of(@sheet.raised, earlier.sheet.raised)
+    and @sheet.drawn == earlier.sheet.drawn
+    and @feature == earlier.feature
+    and every it in earlier.footholds {
+      any kept in @footholds { kept.region == it.region }
+    }
+}
+
+spec fn Layout.can_use(self, placement: Placement) -> Bool {
+  @sheet.has_room_for(placement.label)
+    and not @anchors.any(anchor => placement.label.overlaps(anchor))
+    and is_anchored(placement.label, placement.anchor, @sheet.raised, @feature)
+}
+
+// Adds a label, unless that would wipe a region out.
+fn Layout.try_add(edit self, placement: Placement) -> Bool {
+  proved require @can_use(placement)
+  claim @follows(old self)
+
+  var trial = copy @sheet
+  trial.add(placement.label)
+  moved = footholds_in(trial.raised, @feature)
+  if not @footholds.all(it => moved.any(other => other.region == it.region)) { return false }
+  (@sheet, @footholds) = (trial, moved)
+  @anchors.push(placement.anchor)
+  true
+}
+
+fn Layout.place_anywhere(edit self, region: RegionId, needs: Needs) {
+  proved require needs.feature == @feature
+  claim @follows(old self)
+
+  best = find(@sheet, region, needs, @anchors) else return
+  if @try_add(best) { return }
+
+  // The best place would wipe a region out, so look for one that's clear of every foothold.
+  waiting = @footholds.filter(it => it.region != region and not @sheet.is_labeled(it.region))
+  var reserved = waiting.map(it => it.block)
+  reserved.extend(@anchors)
+  placement = find(@sheet, region, needs, reserved) else return
+  @sheet.add(placement.label)
+  @anchors.push(placement.anchor)
+}
+
+// The sheet, without the slivers that the labels have left beside them.
+fn Layout.trimmed(self) -> Sheet {
+  claim grid.is_part_of(result.raised, @sheet.raised) and result.drawn == @sheet.drawn
+  claim result.labels == @sheet.labels and thin.has_nothing_thin(result.raised, @feature)
+  claim every label in result.labels { sheet.finds_its_region(label, result.raised) }
+  claim every it in @footholds { result.raised.has(it.region) }
+
+  var labeled = copy @sheet
+  labeled.trim(@feature)
+  prove every i in 0..@anchors.size {
     sheet.finds_its_region(labeled.labels[i], labeled.raised)
   } by {
-    survives_trimming(labeled.labels[i], anchors[i], untrimmed, labeled.raised, readers.feature)
+    survives_trimming(labeled.labels[i], @anchors[i], @sheet.raised, labeled.raised, @feature)
   }
 
   // A region is still raised at its label if it has one, and otherwise at its foothold.
   prove every label in labeled.labels { labeled.raised.has(label.region) }
-  prove every it in footholds { labeled.raised.has(it.region) } by {
+  prove every it in @footholds { labeled.raised.has(it.region) } by {
     (left, top) = (it.block.left, it.block.top)
-    prove labeled.is_labeled(it.region)
-      or thin.fingertip_fits(untrimmed, left, top, readers.feature)
+    prove labeled.is_labeled(it.region) or thin.fingertip_fits(@sheet.raised, left, top, @feature)
   }
 
   labeled
