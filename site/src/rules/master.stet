@@ -6,10 +6,10 @@ import ./contacts { Contacts }
 import ./detail_checks
 import ./details { Detail }
 import ./gaps
-import ./grid { Grid, RegionId, bare, max_regions }
+import ./grid { Grid, Point, RegionId, bare, max_regions }
 import ./losses
 import ./necks
-import ./placing
+import ./placing { Request }
 import ./readers { Readers }
 import ./sheet { Sheet }
 import ./textures { Likeness, Texture }
@@ -19,7 +19,7 @@ import ./warnings { Warning }
 // A region of fewer cells than this, which is about 15 square centimeters, is best made solid.
 const small_area = 670
 
-pub data Part { region: RegionId, pinned: Texture? = none }
+pub data Part { region: RegionId, pinned: Texture? = none, spot: Point? = none }
 
 // All that a master depends on. The parts and the details are in the order of the tour.
 pub data Plan {
@@ -216,7 +216,8 @@ fn lay_out(plan: Plan, shapes: Grid) -> (Grid, Sheet) {
 
   left = clearings.leave(shapes, plan.details, plan.readers)
   drawn = clearings.round(plan.details, 0, plan.paint, plan.readers)
-  labeled = placing.label_all(left, drawn, plan.parts.map(part => part.region), plan.readers)
+  requests = plan.parts.map(part => Request { region: part.region, spot: part.spot })
+  labeled = placing.label_all(left, drawn, requests, plan.readers)
   prove grid.is_part_of(labeled.raised, shapes)
   prove every detail in plan.details {
     every cell in detail.cells(plan.paint, plan.readers.feature) {

@@ -94,11 +94,12 @@ pub fn Picture.new(format: Format, readers: Readers = Readers {}) -> Picture {
 }
 
 pub fn Picture.plan(self) -> Plan {
-  // The master is made from this paint and these settings, with every region and its pin.
+  // The master is made from this paint and these settings, with every region, its pin and its spot.
   claim result.paint == @paint and result.readers == @readers
   claim result.parts.size == @regions.size
   claim every i in 0..@regions.size {
-    result.parts[i].region == @regions[i].id and result.parts[i].pinned == @regions[i].pinned
+    (part, region) = (result.parts[i], @regions[i])
+    part.region == region.id and part.pinned == region.pinned and part.spot == region.spot
   }
 
   // It has every line and dot too, but none of the words.
@@ -109,7 +110,7 @@ pub fn Picture.plan(self) -> Plan {
   }
 
   unnamed = @details.map(it => Detail { id: it.id, lines: it.lines, dots: it.dots })
-  parts = @regions.map(region => Part { region: region.id, pinned: region.pinned })
+  parts = @regions.map(it => Part { region: it.id, pinned: it.pinned, spot: it.spot })
   Plan { paint: @paint, parts, details: unnamed, readers: @readers }
 }
 

@@ -1,4 +1,5 @@
-// Looks for the best place for a region's label. The sheet decides whether it may go there.
+// Puts a region's label on the spot that the educator chose, or else looks for the best place. The
+// sheet decides whether it may go there.
 import ./grid { Block, Grid, Point, RegionId, bare, block_at, cell_length, max_regions }
 import ./readers { Readers }
 import ./sheet { Label, Lead, Sheet }
@@ -11,7 +12,7 @@ const least_margin = 2
 // A label that has this many cells of spare texture all round is as well placed as any.
 const ample_rim = 6
 
-// A lead may be this many cells longer than the shortest that can be felt.
+// A lead that the page places may be this many cells longer than the shortest that can be felt.
 const most_extra_lead = 16
 
 // A label costs the share that it takes of each region under it, in millionths. It may take no more
@@ -24,6 +25,12 @@ const cost_of_outline_cell = 4000
 const cost_of_lead_cell = 5000
 
 const directions = [(1, 0), (-1, 0), (0, 1), (0, -1)]
+
+// The ways that a lead can run from a spot. In a tie the first wins: left, right, up, then down.
+const ways_from_spot = [(-1, 0), (1, 0), (0, -1), (0, 1)]
+
+// A region to label, and the spot that was chosen for its label, if one was.
+pub data Request { region: RegionId, spot: Point? = none }
 
 // What one label needs, in cells.
 data Needs { width: Int, height: Int, margin: Int, feature: Feature }
@@ -38,6 +45,10 @@ fn Needs.new(number: Int, readers: Readers) -> Needs {
     feature: readers.feature,
   }
 }
+
+fn Needs.least_lead(self) -> Int { 2 * @margin }
+
+fn Needs.plate_on(self, spot: Point) -> Block { block_from(spot, 0, 0, @width, @height) }
 
 // The `anchor` is the texture that shows whose label this is, which later labels have to leave
 // alone.
@@ -132,9 +143,9 @@ spec fn has_foothold(
     or any it in footholds { it.region == shapes.at(x, y) }
 }
 
-// Labels each region in turn, clear of the cells that are `drawn` on, and passes over any for which
-// no place is found.
-pub fn label_all(shapes: Grid, drawn: Grid, regions: [RegionId], readers: Readers) -> Sheet {
+// Labels the regions clear of the cells that are `drawn` on, and passes over any for which no place
+// is found. The labels are numbered in the order of the requests.
+pub fn label_all(shapes: Grid, drawn: Grid, requests: [Request], readers: Readers) -> Sheet {
   claim grid.is_part_of(result.raised, shapes) and result.drawn == drawn
   claim thin.has_nothing_thin(result.raised, readers.feature)
   claim every label in result.labels { sheet.finds_its_region(label, result.raised) }
@@ -144,13 +155,29 @@ pub fn label_all(shapes: Grid, drawn: Grid, regions: [RegionId], readers: Reader
 
   var layout = Layout(shapes, drawn, readers.feature)
   spec start = layout
-  for region in regions {
+  raised = requests.filter(it => shapes.has(it.region))
+
+  // The chosen spots go first, so that the other labels make way for them.
+  for at, request in raised {
     invariant layout.follows(start)
 
-    layout.place_anywhere(region, Needs(layout.sheet.labels.size + 1, readers))
+    if request.spot is some(spot) {
+      layout.place_at(spot, request.region, Needs(at + 1, readers))
+    }
   }
 
-  layout.trimmed()
+  var number = 1
+  for request in raised {
+    invariant layout.follows(start)
+
+    region = request.region
+    if not layout.sheet.is_labeled(region) { layout.place_anywhere(region, Needs(number, readers)) }
+    if layout.sheet.is_labeled(region) { number += 1 }
+  }
+
+  var labeled = layout.trimmed()
+  labeled.renumber(requests.map(it => it.region))
+  labeled
 }
 
 // A sheet that's being labeled, with the texture that has to stay on it.
@@ -180,9 +207,14 @@ spec fn Layout.follows(self, earlier: Layout) -> Bool {
     }
 }
 
+fn Layout.is_free(self, label: Label) -> Bool { is_free_on(@sheet, label, @anchors) }
+
+fn is_free_on(on: Sheet, label: Label, anchors: [Block]) -> Bool {
+  on.has_room_for(label) and not anchors.any(anchor => label.overlaps(anchor))
+}
+
 spec fn Layout.can_use(self, placement: Placement) -> Bool {
-  @sheet.has_room_for(placement.label)
-    and not @anchors.any(anchor => placement.label.overlaps(anchor))
+  @is_free(placement.label)
     and is_anchored(placement.label, placement.anchor, @sheet.raised, @feature)
 }
 
@@ -198,6 +230,77 @@ fn Layout.try_add(edit self, placement: Placement) -> Bool {
   (@sheet, @footholds) = (trial, moved)
   @anchors.push(placement.anchor)
   true
+}
+
+// Does nothing if the spot can't be used.
+fn Layout.place_at(edit self, spot: Point, region: RegionId, needs: Needs) {
+  proved require needs.feature == @feature
+  claim @follows(old self)
+
+  label = Label { region, plate: needs.plate_on(spot) }
+  if not @is_free(label) { return }
+  if is_surrounded(label, @sheet.raised, @feature) {
+    _ = @try_add(Placement { label, anchor: label.plate.grown(@feature) })
+    return
+  }
+
+  options = ways_from_spot.filter_map(((dx, dy)) => @lead_from(spot, dx, dy, region, needs))
+  for option in options.sorted_by(it => it.label.lead.map(lead => lead.length()) else 0) {
+    if @try_add(option) { return }
+  }
+}
+
+// The label's region is all round its plate, for `rim` cells. Anything may be under the plate.
+fn is_surrounded(label: Label, raised: Grid, rim: Feature) -> Bool {
+  label.plate.grown(rim).points().all(it => {
+    label.plate.has(it.x, it.y) or raised.at(it.x, it.y) == label.region
+  })
+}
+
+// The label on this spot that has the shortest lead in one direction. If something is in that
+// lead's way, it's in the way of any longer one too.
+fn Layout.lead_from(
+  self,
+  spot: Point,
+  dx: Int,
+  dy: Int,
+  region: RegionId,
+  needs: Needs,
+) -> Placement? {
+  proved require needs.feature == @feature and dx.abs() + dy.abs() == 1
+  claim if result is some(found) { @can_use(found) }
+
+  // The lead begins beside this cell of the plate.
+  plate = needs.plate_on(spot)
+  x = if dx == 0 { spot.x } else if dx < 0 { plate.left } else { plate.right - 1 }
+  y = if dy == 0 { spot.y } else if dy < 0 { plate.top } else { plate.bottom - 1 }
+  for length in needs.least_lead()..grid.max_side {
+    if @sheet.raised.at(x + dx * length, y + dy * length) != bare { continue }
+    edge = Point { x: x + dx * (length + 1), y: y + dy * (length + 1) }
+    anchor = @fingertip_at(edge, dx, dy, region) else continue
+    label = needs.led_label(region, edge, -dx, -dy, length)
+    return if @is_free(label) { Placement { label, anchor } } else { none }
+  }
+
+  none
+}
+
+// A fingertip's worth of the region, which goes on from `edge` in the given direction. A chosen
+// lead can arrive at a corner, so it may have to be off to one side.
+fn Layout.fingertip_at(self, edge: Point, dx: Int, dy: Int, region: RegionId) -> Block? {
+  if @sheet.raised.at(edge.x, edge.y) != region { return none }
+  for shift in List.filled_by(@feature, i => i - @feature / 2).sorted_by(it => it.abs()) {
+    start = if dx == 0 {
+      Point { ..edge, x: edge.x + shift }
+    } else {
+      Point { ..edge, y: edge.y + shift }
+    }
+
+    block = block_from(start, dx, dy, @feature, @feature)
+    if @sheet.raised.is_filled(block, region) { return block }
+  }
+
+  none
 }
 
 fn Layout.place_anywhere(edit self, region: RegionId, needs: Needs) {
@@ -266,9 +369,7 @@ type Search {
   anchors: [Block],
 }
 
-fn Search.is_free(self, label: Label) -> Bool {
-  @sheet.has_room_for(label) and not @anchors.any(anchor => label.overlaps(anchor))
-}
+fn Search.is_free(self, label: Label) -> Bool { is_free_on(@sheet, label, @anchors) }
 
 spec fn Search.can_use(self, placement: Placement) -> Bool {
   placement.label.region == @region
@@ -334,7 +435,7 @@ fn Search.beside(self) -> Placement? {
       if @sheet.raised.at(edge.x + dx, edge.y + dy) != bare { continue }
       anchor = @fingertip_behind(edge, dx, dy) else continue
       for extra in 0..=most_extra_lead {
-        label = @led_label(edge, dx, dy, 2 * @needs.margin + extra)
+        label = @needs.led_label(@region, edge, dx, dy, @needs.least_lead() + extra)
         taken = under(label, shares)
         cost = taken + under(label, outlines) + extra * cost_of_lead_cell + edge.steps_to(@center)
         if cost < least_cost and taken <= most_taken and @is_free(label) {
@@ -376,21 +477,22 @@ fn Search.fingertip_behind(self, edge: Point, dx: Int, dy: Int) -> Block? {
 }
 
 // A label whose plate is `length` cells away from the region's cell at `edge`.
-fn Search.led_label(self, edge: Point, dx: Int, dy: Int, length: Int) -> Label {
+fn Needs.led_label(self, region: RegionId, edge: Point, dx: Int, dy: Int, length: Int) -> Label {
   to = Point { x: edge.x + dx, y: edge.y + dy }
   from = Point { x: edge.x + dx * length, y: edge.y + dy * length }
-  breadth = 2 * @needs.margin + 1
+  breadth = 2 * @margin + 1
   lane = if dx == 0 {
     block_from(to, dx, dy, breadth, length)
   } else {
     block_from(to, dx, dy, length, breadth)
   }
 
-  plate = block_from(Point { x: from.x + dx, y: from.y + dy }, dx, dy, @needs.width, @needs.height)
-  Label { region: @region, plate, lead: Lead { from, to, lane } }
+  plate = block_from(Point { x: from.x + dx, y: from.y + dy }, dx, dy, @width, @height)
+  Label { region, plate, lead: Lead { from, to, lane } }
 }
 
 // A block that has `start` in the middle of one side, and goes from there in the given direction.
+// With no direction it's centered on `start`. Any extra cell is on the right or below.
 fn block_from(start: Point, dx: Int, dy: Int, width: Int, height: Int) -> Block {
   block_at(
     start.x - (width - 1) * (1 - dx) / 2,

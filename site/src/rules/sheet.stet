@@ -6,6 +6,8 @@ import ./thin { Feature }
 // middle of another, along a smooth `lane`.
 pub data Lead { from: Point, to: Point, lane: Block }
 
+pub fn Lead.length(self) -> Int { @from.steps_to(@to) + 1 }
+
 // A label's number is written in the middle of its `plate`, which is a patch of smooth paper. It
 // has a lead if it isn't inside its own region.
 pub data Label { region: RegionId, plate: Block, lead: Lead? = none }
@@ -143,6 +145,23 @@ pub fn Sheet.trim(edit self, feature: Feature) {
   claim thin.keeps_fingertips(old @raised, @raised, feature)
 
   @raised = thin.trim(@raised, feature)
+}
+
+// Numbers the labels in the order that their regions have in `tour`.
+pub fn Sheet.renumber(edit self, tour: [RegionId]) {
+  claim @raised == old @raised and @drawn == old @drawn
+  claim is_permutation(@labels, old @labels) and @is_in_order_of(tour)
+
+  @labels.sort_by(label => tour.find(label.region) else tour.size)
+}
+
+pub spec fn Sheet.is_in_order_of(self, tour: [RegionId]) -> Bool {
+  every later in 0..@labels.size {
+    every earlier in 0..later {
+      (tour.find(@labels[earlier].region) else tour.size)
+        <= (tour.find(@labels[later].region) else tour.size)
+    }
+  }
 }
 
 pub data KeyEntry { number: Int, region: RegionId }
