@@ -111,6 +111,18 @@ pub fn make(plan: Plan) -> Master {
     if result.sheet.raised.has(region) { is_labeled or result.warnings.has(:unlabeled(region)) }
   }
 
+  // If a raised region has a spot, its label is centered there or there's a warning, and never
+  // both.
+  claim every part in plan.parts {
+    is_elsewhere = part.spot is some(spot)
+      and not any label in result.sheet.labels { label.region == part.region and label.is_on(spot) }
+    result.warnings.has(:misplaced(part.region))
+      == (is_elsewhere and result.sheet.raised.has(part.region))
+  }
+
+  // Wherever the labels are, they're numbered in the order of the tour.
+  claim result.sheet.is_in_order_of(plan.parts.map(part => part.region))
+
   // However the later labels are placed, each one's region is still raised, and a finger can get
   // there from the label.
   claim every label in result.sheet.labels {
@@ -164,8 +176,13 @@ pub fn make(plan: Plan) -> Master {
   missing = missing_warnings(plan.paint, labeled)
   alike = alike_warnings(touching, chosen, plan.readers.likeness)
   misshapen = shape_warnings(plan, left, labeled, lost, pinched, slits)
-  found =
-    missing[..] + alike[..] + misshapen[..] + overrun_warnings(shapes, left) + checked.warnings
+  misplaced = spot_warnings(plan.parts, labeled)
+  found = missing[..]
+    + alike[..]
+    + misplaced[..]
+    + misshapen[..]
+    + overrun_warnings(shapes, left)
+    + checked.warnings
 
   // Each kind of warning comes from just one of those lists.
   prove every a: RegionId {
@@ -208,6 +225,7 @@ fn lay_out(plan: Plan, shapes: Grid) -> (Grid, Sheet) {
     and thin.has_nothing_thin(shapes, plan.readers.feature)
   claim identical(result.0, clearings.leave(shapes, plan.details, plan.readers))
   claim keeps_off_details(result.1, plan)
+  claim result.1.is_in_order_of(plan.parts.map(part => part.region))
   claim gaps.has_gaps(result.1.raised, plan.readers.gap)
   claim thin.has_nothing_thin(result.1.raised, plan.readers.feature)
   claim grid.is_part_of(result.1.raised, plan.paint)
@@ -298,6 +316,22 @@ spec fn is_missing(warning: Warning, paint: Grid, labeled: Sheet, last: Int) -> 
       id <= last and labeled.raised.has(id) and not labeled.labels.any(it => it.region == id)
     else => false
   }
+}
+
+fn spot_warnings(parts: [Part], labeled: Sheet) -> List<Warning> {
+  claim every warning: Warning {
+    result.has(warning)
+      == (warning is :misplaced(id)
+        and any part in parts { part.region == id and is_misplaced(part, labeled) })
+  }
+
+  parts.filter(part => is_misplaced(part, labeled)).map(part => Warning.misplaced(part.region))
+}
+
+fn is_misplaced(part: Part, labeled: Sheet) -> Bool {
+  spot = part.spot else return false
+  labeled.raised.has(part.region)
+    and not labeled.labels.any(it => it.region == part.region and it.is_on(spot))
 }
 
 fn alike_warnings(touching: Contacts, chosen: [Texture], likeness: Likeness) -> List<Warning> {

@@ -149,6 +149,7 @@ pub fn label_all(shapes: Grid, drawn: Grid, requests: [Request], readers: Reader
   claim grid.is_part_of(result.raised, shapes) and result.drawn == drawn
   claim thin.has_nothing_thin(result.raised, readers.feature)
   claim every label in result.labels { sheet.finds_its_region(label, result.raised) }
+  claim result.is_in_order_of(requests.map(it => it.region))
   claim if thin.has_nothing_thin(shapes, readers.feature) {
     every region: RegionId { result.raised.has(region) == shapes.has(region) }
   }

@@ -44,6 +44,13 @@ pub spec fn sign(n: Int) -> Int {
   if n < 0 { -1 } else if n > 0 { 1 } else { 0 }
 }
 
+// The plate is centered on this cell, with any extra cell on the right or below.
+pub fn Label.is_on(self, spot: Point) -> Bool {
+  (left, right) = (spot.x - @plate.left, @plate.right - 1 - spot.x)
+  (above, below) = (spot.y - @plate.top, @plate.bottom - 1 - spot.y)
+  0 <= left <= right <= left + 1 and 0 <= above <= below <= above + 1
+}
+
 pub fn Label.overlaps(self, block: Block) -> Bool {
   @plate.overlaps(block) or (@lead is some(lead) and lead.lane.overlaps(block))
 }

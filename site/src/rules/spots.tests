@@ -65,7 +65,9 @@ test "a plate needs no lead if its region is the smallest feature deep all round
   expect label_of(with_spot(seascape(), 11, 7))
     == Label { region: 1, plate: block_at(3, 3, 17, 10) }
   (x, y) = each((3, 3), (10, 7), (11, 6))
-  expect label_of(with_spot(seascape(), x, y)).plate == block_at(71, 22, 17, 10)
+  scene = with_spot(seascape(), x, y)
+  expect label_of(scene).plate == block_at(71, 22, 17, 10)
+  expect problems(scene) == ["Sky's label isn't where you put it."]
 }
 
 test "a lead runs along the spot's row or column, however far it has to" {
@@ -134,7 +136,54 @@ test "of two spots that clash, the earlier in the tour is used" {
   var scene = with_spot(with_spot(seascape(), 30, 20), 35, 20, region: 2)
   expect master_of(scene).sheet.labels.map(it => it.plate)
     == [block_at(22, 16, 17, 10), block_at(71, 79, 17, 10)]
+  expect problems(scene) == ["Sea's label isn't where you put it."]
 
   scene.move_region(2, 0)
   expect label_of(scene, region: 2).plate == block_at(27, 16, 17, 10)
+  expect problems(scene).filter(it => it.contains("put it"))
+    == ["Sky's label isn't where you put it."]
+}
+
+test "a spot that no lead reaches has a warning, and is kept for when it can be used" {
+  var scene = with_spot(boat_of([hull]), 100, 90)
+  expect label_of(scene).plate == block_at(17, 26, 17, 10)
+  expect problems(scene) == ["Boat's label isn't where you put it."]
+  expect tour.write(scene, master_of(scene))
+    == tour.write(boat_of([hull]), master_of(boat_of([hull])))
+
+  scene.paint_cells(block_at(20, 84, 12, 12).points(), 1)
+  expect problems(scene) == [] and label_of(scene).plate == block_at(92, 86, 17, 10)
+  expect lead_of(scene) == "(91, 90) to (32, 90)"
+
+  scene.paint_cells(scene.paint.points_of(1), grid.bare)
+  expect problems(scene) == ["Boat has no paint."]
+  scene.paint_cells(block_at(20, 40, 2, 2).points(), 1)
+  expect problems(scene) == ["Boat disappears from the raised picture."]
+}
+
+test "a label isn't put over a dot, or over all of another region" {
+  is_dot = each(true, false)
+  var scene = seascape()
+  if is_dot {
+    add_detail(edit scene, "Star", [[(30, 20)]])
+  } else {
+    _ = scene.add_region()
+    scene.paint_cells(block_at(28, 18, 5, 5).points(), 3)
+  }
+
+  chosen = with_spot(scene, 30, 20)
+  expect master_of(chosen).sheet == master_of(scene).sheet
+  expect problems(chosen) == ["Sky's label isn't where you put it."]
+}
+
+test "a chosen label can take much of another region, with the usual warning" {
+  scene = with_spot(picture_of([("Boat", hull), ("Rock", block_at(92, 37, 24, 18))]), 100, 45)
+  expect label_of(scene).plate == block_at(92, 41, 17, 10)
+  expect problems(scene) == ["Labels take more than a quarter of Rock."]
+}
+
+test "a region with a spot and no room for any label has both warnings" {
+  parts = [master.Part { region: 1, spot: Point { x: 4, y: 4 } }]
+  plan = master.Plan { paint: grid.Grid.filled_by(8, 8, (_, _) => 1), parts }
+  expect master.make(plan).warnings == [:unlabeled(1), :misplaced(1)]
 }

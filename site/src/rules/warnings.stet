@@ -6,6 +6,7 @@ pub type Warning =
   | vanished(RegionId)
   | alike(RegionId, RegionId)
   | unlabeled(RegionId)
+  | misplaced(RegionId)
   | thin(RegionId)
   | neck(RegionId)
   | slit(RegionId)

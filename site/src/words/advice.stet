@@ -18,6 +18,7 @@ pub fn problem(warning: Warning, picture: Picture, made: Master) -> Text {
       "{picture.title_of(a)} touches {picture.title_of(b)}, and {reason}."
     }
     :unlabeled(id) => "There's no room to label {picture.title_of(id)}."
+    :misplaced(id) => "{picture.title_of(id)}'s label isn't where you put it."
     :thin(id) => "Parts of {picture.title_of(id)} are too thin to read."
     :neck(id) => "A neck in {picture.title_of(id)} is too narrow to feel."
     :slit(id) => "A slit in {picture.title_of(id)} is too narrow to feel."
@@ -48,6 +49,7 @@ table usual_remedy(warning: Warning) -> Str {
   :vanished(_)          => "No part of it is wide enough once the gaps are open."
   :alike(_, _)          => "Change a texture, or erase a wider space between them."
   :unlabeled(_)         => "Paint it larger, or choose smaller labels under Readers."
+  :misplaced(_)         => "Pick a clear spot well inside the region, or away from it in line with it. Or choose Place for me."
   :thin(_)              => "They're red on the painting, and left off the master."
   :neck(_)              => "It's red on the painting. Paint it wider, or erase a gap across it."
   :slit(_)              => "It's red on the painting. Erase it wider, or paint over it."
