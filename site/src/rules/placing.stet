@@ -154,31 +154,30 @@ pub fn label_all(shapes: Grid, drawn: Grid, requests: [Request], readers: Reader
     every region: RegionId { result.raised.has(region) == shapes.has(region) }
   }
 
-  var layout = Layout(shapes, drawn, readers.feature)
-  spec start = layout
-  raised = requests.filter(it => shapes.has(it.region))
-
-  // The chosen spots go first, so that the other labels make way for them.
-  for at, request in raised {
-    invariant layout.follows(start)
-
-    if request.spot is some(spot) {
-      layout.place_at(spot, request.region, Needs(at + 1, readers))
+  // A chosen plate is sized as if every region before it will get a label. If that turns out to be
+  // the wrong size, the labels are placed again, without the earlier regions that got none.
+  var wanted = requests.filter(it => shapes.has(it.region))
+  loop {
+    var layout = Layout(shapes, drawn, readers.feature)
+    layout.place_all(wanted, readers)
+    at = first_missized(wanted, layout.sheet, readers) else {
+      var labeled = layout.trimmed()
+      labeled.renumber(requests.map(it => it.region))
+      return labeled
     }
+
+    wanted = wanted[..at].filter(it => layout.sheet.is_labeled(it.region)) + wanted[at..]
+  }
+}
+
+// The first request with a spot whose number needs another size of plate than its position does.
+fn first_missized(requests: [Request], labeled: Sheet, readers: Readers) -> Size? {
+  for at, request in requests {
+    number = requests[..at].count(it => labeled.is_labeled(it.region)) + 1
+    if request.spot is not none and Needs(number, readers) != Needs(at + 1, readers) { return at }
   }
 
-  var number = 1
-  for request in raised {
-    invariant layout.follows(start)
-
-    region = request.region
-    if not layout.sheet.is_labeled(region) { layout.place_anywhere(region, Needs(number, readers)) }
-    if layout.sheet.is_labeled(region) { number += 1 }
-  }
-
-  var labeled = layout.trimmed()
-  labeled.renumber(requests.map(it => it.region))
-  labeled
+  none
 }
 
 // A sheet that's being labeled, with the texture that has to stay on it.
@@ -231,6 +230,27 @@ fn Layout.try_add(edit self, placement: Placement) -> Bool {
   (@sheet, @footholds) = (trial, moved)
   @anchors.push(placement.anchor)
   true
+}
+
+// The chosen spots go first, so that the other labels make way for them.
+fn Layout.place_all(edit self, requests: [Request], readers: Readers) {
+  proved require readers.feature == @feature
+  claim @follows(old self)
+
+  for at, request in requests {
+    invariant @follows(old self)
+
+    if request.spot is some(spot) { @place_at(spot, request.region, Needs(at + 1, readers)) }
+  }
+
+  var number = 1
+  for request in requests {
+    invariant @follows(old self)
+
+    region = request.region
+    if not @sheet.is_labeled(region) { @place_anywhere(region, Needs(number, readers)) }
+    if @sheet.is_labeled(region) { number += 1 }
+  }
 }
 
 // Does nothing if the spot can't be used.

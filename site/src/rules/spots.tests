@@ -187,3 +187,22 @@ test "a region with a spot and no room for any label has both warnings" {
   plan = master.Plan { paint: grid.Grid.filled_by(8, 8, (_, _) => 1), parts }
   expect master.make(plan).warnings == [:unlabeled(1), :misplaced(1)]
 }
+
+// Ten regions, of which the last is a wide shore. The first has no room for a label in the corner.
+fn ten_regions(is_first_cornered: Bool) -> Picture {
+  first = if is_first_cornered { block_at(0, 0, 3, 3) } else { block_at(140, 4, 8, 8) }
+  isles = List.filled_by(8, i => ("Isle", block_at(8 + 19 * i, 40, 8, 8)))
+  picture_of([("Speck", first)][..] + isles + [("Shore", block_at(0, 80, 160, 32))])
+}
+
+test "a chosen plate is as wide as its own number needs" {
+  expect label_of(with_spot(ten_regions(false), 30, 95, region: 10), region: 10).plate
+    == block_at(18, 91, 25, 10)
+
+  // Here the shore's label is number 9, and only a plate for one digit fits on the second spot.
+  x = each(30, 11)
+  scene = with_spot(ten_regions(true), x, 95, region: 10)
+  expect master_of(scene).sheet.number_of(10) == 9
+  expect label_of(scene, region: 10).plate == block_at(x - 8, 91, 17, 10)
+  expect problems(scene) == ["There's no room to label Speck."]
+}
