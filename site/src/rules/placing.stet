@@ -50,6 +50,11 @@ fn Needs.least_lead(self) -> Int { 2 * @margin }
 
 fn Needs.plate_on(self, spot: Point) -> Block { block_from(spot, 0, 0, @width, @height) }
 
+// Where the plate of a label with this number would be, if it were put on the spot.
+pub fn plate_on(spot: Point, number: Int, readers: Readers) -> Block {
+  Needs(number, readers).plate_on(spot)
+}
+
 // The `anchor` is the texture that shows whose label this is, which later labels have to leave
 // alone.
 data Placement { label: Label, anchor: Block }

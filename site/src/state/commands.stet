@@ -15,6 +15,7 @@ const commands = [
 var listener = shortcuts.Listener()
 
 pub fn press(event: KeyEvent) {
+  if event.key == "Escape" { painting.stop_picking() }
   order = @listener.press(event, commands) else return
   match order {
     // In the middle of a stroke, the latest thing to undo is that stroke.

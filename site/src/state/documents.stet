@@ -6,6 +6,7 @@ import ../rules/picture { Format, Picture }
 import ../rules/readers { Readers }
 import ../samples/great_wave
 import ../samples/pearl_earring
+import ./painting
 import ./studio
 
 pub table Sample | title: Str {
@@ -72,5 +73,6 @@ action switch_to(next: Picture) {
     if not await dialog.confirm(question, detail: detail, accept: "Replace") { return }
   }
 
+  painting.stop_picking()
   studio.change(it => it = copy next)
 }

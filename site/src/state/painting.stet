@@ -2,7 +2,7 @@
 import widgets/toasts
 import ../rules/brushes { Spot }
 import ../rules/details { DetailId }
-import ../rules/grid { Point, bare }
+import ../rules/grid { Point, RegionId, bare }
 import ../rules/picture { Region }
 import ../rules/pieces
 import ./studio
@@ -27,7 +27,7 @@ pub type BrushWidth = Int where 2 <= it <= 24
 pub type Source = pointer(Int) | keyboard
 
 // What a stroke is made with, or made to.
-pub type Target = region(Region) | bare_paper | detail(DetailId) | new_detail
+pub type Target = region(Region) | bare_paper | detail(DetailId) | new_detail | label(RegionId)
 
 // It keeps the tool that it began with. A straight one's path has just its ends.
 pub data Gesture {
@@ -45,9 +45,32 @@ pub var is_straight = false
 pub var erased_layer = Layer.paint
 pub var gesture: Gesture? = none
 
+// While this is on, the next stroke paints nothing, and ends on the spot for the selected region's
+// label.
+pub var is_picking = false
+
 pub live is_on_details = @tool == :line or (@tool == :eraser and @erased_layer == :lines)
 
-pub fn choose_tool(chosen: Tool) { @tool = chosen }
+pub fn choose_tool(chosen: Tool) {
+  stop_picking()
+  @tool = chosen
+}
+
+pub fn start_picking() {
+  cancel()
+  @is_picking = true
+}
+
+pub fn stop_picking() {
+  if @is_picking { cancel() }
+  @is_picking = false
+}
+
+task stop_picking_for_another_region {
+  restart on studio.selected?.id
+
+  stop_picking()
+}
 
 pub fn set_brush_width(width: BrushWidth) { @brush_width = width }
 
@@ -80,6 +103,7 @@ pub fn begin(source: Source, spot: Spot) {
 }
 
 fn chosen_target() -> Target? {
+  if @is_picking { return :label(try studio.selected?.id) }
   if not @is_on_details {
     return if @tool == :eraser { :bare_paper } else { :region(try studio.selected) }
   }
@@ -106,7 +130,15 @@ pub fn finish(source: Source) {
     :detail(id) if done.tool == :eraser => studio.change(it => it.rub_out(id, covered))
     :detail(id) => studio.change(it => it.draw(id, done.path))
     :new_detail => studio.draw_new_detail(done.path)
+    :label(id) => pick(id, covered[0])
   }
+}
+
+// After a click that misses the sheet, she can try again.
+fn pick(id: RegionId, spot: Point) {
+  if not studio.current.paint.covers(spot.x, spot.y) { return }
+  studio.change(it => it.set_spot(id, spot))
+  stop_picking()
 }
 
 pub fn interrupt(source: Source) {
@@ -115,8 +147,10 @@ pub fn interrupt(source: Source) {
 
 pub fn cancel() { @gesture = none }
 
-// A line covers nothing, since it leaves the paint and the other lines as they are.
+// A line covers nothing, since it leaves the paint and the other lines as they are. A pick
+// covers just the cell where it ends, whichever tool is in hand.
 fn cells_of(done: Gesture) -> List<Point> {
+  if done.target is :label(_) { return [done.path[done.path.size - 1].cell()] }
   match done.tool {
     :brush | :eraser => brushes.along(done.path, F64(done.width))
     :shape => brushes.inside(done.path)

@@ -5,8 +5,10 @@ import ../drawing/drawing
 import ../drawing/outlines
 import ../rules/brushes { Spot }
 import ../rules/details { Detail }
-import ../rules/grid { cell_length }
+import ../rules/grid { Point, RegionId, cell_length }
 import ../rules/picture { Region }
+import ../rules/placing
+import ../rules/sheet { Sheet }
 import ../state/painting { Gesture }
 import ../state/studio
 
@@ -20,6 +22,8 @@ live lost_outline = outline_of_all(studio.made.lost)
   + outline_of_all(studio.made.slits)
   + outlines.stepped(studio.made.faults, grid.marked)
 
+live middle = Spot { x: F64(@paint.width) / 2.0, y: F64(@paint.height) / 2.0 }
+
 var cursor: Spot? = none
 
 pub view Easel() {
@@ -30,7 +34,13 @@ pub view Easel() {
     id="easel"
     viewBox={drawing.view_box(@bounds)}
     role="application"
-    aria-label="The painting. Arrow keys move, and Space starts and ends a stroke."
+    aria-label={
+      if painting.is_picking {
+        "The painting. Arrow keys move, Space picks the label's spot, and Escape cancels."
+      } else {
+        "The painting. Arrow keys move, and Space starts and ends a stroke."
+      }
+    }
     tabindex="0"
     on.pointerdown={if event.button == 0 { painting.begin(:pointer(event.id), spot_of(event)) }}
     on.pointermove={move_to(:pointer(event.id), spot_of(event))}
@@ -44,8 +54,13 @@ pub view Easel() {
     <GridLines/>
     for detail in studio.current.details { <Drawn detail={detail}/> }
     <path class="lost" fill="#e5262b" d={@lost_outline}/>
-    if painting.gesture is some(gesture) { <WetPaint gesture={gesture}/> }
-    if @cursor is some(cursor) { <Cursor spot={cursor}/> }
+    if studio.selected?.spot is some(spot) { <SpotMark spot={spot}/> }
+    if painting.is_picking {
+      if studio.selected is some(region) { <PlateOutline id={region.id}/> }
+    } else {
+      if painting.gesture is some(gesture) { <WetPaint gesture={gesture}/> }
+      if @cursor is some(cursor) { <Cursor spot={cursor}/> }
+    }
   </svg>
 }
 
@@ -90,7 +105,7 @@ fn nudged(right: F64, down: F64) -> Spot {
     @cursor
   }
 
-  from = end else Spot { x: width / 2.0, y: height / 2.0 }
+  from = end else @middle
   Spot { x: (from.x + right).clamp(0.0, width - 0.5), y: (from.y + down).clamp(0.0, height - 0.5) }
 }
 
@@ -99,7 +114,7 @@ fn toggle_stroke() {
   @cursor = spot
   is_starting = painting.gesture is none
   if is_starting { painting.begin(:keyboard, spot) }
-  if not is_starting or painting.tool == :fill { painting.finish(:keyboard) }
+  if not is_starting or painting.tool == :fill or painting.is_picking { painting.finish(:keyboard) }
 }
 
 view Paint(region: Region) {
@@ -154,6 +169,41 @@ view WetPaint(gesture: Gesture) {
     :line => <polyline class="wet" points={@corners} stroke="#222" stroke-width={cell_length}/>
     :fill => {}
   }
+}
+
+view SpotMark(spot: Point) {
+  live center = brushes.middle_of(spot)
+
+  <g id="spot" transform="translate({@center.x * scale} {@center.y * scale})">
+    <circle class="halo" r="24"/>
+    <circle r="24"/>
+    <circle class="dot" r="8"/>
+  </g>
+}
+
+// The plate that a region's label would have on the cell that's about to be picked.
+view PlateOutline(id: RegionId) {
+  live number = number_for(id, studio.current.regions, studio.made.sheet)
+  live aim = (painting.gesture?.path.last() else @cursor else @middle).cell()
+  live plate = placing.plate_on(@aim, @number, studio.current.readers)
+
+  if @paint.covers(@aim.x, @aim.y) {
+    <g id="plate" transform="scale({cell_length})">
+      <rect
+        x={@plate.left}
+        y={@plate.top}
+        width={@plate.right - @plate.left}
+        height={@plate.bottom - @plate.top}
+      />
+      <rect class="aim" x={@aim.x} y={@aim.y} width="1" height="1"/>
+    </g>
+  }
+}
+
+// The number that a region's label has, or would have.
+fn number_for(id: RegionId, regions: [Region], labeled: Sheet) -> Int {
+  at = regions.find_where(it => it.id == id) else regions.size
+  regions[..at].count(it => labeled.is_labeled(it.id)) + 1
 }
 
 view Cursor(spot: Spot) {

@@ -9,4 +9,5 @@ li.selected { border-color: var(--primary); background: var(--background) }
 .words { display: grid; flex: 1; line-height: 1.25; text-align: start; overflow-wrap: anywhere }
 
 .editor { display: grid; grid-template-columns: 1fr 2.75rem; gap: 0.6rem; align-items: end; padding: 0.3rem 0.6rem 0.7rem }
-.editor input[type="color"], .editor button { width: 100% }
+.editor input[type="color"], .editor > button { width: 100% }
+.placing { display: flex; flex-wrap: wrap; grid-column: 1 / -1; gap: 0.6rem }

@@ -5,8 +5,10 @@ import widgets/toasts
 import ../rules/grid { max_regions }
 import ../rules/picture { Region }
 import ../rules/textures { Texture }
+import ../state/painting
 import ../state/studio
 import ./swatch { Swatch }
+import ./workbench
 
 pub view RegionsPanel() {
   live is_full = studio.current.regions.size >= max_regions
@@ -97,7 +99,21 @@ view Editor(region: Region) {
     >
       <Icon name={icons.trash_2}/>
     </button>
+    <div class="placing">
+      <button id="place-label" on.click={workbench.ask_for_spot()}>
+        <Icon name={icons.crosshair}/>"Place label"
+      </button>
+      if region.spot is not none {
+        <button on.click={forget_spot(region)}>"Place for me"</button>
+      }
+    </div>
   </div>
+}
+
+fn forget_spot(region: Region) {
+  painting.stop_picking()
+  studio.change(it => it.set_spot(region.id, none))
+  Window.focus("place-label")
 }
 
 fn remove(region: Region) {

@@ -18,6 +18,7 @@ figcaption { display: flex; align-items: center; justify-content: space-between;
 figcaption h2 { flex: none; margin: 0; color: var(--foreground); font-size: 1.1rem }
 .hint { display: flex; align-items: center; gap: 0.5rem; min-width: 0 }
 .hint select { width: 9rem; min-width: 0; height: 1.75rem; min-height: 0; padding-block: 0; font-size: inherit; text-overflow: ellipsis }
+.hint button { height: 1.75rem; min-height: 0 }
 figcaption label { font-size: inherit }
 
 .paper { position: relative; box-shadow: 0 1px 2px #0003, 0 8px 24px -8px #3d2c1455 }

@@ -14,17 +14,28 @@ table Showing | label: Str {
   raised      | "Raised"
 }
 
+var showing = Showing.both
+
+// Brings the painting into view, for the selected region's spot to be picked on it.
+pub fn ask_for_spot() {
+  if @showing == :raised { @showing = :both }
+  painting.start_picking()
+  Window.focus("easel")
+}
+
+fn show(choice: Showing) {
+  if choice == :raised { painting.stop_picking() }
+  @showing = choice
+}
+
 pub view Workbench() {
-  var showing = Showing.both
   live page = drawing.page_for(studio.current.paint)
 
   <div class="toolbar">
     if @showing != :raised { <Tools/><PhotoControls/> }
     <div class="segmented end" role="group" aria-label="Show">
       for choice in Showing.all {
-        <button aria-pressed={@showing == choice} on.click={@showing = choice}>
-          {choice.label}
-        </button>
+        <button aria-pressed={@showing == choice} on.click={show(choice)}>{choice.label}</button>
       }
     </div>
   </div>
@@ -40,7 +51,7 @@ view Tools() {
       <button
         data-tip={tool.label}
         data-tip-keys={tool.shortcut.upper_ascii()}
-        aria-pressed={painting.tool == tool}
+        aria-pressed={painting.tool == tool and not painting.is_picking}
         on.click={painting.choose_tool(tool)}
       >
         <Icon name={icon_for(tool)}/>{tool.label}
@@ -96,7 +107,10 @@ view PaintingSheet() {
     <figcaption>
       <h2>"For the eye"</h2>
       <span class="hint muted">
-        if painting.is_on_details {
+        if painting.is_picking {
+          <span>"Pick the label's spot"</span>
+          <button class="small" on.click={painting.stop_picking()}>"Cancel"</button>
+        } else if painting.is_on_details {
           <DetailHint/>
         } else if painting.tool == :eraser {
           {painting.tool.hint}

@@ -49,7 +49,7 @@ table usual_remedy(warning: Warning) -> Str {
   :vanished(_)          => "No part of it is wide enough once the gaps are open."
   :alike(_, _)          => "Change a texture, or erase a wider space between them."
   :unlabeled(_)         => "Paint it larger, or choose smaller labels under Readers."
-  :misplaced(_)         => "Pick a clear spot well inside the region, or away from it in line with it. Or choose Place for me."
+  :misplaced(_)         => "Pick a clear spot well inside the region, or straight above, below or beside it. Or choose Place for me."
   :thin(_)              => "They're red on the painting, and left off the master."
   :neck(_)              => "It's red on the painting. Paint it wider, or erase a gap across it."
   :slit(_)              => "It's red on the painting. Erase it wider, or paint over it."
