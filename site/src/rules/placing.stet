@@ -69,7 +69,9 @@ spec fn is_anchored(label: Label, anchor: Block, cells: Grid, feature: Feature) 
       and anchor.bottom == label.plate.bottom + feature
 
   (dx, dy) = (sheet.sign(lead.to.x - lead.from.x), sheet.sign(lead.to.y - lead.from.y))
-  sheet.finds_its_region(label, cells)
+  cells.covers(lead.from.x, lead.from.y)
+    and cells.covers(lead.to.x, lead.to.y)
+    and sheet.finds_its_region(label, cells)
     and anchor.has(lead.to.x + dx, lead.to.y + dy)
     and anchor.right == anchor.left + feature
     and anchor.bottom == anchor.top + feature
@@ -278,9 +280,17 @@ fn Layout.place_at(edit self, spot: Point, region: RegionId, needs: Needs) {
 
 // The label's region is all round its plate, for `rim` cells. Anything may be under the plate.
 fn is_surrounded(label: Label, raised: Grid, rim: Feature) -> Bool {
-  label.plate.grown(rim).points().all(it => {
-    label.plate.has(it.x, it.y) or raised.at(it.x, it.y) == label.region
-  })
+  proved require label.plate.left < label.plate.right and label.plate.top < label.plate.bottom
+  claim result == sheet.is_ringed(label, raised, rim)
+
+  around = label.plate.grown(rim)
+  for y in around.top..around.bottom {
+    for x in around.left..around.right {
+      if not label.plate.has(x, y) and raised.at(x, y) != label.region { return false }
+    }
+  }
+
+  true
 }
 
 // The label on this spot that has the shortest lead in one direction. If something is in that
@@ -457,14 +467,21 @@ fn Search.beside(self) -> Placement? {
   (shares, outlines) = (@share_tally(), @outline_tally())
   var best: Placement? = none, least_cost = Int.max_value()
   for edge in @points {
+    invariant if best is some(found) { @can_use(found) }
+
     for (dx, dy) in directions {
+      invariant if best is some(found) { @can_use(found) }
+
       if @sheet.raised.at(edge.x + dx, edge.y + dy) != bare { continue }
       anchor = @fingertip_behind(edge, dx, dy) else continue
       for extra in 0..=most_extra_lead {
+        invariant if best is some(found) { @can_use(found) }
+
         label = @needs.led_label(@region, edge, dx, dy, @needs.least_lead() + extra)
         taken = under(label, shares)
         cost = taken + under(label, outlines) + extra * cost_of_lead_cell + edge.steps_to(@center)
         if cost < least_cost and taken <= most_taken and @is_free(label) {
+          prove is_anchored(label, anchor, @sheet.raised, @needs.feature)
           best = Placement { label, anchor }
           least_cost = cost
         }

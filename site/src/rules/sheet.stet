@@ -46,6 +46,13 @@ pub spec fn sign(n: Int) -> Int {
 
 // The plate is centered on this cell, with any extra cell on the right or below.
 pub fn Label.is_on(self, spot: Point) -> Bool {
+  spec width = @plate.right - @plate.left
+  spec height = @plate.bottom - @plate.top
+  claim result
+    == (@plate.has(spot.x, spot.y)
+      and spot.x == @plate.left + (width - 1) / 2
+      and spot.y == @plate.top + (height - 1) / 2)
+
   (left, right) = (spot.x - @plate.left, @plate.right - 1 - spot.x)
   (above, below) = (spot.y - @plate.top, @plate.bottom - 1 - spot.y)
   0 <= left <= right <= left + 1 and 0 <= above <= below <= above + 1
