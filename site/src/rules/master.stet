@@ -177,12 +177,8 @@ pub fn make(plan: Plan) -> Master {
   alike = alike_warnings(touching, chosen, plan.readers.likeness)
   misshapen = shape_warnings(plan, left, labeled, lost, pinched, slits)
   misplaced = spot_warnings(plan.parts, labeled)
-  found = missing[..]
-    + alike[..]
-    + misplaced[..]
-    + misshapen[..]
-    + overrun_warnings(shapes, left)
-    + checked.warnings
+  overrun = overrun_warnings(shapes, left)
+  found = joined([missing, alike, misplaced, misshapen, overrun, checked.warnings])
 
   // Each kind of warning comes from just one of those lists.
   prove every a: RegionId {
@@ -203,6 +199,14 @@ pub fn make(plan: Plan) -> Master {
     warnings: found,
     textures: chosen,
   }
+}
+
+fn joined(lists: [[Warning]]) -> List<Warning> {
+  claim every warning: Warning {
+    result.has(warning) == any list in lists { list.has(warning) }
+  }
+
+  lists.flat_map(list => list)
 }
 
 // What's left of the paint once the gaps are open and the thin parts are smoothed away.

@@ -245,15 +245,11 @@ fn Layout.place_all(edit self, requests: [Request], readers: Readers) {
   claim @follows(old self)
 
   for at, request in requests {
-    invariant @follows(old self)
-
     if request.spot is some(spot) { @place_at(spot, request.region, Needs(at + 1, readers)) }
   }
 
   var number = 1
   for request in requests {
-    invariant @follows(old self)
-
     region = request.region
     if not @sheet.is_labeled(region) { @place_anywhere(region, Needs(number, readers)) }
     if @sheet.is_labeled(region) { number += 1 }
@@ -370,8 +366,10 @@ fn Layout.trimmed(self) -> Sheet {
     survives_trimming(labeled.labels[i], @anchors[i], @sheet.raised, labeled.raised, @feature)
   }
 
-  // A region is still raised at its label if it has one, and otherwise at its foothold.
+  // A region is still raised at its label if it has one.
   prove every label in labeled.labels { labeled.raised.has(label.region) }
+
+  // Otherwise it's raised at its foothold.
   prove every it in @footholds { labeled.raised.has(it.region) } by {
     (left, top) = (it.block.left, it.block.top)
     prove labeled.is_labeled(it.region) or thin.fingertip_fits(@sheet.raised, left, top, @feature)
@@ -470,13 +468,9 @@ fn Search.beside(self) -> Placement? {
     invariant if best is some(found) { @can_use(found) }
 
     for (dx, dy) in directions {
-      invariant if best is some(found) { @can_use(found) }
-
       if @sheet.raised.at(edge.x + dx, edge.y + dy) != bare { continue }
       anchor = @fingertip_behind(edge, dx, dy) else continue
       for extra in 0..=most_extra_lead {
-        invariant if best is some(found) { @can_use(found) }
-
         label = @needs.led_label(@region, edge, dx, dy, @needs.least_lead() + extra)
         taken = under(label, shares)
         cost = taken + under(label, outlines) + extra * cost_of_lead_cell + edge.steps_to(@center)
