@@ -1,6 +1,7 @@
 #!/usr/bin/env node
 // Opens and exports a picture that has all the regions and details that it can, with the largest
 // settings. Each detail has long scribbles and many dots, all over the left half of the sheet.
+// Then does so with one in which every region has a spot for its label.
 import assert from "node:assert/strict";
 import { withChromium } from "./chromium.mjs";
 import { chain, load, picture } from "./pictures.mjs";
@@ -38,4 +39,32 @@ await withChromium(async (openTab) => {
 
   console.timeEnd("export");
   assert.deepEqual(shown, { crowded: (16 * 15) / 2, gone: 8, stops: 16, lines: 16, dots: 16 });
+});
+
+// The first region is a speck in the corner with no room for a label, so the others' numbers drop by
+// one and their labels are placed twice. Each of those has a spot in the middle of its own tile.
+const cornered = (x, y) => (tiles(x, y) > 1 ? tiles(x, y) : x < 3 && y < 3 ? 1 : 0);
+const spotted = picture(cornered, []);
+for (const region of spotted.regions) {
+  region.spot = { x: 20 + 40 * ((region.id - 1) % 4), y: 14 + 28 * Math.floor((region.id - 1) / 4) };
+}
+
+await withChromium(async (openTab) => {
+  const tab = await openTab();
+  await tab.run(async () => void (await find("#easel")));
+  console.time("open with spots");
+  await load(tab, spotted);
+  console.timeEnd("open with spots");
+
+  const shown = await tab.run(async () => {
+    (await find("button", "Export")).click();
+    await find("#tour");
+    const texts = (selector) => [...document.querySelectorAll(selector)].map((it) => it.textContent);
+    return { warnings: texts("#open-warnings li"), inside: texts("#tour p").filter((it) => it.includes("inside it")).length };
+  });
+
+  assert.deepEqual(shown, {
+    warnings: ["There's no room to label Region 1.", "Region 1's label isn't where you put it."],
+    inside: 15,
+  });
 });
