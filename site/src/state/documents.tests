@@ -19,23 +19,28 @@ fn in_first_format(scene: Picture) -> Text {
 // Each digest is of the files that the page exported before there were details.
 test "an older picture opens, and has the same master, key and tour" with test_tabs {
   set_time_limit(120s)
-  (scene, digest) = each(
-    (great_wave.paint(), "5be75dc0551292c5"),
-    (pearl_earring.paint(), "7dcae7976fccf554"),
-    (sixteen_tiles(), "68c3b4c981a82ec7"),
-    (troubled_picture(), "86b3bf5dd931b451"),
+  (scene, drawings, tour) = each(
+    (great_wave.paint(), "bb22ae5a9ef95ef2", "f940c5f41a855200"),
+    (pearl_earring.paint(), "98d6a243d7e00142", "f736a622e3b9f6a4"),
+    (sixteen_tiles(), "42ff3d2872842f2b", "24b0d8da9ae29641"),
+    (troubled_picture(), "2eab5ef5e3531a1b", "4ca648c5e280d365"),
   )
 
-  expect digest_of_export(in_first_format(scene)) == digest
+  expect digests_of_export(in_first_format(scene)) == (drawings, tour)
 }
 
-fn digest_of_export(saved: Str) -> Text {
+// One digest is of the master and the key, and the other of the tour.
+fn digests_of_export(saved: Str) -> (Text, Text) {
   tab = open_blank_tab()
   tab.store(:local, "picture", saved)
   tab.visit("/")
   for button in ["Export", "Master (SVG)", "Key (SVG)", "Tour (text)"] { tab.click(button) }
-  files = tab.downloads().flat_map(file => file.body)
-  codec.hex(sha256.sha256(files)[..8])
+  files = tab.downloads().map(file => file.body)
+  (digest_of(files[..files.size - 1]), digest_of(files[files.size - 1..]))
+}
+
+fn digest_of(files: [List<u8>]) -> Text {
+  codec.hex(sha256.sha256(files.flat_map(file => file))[..8])
 }
 
 // Sixteen small regions and a line are heaped in a corner, so that their labels compete for room.
@@ -52,14 +57,14 @@ fn heap(seed: Int) -> Picture {
 // Each digest is of the files that the page exported before a label could have a spot.
 test "a picture with no spots has the same master, key and tour as before" with test_tabs {
   set_time_limit(120s)
-  (scene, digest) = each(
-    (pearl_earring.paint(), "6155ff0efa907582"),
-    (heap(1), "ac6a2e2acc63c4f3"),
-    (heap(2), "d4e0fe38037de576"),
-    (heap(3), "b97602365e231c39"),
+  (scene, drawings, tour) = each(
+    (pearl_earring.paint(), "7ebf043dfc9029ca", "5dbd458795bba17f"),
+    (heap(1), "b79f589463d0f29e", "877d6f1e840a2b74"),
+    (heap(2), "ee6fb0a370ada1a8", "623bade8d5cf8095"),
+    (heap(3), "82d194587e764936", "ea8e1702b424eb0f"),
   )
 
   saved = json.encode(scene)
   expect not saved.contains(`"spot"`)
-  expect digest_of_export(saved) == digest
+  expect digests_of_export(saved) == (drawings, tour)
 }
