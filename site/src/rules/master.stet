@@ -8,6 +8,7 @@ import ./details { Detail }
 import ./gaps
 import ./grid { Grid, Point, RegionId, bare, max_regions }
 import ./losses
+import ./narrowness
 import ./necks
 import ./placing { Request }
 import ./readers { Readers }
@@ -67,6 +68,12 @@ pub fn make(plan: Plan) -> Master {
   // A pinned texture is kept, even if that costs a warning.
   claim every part in plan.parts {
     if part.pinned is some(texture) { result.texture(part.region) == texture }
+  }
+
+  // There's a warning exactly when a region is too narrow to show a texture, and isn't solid.
+  claim every region: RegionId {
+    result.warnings.has(:narrow(region))
+      == (narrowness.is_narrow(region, result.sheet.raised) and result.texture(region) != :solid)
   }
 
   // There's a warning exactly when a region is painted and nothing of it is raised.

@@ -5,6 +5,7 @@ import ./grid { RegionId }
 pub type Warning =
   | vanished(RegionId)
   | alike(RegionId, RegionId)
+  | narrow(RegionId)
   | unlabeled(RegionId)
   | misplaced(RegionId)
   | thin(RegionId)

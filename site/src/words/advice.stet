@@ -17,6 +17,7 @@ pub fn problem(warning: Warning, picture: Picture, made: Master) -> Text {
 
       "{picture.title_of(a)} touches {picture.title_of(b)}, and {reason}."
     }
+    :narrow(id) => "{picture.title_of(id)} is too narrow for its texture."
     :unlabeled(id) => "There's no room to label {picture.title_of(id)}."
     :misplaced(id) => "{picture.title_of(id)}'s label isn't where you put it."
     :thin(id) => "Parts of {picture.title_of(id)} are too thin to read."
@@ -48,6 +49,7 @@ pub fn remedy(warning: Warning, made: Master) -> Str {
 table usual_remedy(warning: Warning) -> Str {
   :vanished(_)          => "No part of it is wide enough once the gaps are open."
   :alike(_, _)          => "Change a texture, or erase a wider space between them."
+  :narrow(_)            => "Choose solid for it, or paint it wider."
   :unlabeled(_)         => "Paint it larger, or choose smaller labels under Readers."
   :misplaced(_)         => "Pick a clear spot well inside the region, or straight above, below or beside it. Or choose Place for me."
   :thin(_)              => "They're red on the painting, and left off the master."

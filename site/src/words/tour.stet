@@ -162,6 +162,7 @@ fn caution(warning: Warning, picture: Picture, made: Master) -> Text? {
       "{picture.title_of(id)} is in the artwork, but lines leave no room to raise it."
     :vanished(id) => "{picture.title_of(id)} is in the artwork, but is too small to raise."
     :alike(a, b) => "{picture.title_of(a)} and {picture.title_of(b)} may feel alike, so feel for the channel between them."
+    :narrow(id) => "The texture of {picture.title_of(id)} may be hard to feel."
     :thin(id) => "The finest details of {picture.title_of(id)} are left out."
     :neck(id) => "Parts of {picture.title_of(id)} are so thinly joined that they may feel separate."
     :slit(id) => "Parts of {picture.title_of(id)} are so close that they may feel like one."
