@@ -66,3 +66,36 @@ fn clashes_among(chosen: [Texture], touching: Contacts, likeness: Likeness) -> I
     ((a, b)) => touching.touch(a, b) and likeness.are_alike(chosen[a - 1], chosen[b - 1])
   )
 }
+
+fn narrow_wishes(count: Int) -> List<Wish> {
+  List.filled_by(count, i => Wish { region: i + 1, is_narrow: true })
+}
+
+fn solid_regions(chosen: [Texture]) -> List<Int> {
+  List.filled_by(chosen.size, i => i + 1).filter(region => chosen[region - 1] == :solid)
+}
+
+test "a small region gives up solid to a narrow one, but only if they touch" {
+  wishes = [Wish { region: 1, is_small: true }, Wish { region: 2, is_narrow: true }]
+  expect solid_regions(textures_for(sketch(["12"]), wishes, Likeness())) == [2]
+  expect solid_regions(textures_for(sketch(["1....2"]), wishes, Likeness())) == [1, 2]
+}
+
+test "as many narrow regions are solid as can be, whatever order they were added in" {
+  row = sketch(["444111555222666333777"])
+  var wishes = narrow_wishes(7)
+  expect solid_regions(textures_for(row, wishes, Likeness.usual())) == [4, 5, 6, 7]
+
+  // Only the first of these three is clear of the one that she has made solid.
+  wishes[3].pinned = :solid
+  expect solid_regions(textures_for(sketch(["222111333444"]), wishes[..4], Likeness())) == [1, 4]
+}
+
+test "a narrow region that touches nothing is solid, though the others have to clash" {
+  paint = Grid.filled_by(8, 3, (x, y) => {
+    if x < 5 { y * 5 + x + 1 } else if x == 7 { 16 } else { grid.bare }
+  })
+
+  likeness = all_alike_except([(:rings, :zigzags), (:mesh, :waves), (:rings, :mesh)])
+  expect textures_for(paint, narrow_wishes(16), likeness)[15] == :solid
+}

@@ -175,17 +175,19 @@ pub fn make(plan: Plan) -> Master {
   prove identical(left, left_shapes(plan))
   cleared = shapes.outside(left)
   touching = contacts.find(plan.paint, plan.readers.gap)
-  chosen = choose_textures(plan, touching)
+  narrow = narrowness.find(labeled.raised)
+  chosen = choose_textures(plan, touching, narrow)
   lost = losses.find(plan.paint, shapes, plan.readers)
   pinched = necks.find(labeled.raised, plan.readers.feature)
   slits = losses.slits(labeled.raised, plan.readers).outside(cleared)
   checked = detail_checks.check(plan.details, plan.paint, plan.readers)
   missing = missing_warnings(plan.paint, labeled)
   alike = alike_warnings(touching, chosen, plan.readers.likeness)
+  cramped = narrow_warnings(narrow, chosen)
   misshapen = shape_warnings(plan, left, labeled, lost, pinched, slits)
   misplaced = spot_warnings(plan.parts, labeled)
   overrun = overrun_warnings(shapes, left)
-  found = joined([missing, alike, misplaced, misshapen, overrun, checked.warnings])
+  found = joined([missing, alike, cramped, misplaced, misshapen, overrun, checked.warnings])
 
   // Each kind of warning comes from just one of those lists.
   prove every a: RegionId {
@@ -272,7 +274,7 @@ spec fn keeps_off_details(labeled: Sheet, plan: Plan) -> Bool {
 }
 
 // The result is indexed by a region's id. The ids that aren't in use are given a filler.
-fn choose_textures(plan: Plan, touching: Contacts) -> List<Texture> {
+fn choose_textures(plan: Plan, touching: Contacts, narrow: [RegionId]) -> List<Texture> {
   claim result.size == max_regions + 1
   claim every part in plan.parts {
     if part.pinned is some(texture) { result[part.region] == texture }
@@ -280,7 +282,7 @@ fn choose_textures(plan: Plan, touching: Contacts) -> List<Texture> {
 
   wishes = plan.parts.map(part => {
     is_small = 0 < plan.paint.count(part.region) < small_area
-    Wish { region: part.region, pinned: part.pinned, is_small }
+    Wish { region: part.region, pinned: part.pinned, is_small, is_narrow: narrow.has(part.region) }
   })
 
   var chosen = List.filled(max_regions + 1, Texture.solid)
@@ -380,6 +382,14 @@ fn clash(
   likeness: Likeness,
 ) -> Bool {
   a < b and touching.touch(a, b) and likeness.are_alike(chosen[a], chosen[b])
+}
+
+fn narrow_warnings(narrow: [RegionId], chosen: [Texture]) -> List<Warning> {
+  claim every warning: Warning {
+    result.has(warning) == (warning is :narrow(id) and narrow.has(id) and chosen[id] != :solid)
+  }
+
+  narrow.filter(id => chosen[id] != :solid).map(id => Warning.narrow(id))
 }
 
 fn shape_warnings(

@@ -3,7 +3,8 @@ import random
 import sha256
 import test_tabs { open_blank_tab }
 import ../rules/grid { block_at }
-import ../views/hands { add_detail, picture_of, sixteen_tiles, troubled_picture }
+import ../rules/textures { Texture }
+import ../views/hands { add_detail, picture_of, pin, sixteen_tiles, troubled_picture }
 
 // What the page saved before there were details.
 fn in_first_format(scene: Picture) -> Text {
@@ -36,14 +37,23 @@ fn digests_of_export(saved: Str) -> (Text, Text) {
   tab.visit("/")
   for button in ["Export", "Master (SVG)", "Key (SVG)", "Tour (text)"] { tab.click(button) }
   files = tab.downloads().map(file => file.body)
-  (digest_of(files[..files.size - 1]), digest_of(files[files.size - 1..]))
+  tour = without_later_words(files[files.size - 1].utf8_lossy())
+  (digest_of(files[..files.size - 1].flat_map(file => file)), digest_of(tour))
 }
 
-fn digest_of(files: [List<u8>]) -> Text {
-  codec.hex(sha256.sha256(files.flat_map(file => file))[..8])
+// Takes out what the tour has learned to say since the digests were recorded.
+fn without_later_words(take tour: Text) -> Text {
+  for id in 1..=16 {
+    tour = tour.replace("The texture of Region {id} may be hard to feel. ", "")
+  }
+
+  tour
 }
+
+fn digest_of(bytes: [u8]) -> Text { codec.hex(sha256.sha256(bytes)[..8]) }
 
 // Sixteen small regions and a line are heaped in a corner, so that their labels compete for room.
+// Some are narrow, so each is pinned to the texture that it had when the digests were recorded.
 fn heap(seed: Int) -> Picture {
   var rng = random.new(seed)
   var scene = picture_of(List.filled_by(16, _ => {
@@ -51,8 +61,18 @@ fn heap(seed: Int) -> Picture {
   }))
 
   add_detail(edit scene, "Rope", [[(0, rng.below(60)), (90, rng.below(60))]])
+  for at, name in heap_textures[seed - 1].words().list() {
+    pin(edit scene, at + 1, Texture.from_name(name) else panic("no such texture"))
+  }
+
   scene
 }
+
+const heap_textures: List<Str> = [
+  "solid fine_dots waves large_dots level_lines mesh rings upright_lines zigzags solid large_dots level_lines mesh solid slanted_lines fine_dots",
+  "solid fine_dots waves large_dots mesh level_lines slanted_lines rings zigzags fine_dots upright_lines waves level_lines mesh solid zigzags",
+  "fine_dots solid waves level_lines large_dots mesh slanted_lines zigzags rings upright_lines fine_dots waves zigzags mesh solid solid",
+]
 
 // Each digest is of the files that the page exported before a label could have a spot.
 test "a picture with no spots has the same master, key and tour as before" with test_tabs {

@@ -13,7 +13,6 @@ test "the tour follows the key, and says what's left out" {
   scene.caption = Caption { title: "Night", artist: "A. Painter" }
   scene.update_region(Region { id: 3, name: "Sea", color: 0, story: " It's calm! " })
 
-  // The star keeps the solid texture, in case it's thickened, so the buoy gets another.
   expect as_text(write(scene, master.make(scene.plan()))) == """
     Night
     A. Painter.
@@ -28,7 +27,7 @@ test "the tour follows the key, and says what's left out" {
     Its label is inside it, at the bottom left. Its texture is wavy lines, and it covers about 24% of the picture. It borders Sky. It's calm!
 
     3. Buoy
-    Find its label at the bottom right, and follow the line to the right. Its texture is level lines, and it covers less than 1% of the picture. It stands by itself.
+    Find its label at the bottom right, and follow the line to the right. Its texture is solid, and it covers less than 1% of the picture. It stands by itself.
 
     Good to know
     Star is in the artwork, but is too small to raise.
