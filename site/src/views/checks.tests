@@ -311,3 +311,35 @@ test "the labels' quarter is counted from what details leave" {
   scene.draw(1, [Spot { x: 0.5, y: 22.5 }, Spot { x: 0.5, y: 18.5 }])
   expect problems(open_with(scene)) == [much_of_hat]
 }
+
+const part_of_boat = "A label covers part of Boat."
+
+// Gull's lead runs up the whole of the mast, which stands on the hull from this row.
+fn open_with_mast(top: Int) -> BrowserTab {
+  var scene = picture_of([("Boat", block_at(30, 60, 70, 14)), ("Gull", block_at(54, 6, 12, 10))])
+  scene.paint_cells(block_at(58, top, 4, 60 - top).points(), 1)
+  scene.set_spot(2, grid.Point { x: 59, y: 54 })
+  open_with(scene)
+}
+
+test "a label that erases a limb has a warning, which the export and the tour repeat" {
+  tab = open_with_mast(30)
+  expect problems(tab) == [part_of_boat]
+  expect tab.texts(css("#checks small")) == ["Move the label with Place label."]
+  expect exported_words(tab) == [part_of_boat, part_of_boat]
+}
+
+test "a label may take a limb that ends 15 mm from the rest, and no farther" {
+  expect problems(open_with_mast(49)) == [part_of_boat]
+  expect open_with_mast(50).is_visible(all_clear)
+}
+
+test "a region's own label has that warning too, until Place for me" {
+  var scene = picture_of([("Boat", block_at(20, 40, 20, 10))])
+  scene.paint_cells(block_at(60, 43, 4, 4).points(), 1)
+  scene.set_spot(1, grid.Point { x: 28, y: 44 })
+  tab = open_with(scene)
+  expect problems(tab) == [part_of_boat]
+  tab.click("Place for me")
+  expect tab.is_visible(all_clear)
+}
