@@ -30,6 +30,7 @@ pub fn assign(wishes: [Wish], contacts: Contacts, likeness: Likeness) -> List<Ch
   proved require every a in wishes {
     every b in wishes { a.region != b.region or a.pinned == b.pinned }
   }
+
   claim keeps_pins(result, wishes)
 
   // Each narrow region in turn is made solid, unless that means more clashes.

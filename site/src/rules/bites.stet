@@ -55,3 +55,21 @@ pub fn find_covered(shapes: Grid, labeled: Sheet) -> List<Bool> {
 
   List.filled_by(max_regions + 1, cell => 4 * taken[cell] > whole[cell])
 }
+
+// A cell that a label takes is missed if its region is farther off than this, which is 15 mm.
+const reach = 10
+
+// Labels have taken a cell of the region, and all of it that's within reach, across and down.
+pub spec fn has_lost_part(region: RegionId, shapes: Grid, raised: Grid) -> Bool {
+  any y in 0..shapes.height {
+    any x in 0..shapes.width {
+      shapes.at(x, y) == region and is_out_of_reach(region, raised, x, y)
+    }
+  }
+}
+
+spec fn is_out_of_reach(region: RegionId, raised: Grid, x: Int, y: Int) -> Bool {
+  every near_y in y - reach..=y + reach {
+    every near_x in x - reach..=x + reach { raised.at(near_x, near_y) != region }
+  }
+}

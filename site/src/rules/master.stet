@@ -112,6 +112,12 @@ pub fn make(plan: Plan) -> Master {
       == bites.is_covered(part.region, left_shapes(plan), result.sheet)
   }
 
+  // There's one exactly when labels take a cell that's over 15 mm from the rest of its region.
+  claim every region: RegionId {
+    result.warnings.has(:part_under_label(region))
+      == bites.has_lost_part(region, left_shapes(plan), result.sheet.raised)
+  }
+
   // A reader never meets a region that has no label, unless there's a warning.
   claim every region: RegionId {
     is_labeled = result.sheet.labels.any(label => label.region == region)

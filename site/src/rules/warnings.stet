@@ -13,6 +13,7 @@ pub type Warning =
   | slit(RegionId)
   | cut_by_label(RegionId)
   | covered_by_labels(RegionId)
+  | part_under_label(RegionId)
   | unpainted(RegionId)
   | covered_by_lines(RegionId)
   | crowded(DetailId, DetailId)

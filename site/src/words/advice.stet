@@ -25,6 +25,7 @@ pub fn problem(warning: Warning, picture: Picture, made: Master) -> Text {
     :slit(id) => "A slit in {picture.title_of(id)} is too narrow to feel."
     :cut_by_label(id) => "A label cuts through part of {picture.title_of(id)}."
     :covered_by_labels(id) => "Labels take more than a quarter of {picture.title_of(id)}."
+    :part_under_label(id) => "A label covers part of {picture.title_of(id)}."
     :unpainted(id) => "{picture.title_of(id)} has no paint."
     :covered_by_lines(id) => "Lines take more than half of {picture.title_of(id)}."
     :crowded(a, b) =>
@@ -57,6 +58,7 @@ table usual_remedy(warning: Warning) -> Str {
   :slit(_)              => "It's red on the painting. Erase it wider, or paint over it."
   :cut_by_label(_)      => "Erase a clear space for that label, or choose smaller labels."
   :covered_by_labels(_) => "Erase a clear space for those labels, or choose smaller ones."
+  :part_under_label(_)  => "Move the label with Place label."
   :unpainted(_)         => "It isn't in the key or the tour until it's painted."
   :covered_by_lines(_)  => "Erase some of the lines or dots on it, or paint it larger."
   :crowded(_, _)        => "They're red on the painting. Erase them there, or draw them farther apart."
