@@ -73,3 +73,22 @@ spec fn is_out_of_reach(region: RegionId, raised: Grid, x: Int, y: Int) -> Bool 
     every near_x in x - reach..=x + reach { raised.at(near_x, near_y) != region }
   }
 }
+
+pub fn find_lost_parts(shapes: Grid, raised: Grid) -> List<RegionId> {
+  claim every region: RegionId { result.has(region) == has_lost_part(region, shapes, raised) }
+
+  grid.region_ids().filter(region => loses_part(region, shapes, raised))
+}
+
+fn loses_part(region: RegionId, shapes: Grid, raised: Grid) -> Bool {
+  claim result == has_lost_part(region, shapes, raised)
+
+  for y in 0..shapes.height {
+    for x in 0..shapes.width {
+      if shapes.at(x, y) != region or raised.at(x, y) == region { continue }
+      if not raised.has_in(grid.square(x, y, 1).grown(reach), region) { return true }
+    }
+  }
+
+  false
+}

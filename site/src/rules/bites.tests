@@ -21,3 +21,14 @@ test "slivers are taken too" { expect hat_is_covered(0, block_at(14, 0, 4, 20)) 
 test "what's under a region's own label is part of the region, and isn't taken" {
   expect not hat_is_covered(10, block_at(15, 0, 10, 20))
 }
+
+test "a cell that's taken is missed once it's over 15 mm from its region, whichever way" {
+  (dx, dy, distance) = (each(-1, 0, 1), each(-1, 0, 1), each(10, 11))
+
+  // Region 2 is all round it, and doesn't count.
+  raised = Grid.filled_by(23, 23, (x, y) => if (x, y) == (11, 11) { 1 } else { 2 })
+  var shapes = copy raised
+  shapes.set(grid.Point { x: 11 + dx * distance, y: 11 + dy * distance }, 1)
+  is_missed = distance == 11 and (dx, dy) != (0, 0)
+  expect find_lost_parts(shapes, raised) == if is_missed { [1] } else { [] }
+}

@@ -17,6 +17,12 @@ pub const marked = 1
 pub type Side = Int where 1 <= it <= max_side
 pub type RegionId = Int where 1 <= it <= max_regions
 
+pub fn region_ids() -> List<RegionId> {
+  claim every region: RegionId { result.has(region) }
+
+  List.filled_by(max_regions, i => RegionId(i + 1))
+}
+
 // A region's id, or `bare`.
 pub type Cell = Int where 0 <= it <= max_regions
 
@@ -267,6 +273,20 @@ pub fn Grid.spread(self, reach: Int) -> Grid {
 fn Grid.at_or_beside(self, x: Int, y: Int) -> Cell {
   if @at(x, y) != bare { return @at(x, y) }
   max(max(@at(x - 1, y), @at(x + 1, y)), max(@at(x, y - 1), @at(x, y + 1)))
+}
+
+pub fn Grid.has_in(self, block: Block, cell: Cell) -> Bool {
+  claim result == any y in block.top..block.bottom {
+    any x in block.left..block.right { @at(x, y) == cell }
+  }
+
+  for y in block.top..block.bottom {
+    for x in block.left..block.right {
+      if @at(x, y) == cell { return true }
+    }
+  }
+
+  false
 }
 
 // Whether every cell of a block holds `cell`.

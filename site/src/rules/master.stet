@@ -192,8 +192,9 @@ pub fn make(plan: Plan) -> Master {
   cramped = narrow_warnings(narrow, chosen)
   misshapen = shape_warnings(plan, left, labeled, lost, pinched, slits)
   misplaced = spot_warnings(plan.parts, labeled)
+  bitten = lost_part_warnings(left, labeled.raised)
   overrun = overrun_warnings(shapes, left)
-  found = joined([missing, alike, cramped, misplaced, misshapen, overrun, checked.warnings])
+  found = joined([missing, alike, cramped, misplaced, misshapen, bitten, overrun, checked.warnings])
 
   // Each kind of warning comes from just one of those lists.
   prove every a: RegionId {
@@ -452,6 +453,15 @@ fn shape_warnings(
   }
 
   found
+}
+
+fn lost_part_warnings(left: Grid, raised: Grid) -> List<Warning> {
+  claim every warning: Warning {
+    result.has(warning)
+      == (warning is :part_under_label(id) and bites.has_lost_part(id, left, raised))
+  }
+
+  bites.find_lost_parts(left, raised).map(id => Warning.part_under_label(id))
 }
 
 fn overrun_warnings(shapes: Grid, left: Grid) -> List<Warning> {

@@ -1,5 +1,5 @@
 // Finds the regions that are raised, but have too little room to show a texture.
-import ./grid { Grid, RegionId, max_regions }
+import ./grid { Grid, RegionId }
 
 // Every texture has both ink and smooth paper in a square of this many cells, which is 9 mm.
 const least_side = 6
@@ -19,8 +19,7 @@ spec fn fills_square(region: RegionId, raised: Grid, left: Int, top: Int) -> Boo
 pub fn find(raised: Grid) -> List<RegionId> {
   claim every region: RegionId { result.has(region) == is_narrow(region, raised) }
 
-  regions = List.filled_by(max_regions, i => RegionId(i + 1))
-  regions.filter(region => raised.has(region) and not has_room(region, raised))
+  grid.region_ids().filter(region => raised.has(region) and not has_room(region, raised))
 }
 
 fn has_room(region: RegionId, raised: Grid) -> Bool {
