@@ -2,6 +2,8 @@ import test_tabs { BrowserTab, css, open_tab }
 import ../drawing/patterns
 import ../rules/brushes { Spot }
 import ../rules/grid { block_at }
+import ../rules/master
+import ../rules/picture { Picture }
 import ../rules/readers { Readers }
 import ../rules/textures { Texture }
 import ./hands { add_detail, open_with, picture_of, sixteen_tiles, troubled_picture, troubles }
@@ -342,4 +344,25 @@ test "a region's own label has that warning too, until Place for me" {
   expect problems(tab) == [part_of_boat]
   tab.click("Place for me")
   expect tab.is_visible(all_clear)
+}
+
+// There are three birds, and a dot at each of these columns.
+fn birds(columns: [Int]) -> Picture {
+  var scene = picture_of([("Birds", block_at(20, 20, 10, 8))])
+  for left in [50, 80] { scene.paint_cells(block_at(left, 20, 10, 8).points(), 1) }
+  add_detail(edit scene, "Eyes", columns.map(x => List.filled(1, (x, 23))))
+  scene
+}
+
+test "a dot that takes a whole piece of a region has a warning, in the export and the tour too" {
+  tab = open_with(birds([each(84, 85)]))
+  expect problems(tab) == ["Lines take a whole piece of Birds."]
+  expect exported_words(tab)
+    == ["Lines take a whole piece of Birds.", "Lines cover a whole piece of Birds."]
+}
+
+test "there's no such warning if some of the piece is left, or none of the region" {
+  expect open_with(birds([86])).is_visible(all_clear)
+  expect master.make(birds([86]).plan()).sheet.raised.count_in(block_at(80, 20, 10, 8), 1) == 24
+  expect problems(open_with(birds([24, 54, 84]))) == ["Birds disappears from the raised picture."]
 }
