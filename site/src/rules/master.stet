@@ -10,6 +10,7 @@ import ./grid { Grid, Point, RegionId, bare, max_regions }
 import ./losses
 import ./narrowness
 import ./necks
+import ./pieces
 import ./placing { Request }
 import ./readers { Readers }
 import ./sheet { Sheet }
@@ -96,6 +97,14 @@ pub fn make(plan: Plan) -> Master {
     taken = whole - left_shapes(plan).count(region)
     result.warnings.has(:covered_by_lines(region))
       == (2 * taken > whole and result.sheet.raised.has(region))
+  }
+
+  // There's one exactly when they take a whole piece of a region that's still raised.
+  claim every region: RegionId {
+    whole = readable_shapes(plan.paint, plan.readers)
+    result.warnings.has(:piece_under_lines(region))
+      == (pieces.has_lost_piece(region, whole, left_shapes(plan))
+        and result.sheet.raised.has(region))
   }
 
   // There's one exactly when two details are too close, or one has a short piece or nothing drawn.

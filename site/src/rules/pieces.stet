@@ -1,6 +1,26 @@
 // Finds the connected pieces of a grid. Cells are connected if they share an edge, or with
 // `by_corners`, if they meet at all.
-import ./grid { Grid, Point, bare }
+import ./grid { Grid, Point, Cell, RegionId, bare }
+
+// These cells make up whole pieces of a region: it has no other cell that shares a side with one.
+spec fn is_whole(points: [Point], cell: Cell, cells: Grid) -> Bool {
+  every point in points {
+    cells.at(point.x, point.y) == cell and every other: Point {
+      if are_beside(point, other) and cells.at(other.x, other.y) == cell { points.has(other) }
+    }
+  }
+}
+
+spec fn are_beside(a: Point, b: Point) -> Bool { (a.x - b.x).abs() + (a.y - b.y).abs() == 1 }
+
+// The region had a piece `before` of which nothing is left `after`.
+pub spec fn has_lost_piece(region: RegionId, before: Grid, after: Grid) -> Bool {
+  any points: List<Point> {
+    points.size > 0
+      and is_whole(points, region, before)
+      and every point in points { after.at(point.x, point.y) != region }
+  }
+}
 
 // The cells that can be reached from `start` without leaving its region, or its bare paper.
 pub fn piece_at(cells: Grid, start: Point) -> List<Point> {

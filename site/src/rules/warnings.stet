@@ -16,6 +16,7 @@ pub type Warning =
   | part_under_label(RegionId)
   | unpainted(RegionId)
   | covered_by_lines(RegionId)
+  | piece_under_lines(RegionId)
   | crowded(DetailId, DetailId)
   | short(DetailId)
   | undrawn(DetailId)

@@ -28,6 +28,7 @@ pub fn problem(warning: Warning, picture: Picture, made: Master) -> Text {
     :part_under_label(id) => "A label covers part of {picture.title_of(id)}."
     :unpainted(id) => "{picture.title_of(id)} has no paint."
     :covered_by_lines(id) => "Lines take more than half of {picture.title_of(id)}."
+    :piece_under_lines(id) => "Lines take a whole piece of {picture.title_of(id)}."
     :crowded(a, b) =>
       "{picture.detail_title(a)} and {picture.detail_title(b)} are too close to tell apart."
     :short(id) => "Part of {picture.detail_title(id)} is too short to feel."
@@ -61,6 +62,7 @@ table usual_remedy(warning: Warning) -> Str {
   :part_under_label(_)  => "Move the label with Place label."
   :unpainted(_)         => "It isn't in the key or the tour until it's painted."
   :covered_by_lines(_)  => "Erase some of the lines or dots on it, or paint it larger."
+  :piece_under_lines(_) => "Erase the line or dot that's over that piece, or paint it larger."
   :crowded(_, _)        => "They're red on the painting. Erase them there, or draw them farther apart."
   :short(_)             => "It's red on the painting. Draw it longer, or erase it."
   :undrawn(_)           => "It isn't in the tour until it's drawn with the Line tool."

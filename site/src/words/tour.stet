@@ -170,6 +170,7 @@ fn caution(warning: Warning, picture: Picture, made: Master) -> Text? {
     :covered_by_labels(id) => "Labels cover much of {picture.title_of(id)}."
     :part_under_label(id) => "A label covers part of {picture.title_of(id)}."
     :covered_by_lines(id) => "Lines cover much of {picture.title_of(id)}."
+    :piece_under_lines(id) => "Lines cover a whole piece of {picture.title_of(id)}."
     :crowded(a, b) => "{picture.detail_title(a)} and {picture.detail_title(b)} are so close that they may feel like one."
     :short(id) => "Part of {picture.detail_title(id)} may be too short to feel."
     :unlabeled(_) | :misplaced(_) | :unpainted(_) | :undrawn(_) => none
