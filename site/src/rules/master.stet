@@ -203,7 +203,18 @@ pub fn make(plan: Plan) -> Master {
   misplaced = spot_warnings(plan.parts, labeled)
   bitten = lost_part_warnings(left, labeled.raised)
   overrun = overrun_warnings(shapes, left)
-  found = joined([missing, alike, cramped, misplaced, misshapen, bitten, overrun, checked.warnings])
+  erased = lost_piece_warnings(shapes, left)
+  found = joined([
+    missing,
+    alike,
+    cramped,
+    misplaced,
+    misshapen,
+    bitten,
+    overrun,
+    erased,
+    checked.warnings,
+  ])
 
   // Each kind of warning comes from just one of those lists.
   prove every a: RegionId {
@@ -495,4 +506,15 @@ fn overrun_warnings(shapes: Grid, left: Grid) -> List<Warning> {
 // Details take more than half of a region, but they leave some.
 fn is_overrun(region: RegionId, shapes: Grid, left: Grid) -> Bool {
   left.has(region) and left.count(region) < shapes.count(region) - left.count(region)
+}
+
+fn lost_piece_warnings(shapes: Grid, left: Grid) -> List<Warning> {
+  claim every warning: Warning {
+    result.has(warning)
+      == (warning is :piece_under_lines(id)
+        and pieces.has_lost_piece(id, shapes, left)
+        and left.has(id))
+  }
+
+  pieces.find_lost(shapes, left).filter(id => left.has(id)).map(id => Warning.piece_under_lines(id))
 }

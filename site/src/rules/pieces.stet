@@ -1,26 +1,6 @@
 // Finds the connected pieces of a grid. Cells are connected if they share an edge, or with
 // `by_corners`, if they meet at all.
-import ./grid { Grid, Point, Cell, RegionId, bare }
-
-// These cells make up whole pieces of a region: it has no other cell that shares a side with one.
-spec fn is_whole(points: [Point], cell: Cell, cells: Grid) -> Bool {
-  every point in points {
-    cells.at(point.x, point.y) == cell and every other: Point {
-      if are_beside(point, other) and cells.at(other.x, other.y) == cell { points.has(other) }
-    }
-  }
-}
-
-spec fn are_beside(a: Point, b: Point) -> Bool { (a.x - b.x).abs() + (a.y - b.y).abs() == 1 }
-
-// The region had a piece `before` of which nothing is left `after`.
-pub spec fn has_lost_piece(region: RegionId, before: Grid, after: Grid) -> Bool {
-  any points: List<Point> {
-    points.size > 0
-      and is_whole(points, region, before)
-      and every point in points { after.at(point.x, point.y) != region }
-  }
-}
+import ./grid { Cell, Grid, Point, RegionId, bare }
 
 // The cells that can be reached from `start` without leaving its region, or its bare paper.
 pub fn piece_at(cells: Grid, start: Point) -> List<Point> {
@@ -35,9 +15,21 @@ pub fn all(cells: Grid, by_corners: Bool = false) -> List<List<Point>> {
     every point in piece { cells.at(point.x, point.y) != bare }
   }
 
+  claim by_corners or every piece in result { is_piece(piece, cells) }
+  claim every point: Point {
+    cells.at(point.x, point.y) == bare or any piece in result { piece.has(point) }
+  }
+
   var seen = List.filled(cells.height, List.filled(cells.width, false))
   var found = List<List<Point>>()
   for y, row in cells.rows {
+    invariant fits(seen, cells)
+    invariant every point: Point {
+      is_seen(seen, point) == any piece in found { piece.has(point) }
+    }
+
+    invariant by_corners or every piece in found { is_piece(piece, cells) }
+
     for x, cell in row {
       if cell != bare and not seen[y][x] {
         found.push(flood(cells, Point { x, y }, by_corners, edit seen))
@@ -49,22 +41,143 @@ pub fn all(cells: Grid, by_corners: Bool = false) -> List<List<Point>> {
 }
 
 fn flood(cells: Grid, start: Point, by_corners: Bool, edit seen: List<List<Bool>>) -> List<Point> {
+  proved require fits(seen, cells) and cells.covers(start.x, start.y) and not is_seen(seen, start)
   claim every point in result { cells.at(point.x, point.y) == cells.at(start.x, start.y) }
+  claim result.size > 0 and result[0] == start
+  claim fits(seen, cells) and has_just_seen(result, old seen, seen)
+  claim by_corners or is_joined(result)
+  claim by_corners or every point in result { has_seen_round(point, cells, seen) }
 
   cell = cells.at(start.x, start.y)
   var piece: List<Point> = [start], next = 0
   seen[start.y][start.x] = true
   while next < piece.size {
-    for side in if by_corners { piece[next].surroundings() } else { piece[next].sides() } {
-      if not cells.covers(side.x, side.y) or seen[side.y][side.x] { continue }
-      if cells.at(side.x, side.y) == cell {
-        seen[side.y][side.x] = true
-        piece.push(side)
-      }
-    }
+    invariant piece.size > 0 and piece[0] == start
+    invariant fits(seen, cells) and has_just_seen(piece, old seen, seen)
+    invariant by_corners or is_joined(piece)
+    invariant by_corners or every i in 0..next { has_seen_round(piece[i], cells, seen) }
 
+    around = if by_corners { piece[next].surroundings() } else { piece[next].sides() }
+    prove by_corners or every other: Point { around.has(other) == are_beside(piece[next], other) }
+    piece.append(visit(around, cell, cells, edit seen))
     next += 1
   }
 
   piece
+}
+
+// Those of the points that hold `cell`, and hadn't been seen yet.
+fn visit(points: [Point], cell: Cell, cells: Grid, edit seen: List<List<Bool>>) -> List<Point> {
+  proved require fits(seen, cells)
+  claim fits(seen, cells) and has_just_seen(result, old seen, seen)
+  claim every point in result { points.has(point) and holds(cells, point, cell) }
+  claim every point in points { is_seen(seen, point) or not holds(cells, point, cell) }
+
+  var found = List<Point>()
+  for point in points {
+    if not cells.covers(point.x, point.y) or seen[point.y][point.x] { continue }
+    if cells.at(point.x, point.y) == cell {
+      seen[point.y][point.x] = true
+      found.push(point)
+    }
+  }
+
+  found
+}
+
+// The regions that had a piece `before` of which nothing is left `after`.
+pub fn find_lost(before: Grid, after: Grid) -> List<RegionId> {
+  claim every region: RegionId { result.has(region) == has_lost_piece(region, before, after) }
+
+  if after == before { return [] }
+  found = all(before)
+  lost = found.filter(piece => piece.all(it => after.at(it.x, it.y) != before.at(it.x, it.y)))
+
+  // Whole pieces that are lost include the one that their first cell is in.
+  prove every region: RegionId {
+    every points: List<Point> {
+      if is_lost(points, region, before, after) {
+        any piece in lost { before.at(piece[0].x, piece[0].y) == region }
+      }
+    }
+  } by {
+    prove before.at(points[0].x, points[0].y) == region
+    if found.first_where(it => it.has(points[0])) is some(piece) {
+      all_or_nothing(piece, points, region, before, piece.size)
+      prove every point in piece { points.has(point) }
+      prove lost.has(piece)
+    }
+  }
+
+  grid.region_ids().filter(region => lost.any(piece => before.at(piece[0].x, piece[0].y) == region))
+}
+
+pub spec fn has_lost_piece(region: RegionId, before: Grid, after: Grid) -> Bool {
+  any points: List<Point> { is_lost(points, region, before, after) }
+}
+
+spec fn is_lost(points: [Point], region: RegionId, before: Grid, after: Grid) -> Bool {
+  is_gone = every point in points { after.at(point.x, point.y) != region }
+  points.size > 0 and is_whole(points, region, before) and is_gone
+}
+
+// These cells make up whole pieces of a region: it has no other cell that shares a side with one.
+spec fn is_whole(points: [Point], cell: Cell, cells: Grid) -> Bool {
+  every point in points {
+    cells.at(point.x, point.y) == cell and every other: Point {
+      if are_beside(point, other) and cells.at(other.x, other.y) == cell { points.has(other) }
+    }
+  }
+}
+
+spec fn are_beside(a: Point, b: Point) -> Bool { (a.x - b.x).abs() + (a.y - b.y).abs() == 1 }
+
+// Each cell after the first is beside an earlier one.
+spec fn is_joined(points: [Point]) -> Bool {
+  every later in 1..points.size {
+    any earlier in 0..later { are_beside(points[earlier], points[later]) }
+  }
+}
+
+spec fn is_piece(points: [Point], cells: Grid) -> Bool {
+  first = points.first() else return false
+  is_whole(points, cells.at(first.x, first.y), cells) and is_joined(points)
+}
+
+// Cells that make up whole pieces have all of any one piece, or none of it. This goes as far as
+// `end`.
+proof fn all_or_nothing(piece: [Point], points: [Point], region: RegionId, cells: Grid, end: Int) {
+  require is_joined(piece) and every point in piece { cells.at(point.x, point.y) == region }
+  require is_whole(points, region, cells) and 1 <= end <= piece.size
+  claim every i in 0..end { points.has(piece[i]) == points.has(piece[0]) }
+  decreases end
+
+  if end > 1 { all_or_nothing(piece, points, region, cells, end - 1) }
+}
+
+spec fn holds(cells: Grid, point: Point, cell: Cell) -> Bool {
+  cells.covers(point.x, point.y) and cells.at(point.x, point.y) == cell
+}
+
+spec fn fits(seen: [List<Bool>], cells: Grid) -> Bool {
+  seen.size == cells.height and every y in 0..seen.size { seen[y].size == cells.width }
+}
+
+spec fn is_seen(seen: [List<Bool>], point: Point) -> Bool {
+  0 <= point.y < seen.size and 0 <= point.x < seen[point.y].size and seen[point.y][point.x]
+}
+
+// These are the cells that have been seen since `before`.
+spec fn has_just_seen(points: [Point], before: [List<Bool>], seen: [List<Bool>]) -> Bool {
+  every point: Point {
+    is_seen(seen, point) == (is_seen(before, point) or points.has(point))
+      and not (is_seen(before, point) and points.has(point))
+  }
+}
+
+spec fn has_seen_round(point: Point, cells: Grid, seen: [List<Bool>]) -> Bool {
+  every other: Point {
+    is_neighbor = are_beside(point, other) and holds(cells, other, cells.at(point.x, point.y))
+    if is_neighbor { is_seen(seen, other) }
+  }
 }

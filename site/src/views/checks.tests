@@ -366,3 +366,8 @@ test "there's no such warning if some of the piece is left, or none of the regio
   expect master.make(birds([86]).plan()).sheet.raised.count_in(block_at(80, 20, 10, 8), 1) == 24
   expect problems(open_with(birds([24, 54, 84]))) == ["Birds disappears from the raised picture."]
 }
+
+test "the warning comes once for a region, beside the one about half of it" {
+  expect problems(open_with(birds([54, 84])))
+    == ["Lines take more than half of Birds.", "Lines take a whole piece of Birds."]
+}
