@@ -17,7 +17,7 @@ test "her eyes, nose and lips bring no new warning, even once the pearl is thick
 test "the tour stops at her eyes, nose and lips" {
   stops = tour.write(paint(), master.make(paint().plan()))[6..9]
   expect stops.map(it => "{it.heading}: {it.text.cut('.').0}") == [
-    "Eyes: Feel for 2 dots in the middle, on Face and neck",
+    "Eyes: Feel for 2 dots on the left and in the middle, on Face and neck",
     "Nose: Feel for 1 line on the left, on Face and neck",
     "Lips: Feel for 2 lines in the middle, on Face and neck",
   ]

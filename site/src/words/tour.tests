@@ -180,3 +180,17 @@ test "a region that lines take all of is nobody's neighbor" {
   add_detail(edit scene, "Rope", [[(10, 60), (50, 60)]])
   expect stops_of(scene)[0].1.ends_with("It stands by itself.")
 }
+
+fn directions_on_sky(strokes: [List<(Int, Int)>]) -> Text {
+  var scene = picture_of([("Sky", block_at(0, 0, 160, 112))])
+  add_detail(edit scene, "Stars", strokes)
+  stops_of(scene)[1].1
+}
+
+test "a stop names the place of each line and dot, once and in reading order" {
+  expect directions_on_sky([[(10, 10)], [(150, 100)]])
+    == "Feel for 2 dots at the top left and at the bottom right, on Sky."
+  expect directions_on_sky([[(10, 100), (40, 100)], [(150, 10)], [(140, 20)], [(80, 100)]])
+    == "Feel for 1 line and 3 dots at the top right, at the bottom left and at the bottom, on Sky."
+  expect directions_on_sky([[(70, 20)], [(90, 20)]]) == "Feel for 2 dots at the top, on Sky."
+}
