@@ -1,6 +1,7 @@
 import ../rules/brushes
 import ../rules/grid { block_at }
 import ../rules/sketches { Patch, patchwork }
+import ../rules/thin
 import ../views/hands { add_detail, picture_of }
 
 test "the tour follows the key, and says what's left out" {
@@ -193,4 +194,45 @@ test "a stop names the place of each line and dot, once and in reading order" {
   expect directions_on_sky([[(10, 100), (40, 100)], [(150, 10)], [(140, 20)], [(80, 100)]])
     == "Feel for 1 line and 3 dots at the top right, at the bottom left and at the bottom, on Sky."
   expect directions_on_sky([[(70, 20)], [(90, 20)]]) == "Feel for 2 dots at the top, on Sky."
+}
+
+type Column = Int where 0 <= it < 160
+type Row = Int where 0 <= it < 112
+type Strokes = List<((Column, Row), (Column, Row)?)> where 1 <= it.size <= 6
+
+// The ninths of a landscape sheet, in reading order.
+const ninths: List<Str> = [
+  "at the top left", "at the top", "at the top right",
+  "on the left", "in the middle", "on the right",
+  "at the bottom left", "at the bottom", "at the bottom right",
+]
+
+// Lengths are in sixths of a cell, so that halves and thirds are exact.
+fn has_middle_in(cells: [Point], ninth: Int) -> Bool {
+  extent = grid.extent_of(cells)
+  (x, y) = (3 * (extent.left + extent.right), 3 * (extent.top + extent.bottom))
+  block_at(ninth % 3 * 320, ninth / 3 * 224, 320, 224).has(x, y)
+}
+
+test "a stop names a place just if a line or a dot has its middle there" (
+  strokes: Strokes,
+  feature: thin.Feature,
+) {
+  set_time_limit(120s)
+  var scene = picture_of([])
+  scene.readers.feature = feature
+  add_detail(edit scene, "It", [])
+  for (start, end) in strokes {
+    scene.draw(1, [start, end else start].map(((x, y)) => brushes.middle_of(Point { x, y })))
+  }
+
+  detail = scene.details[0]
+  things = detail.pieces(scene.paint)
+    + detail.dots.map(dot => details.dot_square(dot, scene.paint, feature).points())
+
+  // What's said after the count, as a list.
+  said = stops_of(scene)[0].1.replace(".", "").replace(" and ", ", ").split_text(", ").list()
+  named = said.filter_map(words => ninths.find_where(place => words.ends_with(place)))
+  expect named
+    == List.filled_by(9, i => i).filter(ninth => things.any(it => has_middle_in(it, ninth)))
 }
