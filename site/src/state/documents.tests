@@ -47,7 +47,7 @@ fn without_later_words(take tour: Text) -> Text {
     tour = tour.replace("The texture of Region {id} may be hard to feel. ", "")
   }
 
-  tour
+  tour.replace("2 dots on the left and in the middle", "2 dots in the middle")
 }
 
 fn digest_of(bytes: [u8]) -> Text { codec.hex(sha256.sha256(bytes)[..8]) }

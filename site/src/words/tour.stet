@@ -93,19 +93,22 @@ fn stop_at(region: Region, picture: Picture, made: Master, borders: Borders) -> 
 
 fn stop_at_detail(detail: Detail, picture: Picture, made: Master) -> Passage {
   (paint, feature) = (picture.paint, picture.readers.feature)
-  lines = detail.pieces(paint).size
+  lines = detail.pieces(paint).map(piece => grid.extent_of(piece))
 
   // Two dots that were moved in to the same square are raised as one.
-  dots = Set.of(detail.dots.map(dot => details.dot_square(dot, paint, feature))).size
+  dots = Set.of(detail.dots.map(dot => details.dot_square(dot, paint, feature)))
   var things = List<Text>()
-  if lines > 0 { things.push(lines.with_noun("line", "lines")) }
-  if dots > 0 { things.push(dots.with_noun("dot", "dots")) }
+  if lines.size > 0 { things.push(lines.size.with_noun("line", "lines")) }
+  if dots.size > 0 { things.push(dots.size.with_noun("dot", "dots")) }
+
+  middles = (lines + dots.keys()).map(block => place_of_middle(block, paint))
+  named: List<Text> = places.filter(it => middles.has(it)).map(it => Text(it))
 
   cells = detail.cells(paint, feature)
   under = Set.of(cells.map(it => paint.at(it.x, it.y)))
   grounds = picture.regions.filter(it => under.has(it.id) and made.sheet.raised.has(it.id))
   on = if grounds.is_empty() { "" } else { ", on {listed(grounds.map(it => it.title()))}" }
-  directions = "Feel for {listed(things)} {place_of_middle(grid.extent_of(cells), paint)}{on}."
+  directions = "Feel for {listed(things)} {listed(named)}{on}."
   Passage { heading: detail.title(), text: paragraph([directions, detail.story]) }
 }
 

@@ -137,7 +137,8 @@ test "a stop names the raised regions that are painted under it, in the tour's o
   // Only the corner of this dot's square is on Sun.
   scene.draw(1, [brushes.middle_of(Point { x: 119, y: 9 })])
   scene.move_region(1, 3)
-  expect stops_of(scene)[3].1 == "Feel for 1 line and 1 dot in the middle, on Sea, Sun and Sky."
+  expect stops_of(scene)[3].1
+    == "Feel for 1 line and 1 dot at the top right and in the middle, on Sea, Sun and Sky."
 }
 
 fn directions_to(strokes: [List<(Int, Int)>]) -> Text {
@@ -158,7 +159,7 @@ test "lines that touch count as one, and so do dots in the same place" {
 }
 
 // The first third ends 53.3 cells across, and 37.3 down.
-test "a detail's place is that of the middle of its extent" {
+test "a line's place is that of the middle of its extent" {
   expect directions_to([[(0, 0), (105, 0), (105, 73)]]) == "Feel for 1 line at the top left."
   expect directions_to([[(0, 0), (106, 0), (106, 74)]]) == "Feel for 1 line in the middle."
 }
