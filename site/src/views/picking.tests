@@ -1,6 +1,6 @@
 // Choosing a label's spot on the page.
 import json
-import test_tabs { BrowserTab, css, open_tab }
+import test_tabs { BrowserTab, css, open_tab, wait }
 import ../drawing/drawing
 import ../drawing/read_back { Inked, ink_in_file, ink_of, ink_on_page }
 import ../rules/grid { Point, block_at }
@@ -225,4 +225,31 @@ test "a pick in a tab that has been asleep keeps what another tab did" {
   // The square sheet has no such cell.
   expect stored_picture(tab)
     == if newer.paint.width == 160 { with_spot(newer, 130, 20) } else { newer }
+}
+
+test "a double click picks and does nothing more, whichever tool is in hand" {
+  set_time_limit(120s)
+  tab = open_with(seascape())
+  for tool in ["Fill", "Brush", "Line", "Eraser"] {
+    for control in [tool, "Place label"] { tab.click(control) }
+    aim_at(tab, 30, 80)
+    tab.double_click(css("#easel"))
+    expect stored_picture(tab) == with_spot(seascape(), 30, 80)
+    expect tab.count(css("#checks strong")) == 0
+    tab.click("Undo")
+    expect stored_picture(tab) == seascape() and tab.is_disabled("Undo")
+    wait(1s)
+  }
+
+  expect master.make(with_spot(seascape(), 30, 80).plan()).sheet.labels[0].plate
+    == block_at(22, 76, 17, 10)
+}
+
+test "a click that's a second after a pick paints as usual" {
+  tab = open_with(seascape())
+  for control in ["Fill", "Place label"] { tab.click(control) }
+  click_cell(tab, 30, 80)
+  wait(1s)
+  click_cell(tab, 30, 80)
+  expect painted_outline(tab, 2) == ""
 }
