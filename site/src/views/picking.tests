@@ -6,6 +6,7 @@ import ../drawing/read_back { Inked, ink_in_file, ink_of, ink_on_page }
 import ../rules/grid { Point, block_at }
 import ../rules/master
 import ../rules/picture { Picture }
+import ../state/painting { Tool }
 import ./hands { open_with, painted_outline, picture_of, sixteen_tiles }
 
 with test_tabs
@@ -251,5 +252,54 @@ test "a click that's a second after a pick paints as usual" {
   click_cell(tab, 30, 80)
   wait(1s)
   click_cell(tab, 30, 80)
+  expect painted_outline(tab, 2) == ""
+}
+
+// Goes a few cells across and down, so that every tool would leave its mark.
+fn press_from(tab: BrowserTab, x: Int, y: Int, is_finger: Bool) {
+  for i, (across, down) in [(0, 0), (4, 0), (4, 4)] {
+    (left, top) = (F64((x + across) * 15) + 7.5, F64((y + down) * 15) + 7.5)
+    if is_finger {
+      if i == 0 { tab.finger_down(css("#easel"), left, top) }
+      if i > 0 { tab.finger_move(css("#easel"), left, top) }
+    } else {
+      tab.point_at(css("#easel"), left, top)
+      if i == 0 { tab.pointer_down() }
+    }
+  }
+
+  if is_finger { tab.finger_up() } else { tab.pointer_up() }
+}
+
+test "every tool waits for half a second after a pick by pointer, wherever it's pressed" {
+  set_time_limit(120s)
+  is_finger = each(false, true)
+  tab = open_with(seascape())
+  for at, tool in Tool.all {
+    for control in [tool.label, "Place label"] { tab.click(control) }
+    press_from(tab, 26, 16, is_finger)
+    wait(Duration.from_ms(100 * at))
+    press_from(tab, 10 + 30 * at, 80, is_finger)
+    expect stored_picture(tab) == with_spot(seascape(), 30, 20)
+
+    // The press that did nothing doesn't begin another wait.
+    wait(Duration.from_ms(510 - 100 * at))
+    press_from(tab, 10 + 30 * at, 80, is_finger)
+    expect stored_picture(tab) != with_spot(seascape(), 30, 20)
+    for _ in 0..2 { tab.click("Undo") }
+  }
+}
+
+test "the keys don't wait after a pick, and nor does a click after a pick by the keys" {
+  tab = open_with(seascape())
+  for control in ["Fill", "Place label"] { tab.click(control) }
+  if each(true, false) {
+    click_cell(tab, 30, 80)
+    tab.press("space")
+  } else {
+    tab.press("space")
+    click_cell(tab, 30, 80)
+  }
+
   expect painted_outline(tab, 2) == ""
 }
