@@ -49,6 +49,12 @@ pub var gesture: Gesture? = none
 // label.
 pub var is_picking = false
 
+// When a pointer last picked a spot, in milliseconds on the events' clock. A pick can keep the page
+// busy, so the time when a handler runs wouldn't do.
+var picked_at: F64? = none
+
+const double_click_ms = 500.0
+
 pub live is_on_details = @tool == :line or (@tool == :eraser and @erased_layer == :lines)
 
 pub fn choose_tool(chosen: Tool) {
@@ -77,6 +83,18 @@ pub fn set_brush_width(width: BrushWidth) { @brush_width = width }
 pub fn set_straight(is_on: Bool) { @is_straight = is_on }
 
 pub fn choose_erased_layer(layer: Layer) { @erased_layer = layer }
+
+// The second half of a double click that picked a spot does nothing.
+pub fn press_pointer(id: Int, spot: Spot, time: F64) {
+  if @picked_at is some(picked) and time - picked <= double_click_ms { return }
+  begin(:pointer(id), spot)
+}
+
+pub fn lift_pointer(id: Int, time: F64) {
+  was_picking = @is_picking
+  finish(:pointer(id))
+  if was_picking and not @is_picking { @picked_at = time }
+}
 
 // A second finger is ignored while the first is down.
 pub fn begin(source: Source, spot: Spot) {

@@ -122,6 +122,7 @@ test "each pick is its own step to undo" {
   for x in [30, 50] {
     tab.click("Place label")
     click_cell(tab, x, 20)
+    wait(1s)
   }
 
   tab.click("Undo")
