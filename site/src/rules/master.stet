@@ -218,10 +218,15 @@ pub fn make(plan: Plan) -> Master {
 
   // Each kind of warning comes from just one of those lists.
   prove every a: RegionId {
-    every b: RegionId { found.has(:alike(a, b)) == alike.has(:alike(a, b)) }
+    every b: RegionId {
+      found.has(:alike(a, b)) == clash(a, b, touching, chosen, plan.readers.likeness)
+    }
   }
 
   prove every id: RegionId { found.has(:vanished(id)) == missing.has(:vanished(id)) }
+  prove every part in plan.parts {
+    found.has(:misplaced(part.region)) == is_misplaced(part, labeled)
+  }
 
   Master {
     sheet: labeled,
@@ -269,7 +274,10 @@ fn lay_out(plan: Plan, shapes: Grid) -> (Grid, Sheet) {
   claim gaps.has_gaps(result.1.raised, plan.readers.gap)
   claim thin.has_nothing_thin(result.1.raised, plan.readers.feature)
   claim grid.is_part_of(result.1.raised, plan.paint)
-  claim every label in result.1.labels { sheet.finds_its_region(label, result.1.raised) }
+  claim every label in result.1.labels {
+    result.1.raised.has(label.region) and sheet.finds_its_region(label, result.1.raised)
+  }
+
   claim every region: RegionId { result.1.raised.has(region) == result.0.has(region) }
 
   left = clearings.leave(shapes, plan.details, plan.readers)

@@ -52,12 +52,12 @@ fn flood(cells: Grid, start: Point, by_corners: Bool, edit seen: List<List<Bool>
   var piece: List<Point> = [start], next = 0
   seen[start.y][start.x] = true
   while next < piece.size {
-    invariant piece.size > 0 and piece[0] == start
-    invariant fits(seen, cells) and has_just_seen(piece, old seen, seen)
-    invariant by_corners or is_joined(piece)
+    // The piece is whole once this is true of all its cells.
     invariant by_corners or every i in 0..next { has_seen_round(piece[i], cells, seen) }
 
     around = if by_corners { piece[next].surroundings() } else { piece[next].sides() }
+
+    // Without this, the proof takes much longer.
     prove by_corners or every other: Point { around.has(other) == are_beside(piece[next], other) }
     piece.append(visit(around, cell, cells, edit seen))
     next += 1
@@ -105,7 +105,6 @@ pub fn find_lost(before: Grid, after: Grid) -> List<RegionId> {
     if found.first_where(it => it.has(points[0])) is some(piece) {
       all_or_nothing(piece, points, region, before, piece.size)
       prove every point in piece { points.has(point) }
-      prove lost.has(piece)
     }
   }
 

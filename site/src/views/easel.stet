@@ -42,7 +42,11 @@ pub view Easel() {
       }
     }
     tabindex="0"
-    on.pointerdown={if event.button == 0 { painting.press_pointer(event.id, spot_of(event), event.time_stamp) }}
+    on.pointerdown={
+      if event.button == 0 {
+        painting.press_pointer(event.id, spot_of(event), event.time_stamp)
+      }
+    }
     on.pointermove={move_to(:pointer(event.id), spot_of(event))}
     on.pointerup={painting.lift_pointer(event.id, event.time_stamp)}
     on.pointercancel={painting.interrupt(:pointer(event.id))}
