@@ -2,7 +2,7 @@ import unicode
 import ../rules/grid { Block, Point }
 import ../rules/lettering { Stroke }
 import ../rules/picture { Format, Region }
-import ../views/hands { picture_of }
+import ../rules/scenes { picture_of, seascape }
 
 test "sixteen labels run on over several pages, and each is there once" {
   blocks = List.filled_by(16, i => ("Tile"[..], grid.block_at(i % 4 * 40, i / 4 * 28, 40, 28)))
@@ -28,8 +28,7 @@ test "a name that can't be spelled is in print alone" {
 }
 
 test "the key's numbers follow the tour" {
-  var scene =
-    picture_of([("Sky", grid.block_at(0, 0, 160, 56)), ("Sea", grid.block_at(0, 56, 160, 56))])
+  var scene = seascape()
   scene.readers.lettering = :numerals
   scene.move_region(2, 0)
   page = lay_out(scene, master.make(scene.plan()))[0]
@@ -133,8 +132,7 @@ test "each line of braille spells the next part of the name by itself" (
 }
 
 test "readers who need a gap of 9 mm get one between the key's swatches" {
-  var scene =
-    picture_of([("Sky", grid.block_at(0, 0, 160, 56)), ("Sea", grid.block_at(0, 56, 160, 56))])
+  var scene = seascape()
   scene.readers.gap = 6
   boxes = lay_out(scene, master.make(scene.plan()))[0].areas.map(box_of_swatch)
   expect boxes[1].top - boxes[0].bottom >= 90

@@ -1,12 +1,12 @@
 import ../samples/pearl_earring
-import ../views/hands { add_detail, picture_of }
 import ../words/advice
 import ./grid { Point, block_at }
 import ./master { Part, Plan }
+import ./scenes { add_detail, picture_of, pin, seascape }
 import ./sketches { Patch, Scribbles, patchwork, scribbled }
 
 test "a mast clears a gap all round it, and the label that was in its way moves" {
-  var scene = picture_of([("Sky", block_at(0, 0, 160, 56)), ("Sea", block_at(0, 56, 160, 56))])
+  var scene = seascape()
   expect master.make(scene.plan()).sheet.labels[0].plate == block_at(71, 22, 17, 10)
   add_detail(edit scene, "Mast", [[(80, 20), (80, 70)]])
   made = master.make(scene.plan())
@@ -28,9 +28,9 @@ test "no lead crosses a ring, until it has an opening" {
 }
 
 test "a line between two regions doesn't stop them touching" {
-  var scene = picture_of([("Sky", block_at(0, 0, 160, 56)), ("Sea", block_at(0, 56, 160, 56))])
+  var scene = seascape()
   add_detail(edit scene, "Horizon", [[(0, 56), (159, 56)]])
-  for id in [1, 2] { hands.pin(edit scene, id, :waves) }
+  for id in [1, 2] { pin(edit scene, id, :waves) }
   expect master.make(scene.plan()).warnings == [:alike(1, 2)]
 }
 

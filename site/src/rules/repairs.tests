@@ -1,7 +1,7 @@
 import json
-import ../views/hands { add_detail, picture_of }
 import ./gaps { Gap }
 import ./grid { block_at }
+import ./scenes { add_detail, picture_of }
 import ./thin { Feature }
 import ./readers
 

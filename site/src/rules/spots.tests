@@ -1,15 +1,11 @@
 // Labels on the spots that the educator chooses, from the picture to its master and its tour.
-import ../views/hands { add_detail, picture_of }
 import ../words/advice
 import ../words/tour
 import ./grid { Block, Point, RegionId, block_at }
 import ./master { Master }
 import ./picture { Picture }
+import ./scenes { add_detail, picture_of, seascape, with_spot }
 import ./sheet { Label }
-
-fn seascape() -> Picture {
-  picture_of([("Sky", block_at(0, 0, 160, 56)), ("Sea", block_at(0, 56, 160, 56))])
-}
 
 fn boat_of(blocks: [Block]) -> Picture {
   var scene = picture_of([("Boat", blocks[0])])
@@ -18,11 +14,6 @@ fn boat_of(blocks: [Block]) -> Picture {
 }
 
 const hull = block_at(20, 40, 12, 12)
-
-fn with_spot(take scene: Picture, x: Int, y: Int, region: RegionId = 1) -> Picture {
-  scene.set_spot(region, Point { x, y })
-  scene
-}
 
 fn master_of(scene: Picture) -> Master { master.make(scene.plan()) }
 

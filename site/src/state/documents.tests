@@ -3,8 +3,8 @@ import random
 import sha256
 import test_tabs { open_blank_tab }
 import ../rules/grid { block_at }
+import ../rules/scenes { add_detail, picture_of, pin, sixteen_tiles, troubled_picture }
 import ../rules/textures { Texture }
-import ../views/hands { add_detail, picture_of, pin, sixteen_tiles, troubled_picture }
 
 // What the page saved before there were details.
 fn in_first_format(scene: Picture) -> Text {

@@ -3,7 +3,8 @@ import test_tabs { BrowserTab, becomes_true, css, open_tab }
 import ../drawing/read_back { ink_on_page }
 import ../rules/grid { block_at }
 import ../rules/picture { Picture }
-import ../views/hands { add_detail, drag_through, open_with, painted_outline, picture_of }
+import ../rules/scenes { add_detail, picture_of }
+import ../views/hands { drag_through, open_with, painted_outline }
 
 with test_tabs
 

@@ -1,13 +1,10 @@
 import json
 import test_tabs { BrowserTab, css, open_blank_tab }
 import ../rules/grid { block_at }
-import ../views/hands { open_with, picture_of }
+import ../rules/scenes { seascape }
+import ../views/hands { open_with }
 
 with test_tabs
-
-fn seascape() -> Picture {
-  picture_of([("Sky", block_at(0, 0, 160, 56)), ("Sea", block_at(0, 56, 160, 56))])
-}
 
 fn stored_picture(tab: BrowserTab) -> Picture {
   text = tab.stored(:unsent, "picture") else tab.stored(:local, "picture")

@@ -5,8 +5,11 @@ import ../rules/grid { block_at }
 import ../rules/master
 import ../rules/picture { Picture }
 import ../rules/readers { Readers }
+import ../rules/scenes {
+  add_detail, picture_of, seascape, sixteen_tiles, troubled_picture, troubles,
+}
 import ../rules/textures { Texture }
-import ./hands { add_detail, open_with, picture_of, sixteen_tiles, troubled_picture, troubles }
+import ./hands { open_with }
 
 with test_tabs
 
@@ -34,7 +37,7 @@ test "a region that a wider gap wears away is named, marked, and left out of the
 }
 
 test "neighbors with alike textures, or the same one, get a warning" {
-  tab = open_with(picture_of([("Sky", sky), ("Sea", sea)]))
+  tab = open_with(seascape())
   tab.type("Texture", "Always zigzags")
   tab.click("Paint Sea")
   tab.type("Texture", "Always wavy lines")

@@ -1,14 +1,10 @@
 import test_tabs { BrowserTab, css }
 import ../drawing/read_back { ink_on_page }
-import ../rules/grid { block_at }
 import ../rules/picture { Picture }
-import ./hands { add_detail, open_with, picture_of }
+import ../rules/scenes { add_detail, seascape }
+import ./hands { open_with }
 
 with test_tabs
-
-fn seascape() -> Picture {
-  picture_of([("Sky", block_at(0, 0, 160, 56)), ("Sea", block_at(0, 56, 160, 56))])
-}
 
 fn open_details(scene: Picture) -> BrowserTab {
   tab = open_with(scene)

@@ -1,6 +1,7 @@
 import test_tabs { BrowserTab, css }
 import ../rules/grid { block_at }
-import ./hands { drag_through, open_with, painted_outline, picture_of, point_at_cell }
+import ../rules/scenes { picture_of }
+import ./hands { drag_through, open_with, painted_outline, point_at_cell }
 
 with test_tabs
 

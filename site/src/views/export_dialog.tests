@@ -4,8 +4,11 @@ import ../drawing/rulers
 import ../rules/grid { block_at }
 import ../rules/master
 import ../rules/picture { Picture }
+import ../rules/scenes {
+  add_detail, picture_of, seascape, sixteen_tiles, troubled_picture, troubles,
+}
 import ../samples/great_wave
-import ./hands { add_detail, open_with, picture_of, sixteen_tiles, troubled_picture, troubles }
+import ./hands { open_with }
 
 with test_tabs
 
@@ -165,7 +168,7 @@ test "a horizon is one even slope in the master's file, and on the page" {
 }
 
 test "a mast's clearing has no edge round it, on the page or in the file" {
-  var scene = picture_of([("Sky", block_at(0, 0, 160, 56)), ("Sea", block_at(0, 56, 160, 56))])
+  var scene = seascape()
   add_detail(edit scene, "Mast", [[(80, 20), (80, 70)]])
   tab = export_of(scene)
   tab.click("Master (SVG)")

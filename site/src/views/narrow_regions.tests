@@ -2,7 +2,8 @@
 import test_tabs { BrowserTab, css }
 import ../rules/grid { Block, RegionId, block_at }
 import ../rules/picture { Picture }
-import ./hands { open_with, picture_of, pin }
+import ../rules/scenes { picture_of, pin }
+import ./hands { open_with }
 
 with test_tabs
 

@@ -6,19 +6,11 @@ import ../drawing/read_back { Inked, ink_in_file, ink_of, ink_on_page }
 import ../rules/grid { Point, block_at }
 import ../rules/master
 import ../rules/picture { Picture }
+import ../rules/scenes { picture_of, seascape, sixteen_tiles, with_spot }
 import ../state/painting { Tool }
-import ./hands { open_with, painted_outline, picture_of, sixteen_tiles }
+import ./hands { open_with, painted_outline }
 
 with test_tabs
-
-fn seascape() -> Picture {
-  picture_of([("Sky", block_at(0, 0, 160, 56)), ("Sea", block_at(0, 56, 160, 56))])
-}
-
-fn with_spot(take scene: Picture, x: Int, y: Int) -> Picture {
-  scene.set_spot(1, Point { x, y })
-  scene
-}
 
 fn ink_for(scene: Picture) -> Inked {
   ink_of(drawing.of_master(master.make(scene.plan()), scene.readers))

@@ -1,6 +1,7 @@
 import test_tabs { BrowserTab, css }
 import ../rules/grid { block_at }
-import ./hands { open_with, picture_of }
+import ../rules/scenes { picture_of }
+import ./hands { open_with }
 
 with test_tabs
 

@@ -1,9 +1,10 @@
 import test_tabs { css }
 import ../rules/grid { block_at }
-import ./hands { add_detail, open_with, picture_of }
+import ../rules/scenes { add_detail, picture_of, seascape }
+import ./hands { open_with }
 
 test "moving a stop renumbers the key, and its words go with it" with test_tabs {
-  tab = open_with(picture_of([("Sky", block_at(0, 0, 160, 56)), ("Sea", block_at(0, 56, 160, 56))]))
+  tab = open_with(seascape())
   tab.click("Tour")
   tab.type("About Sky", "It's dark.")
   tab.focus(css("[aria-label='Stops'] li:first-child button"))

@@ -1,8 +1,8 @@
 import ../rules/brushes
 import ../rules/grid { block_at }
+import ../rules/scenes { add_detail, picture_of, pin }
 import ../rules/sketches { Patch, patchwork }
 import ../rules/thin
-import ../views/hands { add_detail, picture_of }
 
 test "the tour follows the key, and says what's left out" {
   var scene = picture_of([
@@ -65,7 +65,7 @@ test "the visitor is told when a label cuts through a region" {
 test "a speck that isn't raised doesn't make neighbors of two regions" {
   var scene = picture_of([("Sun", block_at(0, 0, 40, 40)), ("Sea", block_at(0, 80, 160, 32))])
   scene.paint_cells([Point { x: 40, y: 10 }], 2)
-  for id in [1, 2] { hands.pin(edit scene, id, :waves) }
+  for id in [1, 2] { pin(edit scene, id, :waves) }
   passages = write(scene, master.make(scene.plan()))
   expect passages[2..4].all(stop => stop.text.ends_with("It stands by itself."))
   expect passages[4].text == "The finest details of Sea are left out."
@@ -171,7 +171,7 @@ test "two regions still border with a line between them" {
     ("Sea", block_at(0, 24, 48, 24)),
   ])
   scene.readers = Readers { feature: each(2, 8), gap: each(1..=6) }
-  for id in [1, 2] { hands.pin(edit scene, id, :waves) }
+  for id in [1, 2] { pin(edit scene, id, :waves) }
   add_detail(edit scene, "Horizon", [[(0, 24), (47, 24)]])
   tour = as_text(write(scene, master.make(scene.plan())))
   expect tour.contains("It borders Sea.") and tour.contains("Sky and Sea may feel alike")
