@@ -1,5 +1,5 @@
 import ./grid { Grid }
-import ./sketches { Patch, patchwork, sketch }
+import ./sketches { Patch, clashes_among, patchwork, sketch }
 
 fn plain_wishes(count: Int) -> List<Wish> { List.filled_by(count, i => Wish { region: i + 1 }) }
 
@@ -59,12 +59,6 @@ test "three regions clash no more than they must" (
   }
 
   expect clashes_among(textures_for(paint, plain_wishes(3), likeness), touching, likeness) == fewest
-}
-
-fn clashes_among(chosen: [Texture], touching: Contacts, likeness: Likeness) -> Int {
-  [(1, 2), (1, 3), (2, 3)].count(
-    ((a, b)) => touching.touch(a, b) and likeness.are_alike(chosen[a - 1], chosen[b - 1])
-  )
 }
 
 fn narrow_wishes(count: Int) -> List<Wish> {

@@ -1,10 +1,9 @@
 // Compares the textures of narrow regions with every other choice that the page could have made.
 import random
-import ./contacts { Contacts }
 import ./grid { block_at }
 import ./master { Part, Plan }
 import ./readers { Readers }
-import ./sketches { Patch, Scribble, patchwork, scribbled }
+import ./sketches { Patch, Scribble, clashes_among, patchwork, scribbled }
 import ./textures { Likeness, Texture }
 
 // Three regions are heaped together, and are about as wide as a texture needs.
@@ -38,12 +37,6 @@ fn possible_choices(parts: [Part]) -> List<List<Texture>> {
     .filter(it => parts.all(part => part.pinned is none or part.pinned == it[part.region - 1]))
 }
 
-fn count_alike(chosen: [Texture], touching: Contacts, likeness: Likeness) -> Int {
-  [(1, 2), (1, 3), (2, 3)].count(
-    ((a, b)) => touching.touch(a, b) and likeness.are_alike(chosen[a - 1], chosen[b - 1])
-  )
-}
-
 test "a narrow region has a warning just if it isn't solid, and making it so would cost a clash" {
   set_time_limit(120s)
   var rng = random.new(1), made_solid = 0, warned = 0
@@ -59,9 +52,9 @@ test "a narrow region has a warning just if it isn't solid, and making it so wou
     }
 
     // No choice has fewer clashes, or as few with another narrow region solid as well.
-    clashes = count_alike(chosen, made.contacts, plan.readers.likeness)
+    clashes = clashes_among(chosen, made.contacts, plan.readers.likeness)
     for other in possible_choices(plan.parts) {
-      other_clashes = count_alike(other, made.contacts, plan.readers.likeness)
+      other_clashes = clashes_among(other, made.contacts, plan.readers.likeness)
       other_solid = narrow.filter(id => other[id - 1] == :solid)
       is_more_solid = other_solid.size > solid.size and solid.all(id => other_solid.has(id))
       expect other_clashes > clashes or (other_clashes == clashes and not is_more_solid)

@@ -1,7 +1,9 @@
-// Grids for tests, which are written as text or generated.
+// Grids for tests, which are written as text or generated, and a count of their clashes.
 import ./brushes { middle_of }
+import ./contacts { Contacts }
 import ./details { Detail }
 import ./grid { Cell, Grid, Point, bare }
+import ./textures { Likeness, Texture }
 import ./thin { Feature }
 
 // Reads rows such as "11.2", in which a dot is bare paper.
@@ -43,4 +45,11 @@ pub fn scribbled(scribbles: [Scribble], feature: Feature) -> List<Detail> {
 
     detail
   })
+}
+
+// How many pairs of regions 1, 2 and 3 would touch and feel alike, with these textures.
+pub fn clashes_among(chosen: [Texture], touching: Contacts, likeness: Likeness) -> Int {
+  [(1, 2), (1, 3), (2, 3)].count(
+    ((a, b)) => touching.touch(a, b) and likeness.are_alike(chosen[a - 1], chosen[b - 1])
+  )
 }

@@ -4,19 +4,9 @@ import ../drawing/read_back { ink_on_page }
 import ../rules/grid { block_at }
 import ../rules/picture { Picture }
 import ../rules/scenes { add_detail, picture_of }
-import ../views/hands { drag_through, open_with, painted_outline }
+import ../views/hands { drag_through, open_with, painted_outline, problems }
 
 with test_tabs
-
-// Goes through the middle of each cell.
-fn draw(tab: BrowserTab, cells: [(Int, Int)]) {
-  for i, (x, y) in cells {
-    tab.point_at(css("#easel"), F64(x * 15) + 7.5, F64(y * 15) + 7.5)
-    if i == 0 { tab.pointer_down() }
-  }
-
-  tab.pointer_up()
-}
 
 // Each stroke's path on the painting, and its width.
 fn ink_of(tab: BrowserTab, detail: Int) -> List<Text> {
@@ -27,14 +17,12 @@ fn ink_of(tab: BrowserTab, detail: Int) -> List<Text> {
   })
 }
 
-fn problems(tab: BrowserTab) -> List<Text> { tab.texts(css("#checks strong")) }
-
 test "the first line adds a detail, and one Undo raises the region that it took" {
   tab = open_with(picture_of([("Buoy", block_at(20, 20, 8, 8))]))
   tab.press("l")
-  draw(tab, [(-3, 20)])
+  drag_through(tab, [(-3, 20)])
   expect tab.is_disabled("Undo")
-  draw(tab, [(10, 23), (50, 23)])
+  drag_through(tab, [(10, 23), (50, 23)])
   expect ink_of(tab, 1) == ["M 157.5 352.5 L 757.5 352.5: 15"]
   expect problems(tab) == ["Buoy disappears from the raised picture."]
   tab.click("Undo")
@@ -45,27 +33,27 @@ test "the first line adds a detail, and one Undo raises the region that it took"
 test "Straight joins just the ends of a stroke" {
   tab = open_with(picture_of([]))
   tab.click("Line")
-  draw(tab, [(10, 40), (10, 47), (150, 47)])
+  drag_through(tab, [(10, 40), (10, 47), (150, 47)])
   expect ink_of(tab, 1) == ["M 157.5 607.5 L 157.5 712.5 L 2257.5 712.5: 15"]
   tab.click("Undo")
   tab.click("Straight")
-  draw(tab, [(10, 40), (10, 47), (150, 47)])
+  drag_through(tab, [(10, 40), (10, 47), (150, 47)])
   expect ink_of(tab, 1) == ["M 157.5 607.5 L 2257.5 712.5: 15"]
 
   // The switch is only for lines.
   tab.click("Add a region")
   tab.click("Shape")
-  drag_through(tab, [(10, 10), (50, 10), (50, 30), (10, 30)])
+  drag_through(tab, [(10, 10), (50, 10), (50, 30), (10, 30)], aim: :corner)
   expect painted_outline(tab, 1) == "M 150 150 L 750 150 L 750 450 L 150 450 Z"
 }
 
 test "a short stroke is a dot, once the smallest feature is wider than it" {
   tab = open_with(picture_of([]))
   tab.click("Line")
-  draw(tab, [(20, 20), (23, 20)])
+  drag_through(tab, [(20, 20), (23, 20)])
   tab.click("Readers")
   tab.type("Smallest feature", "5")
-  draw(tab, [(40, 40), (43, 40)])
+  drag_through(tab, [(40, 40), (43, 40)])
   expect ink_of(tab, 1) == ["M 307.5 307.5 L 352.5 307.5: 15", "M 607.5 607.5 h0.1: 75"]
 }
 
@@ -89,10 +77,10 @@ test "a face is the same after a reload, and from a saved copy" {
   set_time_limit(120s)
   tab = open_with(picture_of([("Face", block_at(40, 16, 80, 80))]))
   tab.click("Line")
-  for eye in [(65, 35), (95, 35)] { draw(tab, [eye]) }
+  for eye in [(65, 35), (95, 35)] { drag_through(tab, [eye]) }
   tab.click("Details")
   tab.click("Add a detail")
-  draw(tab, [(65, 80), (95, 80)])
+  drag_through(tab, [(65, 80), (95, 80)])
   eyes = "M 982.5 532.5 h0.1 M 1432.5 532.5 h0.1"
   expect ink_of(tab, 1) == ["{eyes}: 45"]
     and ink_of(tab, 2) == ["M 982.5 1207.5 L 1432.5 1207.5: 15"]
@@ -132,7 +120,7 @@ test "Lines rubs out only the selected detail, and Paint only the paint" {
   tab.type("Brush width", "3")
   tab.type("Detail to work on", "Ring")
   for stroke in [[(87, 52), (87, 59)], [(80, 54), (80, 56)], [(80, 5), (80, 25)]] {
-    draw(tab, stroke)
+    drag_through(tab, stroke)
   }
 
   ring = ink_of(tab, 2)
@@ -143,10 +131,10 @@ test "Lines rubs out only the selected detail, and Paint only the paint" {
 
   tab.click("Paint")
   tab.type("Brush width", "24")
-  draw(tab, [(80, 56)])
+  drag_through(tab, [(80, 56)])
   expect painted_outline(tab, 1) == "" and ink_of(tab, 2) == ring
   tab.click("Brush")
-  draw(tab, [(80, 56)])
+  drag_through(tab, [(80, 56)])
   expect painted_outline(tab, 1) != "" and ink_of(tab, 2) == ring
 }
 

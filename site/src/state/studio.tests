@@ -2,14 +2,9 @@ import json
 import test_tabs { BrowserTab, css, open_blank_tab }
 import ../rules/grid { block_at }
 import ../rules/scenes { seascape }
-import ../views/hands { open_with }
+import ../views/hands { open_with, painted_outline, stored_picture }
 
 with test_tabs
-
-fn stored_picture(tab: BrowserTab) -> Picture {
-  text = tab.stored(:unsent, "picture") else tab.stored(:local, "picture")
-  json.try_decode<Picture>(text else "") else panic("nothing is saved")
-}
 
 // Another tab paints and writes, while this one is frozen in the background and doesn't hear of it.
 fn work_elsewhere(tab: BrowserTab) -> Picture {
@@ -113,7 +108,7 @@ test "after Cancel, that tab shows the other's work, and has no Undo that would 
   tab.click("Add a region")
   _ = work_elsewhere(tab)
   for control in ["New", "Portrait sheet", "Cancel"] { tab.click(control) }
-  expect hands.painted_outline(tab, 1) == "M 0 0 L 2400 0 L 2400 855 L 0 855 Z"
+  expect painted_outline(tab, 1) == "M 0 0 L 2400 0 L 2400 855 L 0 855 Z"
   expect tab.is_disabled("Undo")
 }
 

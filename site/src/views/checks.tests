@@ -9,15 +9,13 @@ import ../rules/scenes {
   add_detail, picture_of, seascape, sixteen_tiles, troubled_picture, troubles,
 }
 import ../rules/textures { Texture }
-import ./hands { open_with }
+import ./hands { open_with, painted_outline, problems }
 
 with test_tabs
 
 const sky = block_at(0, 0, 160, 56)
 const sea = block_at(0, 56, 160, 56)
 const all_clear = "Every region is raised, labeled and unlike its neighbors."
-
-fn problems(tab: BrowserTab) -> List<Text> { tab.texts(css("#checks strong")) }
 
 fn open_with_star(size: Int) -> BrowserTab {
   open_with(picture_of([("Sky", sky), ("Star", block_at(20, 20, size, size)), ("Sea", sea)]))
@@ -197,11 +195,11 @@ test "Thicken leaves a raised neighbor raised, and is still one step to undo" {
     ("Wire", block_at(60, 50, 30, 1)),
     ("Pearl", block_at(72, 51, 6, 6)),
   ]))
-  first_painting = [1, 2, 3].map(id => hands.painted_outline(tab, id))
+  first_painting = [1, 2, 3].map(id => painted_outline(tab, id))
   tab.click("Thicken Wire")
   expect tab.texts(css("#key span")) == ["Dress", "Wire", "Pearl"]
   tab.click("Undo")
-  expect [1, 2, 3].map(id => hands.painted_outline(tab, id)) == first_painting
+  expect [1, 2, 3].map(id => painted_outline(tab, id)) == first_painting
   expect tab.is_disabled("Undo")
 }
 
@@ -276,7 +274,7 @@ test "a region that a line takes all of disappears, and the advice is to erase t
   expect tab.texts(css("#checks small"))
     == ["Lines or dots take all of it. Erase the line or dot that's over it."]
   expect tab.count(css("#checks button")) == 0 and tab.count(css("#key li")) == 0
-  expect hands.painted_outline(tab, 1) == "M 300 300 L 420 300 L 420 420 L 300 420 Z"
+  expect painted_outline(tab, 1) == "M 300 300 L 420 300 L 420 420 L 300 420 Z"
   expect exported_words(tab)[1] == "Buoy is in the artwork, but lines leave no room to raise it."
 }
 

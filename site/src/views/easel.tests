@@ -16,7 +16,7 @@ test "the brush paints a band as wide as its label says, as one step to undo" {
   tab = open_field()
   tab.type("Brush width", "4")
   expect tab.is_visible("6 mm")
-  drag_through(tab, [(-5, 20), (80, 20), (165, 20)])
+  drag_through(tab, [(-5, 20), (80, 20), (165, 20)], aim: :corner)
   expect painted_outline(tab, 1) == "M 0 270 L 2400 270 L 2400 330 L 0 330 Z"
   tab.click("Undo")
   expect painted_outline(tab, 1) == ""
@@ -25,9 +25,9 @@ test "the brush paints a band as wide as its label says, as one step to undo" {
 test "the shape tool fills what it's drawn round, which is then raised" {
   tab = open_field()
   tab.click("Shape")
-  drag_through(tab, [(10, 10)])
+  drag_through(tab, [(10, 10)], aim: :corner)
   expect tab.is_visible("Drag all the way round the shape.") and tab.is_disabled("Undo")
-  drag_through(tab, [(10, 10), (50, 10), (50, 40), (10, 40)])
+  drag_through(tab, [(10, 10), (50, 10), (50, 40), (10, 40)], aim: :corner)
   expect painted_outline(tab, 1) == "M 150 150 L 750 150 L 750 600 L 150 600 Z"
   expect tab.count(css("#preview [data-region='1']")) == 1
 }
@@ -35,16 +35,16 @@ test "the shape tool fills what it's drawn round, which is then raised" {
 test "fill changes one patch, and the eraser clears any region" {
   tab = open_field()
   tab.click("Eraser")
-  drag_through(tab, [(80, 50), (80, 118)])
+  drag_through(tab, [(80, 50), (80, 118)], aim: :corner)
   tab.click("Fill")
-  drag_through(tab, [(10, 80)])
+  drag_through(tab, [(10, 80)], aim: :corner)
   expect painted_outline(tab, 1) == "M 0 900 L 1125 900 L 1125 1680 L 0 1680 Z"
   expect painted_outline(tab, 2) == "M 1275 900 L 2400 900 L 2400 1680 L 1275 1680 Z"
 }
 
 test "a stroke paints nothing if it's ended by Escape or interrupted" {
   tab = open_field()
-  point_at_cell(tab, 20, 80)
+  point_at_cell(tab, 20, 80, aim: :corner)
   tab.pointer_down()
   expect tab.count(css(".wet")) == 1
   tab.press("escape")
@@ -85,7 +85,7 @@ test "on a phone, the page fits and the region is chosen just above the painting
   tab.type("Region to paint", "Field")
   tab.click("Fill")
   expect not tab.overflows_horizontally(css("html"))
-  drag_through(tab, [(10, 10)])
+  drag_through(tab, [(10, 10)], aim: :corner)
   expect painted_outline(tab, 2) == "M 0 0 L 2400 0 L 2400 1680 L 0 1680 Z"
 }
 
@@ -94,7 +94,7 @@ test "a stroke that's made with the keys isn't thrown off by the mouse" {
   tab.click("Shape")
   tab.focus(css("#easel"))
   for key in ["space", "shift+right"] { tab.press(key) }
-  point_at_cell(tab, 10, 10)
+  point_at_cell(tab, 10, 10, aim: :corner)
   if each(false, true) { tab.hover("Export") }
   for key in ["up", "up", "shift+left", "space"] { tab.press(key) }
   expect painted_outline(tab, 1) == "M 1200 810 L 1320 810 L 1320 840 L 1200 840 Z"

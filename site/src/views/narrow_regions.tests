@@ -3,7 +3,7 @@ import test_tabs { BrowserTab, css }
 import ../rules/grid { Block, RegionId, block_at }
 import ../rules/picture { Picture }
 import ../rules/scenes { picture_of, pin }
-import ./hands { open_with }
+import ./hands { open_with, problems }
 
 with test_tabs
 
@@ -17,8 +17,6 @@ fn seascape_with(blocks: [(Str, Block)]) -> Picture {
 
   picture_of(backdrop[..] + blocks)
 }
-
-fn problems(tab: BrowserTab) -> List<Text> { tab.texts(css("#checks strong")) }
 
 fn texture_of(tab: BrowserTab, id: RegionId) -> Text? {
   tab.attribute(css("#preview [data-region='{id}']"), "data-texture")

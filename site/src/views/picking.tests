@@ -8,27 +8,12 @@ import ../rules/master
 import ../rules/picture { Picture }
 import ../rules/scenes { picture_of, seascape, sixteen_tiles, with_spot }
 import ../state/painting { Tool }
-import ./hands { open_with, painted_outline }
+import ./hands { click_cell, open_with, painted_outline, point_at_cell, problems, stored_picture }
 
 with test_tabs
 
 fn ink_for(scene: Picture) -> Inked {
   ink_of(drawing.of_master(master.make(scene.plan()), scene.readers))
-}
-
-fn stored_picture(tab: BrowserTab) -> Picture {
-  text = tab.stored(:unsent, "picture") else tab.stored(:local, "picture")
-  json.try_decode<Picture>(text else "") else panic("nothing is saved")
-}
-
-fn aim_at(tab: BrowserTab, x: Int, y: Int) {
-  tab.point_at(css("#easel"), F64(x * 15) + 7.5, F64(y * 15) + 7.5)
-}
-
-fn click_cell(tab: BrowserTab, x: Int, y: Int) {
-  aim_at(tab, x, y)
-  tab.pointer_down()
-  tab.pointer_up()
 }
 
 // The left, top, width and height of the plate that's outlined.
@@ -48,12 +33,12 @@ test "a click picks the spot and paints nothing, whichever tool is in hand" {
   tab = open_with(seascape())
   tab.click(each("Brush", "Shape", "Fill", "Line", "Eraser"))
   tab.click("Place label")
-  aim_at(tab, 30, 70)
+  point_at_cell(tab, 30, 70)
   expect outline(tab) == "22 66 17 10"
 
   // The spot is where the pointer is lifted.
   tab.pointer_down()
-  aim_at(tab, 30, 20)
+  point_at_cell(tab, 30, 20)
   expect outline(tab) == "22 16 17 10" and tab.count(css(".wet")) == 0
   tab.pointer_up()
   expect stored_picture(tab) == with_spot(seascape(), 30, 20)
@@ -138,7 +123,7 @@ test "picking that's called off changes nothing, and the next stroke paints as u
     "Escape" => tab.press("escape")
     "Escape elsewhere" => tab.press_in("Name", "escape")
     "Escape while down" => {
-      aim_at(tab, 30, 20)
+      point_at_cell(tab, 30, 20)
       tab.pointer_down()
       tab.press("escape")
       tab.pointer_up()
@@ -193,7 +178,7 @@ test "the outline has the size of that region's own plate" {
 test "a spot that can't be used is marked, and its warning is in the export but not the tour" {
   tab = open_with(with_spot(picture_of([("Boat", block_at(20, 40, 12, 12))]), 100, 90))
   warnings: List<Text> = ["Boat's label isn't where you put it."]
-  expect tab.texts(css("#checks strong")) == warnings and mark(tab) == "translate(1507.5 1357.5)"
+  expect problems(tab) == warnings and mark(tab) == "translate(1507.5 1357.5)"
   tab.click("Export")
   expect tab.texts(css("#open-warnings li")) == warnings
   expect tab.texts(css("#tour h3")) == ["Untitled", "Finding your way", "1. Boat"]
@@ -226,7 +211,7 @@ test "a double click picks and does nothing more, whichever tool is in hand" {
   tab = open_with(seascape())
   for tool in ["Fill", "Brush", "Line", "Eraser"] {
     for control in [tool, "Place label"] { tab.click(control) }
-    aim_at(tab, 30, 80)
+    point_at_cell(tab, 30, 80)
     tab.double_click(css("#easel"))
     expect stored_picture(tab) == with_spot(seascape(), 30, 80)
     expect tab.count(css("#checks strong")) == 0

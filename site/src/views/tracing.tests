@@ -19,7 +19,7 @@ test "a photo lines up with the grid, and can be painted through" {
   (photo_box, easel) = (tab.bounding_box(css("#photo")), tab.bounding_box(css("#easel")))
   expect (photo_box.width - easel.width * 160.0 / 176.0).abs() < 1.0
   expect (photo_box.height - easel.height * 112.0 / 128.0).abs() < 1.0
-  drag_through(tab, [(130, 20)])
+  drag_through(tab, [(130, 20)], aim: :corner)
   expect not tab.is_disabled("Undo")
   tab.click("Put the photo away")
   expect tab.count(css("#photo")) == 0
