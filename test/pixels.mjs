@@ -19,6 +19,7 @@ const leastSkyDots = { master: 1000, key: 20 };
 const margin = 20;
 
 const isBlack = (color) => color.every((it) => it < 32);
+const isDark = (color) => color.every((it) => it < 64);
 const isWhite = (color) => color.every((it) => it > 192);
 const isRed = ([red, green, blue]) => red > 200 && green < 80 && blue < 80;
 
@@ -192,7 +193,7 @@ async function checkLinesAndDots(tab) {
   const easel = await photograph(tab, "#easel");
   const colorAt = (x, y) => easel.at((x + 0.5) * cellLength, (y + 0.5) * cellLength);
   for (const [x, y] of [[80, 40], [20, 20]]) {
-    assert.ok(colorAt(x, y).every((it) => it < 64), `the painting has no detail at ${x}, ${y}`);
+    assert.ok(isDark(colorAt(x, y)), `the painting has no detail at ${x}, ${y}`);
   }
 
   assert.ok(isRed(colorAt(140, 100)) && isRed(colorAt(140, 102)), "the lips aren't red");
@@ -205,10 +206,32 @@ async function checkLinesAndDots(tab) {
   }
 }
 
+// Sky's plate would be the block (22, 76, 17, 10), which is on Sea.
+async function checkPlateOutline(tab) {
+  await load(tab, picture((x, y) => (y < 56 ? 1 : 2), []));
+  const pointer = await tab.run(async (x, y) => {
+    (await find("#place-label")).click();
+    await find("#plate");
+    return new DOMPoint(x, y).matrixTransform((await find("#easel")).getScreenCTM()).toJSON();
+  }, 30.5 * cellLength, 80.5 * cellLength);
+
+  await tab.send("Input.dispatchMouseEvent", { type: "mouseMoved", x: pointer.x, y: pointer.y });
+  await tab.run(async () => void (await find("#plate rect[x='22'][y='76'][width='17'][height='10']")));
+  const easel = await photograph(tab, "#easel");
+  const colorAt = (x, y) => easel.at(x * cellLength, y * cellLength);
+  const [sea, pale] = [colorAt(45.5, 78.5), colorAt(25.5, 78.5)];
+  assert.ok(isWhite(pale) && pale.every((it, i) => it > sea[i]), `the outline is ${pale}, and not pale`);
+  assert.ok(pale[2] > pale[0] + 10, `Sea's blue doesn't show through ${pale}`);
+  for (const [x, y] of [[22, 78.5], [39, 78.5], [25.5, 76], [25.5, 86], [30.5, 80.5]]) {
+    assert.ok(isDark(colorAt(x, y)), `the outline is ${colorAt(x, y)} at ${x}, ${y}, and not dark`);
+  }
+}
+
 await withChromium(async (openTab) => {
   const tab = await openLargeTab(openTab);
   await checkLostDetails(tab);
   await openExport(tab);
   for (const name of ["master", "key"]) await checkInk(tab, name, openTab);
   await checkLinesAndDots(await openLargeTab(openTab));
+  await checkPlateOutline(await openLargeTab(openTab));
 });

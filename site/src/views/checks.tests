@@ -6,7 +6,7 @@ import ../rules/master
 import ../rules/picture { Picture }
 import ../rules/readers { Readers }
 import ../rules/scenes {
-  add_detail, picture_of, seascape, sixteen_tiles, troubled_picture, troubles,
+  add_detail, picture_of, pin, seascape, sixteen_tiles, troubled_picture, troubles, with_spot,
 }
 import ../rules/textures { Texture }
 import ./hands { open_with, painted_outline, problems }
@@ -371,4 +371,41 @@ test "there's no such warning if some of the piece is left, or none of the regio
 test "the warning comes once for a region, beside the one about half of it" {
   expect problems(open_with(birds([54, 84])))
     == ["Lines take more than half of Birds.", "Lines take a whole piece of Birds."]
+}
+
+test "warnings of many kinds come in their order" {
+  var scene = picture_of([
+    ("Pole", block_at(140, 20, 5, 70)),
+    ("Boat", block_at(30, 60, 70, 14)),
+    ("Gull", block_at(54, 6, 12, 10)),
+    ("Birds", block_at(20, 90, 10, 8)),
+    ("Star", block_at(110, 10, 2, 2)),
+    ("Ghost", block_at(0, 0, 0, 0)),
+  ])
+  scene.paint_cells(block_at(58, 30, 4, 30).points() + block_at(5, 5, 1, 1).points(), 2)
+  scene.paint_cells(block_at(50, 90, 10, 8).points(), 4)
+  pin(edit scene, 1, :upright_lines)
+  add_detail(edit scene, "Eye", [[(24, 93)]])
+  add_detail(edit scene, "Wing", [[(50, 90), (59, 90)]])
+  add_detail(edit scene, "Tail", [])
+  expect problems(open_with(with_spot(with_spot(scene, 0, 0), 59, 54, region: 3))) == [
+    "Star disappears from the raised picture.",
+    "Pole is too narrow for its texture.",
+    "Pole's label isn't where you put it.",
+    "Parts of Boat are too thin to read.",
+    "Ghost has no paint.",
+    "A label covers part of Boat.",
+    "Lines take more than half of Birds.",
+    "Lines take a whole piece of Birds.",
+    "Tail has nothing drawn.",
+  ]
+}
+
+test "if a line may be why a region has no label, the advice says so" {
+  var scene = picture_of([("Pearl", block_at(76, 52, 8, 8))])
+  add_detail(edit scene, "Ring", [[(72, 48), (87, 48), (87, 63), (72, 63), (72, 48)]])
+  tab = open_with(scene)
+  expect problems(tab) == ["There's no room to label Pearl."]
+  expect tab.texts(css("#checks small"))
+    == ["Paint it larger, choose smaller labels under Readers, or erase any line in the way."]
 }

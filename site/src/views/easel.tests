@@ -1,7 +1,9 @@
 import test_tabs { BrowserTab, css }
 import ../rules/grid { block_at }
 import ../rules/scenes { picture_of }
-import ./hands { drag_through, open_with, painted_outline, point_at_cell }
+import ./hands {
+  click_cell, drag_through, open_with, painted_outline, point_at_cell, stored_picture,
+}
 
 with test_tabs
 
@@ -98,4 +100,31 @@ test "a stroke that's made with the keys isn't thrown off by the mouse" {
   if each(false, true) { tab.hover("Export") }
   for key in ["up", "up", "shift+left", "space"] { tab.press(key) }
   expect painted_outline(tab, 1) == "M 1200 810 L 1320 810 L 1320 840 L 1200 840 Z"
+}
+
+test "fill doesn't get past a corner" {
+  var scene = picture_of([("Rock", block_at(100, 20, 20, 20)), ("Sand", block_at(20, 20, 10, 10))])
+  scene.paint_cells(block_at(30, 30, 10, 10).points(), 2)
+  tab = open_with(scene)
+  tab.click("Fill")
+  click_cell(tab, 25, 25)
+  filled = stored_picture(tab).paint
+  expect filled.is_filled(block_at(20, 20, 10, 10), 1) and filled.count(1) == 20 * 20 + 10 * 10
+  expect filled.points_of(2) == block_at(30, 30, 10, 10).points()
+}
+
+test "in the middle of a stroke, Ctrl+Z undoes just that stroke" {
+  tab = open_with(picture_of([("Sun", block_at(0, 0, 0, 0))]))
+  click_cell(tab, 20, 20)
+  dab = painted_outline(tab, 1)
+  point_at_cell(tab, 60, 60)
+  tab.pointer_down()
+  point_at_cell(tab, 80, 60)
+  tab.press("ctrl+z")
+  tab.pointer_up()
+  expect dab != "" and painted_outline(tab, 1) == dab
+  tab.press("ctrl+z")
+  expect painted_outline(tab, 1) == ""
+  tab.press("ctrl+y")
+  expect painted_outline(tab, 1) == dab
 }

@@ -186,3 +186,13 @@ test "a mast's clearing has no edge round it, on the page or in the file" {
     }
   }
 }
+
+test "each of a detail's five lines is inked on the master, and counted in its stop" {
+  var scene = picture_of([])
+  add_detail(edit scene, "Fence", List.filled_by(5, i => [(20 + 10 * i, 20), (20 + 10 * i, 40)]))
+  tab = export_of(scene)
+  posts = ["307.5", "457.5", "607.5", "757.5", "907.5"].map(x => "M {x} 307.5 L {x} 607.5")
+  expect ink_on_page(tab, "[aria-label='The master']").marks
+    .has(read_back.Mark { path: posts.join(" "), width: 15 })
+  expect tab.texts(css("#tour p")).last() == "Feel for 5 lines at the top left and at the top."
+}

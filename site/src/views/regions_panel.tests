@@ -1,4 +1,6 @@
 import test_tabs { css, open_tab }
+import ../rules/scenes { sixteen_tiles }
+import ./hands { open_with }
 
 with test_tabs
 
@@ -57,4 +59,13 @@ test "work goes on when the browser's storage is full" {
   tab.set_storage_full(true)
   tab.click("Add a region")
   expect tab.count(css("#regions li")) == 7
+}
+
+test "there can be sixteen regions, and removing one makes room for another" {
+  tab = open_with(sixteen_tiles())
+  limit = "A picture can have up to 16 regions."
+  expect tab.is_disabled("Add a region") and tab.is_visible(limit)
+  tab.click("Remove Tile 1")
+  expect tab.is_visible("Tile 1 was removed. Undo brings it back.")
+  expect tab.is_enabled("Add a region") and not tab.is_visible(limit)
 }

@@ -1,6 +1,6 @@
 import ../rules/brushes
 import ../rules/grid { block_at }
-import ../rules/scenes { add_detail, picture_of, pin }
+import ../rules/scenes { add_detail, picture_of, pin, with_spot }
 import ../rules/sketches { Patch, patchwork }
 import ../rules/thin
 
@@ -236,4 +236,13 @@ test "a stop names a place just if a line or a dot has its middle there" (
   named = said.filter_map(words => ninths.find_where(place => words.ends_with(place)))
   expect named
     == List.filled_by(9, i => i).filter(ninth => things.any(it => has_middle_in(it, ninth)))
+}
+
+// The first third ends 53.3 cells across. A label is placed by its cell, and a line by its middle.
+test "in column 53, a label is on the left and a line is in the middle third" {
+  var scene = with_spot(picture_of([("Sky", block_at(0, 0, 160, 112))]), 53, 56)
+  add_detail(edit scene, "Mast", [[(53, 10), (53, 20)]])
+  stops = stops_of(scene)
+  expect stops[0].1.starts_with("Its label is inside it, on the left.")
+  expect stops[1].1 == "Feel for 1 line at the top, on Sky."
 }
