@@ -4,7 +4,7 @@ import ./rulers { mix }
 
 const paper = Grid.blank(160, 112)
 
-fn drawn(path: [Spot]) -> Detail {
+fn drawn(path: [Position]) -> Detail {
   var detail = Detail { id: 1 }
   detail.draw(path, paper, 2)
   detail
@@ -19,10 +19,10 @@ fn ink(detail: Detail, feature: Feature = 3) -> List<(Text, Int)> {
 }
 
 // The corners of each line in a path, in cells.
-fn corners_in(path: Str) -> List<List<Spot>> {
+fn corners_in(path: Str) -> List<List<Position>> {
   path.split('M').list()[1..].map(part => {
     numbers = part.words().list().filter_map(it => it.to_float())
-    numbers.chunks(2).map(it => Spot { x: it[0] / 15.0, y: it[1] / 15.0 })
+    numbers.chunks(2).map(it => Position { x: it[0] / 15.0, y: it[1] / 15.0 })
   })
 }
 
@@ -63,10 +63,10 @@ test "ink reaches every cell of any line, and is at most 0.75 mm outside them" (
   moves: Wanders,
   rubbed: Patch,
 ) {
-  var path: List<Spot> = [Spot { x: 12.0, y: 12.0 }]
+  var path: List<Position> = [Position { x: 12.0, y: 12.0 }]
   for (right, down) in moves {
     last = path[path.size - 1]
-    path.push(Spot { x: last.x + F64(right) / 10.0, y: last.y + F64(down) / 10.0 })
+    path.push(Position { x: last.x + F64(right) / 10.0, y: last.y + F64(down) / 10.0 })
   }
 
   var detail = drawn(path)
@@ -75,12 +75,12 @@ test "ink reaches every cell of any line, and is at most 0.75 mm outside them" (
     corners = corners_in(path_of(line))[0]
     legs = List.filled_by(corners.size, i => (corners[max(i - 1, 0)], corners[i]))
 
-    // The ink is half a cell each side of these spots.
+    // The ink is half a cell each side of these positions.
     for (from, to) in legs {
       for step in 0..=50 {
-        spot = mix(from, to, F64(step) / 50.0)
+        position = mix(from, to, F64(step) / 50.0)
         expect line.any(it => {
-          max((spot.x - middle_of(it).x).abs(), (spot.y - middle_of(it).y).abs()) < 0.501
+          max((position.x - middle_of(it).x).abs(), (position.y - middle_of(it).y).abs()) < 0.501
         })
       }
     }
@@ -92,7 +92,7 @@ test "ink reaches every cell of any line, and is at most 0.75 mm outside them" (
 }
 
 // How far a line turns in all, to the left and to the right, in degrees.
-fn turning(corners: [Spot]) -> (F64, F64) {
+fn turning(corners: [Position]) -> (F64, F64) {
   var left = 0.0, right = 0.0
   for i in 2..corners.size {
     (a, b, c) = (corners[i - 2], corners[i - 1], corners[i])
@@ -113,7 +113,7 @@ test "a curve that's drawn by hand never turns back, away from its ends" (
 ) {
   arc = List.filled_by(400, i => {
     angle = F64(i) / 80.0
-    Spot {
+    Position {
       x: 80.0 + F64(shift) / 10.0 + F64(radius) * angle.cos(),
       y: 55.3 + F64(radius) * angle.sin(),
     }

@@ -1,7 +1,7 @@
 // Tells whether smoothing would leave a shape too narrow. A shape can only be pinched at an inside
 // corner, which smoothing never adds, so it's enough that each cut keeps clear of those across from
 // it. Lengths are in tenths of a millimeter.
-import ../rules/brushes { Spot, distance_to_segment }
+import ../rules/brushes { Position, distance_to_segment }
 import ../rules/grid { cell_length }
 import ../rules/thin { Feature }
 
@@ -13,7 +13,7 @@ const allowance = F64(cell_length) / 2.0 - 0.15
 const least_opposition = 0.5
 
 // An inside corner of an outline, which heads past it at an angle that's in radians.
-pub data Notch { at: Spot, heading: F64 }
+pub data Notch { at: Position, heading: F64 }
 
 // They're in order from the top.
 pub type Notches { all: List<Notch>, least_width: F64 }
@@ -25,15 +25,17 @@ pub fn Notches.new(take all: List<Notch>, feature: Feature) -> Notches {
 
 // A line's ends count too, since one that ends at a neck can narrow the whole band that leads to
 // it.
-pub fn Notches.pinch_line(self, from: Spot, to: Spot) -> Bool { not @too_near(from, to).is_empty() }
+pub fn Notches.pinch_line(self, from: Position, to: Position) -> Bool {
+  not @too_near(from, to).is_empty()
+}
 
 // A curve that's nearest to a notch at one of its ends only tapers, as the tip of a corner does.
-pub fn Notches.pinch_curve(self, spots: [Spot]) -> Bool {
-  (start, end) = (spots[0], spots[spots.size - 1])
-  for i in 1..spots.size {
-    for notch in @too_near(spots[i - 1], spots[i]) {
+pub fn Notches.pinch_curve(self, positions: [Position]) -> Bool {
+  (start, end) = (positions[0], positions[positions.size - 1])
+  for i in 1..positions.size {
+    for notch in @too_near(positions[i - 1], positions[i]) {
       to_ends = min(distance(notch, start), distance(notch, end))
-      to_here = distance_to_segment(notch, spots[i - 1], spots[i])
+      to_here = distance_to_segment(notch, positions[i - 1], positions[i])
       if to_here < to_ends and not to_here.is_near(to_ends, 0.001) { return true }
     }
   }
@@ -41,10 +43,10 @@ pub fn Notches.pinch_curve(self, spots: [Spot]) -> Bool {
   false
 }
 
-fn distance(a: Spot, b: Spot) -> F64 { (a.x - b.x).hypot(a.y - b.y) }
+fn distance(a: Position, b: Position) -> F64 { (a.x - b.x).hypot(a.y - b.y) }
 
 // Where the notches are that face this edge from too near. It has the shape on its right.
-fn Notches.too_near(self, from: Spot, to: Spot) -> List<Spot> {
+fn Notches.too_near(self, from: Position, to: Position) -> List<Position> {
   first = @all.partition_point(it => it.at.y < min(from.y, to.y) - @least_width)
   end = @all.partition_point(it => it.at.y < max(from.y, to.y) + @least_width)
   (run, rise) = (to.x - from.x, to.y - from.y)

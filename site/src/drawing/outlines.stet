@@ -1,5 +1,5 @@
 // Traces the edge of a region as an SVG path, in tenths of a millimeter.
-import ../rules/brushes { Spot }
+import ../rules/brushes { Position }
 import ../rules/grid { Cell, Grid, Point, cell_length }
 import ../rules/thin { Feature }
 import ./notches { Notch, Notches }
@@ -26,7 +26,9 @@ const nothing_cleared = Grid.blank(1, 1)
 
 // Follows the cells exactly.
 pub fn stepped(cells: Grid, region: Cell) -> Text {
-  trace_loops(cells, region).map(corners => "M {corners.map(position).join(" L ")} Z").join(" ")
+  trace_loops(cells, region)
+    .map(corners => "M {corners.map(written_corner).join(" L ")} Z")
+    .join(" ")
 }
 
 // A finger would feel the grid's steps, so this straightens them and rounds the corners. It only
@@ -94,16 +96,16 @@ fn smooth_between_ends(corners: [Point], whole_loop: [Point], notches: Notches) 
   kept = corners[..first] + straightened_between(corners, first, last, notches) + corners[last..]
   List
     .filled_by(kept.size, i => {
-      if 0 < i < kept.size - 1 { turn_at(kept, i, notches) } else { position(kept[i]) }
+      if 0 < i < kept.size - 1 { turn_at(kept, i, notches) } else { written_corner(kept[i]) }
     })
     .join(" L ")
 }
 
-fn on_paper(corner: Point) -> Spot {
-  Spot { x: F64(corner.x * cell_length), y: F64(corner.y * cell_length) }
+fn on_paper(corner: Point) -> Position {
+  Position { x: F64(corner.x * cell_length), y: F64(corner.y * cell_length) }
 }
 
-fn position(corner: Point) -> Text { "{corner.x * cell_length} {corner.y * cell_length}" }
+fn written_corner(corner: Point) -> Text { "{corner.x * cell_length} {corner.y * cell_length}" }
 
 fn trace_loops(cells: Grid, region: Cell) -> List<Loop> {
   var loops = List<Loop>(), followed = Set<Point>()
@@ -207,16 +209,16 @@ fn turn_at(corners: [Point], index: Int, notches: Notches) -> Text {
   (before, here, after) =
     (corner_at(corners, index - 1), corner_at(corners, index), corner_at(corners, index + 1))
   if bulge(before, here, after) > 0 and curve_round(before, here, after, notches) is some(curve) {
-    "{written(curve.from)} Q {position(here)} {written(curve.to)}"
+    "{written(curve.from)} Q {written_corner(here)} {written(curve.to)}"
   } else {
-    position(here)
+    written_corner(here)
   }
 }
 
 // A quadratic curve, which bends toward `tip`.
-type Curve { from: Spot, tip: Spot, to: Spot }
+type Curve { from: Position, tip: Position, to: Position }
 
-fn Curve.spots(self) -> List<Spot> {
+fn Curve.positions(self) -> List<Position> {
   List.filled_by(lines_in_curve + 1, step => {
     share = F64(step) / F64(lines_in_curve)
     between(between(@from, @tip, share), between(@tip, @to, share), share)
@@ -233,18 +235,18 @@ fn curve_round(before: Point, here: Point, after: Point, notches: Notches) -> Cu
       to: partway(tip, on_paper(after), reach),
     }
 
-    if not notches.pinch_curve(curve.spots()) { return curve }
+    if not notches.pinch_curve(curve.positions()) { return curve }
   }
 
   none
 }
 
-fn partway(from: Spot, to: Spot, reach: F64) -> Spot {
+fn partway(from: Position, to: Position, reach: F64) -> Position {
   between(from, to, min(0.5, reach / (to.x - from.x).hypot(to.y - from.y)))
 }
 
-fn between(from: Spot, to: Spot, share: F64) -> Spot {
-  Spot { x: from.x + share * (to.x - from.x), y: from.y + share * (to.y - from.y) }
+fn between(from: Position, to: Position, share: F64) -> Position {
+  Position { x: from.x + share * (to.x - from.x), y: from.y + share * (to.y - from.y) }
 }
 
-fn written(spot: Spot) -> Text { "{spot.x.to_fixed(1)} {spot.y.to_fixed(1)}" }
+fn written(position: Position) -> Text { "{position.x.to_fixed(1)} {position.y.to_fixed(1)}" }

@@ -1,11 +1,11 @@
-import ../rules/brushes { Spot }
+import ../rules/brushes { Position }
 import ../rules/clearings
 import ../rules/necks
 import ../rules/pieces
 import ../rules/readers { Readers }
 import ../rules/sketches { Offset, Patch, Scribbles, patchwork, scribbled, sketch }
 import ../rules/thin { Feature }
-import ./rulers { mix, spots_along }
+import ./rulers { mix, positions_along }
 
 test "a stepped outline goes round a region, and the other way round its hole" {
   ring = sketch(["111", "1.1", "111"])
@@ -27,8 +27,8 @@ test "a smooth outline never strays out of its region's cells" (
 ) {
   cells = shapes_of(patches, strokes)
   for region in 1..=5 {
-    for spot in spots_along(smooth(cells, region, feature).whole) {
-      expect is_on(cells, region, spot)
+    for position in positions_along(smooth(cells, region, feature).whole) {
+      expect is_on(cells, region, position)
     }
   }
 }
@@ -43,12 +43,12 @@ test "a smooth outline goes round all of its region but the edge, and round noth
   cells = shapes_of(patches, strokes)
   var enclosed = Set<Point>()
   for region in 1..=5 {
-    spots = smooth(cells, region, feature).whole
+    positions = smooth(cells, region, feature).whole
       .split('Z')
       .list()
-      .map(loop_path => spots_along("{loop_path} Z"))
+      .map(loop_path => positions_along("{loop_path} Z"))
     for y in 0..cells.height {
-      crossings = crossings_at(spots, F64(y * 15) + 7.5)
+      crossings = crossings_at(positions, F64(y * 15) + 7.5)
       for x in 0..cells.width {
         winding = crossings.sum(((at, way)) => if at < F64(x * 15) + 7.5 { way } else { 0 })
         if cells.at(x, y) != region { expect winding == 0 }
@@ -125,10 +125,10 @@ fn expect_wide_enough(cells: Grid, feature: Feature, cleared: Grid = nothing_cle
     across = List.filled_by(19, i => mix(from, to, F64(i + 1) / 20.0))
 
     // Two edges can also have a slit between them.
-    if not across.all(spot => is_on(cells, 1, spot)) { continue }
+    if not across.all(position => is_on(cells, 1, position)) { continue }
 
     // The mouth of a neck is narrow too.
-    middle = Spot { x: across[9].x / 15.0, y: across[9].y / 15.0 }.cell()
+    middle = Position { x: across[9].x / 15.0, y: across[9].y / 15.0 }.cell()
     expect marked.count_in(grid.square(middle.x, middle.y, 1).grown(feature / 2), 1) > 0
   }
 }
@@ -174,21 +174,23 @@ test "among details, an outline stays in its cells, and has an edge just where i
   cleared = shapes.outside(cells)
   for region in 1..=5 {
     outline = smooth(cells, region, readers.feature, cleared: cleared)
-    edge = spots_along(outline.edge)
+    edge = positions_along(outline.edge)
     on_edge = Set.of(edge.map(written))
 
     // Smoothing moves an outline by up to a cell and a half.
-    for spot in edge { expect not shapes.is_filled(cells_round(spot), region) }
+    for position in edge { expect not shapes.is_filled(cells_round(position), region) }
 
-    for spot in spots_along(outline.whole) {
-      expect is_on(cells, region, spot)
-      if cleared.count_in(cells_round(spot), region) == 0 { expect on_edge.has(written(spot)) }
+    for position in positions_along(outline.whole) {
+      expect is_on(cells, region, position)
+      if cleared.count_in(cells_round(position), region) == 0 {
+        expect on_edge.has(written(position))
+      }
     }
   }
 }
 
-fn cells_round(spot: Spot) -> grid.Block {
-  cell = Spot { x: spot.x / 15.0, y: spot.y / 15.0 }.cell()
+fn cells_round(position: Position) -> grid.Block {
+  cell = Position { x: position.x / 15.0, y: position.y / 15.0 }.cell()
   grid.square(cell.x, cell.y, 1).grown(2)
 }
 
@@ -204,11 +206,11 @@ test "a band beside a clearing is drawn wide enough too" (
 }
 
 // Where loops cross a level line, and whether each is going up (1) or down (-1) there.
-fn crossings_at(loops: [List<Spot>], y: F64) -> List<(F64, Int)> {
+fn crossings_at(loops: [List<Position>], y: F64) -> List<(F64, Int)> {
   var found = List<(F64, Int)>()
-  for spots in loops {
-    for i, from in spots {
-      to = spots[(i + 1) % spots.size]
+  for positions in loops {
+    for i, from in positions {
+      to = positions[(i + 1) % positions.size]
       if (from.y <= y) == (to.y <= y) { continue }
       found.push(
         (mix(from, to, (y - from.y) / (to.y - from.y)).x, if to.y < from.y { 1 } else { -1 })
@@ -223,7 +225,10 @@ fn crossings_at(loops: [List<Spot>], y: F64) -> List<(F64, Int)> {
 fn shapes_of(patches: [Patch], strokes: [Patch]) -> Grid {
   var paint = patchwork(patches)
   for it in strokes {
-    ends = [Spot { x: F64(it.left), y: F64(it.top) }, Spot { x: F64(it.width), y: F64(it.height) }]
+    ends = [
+      Position { x: F64(it.left), y: F64(it.top) },
+      Position { x: F64(it.width), y: F64(it.height) },
+    ]
     for point in brushes.along(ends, F64(it.cell * 3 + 3)) { paint.set(point, it.cell) }
   }
 
@@ -231,9 +236,9 @@ fn shapes_of(patches: [Patch], strokes: [Patch]) -> Grid {
 }
 
 // The path's numbers are rounded to a hundredth of a millimeter, so this allows that much.
-fn is_on(cells: Grid, region: Cell, spot: Spot) -> Bool {
+fn is_on(cells: Grid, region: Cell, position: Position) -> Bool {
   [(-0.1, -0.1), (0.1, -0.1), (-0.1, 0.1), (0.1, 0.1)].any(((dx, dy)) => {
-    point = Spot { x: (spot.x + dx) / 15.0, y: (spot.y + dy) / 15.0 }.cell()
+    point = Position { x: (position.x + dx) / 15.0, y: (position.y + dy) / 15.0 }.cell()
     cells.at(point.x, point.y) == region
   })
 }

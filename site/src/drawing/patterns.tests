@@ -1,4 +1,4 @@
-import ../rules/brushes { Spot }
+import ../rules/brushes { Position }
 
 type Length = Int where patch <= it <= 420
 
@@ -29,15 +29,15 @@ test "a texture has ink and smooth paper all over its block, and solid is all in
   }
 }
 
-fn is_on(line: (Spot, Spot), x: Int, y: Int, width: Int) -> Bool {
-  brushes.distance_to_segment(Spot { x: F64(x), y: F64(y) }, line.0, line.1) <= F64(width) / 2.0
+fn is_on(line: (Position, Position), x: Int, y: Int, width: Int) -> Bool {
+  brushes.distance_to_segment(Position { x: F64(x), y: F64(y) }, line.0, line.1) <= F64(width) / 2.0
 }
 
 // Takes each curve of a texture's path as a straight line between its ends.
-fn lines_of(path: Str) -> List<(Spot, Spot)> {
+fn lines_of(path: Str) -> List<(Position, Position)> {
   var spaced = path.replace("M", ";M ")
   for command in ["h", "v", "l", "q", "t", "a"] { spaced = spaced.replace(command, ";{command} ") }
-  var lines = List<(Spot, Spot)>(), pen = Spot { x: 0.0, y: 0.0 }
+  var lines = List<(Position, Position)>(), pen = Position { x: 0.0, y: 0.0 }
   for step in spaced.split(';').list()[1..] {
     numbers = step.words().list().filter_map(word => word.to_float())
     (x, y) = match step[0] {
@@ -46,7 +46,7 @@ fn lines_of(path: Str) -> List<(Spot, Spot)> {
       else => (numbers[numbers.size - 2], numbers[numbers.size - 1])
     }
 
-    next = if step[0] == 'M' { Spot { x, y } } else { Spot { x: pen.x + x, y: pen.y + y } }
+    next = if step[0] == 'M' { Position { x, y } } else { Position { x: pen.x + x, y: pen.y + y } }
     if step[0] != 'M' { lines.push((pen, next)) }
     pen = next
   }

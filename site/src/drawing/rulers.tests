@@ -1,19 +1,19 @@
 // Measures an outline from its path alone, in tenths of a millimeter.
-import ../rules/brushes { Spot }
+import ../rules/brushes { Position }
 
 // A short piece of an outline, which starts `along` from the start of its loop.
-type Edge { from: Spot, to: Spot, loop_number: Int, along: F64 }
+type Edge { from: Position, to: Position, loop_number: Int, along: F64 }
 
-// Each pair of spots that are less than `width` apart, on edges that have the shape between them.
-// The tip of a corner doesn't count. That's where the way round by the outline is less than four
-// widths, or 15 mm if that's more, since the narrowest diagonal band ends in a long point.
-pub fn narrow_places(path: Str, width: F64) -> List<(Spot, Spot)> {
+// Each pair of positions that are less than `width` apart, on edges that have the shape between
+// them. The tip of a corner doesn't count. That's where the way round by the outline is less than
+// four widths, or 15 mm if that's more, since the narrowest diagonal band ends in a long point.
+pub fn narrow_places(path: Str, width: F64) -> List<(Position, Position)> {
   var edges = List<Edge>(), lengths = List<F64>()
   for loop_number, loop_path in path.split('Z').list() {
-    spots = spots_along("{loop_path} Z")
+    positions = positions_along("{loop_path} Z")
     var along = 0.0
-    for i, from in spots {
-      to = spots[(i + 1) % spots.size]
+    for i, from in positions {
+      to = positions[(i + 1) % positions.size]
       if from != to { edges.push(Edge { from, to, loop_number, along }) }
       along += distance(from, to)
     }
@@ -21,7 +21,7 @@ pub fn narrow_places(path: Str, width: F64) -> List<(Spot, Spot)> {
     lengths.push(along)
   }
 
-  var found = List<(Spot, Spot)>()
+  var found = List<(Position, Position)>()
   for far in edges {
     reach = width + distance(far.from, far.to)
     for near in edges {
@@ -42,32 +42,32 @@ pub fn narrow_places(path: Str, width: F64) -> List<(Spot, Spot)> {
   found
 }
 
-fn Edge.nearest_to(self, spot: Spot) -> Spot {
+fn Edge.nearest_to(self, position: Position) -> Position {
   (run, rise) = (@to.x - @from.x, @to.y - @from.y)
-  share = ((spot.x - @from.x) * run + (spot.y - @from.y) * rise) / (run * run + rise * rise)
+  share = ((position.x - @from.x) * run + (position.y - @from.y) * rise) / (run * run + rise * rise)
   mix(@from, @to, share.clamp(0.0, 1.0))
 }
 
-// Whether a spot is on the shape's side of this edge, within 60 degrees of straight across.
-fn Edge.faces(self, spot: Spot) -> Bool {
-  inward = (@to.x - @from.x) * (spot.y - @from.y) - (@to.y - @from.y) * (spot.x - @from.x)
-  inward / distance(@from, @to) > 0.5 * distance(@nearest_to(spot), spot)
+// Whether a position is on the shape's side of this edge, within 60 degrees of straight across.
+fn Edge.faces(self, position: Position) -> Bool {
+  inward = (@to.x - @from.x) * (position.y - @from.y) - (@to.y - @from.y) * (position.x - @from.x)
+  inward / distance(@from, @to) > 0.5 * distance(@nearest_to(position), position)
 }
 
-fn distance(a: Spot, b: Spot) -> F64 { (a.x - b.x).hypot(a.y - b.y) }
+fn distance(a: Position, b: Position) -> F64 { (a.x - b.x).hypot(a.y - b.y) }
 
 // Takes 20 samples from each line and curve of a path, and from the line that closes each loop.
-pub fn spots_along(path: Str) -> List<Spot> {
+pub fn positions_along(path: Str) -> List<Position> {
   words = path.words().list()
-  var samples = List<Spot>(), pen = Spot { x: 0.0, y: 0.0 }, start = pen
+  var samples = List<Position>(), pen = Position { x: 0.0, y: 0.0 }, start = pen
   for i, word in words {
     if word == "M" {
-      (pen, start) = (spot_at(words, i + 1), spot_at(words, i + 1))
+      (pen, start) = (position_at(words, i + 1), position_at(words, i + 1))
     }
 
     (control, end) = match word {
-      "L" => (spot_at(words, i + 1), spot_at(words, i + 1))
-      "Q" => (spot_at(words, i + 1), spot_at(words, i + 3))
+      "L" => (position_at(words, i + 1), position_at(words, i + 1))
+      "Q" => (position_at(words, i + 1), position_at(words, i + 3))
       "Z" => (start, start)
       else => continue
     }
@@ -83,13 +83,13 @@ pub fn spots_along(path: Str) -> List<Spot> {
   samples
 }
 
-fn spot_at(words: [Str], at: Int) -> Spot {
-  Spot {
+fn position_at(words: [Str], at: Int) -> Position {
+  Position {
     x: words[at].to_float() else panic("no x"),
     y: words[at + 1].to_float() else panic("no y"),
   }
 }
 
-pub fn mix(a: Spot, b: Spot, share: F64) -> Spot {
-  Spot { x: a.x + share * (b.x - a.x), y: a.y + share * (b.y - a.y) }
+pub fn mix(a: Position, b: Position, share: F64) -> Position {
+  Position { x: a.x + share * (b.x - a.x), y: a.y + share * (b.y - a.y) }
 }

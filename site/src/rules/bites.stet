@@ -48,8 +48,10 @@ pub fn find_covered(shapes: Grid, labeled: Sheet) -> List<Bool> {
       cell = shapes.at(x, y)
       whole[cell] += 1
       if labeled.raised.at(x, y) == cell { continue }
-      spot = grid.square(x, y, 1)
-      if not labeled.labels.any(it => it.region == cell and it.overlaps(spot)) { taken[cell] += 1 }
+      square = grid.square(x, y, 1)
+      if not labeled.labels.any(it => it.region == cell and it.overlaps(square)) {
+        taken[cell] += 1
+      }
     }
   }
 

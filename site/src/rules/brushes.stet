@@ -2,17 +2,19 @@
 import ./grid { Point }
 
 // A position on the grid, in cells, which can be anywhere within a cell.
-pub data Spot { x: F64, y: F64 }
+pub data Position { x: F64, y: F64 }
 
-pub fn Spot.cell(self) -> Point { Point { x: whole(@x), y: whole(@y) } }
+pub fn Position.cell(self) -> Point { Point { x: whole(@x), y: whole(@y) } }
 
-pub fn middle_of(point: Point) -> Spot { Spot { x: F64(point.x) + 0.5, y: F64(point.y) + 0.5 } }
+pub fn middle_of(point: Point) -> Position {
+  Position { x: F64(point.x) + 0.5, y: F64(point.y) + 0.5 }
+}
 
 // A pointer can be dragged far off the grid, where there's nothing to paint.
-fn whole(position: F64) -> Int { position.floor().to_int_clamped(-1, grid.max_side) }
+fn whole(coordinate: F64) -> Int { coordinate.floor().to_int_clamped(-1, grid.max_side) }
 
 // The cells under a round brush that follows a path. A cell may be listed more than once.
-pub fn along(path: [Spot], width: F64) -> List<Point> {
+pub fn along(path: [Position], width: F64) -> List<Point> {
   radius = width / 2.0
   var covered = List<Point>()
   for i, to in path {
@@ -28,9 +30,9 @@ pub fn along(path: [Spot], width: F64) -> List<Point> {
   covered
 }
 
-pub fn distance_to_segment(spot: Spot, from: Spot, to: Spot) -> F64 {
+pub fn distance_to_segment(position: Position, from: Position, to: Position) -> F64 {
   (run, rise) = (to.x - from.x, to.y - from.y)
-  (x, y) = (spot.x - from.x, spot.y - from.y)
+  (x, y) = (position.x - from.x, position.y - from.y)
   squared_length = run * run + rise * rise
   share = if squared_length == 0.0 {
     0.0
@@ -42,7 +44,7 @@ pub fn distance_to_segment(spot: Spot, from: Spot, to: Spot) -> F64 {
 }
 
 // The cells inside an outline, whose last corner is joined to its first.
-pub fn inside(corners: [Spot]) -> List<Point> {
+pub fn inside(corners: [Position]) -> List<Point> {
   var covered = List<Point>()
   for y in 0..grid.max_side {
     for span in crossings(corners, F64(y) + 0.5).chunks(2) {
@@ -54,7 +56,7 @@ pub fn inside(corners: [Spot]) -> List<Point> {
 }
 
 // Where an outline crosses a level line, from left to right. There's always an even number.
-fn crossings(corners: [Spot], y: F64) -> List<F64> {
+fn crossings(corners: [Position], y: F64) -> List<F64> {
   var found = List<F64>()
   for i, from in corners {
     to = corners[(i + 1) % corners.size]

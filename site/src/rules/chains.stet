@@ -1,5 +1,5 @@
 // Turns a stroke into the cells of a line.
-import ./brushes { Spot, middle_of }
+import ./brushes { Position, middle_of }
 import ./grid { Point }
 
 // The cells of a line, in the order that it's drawn. It can come back to a cell.
@@ -8,7 +8,7 @@ pub type Chain = List<Point>
 
 // The cells that a path passes through, on the grid or off it. It begins and ends in the middle of
 // a cell, as its ink will, so the cells of a straight path have room for straight ink.
-pub fn along(path: [Spot]) -> List<Point> {
+pub fn along(path: [Position]) -> List<Point> {
   require path.size > 0
 
   var from = middle_of(cell_of(path[0])), cells: List<Point> = [cell_of(path[0])]
@@ -26,16 +26,16 @@ pub fn along(path: [Spot]) -> List<Point> {
   cells
 }
 
-// `Spot.cell` stops at the edge of the grid, which would turn a line that's dragged past it.
-fn cell_of(spot: Spot) -> Point {
+// `Position.cell` stops at the edge of the grid, which would turn a line that's dragged past it.
+fn cell_of(position: Position) -> Point {
   Point {
-    x: spot.x.floor().to_int() else panic("a spot has no position"),
-    y: spot.y.floor().to_int() else panic("a spot has no position"),
+    x: position.x.floor().to_int() else panic("a position is in no cell"),
+    y: position.y.floor().to_int() else panic("a position is in no cell"),
   }
 }
 
 // Leaves a cell by whichever side the path reaches first, or by the corner if it's both at once.
-fn next_cell(at: Point, from: Spot, to: Spot) -> Point {
+fn next_cell(at: Point, from: Position, to: Position) -> Point {
   (dx, dy) = ((cell_of(to).x - at.x).clamp(-1, 1), (cell_of(to).y - at.y).clamp(-1, 1))
   until_side = ((F64(at.x + max(dx, 0)) - from.x) * (to.y - from.y)).abs()
   until_end = ((F64(at.y + max(dy, 0)) - from.y) * (to.x - from.x)).abs()

@@ -80,8 +80,8 @@ test "details take just their gap and the slivers, none of it is red, and no lab
   expect made.lost == master.make(plain).lost
   for red in [made.lost, made.necks, made.slits] { expect red.outside(made.cleared) == red }
   for cell in cells {
-    spot = grid.square(cell.x, cell.y, 1)
-    expect made.sheet.raised.is_filled(spot.grown(gap), bare)
-    expect not made.sheet.labels.any(it => it.overlaps(spot))
+    square = grid.square(cell.x, cell.y, 1)
+    expect made.sheet.raised.is_filled(square.grown(gap), bare)
+    expect not made.sheet.labels.any(it => it.overlaps(square))
   }
 }

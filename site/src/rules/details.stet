@@ -1,6 +1,6 @@
 // The lines and dots that are raised by themselves, with no texture and no label.
 import json { Json }
-import ./brushes { Spot }
+import ./brushes { Position }
 import ./chains { Chain }
 import ./grid { Block, Grid, Point }
 import ./pieces
@@ -86,7 +86,7 @@ fn is_short(cells: [Point], feature: Feature) -> Bool {
 }
 
 // Adds a line, or a dot if the stroke is short. What's off the sheet is dropped.
-pub fn Detail.draw(edit self, path: [Spot], sheet: Grid, feature: Feature) {
+pub fn Detail.draw(edit self, path: [Position], sheet: Grid, feature: Feature) {
   cells = chains.along(path)
   if is_short(cells, feature) {
     if sheet.covers(cells[0].x, cells[0].y) and not @dots.has(cells[0]) { @dots.push(cells[0]) }

@@ -1,7 +1,7 @@
 // The document that the educator works on, and that's saved.
 import colors
 import json { Json }
-import ./brushes { Spot }
+import ./brushes { Position }
 import ./details { Detail, DetailId, max_details }
 import ./grid { Cell, Grid, Point, RegionId, Side, bare, max_regions }
 import ./master { Part, Plan }
@@ -220,7 +220,7 @@ pub fn Picture.move_detail(edit self, id: DetailId, position: Size) {
   @details.insert(min(position, @details.size), detail)
 }
 
-pub fn Picture.draw(edit self, id: DetailId, path: [Spot]) {
+pub fn Picture.draw(edit self, id: DetailId, path: [Position]) {
   claim @paint == old @paint
 
   var detail = @detail(id) else return

@@ -55,8 +55,8 @@ test "a picture has up to 16 details, which can be reordered and removed" {
 test "details read back from a file, unless one is off the sheet, broken or there twice" {
   var made = Picture(:square)
   for _ in 0..2 { _ = made.add_detail() }
-  made.draw(1, [Spot { x: 109.5, y: 0.5 }, Spot { x: 111.5, y: 0.5 }])
-  made.draw(2, [Spot { x: 7.5, y: 111.5 }])
+  made.draw(1, [Position { x: 109.5, y: 0.5 }, Position { x: 111.5, y: 0.5 }])
+  made.draw(2, [Position { x: 7.5, y: 111.5 }])
   text = json.encode(made)
   expect json.try_decode<Picture>(text) == made
   for (good, bad) in [

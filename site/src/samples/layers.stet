@@ -1,5 +1,5 @@
 // Paints a sample picture from outlines.
-import ../rules/brushes { Spot }
+import ../rules/brushes { Position }
 import ../rules/details { Detail }
 import ../rules/grid { RegionId }
 import ../rules/picture { Caption, Color, Format, Picture, Region }
@@ -34,27 +34,30 @@ pub fn draw(edit made: Picture, sketch: Sketch) {
   for stroke in sketch.strokes { made.draw(id, corners_of(stroke)) }
 }
 
-fn corners_of(shape: Str) -> List<Spot> {
-  var corners = List<Spot>()
+fn corners_of(shape: Str) -> List<Position> {
+  var corners = List<Position>()
   for word in shape.words() {
     (x, some(y)) =
       (word.strip_suffix("*") else word).cut(',') else panic("a position needs a comma")
-    spot = Spot { x: x.to_float() else panic("bad x"), y: y.to_float() else panic("bad y") }
+    corner = Position { x: x.to_float() else panic("bad x"), y: y.to_float() else panic("bad y") }
 
     // A corner that's there twice survives softening.
-    corners.grow_by(if word.ends_with("*") { 2 } else { 1 }, spot)
+    corners.grow_by(if word.ends_with("*") { 2 } else { 1 }, corner)
   }
 
   corners
 }
 
 // Chaikin's method, which cuts each corner a quarter of the way along its sides.
-fn softened(corners: [Spot]) -> List<Spot> {
-  var cut = List<Spot>()
+fn softened(corners: [Position]) -> List<Position> {
+  var cut = List<Position>()
   for i, from in corners {
     to = corners[(i + 1) % corners.size]
     for share in [0.25, 0.75] {
-      cut.push(Spot { x: from.x + share * (to.x - from.x), y: from.y + share * (to.y - from.y) })
+      cut.push(Position {
+        x: from.x + share * (to.x - from.x),
+        y: from.y + share * (to.y - from.y),
+      })
     }
   }
 

@@ -1,6 +1,6 @@
 // The tool in hand, and the stroke that's being made. Nothing is painted until a stroke ends.
 import widgets/toasts
-import ../rules/brushes { Spot }
+import ../rules/brushes { Position }
 import ../rules/details { DetailId }
 import ../rules/grid { Point, RegionId, bare }
 import ../rules/picture { Region }
@@ -36,7 +36,7 @@ pub data Gesture {
   width: BrushWidth,
   is_straight: Bool,
   target: Target,
-  path: List<Spot>,
+  path: List<Position>,
 }
 
 pub var tool = Tool.brush
@@ -85,9 +85,9 @@ pub fn set_straight(is_on: Bool) { @is_straight = is_on }
 pub fn choose_erased_layer(layer: Layer) { @erased_layer = layer }
 
 // The second half of a double click that picked a spot does nothing.
-pub fn press_pointer(id: Int, spot: Spot, time: F64) {
+pub fn press_pointer(id: Int, position: Position, time: F64) {
   if @picked_at is some(picked) and time - picked <= double_click_ms { return }
-  begin(:pointer(id), spot)
+  begin(:pointer(id), position)
 }
 
 pub fn lift_pointer(id: Int, time: F64) {
@@ -97,7 +97,7 @@ pub fn lift_pointer(id: Int, time: F64) {
 }
 
 // A second finger is ignored while the first is down.
-pub fn begin(source: Source, spot: Spot) {
+pub fn begin(source: Source, position: Position) {
   if @gesture is some(active) and active.source != source and active.source != :keyboard { return }
   target = chosen_target() else {
     toasts.show(
@@ -116,7 +116,7 @@ pub fn begin(source: Source, spot: Spot) {
     width: @brush_width,
     is_straight: @tool == :line and @is_straight,
     target,
-    path: [spot],
+    path: [position],
   }
 }
 
@@ -130,10 +130,10 @@ fn chosen_target() -> Target? {
   if @tool == :line { :new_detail } else { none }
 }
 
-pub fn extend(source: Source, spot: Spot) {
+pub fn extend(source: Source, position: Position) {
   if edit @gesture is some(active) and active.source == source {
     if active.is_straight { active.path.truncate(1) }
-    active.path.push(spot)
+    active.path.push(position)
   }
 }
 

@@ -3,7 +3,7 @@ import storage
 import extra/undo
 import widgets/toasts
 import ../drawing/drawing
-import ../rules/brushes { Spot }
+import ../rules/brushes { Position }
 import ../rules/details { Detail, DetailId }
 import ../rules/grid { RegionId }
 import ../rules/master
@@ -133,7 +133,7 @@ pub fn add_detail() {
 }
 
 // This is one step to undo, and adds nothing if the stroke missed the sheet.
-pub fn draw_new_detail(path: [Spot]) {
+pub fn draw_new_detail(path: [Position]) {
   change(it => {
     id = it.add_detail() else return
     it.draw(id, path)

@@ -1,6 +1,6 @@
 import test_tabs { BrowserTab, css, open_tab }
 import ../drawing/patterns
-import ../rules/brushes { Spot }
+import ../rules/brushes { Position }
 import ../rules/grid { block_at }
 import ../rules/master
 import ../rules/picture { Picture }
@@ -311,7 +311,7 @@ test "the labels' quarter is counted from what details leave" {
   expect problems(open_with(scene)) == []
 
   // This leaves 750.
-  scene.draw(1, [Spot { x: 0.5, y: 22.5 }, Spot { x: 0.5, y: 18.5 }])
+  scene.draw(1, [Position { x: 0.5, y: 22.5 }, Position { x: 0.5, y: 18.5 }])
   expect problems(open_with(scene)) == [much_of_hat]
 }
 

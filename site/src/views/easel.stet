@@ -3,7 +3,7 @@ import colors
 import ../drawing/detail_ink
 import ../drawing/drawing
 import ../drawing/outlines
-import ../rules/brushes { Spot }
+import ../rules/brushes { Position }
 import ../rules/details { Detail }
 import ../rules/grid { Point, RegionId, cell_length }
 import ../rules/picture { Region }
@@ -22,9 +22,9 @@ live lost_outline = outline_of_all(studio.made.lost)
   + outline_of_all(studio.made.slits)
   + outlines.stepped(studio.made.faults, grid.marked)
 
-live middle = Spot { x: F64(@paint.width) / 2.0, y: F64(@paint.height) / 2.0 }
+live middle = Position { x: F64(@paint.width) / 2.0, y: F64(@paint.height) / 2.0 }
 
-var cursor: Spot? = none
+var cursor: Position? = none
 
 pub view Easel() {
   // If the easel was hidden in the middle of a stroke, it never heard that stroke end.
@@ -44,10 +44,10 @@ pub view Easel() {
     tabindex="0"
     on.pointerdown={
       if event.button == 0 {
-        painting.press_pointer(event.id, spot_of(event), event.time_stamp)
+        painting.press_pointer(event.id, position_of(event), event.time_stamp)
       }
     }
-    on.pointermove={move_to(:pointer(event.id), spot_of(event))}
+    on.pointermove={move_to(:pointer(event.id), position_of(event))}
     on.pointerup={painting.lift_pointer(event.id, event.time_stamp)}
     on.pointercancel={painting.interrupt(:pointer(event.id))}
     on.pointerleave={@cursor = none}
@@ -63,7 +63,7 @@ pub view Easel() {
       if studio.selected is some(region) { <PlateOutline id={region.id}/> }
     } else {
       if painting.gesture is some(gesture) { <WetPaint gesture={gesture}/> }
-      if @cursor is some(cursor) { <Cursor spot={cursor}/> }
+      if @cursor is some(cursor) { <Cursor position={cursor}/> }
     }
   </svg>
 }
@@ -72,16 +72,16 @@ fn outline_of_all(cells: grid.Grid) -> Text {
   List.filled_by(grid.max_regions, i => outlines.stepped(cells, i + 1)).join("")
 }
 
-fn spot_of(event: PointerEvent) -> Spot {
-  Spot {
+fn position_of(event: PointerEvent) -> Position {
+  Position {
     x: (F64(@bounds.left) + event.x / event.width * F64(@bounds.right - @bounds.left)) / scale,
     y: (F64(@bounds.top) + event.y / event.height * F64(@bounds.bottom - @bounds.top)) / scale,
   }
 }
 
-fn move_to(source: painting.Source, spot: Spot) {
-  @cursor = spot
-  painting.extend(source, spot)
+fn move_to(source: painting.Source, position: Position) {
+  @cursor = position
+  painting.extend(source, position)
 }
 
 fn press(event: KeyEvent) {
@@ -101,7 +101,7 @@ fn press(event: KeyEvent) {
 
 // The keys start from the middle of the grid, and stay on it. Their stroke goes on from its own
 // end, wherever a pointer has moved the cursor since.
-fn nudged(right: F64, down: F64) -> Spot {
+fn nudged(right: F64, down: F64) -> Position {
   (width, height) = (F64(@paint.width), F64(@paint.height))
   end = if painting.gesture is some(active) and active.source == :keyboard {
     active.path.last()
@@ -110,14 +110,17 @@ fn nudged(right: F64, down: F64) -> Spot {
   }
 
   from = end else @middle
-  Spot { x: (from.x + right).clamp(0.0, width - 0.5), y: (from.y + down).clamp(0.0, height - 0.5) }
+  Position {
+    x: (from.x + right).clamp(0.0, width - 0.5),
+    y: (from.y + down).clamp(0.0, height - 0.5),
+  }
 }
 
 fn toggle_stroke() {
-  spot = nudged(0.0, 0.0)
-  @cursor = spot
+  position = nudged(0.0, 0.0)
+  @cursor = position
   is_starting = painting.gesture is none
-  if is_starting { painting.begin(:keyboard, spot) }
+  if is_starting { painting.begin(:keyboard, position) }
   if not is_starting or painting.tool == :fill or painting.is_picking { painting.finish(:keyboard) }
 }
 
@@ -155,7 +158,7 @@ view GridLines() {
 // The stroke so far. Its first point is there twice, so that a dab shows.
 view WetPaint(gesture: Gesture) {
   live corners =
-    (gesture.path[..1] + gesture.path).map(spot => "{spot.x * scale},{spot.y * scale}").join(" ")
+    (gesture.path[..1] + gesture.path).map(it => "{it.x * scale},{it.y * scale}").join(" ")
   live tint = if gesture.target is :region(region) {
     region.tint()
   } else {
@@ -210,13 +213,13 @@ fn number_for(id: RegionId, regions: [Region], labeled: Sheet) -> Int {
   regions[..at].count(it => labeled.is_labeled(it.id)) + 1
 }
 
-view Cursor(spot: Spot) {
+view Cursor(position: Position) {
   live radius = if painting.tool is :brush | :eraser {
     painting.brush_width * cell_length / 2
   } else {
     cell_length
   }
 
-  <circle class="cursor halo" cx={spot.x * scale} cy={spot.y * scale} r={@radius}/>
-  <circle class="cursor" cx={spot.x * scale} cy={spot.y * scale} r={@radius}/>
+  <circle class="cursor halo" cx={position.x * scale} cy={position.y * scale} r={@radius}/>
+  <circle class="cursor" cx={position.x * scale} cy={position.y * scale} r={@radius}/>
 }

@@ -181,8 +181,9 @@ test "a mast's clearing has no edge round it, on the page or in the file" {
   expect (sea.clip else "").contains("1170 855 L 1170 1095 L 1245 1095 L 1245 855")
   expect sea.path.starts_with("M 1245 855 L") and sea.path.contains(" L 1170 855 M ")
   for edge in [ink.marks[1], sea] {
-    for spot in rulers.spots_along(edge.path) {
-      expect not (1169.0 < spot.x < 1246.0 and (269.0 < spot.y < 824.0 or 856.0 < spot.y < 1096.0))
+    for position in rulers.positions_along(edge.path) {
+      expect not (1169.0 < position.x < 1246.0
+        and (269.0 < position.y < 824.0 or 856.0 < position.y < 1096.0))
     }
   }
 }
