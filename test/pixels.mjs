@@ -117,7 +117,7 @@ async function openLargeTab(openTab, url) {
   return tab;
 }
 
-async function checkLostDetails(tab) {
+async function checkLostSpecks(tab) {
   const easel = await photograph(tab, "#easel");
   for (const [x, y] of specks) {
     const color = easel.at(x * cellLength, y * cellLength);
@@ -229,7 +229,7 @@ async function checkPlateOutline(tab) {
 
 await withChromium(async (openTab) => {
   const tab = await openLargeTab(openTab);
-  await checkLostDetails(tab);
+  await checkLostSpecks(tab);
   await openExport(tab);
   for (const name of ["master", "key"]) await checkInk(tab, name, openTab);
   await checkLinesAndDots(await openLargeTab(openTab));

@@ -14,9 +14,9 @@ const corner_run = 3
 type Gate { from: Position, to: Position }
 
 // The lines are in one stroke, and the dots in another.
-pub fn strokes(detail: Detail, sheet: Grid, feature: Feature) -> List<Stroke> {
+pub fn strokes(detail: Detail, paper: Grid, feature: Feature) -> List<Stroke> {
   dots = detail.dots.map(dot => {
-    block = details.dot_square(dot, sheet, feature)
+    block = details.dot_square(dot, paper, feature)
     middle = Position {
       x: F64(block.left + block.right) / 2.0,
       y: F64(block.top + block.bottom) / 2.0,

@@ -94,14 +94,14 @@ spec fn is_true_to(area: Area, made: Master, readers: Readers) -> Bool {
   1 <= area.id <= grid.max_regions
     and area.texture == made.texture(area.id)
     and outlines.Outline { whole: area.outline, edge: area.edge }
-      == outlines.smooth(made.sheet.raised, area.id, readers.feature, cleared: made.cleared)
+      == outlines.smooth(made.sheet.raised, area.id, readers.feature, made.cleared)
     and area.fill == patterns.cover(area.texture, bounds_of(made.sheet.raised.points_of(area.id)))
 }
 
 fn area_of(made: Master, region: RegionId, readers: Readers) -> Area {
   texture = made.texture(region)
   fill = patterns.cover(texture, bounds_of(made.sheet.raised.points_of(region)))
-  outline = outlines.smooth(made.sheet.raised, region, readers.feature, cleared: made.cleared)
+  outline = outlines.smooth(made.sheet.raised, region, readers.feature, made.cleared)
   Area { id: region, outline: outline.whole, edge: outline.edge, texture, fill }
 }
 

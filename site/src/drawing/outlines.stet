@@ -22,8 +22,6 @@ pub data Outline { whole: Text, edge: Text }
 // Part of a loop, which either runs beside a detail's clearing all the way, or never does.
 type Stretch { corners: List<Point>, is_cleared: Bool }
 
-const nothing_cleared = Grid.blank(1, 1)
-
 // Follows the cells exactly.
 pub fn stepped(cells: Grid, region: Cell) -> Text {
   trace_loops(cells, region)
@@ -35,12 +33,7 @@ pub fn stepped(cells: Grid, region: Cell) -> Text {
 // ever cuts into the region, so gaps and labels keep all their room. Where a cut would leave a band
 // too narrow for the smallest `feature`, it keeps the steps. There's no edge beside the cells that
 // details have `cleared` of the region.
-pub fn smooth(
-  cells: Grid,
-  region: Cell,
-  feature: Feature,
-  cleared: Grid = nothing_cleared,
-) -> Outline {
+pub fn smooth(cells: Grid, region: Cell, feature: Feature, cleared: Grid) -> Outline {
   loops = trace_loops(cells, region)
   notches = Notches(loops.flat_map(corners => notches_in(corners)), feature)
   var whole = List<Text>(), edge = List<Text>()

@@ -7,6 +7,13 @@ import ../rules/sketches { Offset, Patch, Scribbles, patchwork, scribbled, sketc
 import ../rules/thin { Feature }
 import ./rulers { mix, positions_along }
 
+// The cleared cells of a picture that has no details.
+fn blank_like(cells: Grid) -> Grid { Grid.blank(cells.width, cells.height) }
+
+fn smooth_path(cells: Grid, region: Cell, feature: Feature) -> Text {
+  smooth(cells, region, feature, blank_like(cells)).whole
+}
+
 test "a stepped outline goes round a region, and the other way round its hole" {
   ring = sketch(["111", "1.1", "111"])
   expect stepped(ring, 1) == "M 0 0 L 45 0 L 45 45 L 0 45 Z M 15 30 L 30 30 L 30 15 L 15 15 Z"
@@ -27,7 +34,7 @@ test "a smooth outline never strays out of its region's cells" (
 ) {
   cells = shapes_of(patches, strokes)
   for region in 1..=5 {
-    for position in positions_along(smooth(cells, region, feature).whole) {
+    for position in positions_along(smooth_path(cells, region, feature)) {
       expect is_on(cells, region, position)
     }
   }
@@ -43,7 +50,7 @@ test "a smooth outline goes round all of its region but the edge, and round noth
   cells = shapes_of(patches, strokes)
   var enclosed = Set<Point>()
   for region in 1..=5 {
-    positions = smooth(cells, region, feature).whole
+    positions = smooth_path(cells, region, feature)
       .split('Z')
       .list()
       .map(loop_path => positions_along("{loop_path} Z"))
@@ -94,7 +101,8 @@ test "no band is drawn more than 0.75 mm under the smallest feature, except at a
   feature: Feature,
 ) {
   set_time_limit(120s)
-  expect_wide_enough(painted_bands([first][..] + others, feature), feature)
+  cells = painted_bands([first][..] + others, feature)
+  expect_wide_enough(cells, feature, blank_like(cells))
 }
 
 type Radius = Int where 4 <= it <= 26
@@ -109,17 +117,18 @@ test "nor is a curved one" (radius: Radius, feature: Feature, extra: Tenths, shi
     if (from_middle - F64(radius)).abs() < width / 2.0 { 1 } else { grid.bare }
   })
 
-  expect_wide_enough(thin.trim(ring, feature), feature)
+  expect_wide_enough(thin.trim(ring, feature), feature, blank_like(ring))
 }
 
 test "a neck doesn't excuse the band that leads to it" {
-  expect_wide_enough(sketch(["111111111111....", "1111111111111111", "............1111"]), 2)
+  cells = sketch(["111111111111....", "1111111111111111", "............1111"])
+  expect_wide_enough(cells, 2, blank_like(cells))
 }
 
-fn expect_wide_enough(cells: Grid, feature: Feature, cleared: Grid = nothing_cleared) {
+fn expect_wide_enough(cells: Grid, feature: Feature, cleared: Grid) {
   marked = necks.find(cells, feature)
   for (from, to) in rulers.narrow_places(
-    smooth(cells, 1, feature, cleared: cleared).whole,
+    smooth(cells, 1, feature, cleared).whole,
     F64(feature * 15) - 7.5,
   ) {
     across = List.filled_by(19, i => mix(from, to, F64(i + 1) / 20.0))
@@ -141,25 +150,25 @@ test "a band that has a cell to spare is as smooth as it can be" (run: Run, feat
 
   unhindered = Notches([], feature)
   steps = trace_loops(cells, 1)[0]
-  expect smooth(cells, 1, feature).whole == rounded(straightened(steps, unhindered), unhindered)
+  expect smooth_path(cells, 1, feature) == rounded(straightened(steps, unhindered), unhindered)
 }
 
 test "an edge stops square at a clearing, and doesn't go round one" {
   cells = sketch(["111..", "111..", "111..", ".....", "....."])
   cleared = sketch(["...11", "...11", ".....", ".....", "....."])
-  expect smooth(cells, 1, 2, cleared: cleared).edge
+  expect smooth(cells, 1, 2, cleared).edge
     == "M 45 30 L 45.0 37.5 Q 45 45 22.5 45.0 L 22.5 45.0 Q 0 45 0.0 22.5 L 0.0 22.5 Q 0 0 22.5 0.0 L 45 0"
 
   ring = Grid.filled_by(9, 9, (x, y) => if grid.square(3, 3, 3).has(x, y) { grid.bare } else { 1 })
   solid = Grid.filled_by(9, 9, (_, _) => 1)
-  expect smooth(ring, 1, 3, cleared: solid.outside(ring)).edge == smooth(solid, 1, 3).whole
+  expect smooth(ring, 1, 3, solid.outside(ring)).edge == smooth_path(solid, 1, 3)
 }
 
 test "a band keeps its width when a clearing takes only some of its end" {
   band = Grid.filled_by(42, 3, (x, _) => if x < 40 { 1 } else { grid.bare })
   row = each(0..3)
   cleared = Grid.filled_by(42, 3, (x, y) => if x >= 40 and y != row { 1 } else { grid.bare })
-  expect rulers.narrow_places(smooth(band, 1, 3, cleared: cleared).whole, 44.9).is_empty()
+  expect rulers.narrow_places(smooth(band, 1, 3, cleared).whole, 44.9).is_empty()
 }
 
 test "among details, an outline stays in its cells, and has an edge just where it had one" (
@@ -173,7 +182,7 @@ test "among details, an outline stays in its cells, and has an edge just where i
   cells = clearings.leave(shapes, scribbled(scribbles, readers.feature), readers)
   cleared = shapes.outside(cells)
   for region in 1..=5 {
-    outline = smooth(cells, region, readers.feature, cleared: cleared)
+    outline = smooth(cells, region, readers.feature, cleared)
     edge = positions_along(outline.edge)
     on_edge = Set.of(edge.map(written))
 
@@ -202,7 +211,7 @@ test "a band beside a clearing is drawn wide enough too" (
   set_time_limit(120s)
   shapes = painted_bands([first], 8)
   cells = clearings.leave(shapes, scribbled(scribbles, readers.feature), readers)
-  expect_wide_enough(cells, readers.feature, cleared: shapes.outside(cells))
+  expect_wide_enough(cells, readers.feature, shapes.outside(cells))
 }
 
 // Where loops cross a level line, and whether each is going up (1) or down (-1) there.

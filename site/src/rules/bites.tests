@@ -1,10 +1,11 @@
 import ./grid { block_at }
 import ./sheet { Label }
+import ./sketches { sheet_of }
 
 // Hat is 20 cells by 20. Its own label covers `own_width` of its columns.
 fn hat_is_covered(own_width: Int, other: grid.Block) -> Bool {
   shapes = Grid.filled_by(30, 20, (x, _) => if x < 20 { 1 } else { grid.bare })
-  var labeled = Sheet(shapes)
+  var labeled = sheet_of(shapes)
   labeled.add(Label { region: 1, plate: block_at(0, 0, own_width, 20) })
   labeled.add(Label { region: 2, plate: other })
   labeled.trim(3)

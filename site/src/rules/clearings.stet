@@ -9,28 +9,28 @@ pub spec fn is_near(
   x: Int,
   y: Int,
   reach: Int,
-  drawn: [Detail],
-  sheet: Grid,
+  details: [Detail],
+  paper: Grid,
   readers: Readers,
 ) -> Bool {
-  any detail in drawn {
-    any cell in detail.cells(sheet, readers.feature) { cell.is_within(reach, grid.Point { x, y }) }
+  any detail in details {
+    any cell in detail.cells(paper, readers.feature) { cell.is_within(reach, grid.Point { x, y }) }
   }
 }
 
 // Marks every cell that's within `reach` of a detail.
-pub fn round(drawn: [Detail], reach: Int, sheet: Grid, readers: Readers) -> Grid {
-  claim every y in 0..sheet.height {
-    every x in 0..sheet.width {
-      (result.at(x, y) != bare) == is_near(x, y, reach, drawn, sheet, readers)
+pub fn round(details: [Detail], reach: Int, paper: Grid, readers: Readers) -> Grid {
+  claim every y in 0..paper.height {
+    every x in 0..paper.width {
+      (result.at(x, y) != bare) == is_near(x, y, reach, details, paper, readers)
     }
   }
 
-  sheet.marked_near(drawn.flat_map(it => it.cells(sheet, readers.feature)), reach)
+  paper.marked_near(details.flat_map(it => it.cells(paper, readers.feature)), reach)
 }
 
 // What the details leave of the readable shapes.
-pub fn leave(shapes: Grid, drawn: [Detail], readers: Readers) -> Grid {
+pub fn leave(shapes: Grid, details: [Detail], readers: Readers) -> Grid {
   claim grid.is_part_of(result, shapes)
   claim if thin.has_nothing_thin(shapes, readers.feature) {
     thin.has_nothing_thin(result, readers.feature)
@@ -38,26 +38,26 @@ pub fn leave(shapes: Grid, drawn: [Detail], readers: Readers) -> Grid {
 
   claim every y in 0..shapes.height {
     every x in 0..shapes.width {
-      if is_near(x, y, readers.gap, drawn, shapes, readers) { result.at(x, y) == bare }
+      if is_near(x, y, readers.gap, details, shapes, readers) { result.at(x, y) == bare }
     }
   }
 
   // They take nothing more. A fingertip still fits wherever it did, if that's a gap from them all.
   claim every top in 0..shapes.height {
     every left in 0..shapes.width {
-      if is_clear_fingertip(shapes, left, top, drawn, readers) {
+      if is_clear_fingertip(shapes, left, top, details, readers) {
         thin.fingertip_fits(result, left, top, readers.feature)
           and result.at(left, top) == shapes.at(left, top)
       }
     }
   }
 
-  if drawn.is_empty() { return shapes }
-  untrimmed = shapes.outside(round(drawn, readers.gap, shapes, readers))
+  if details.is_empty() { return shapes }
+  untrimmed = shapes.outside(round(details, readers.gap, shapes, readers))
   trimmed = thin.trim(untrimmed, readers.feature)
   prove every top in 0..shapes.height {
     every left in 0..shapes.width {
-      if is_clear_fingertip(shapes, left, top, drawn, readers) {
+      if is_clear_fingertip(shapes, left, top, details, readers) {
         thin.fingertip_fits(untrimmed, left, top, readers.feature)
           and untrimmed.at(left, top) == shapes.at(left, top)
       }
@@ -71,13 +71,13 @@ spec fn is_clear_fingertip(
   shapes: Grid,
   left: Int,
   top: Int,
-  drawn: [Detail],
+  details: [Detail],
   readers: Readers,
 ) -> Bool {
   thin.fingertip_fits(shapes, left, top, readers.feature)
     and every y in top..top + readers.feature {
       every x in left..left + readers.feature {
-        not is_near(x, y, readers.gap, drawn, shapes, readers)
+        not is_near(x, y, readers.gap, details, shapes, readers)
       }
     }
 }

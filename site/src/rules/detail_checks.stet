@@ -8,28 +8,28 @@ import ./warnings { Warning }
 pub data Findings { warnings: List<Warning>, faults: Grid }
 
 // Two details cross, or have less than a gap between them.
-pub spec fn are_crowded(a: Detail, b: Detail, sheet: Grid, readers: Readers) -> Bool {
-  any cell in a.cells(sheet, readers.feature) {
-    any other in b.cells(sheet, readers.feature) { other.is_within(readers.gap, cell) }
+pub spec fn are_crowded(a: Detail, b: Detail, paper: Grid, readers: Readers) -> Bool {
+  any cell in a.cells(paper, readers.feature) {
+    any other in b.cells(paper, readers.feature) { other.is_within(readers.gap, cell) }
   }
 }
 
 // Whether this warning is about the details themselves, and is true of them.
-pub spec fn applies(warning: Warning, drawn: [Detail], sheet: Grid, readers: Readers) -> Bool {
+pub spec fn applies(warning: Warning, details: [Detail], paper: Grid, readers: Readers) -> Bool {
   opaque
-  any at in 0..drawn.size { applies_to(warning, at, drawn, sheet, readers) }
+  any at in 0..details.size { applies_to(warning, at, details, paper, readers) }
 }
 
 spec fn applies_to(
   warning: Warning,
   at: Int,
-  drawn: [Detail],
-  sheet: Grid,
+  details: [Detail],
+  paper: Grid,
   readers: Readers,
 ) -> Bool {
-  detail = drawn[at]
-  is_crowding(warning, at, drawn.size, drawn, sheet, readers)
-    or (warning == :short(detail.id) and not detail.short_cells(sheet, readers.feature).is_empty())
+  detail = details[at]
+  is_crowding(warning, at, details.size, details, paper, readers)
+    or (warning == :short(detail.id) and not detail.short_cells(paper, readers.feature).is_empty())
     or (warning == :undrawn(detail.id) and detail.lines.size + detail.dots.size == 0)
 }
 
@@ -38,50 +38,50 @@ spec fn is_crowding(
   warning: Warning,
   at: Int,
   end: Int,
-  drawn: [Detail],
-  sheet: Grid,
+  details: [Detail],
+  paper: Grid,
   readers: Readers,
 ) -> Bool {
   any later in at + 1..end {
-    warning == :crowded(drawn[at].id, drawn[later].id)
-      and are_crowded(drawn[at], drawn[later], sheet, readers)
+    warning == :crowded(details[at].id, details[later].id)
+      and are_crowded(details[at], details[later], paper, readers)
   }
 }
 
-pub fn check(drawn: [Detail], sheet: Grid, readers: Readers) -> Findings {
+pub fn check(details: [Detail], paper: Grid, readers: Readers) -> Findings {
   claim every warning in result.warnings { warning is :crowded(_, _) | :short(_) | :undrawn(_) }
   claim every warning: Warning {
-    result.warnings.has(warning) == applies(warning, drawn, sheet, readers)
+    result.warnings.has(warning) == applies(warning, details, paper, readers)
   }
 
-  cells = drawn.map(it => it.cells(sheet, readers.feature))
-  zones = cells.map(it => sheet.marked_near(it, readers.gap))
+  cells = details.map(it => it.cells(paper, readers.feature))
+  zones = cells.map(it => paper.marked_near(it, readers.gap))
   var found = List<Warning>(), faults = List<Point>()
-  for at, detail in drawn {
+  for at, detail in details {
     invariant every warning: Warning {
-      found.has(warning) == any i in 0..at { applies_to(warning, i, drawn, sheet, readers) }
+      found.has(warning) == any i in 0..at { applies_to(warning, i, details, paper, readers) }
     }
 
     spec earlier = found
-    for later in at + 1..drawn.size {
+    for later in at + 1..details.size {
       invariant every warning: Warning {
         found.has(warning)
-          == (earlier.has(warning) or is_crowding(warning, at, later, drawn, sheet, readers))
+          == (earlier.has(warning) or is_crowding(warning, at, later, details, paper, readers))
       }
 
       is_crowded = cells[at].any(it => is_in(zones[later], it))
-      prove is_crowded == are_crowded(detail, drawn[later], sheet, readers)
-      if is_crowded { found.push(:crowded(detail.id, drawn[later].id)) }
+      prove is_crowded == are_crowded(detail, details[later], paper, readers)
+      if is_crowded { found.push(:crowded(detail.id, details[later].id)) }
     }
 
-    short = detail.short_cells(sheet, readers.feature)
+    short = detail.short_cells(paper, readers.feature)
     if not short.is_empty() { found.push(:short(detail.id)) }
     if not detail.is_drawn() { found.push(:undrawn(detail.id)) }
     faults.append(short)
     faults.append(cells[at].filter(it => is_in_another(zones, at, it)))
   }
 
-  Findings { warnings: found, faults: sheet.marked_near(faults, 0) }
+  Findings { warnings: found, faults: paper.marked_near(faults, 0) }
 }
 
 fn is_in(zone: Grid, cell: Point) -> Bool { zone.at(cell.x, cell.y) != bare }

@@ -1,4 +1,4 @@
-// Compares the raised shapes with the painted ones, to find the details that a reader would miss.
+// Compares the raised shapes with the painted ones, to find the thin parts that a reader misses.
 // Every shape gives up a little of its edge and the tips of its corners, which isn't counted.
 import ./grid { Grid, Point, RegionId, bare }
 import ./pieces
@@ -49,15 +49,15 @@ spec fn keeps_marks(after: [List<Bool>], before: [List<Bool>]) -> Bool {
   }
 }
 
-// The painted cells of details that were too thin to raise.
+// The painted cells of the parts that were too thin to raise.
 pub fn find(paint: Grid, raised: Grid, readers: Readers) -> Grid {
   proved require grid.is_part_of(raised, paint)
   claim has_far_losses(result, paint, raised, readers.allowance())
 
-  (details, stubs) =
-    (lost_details(paint, raised, readers.allowance()), lost_stubs(paint, raised, readers))
+  (thin_parts, stubs) =
+    (lost_thin_parts(paint, raised, readers.allowance()), lost_stubs(paint, raised, readers))
   Grid.filled_by(paint.width, paint.height, (x, y) => {
-    if details.at(x, y) == bare and stubs.at(x, y) == bare { bare } else { paint.at(x, y) }
+    if thin_parts.at(x, y) == bare and stubs.at(x, y) == bare { bare } else { paint.at(x, y) }
   })
 }
 
@@ -72,7 +72,7 @@ fn lost_stubs(paint: Grid, raised: Grid, readers: Readers) -> Grid {
 
 // Specks with nothing raised, tails that go on for more than `reach` cells, and necks that joined
 // two pieces.
-fn lost_details(paint: Grid, raised: Grid, reach: Int) -> Grid {
+fn lost_thin_parts(paint: Grid, raised: Grid, reach: Int) -> Grid {
   proved require grid.is_part_of(raised, paint)
   claim has_far_losses(result, paint, raised, reach)
 

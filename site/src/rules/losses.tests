@@ -5,7 +5,7 @@ import ./thin { Feature }
 
 fn lost_from(rows: [Str]) -> List<Text> {
   paint = sketch(rows)
-  rows_of(lost_details(paint, thin.trim(paint, 2), 2))
+  rows_of(lost_thin_parts(paint, thin.trim(paint, 2), 2))
 }
 
 test "the end of a long tail is lost, and a short one isn't missed" {

@@ -281,13 +281,13 @@ fn lay_out(plan: Plan, shapes: Grid) -> (Grid, Sheet) {
   claim every region: RegionId { result.1.raised.has(region) == result.0.has(region) }
 
   left = clearings.leave(shapes, plan.details, plan.readers)
-  drawn = clearings.round(plan.details, 0, plan.paint, plan.readers)
+  detail_cells = clearings.round(plan.details, 0, plan.paint, plan.readers)
   requests = plan.parts.map(part => Request { region: part.region, spot: part.spot })
-  labeled = placing.label_all(left, drawn, requests, plan.readers)
+  labeled = placing.label_all(left, detail_cells, requests, plan.readers)
   prove grid.is_part_of(labeled.raised, shapes)
   prove every detail in plan.details {
     every cell in detail.cells(plan.paint, plan.readers.feature) {
-      plan.paint.covers(cell.x, cell.y) and drawn.at(cell.x, cell.y) != bare
+      plan.paint.covers(cell.x, cell.y) and detail_cells.at(cell.x, cell.y) != bare
     }
   }
 

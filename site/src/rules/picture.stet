@@ -39,9 +39,9 @@ pub fn Region.title(self) -> Text {
   if @name.is_blank() { "Region {@id}" } else { @name.trim() }
 }
 
-fn Region.fits(self, sheet: Grid) -> Bool {
+fn Region.fits(self, paper: Grid) -> Bool {
   spot = @spot else return true
-  sheet.covers(spot.x, spot.y)
+  paper.covers(spot.x, spot.y)
 }
 
 pub fn Region.tint(self) -> colors.Color {

@@ -150,10 +150,10 @@ spec fn has_foothold(
     or any it in footholds { it.region == shapes.at(x, y) }
 }
 
-// Labels the regions clear of the cells that are `drawn` on, and passes over any for which no place
-// is found. The labels are numbered in the order of the requests.
-pub fn label_all(shapes: Grid, drawn: Grid, requests: [Request], readers: Readers) -> Sheet {
-  claim grid.is_part_of(result.raised, shapes) and result.drawn == drawn
+// Labels the regions clear of the `detail_cells`, and passes over any for which no place is
+// found. The labels are numbered in the order of the requests.
+pub fn label_all(shapes: Grid, detail_cells: Grid, requests: [Request], readers: Readers) -> Sheet {
+  claim grid.is_part_of(result.raised, shapes) and result.detail_cells == detail_cells
   claim thin.has_nothing_thin(result.raised, readers.feature)
   claim every label in result.labels { sheet.finds_its_region(label, result.raised) }
   claim result.is_in_order_of(requests.map(it => it.region))
@@ -165,7 +165,7 @@ pub fn label_all(shapes: Grid, drawn: Grid, requests: [Request], readers: Reader
   // the wrong size, the labels are placed again, without the earlier regions that got none.
   var wanted = requests.filter(it => shapes.has(it.region))
   loop {
-    var layout = Layout(shapes, drawn, readers.feature)
+    var layout = Layout(shapes, detail_cells, readers.feature)
     layout.place_all(wanted, readers)
     at = first_missized(wanted, layout.sheet, readers) else {
       var labeled = layout.trimmed()
@@ -199,15 +199,15 @@ type Layout { sheet: Sheet, feature: Feature, anchors: List<Block>, footholds: L
       and (@sheet.is_labeled(it.region) or @sheet.raised.is_filled(it.block, it.region))
   }
 
-fn Layout.new(shapes: Grid, drawn: Grid, feature: Feature) -> Layout {
+fn Layout.new(shapes: Grid, detail_cells: Grid, feature: Feature) -> Layout {
   footholds = footholds_in(shapes, feature)
-  Layout { sheet: Sheet(shapes, drawn: drawn), feature, anchors: [], footholds }
+  Layout { sheet: Sheet(shapes, detail_cells), feature, anchors: [], footholds }
 }
 
 // Only texture has gone since then, and no region has lost its foothold.
 spec fn Layout.follows(self, earlier: Layout) -> Bool {
   grid.is_part_of(@sheet.raised, earlier.sheet.raised)
-    and @sheet.drawn == earlier.sheet.drawn
+    and @sheet.detail_cells == earlier.sheet.detail_cells
     and @feature == earlier.feature
     and every it in earlier.footholds {
       any kept in @footholds { kept.region == it.region }
@@ -353,7 +353,7 @@ fn Layout.place_anywhere(edit self, region: RegionId, needs: Needs) {
 
 // The sheet, without the slivers that the labels have left beside them.
 fn Layout.trimmed(self) -> Sheet {
-  claim grid.is_part_of(result.raised, @sheet.raised) and result.drawn == @sheet.drawn
+  claim grid.is_part_of(result.raised, @sheet.raised) and result.detail_cells == @sheet.detail_cells
   claim result.labels == @sheet.labels and thin.has_nothing_thin(result.raised, @feature)
   claim every label in result.labels { sheet.finds_its_region(label, result.raised) }
   claim every it in @footholds { result.raised.has(it.region) }

@@ -1,5 +1,5 @@
 import ./gaps
-import ./sketches { Patch, patchwork }
+import ./sketches { Patch, patchwork, sheet_of }
 
 // This plate is 11 cells by 9.
 const small = Needs(1, Readers { lettering: :braille })
@@ -7,7 +7,7 @@ const small = Needs(1, Readers { lettering: :braille })
 const everywhere = Patch { left: 0, top: 0, width: 40, height: 40, cell: 1 }
 
 test "a label goes in the middle of a large region" {
-  found = find(Sheet(patchwork([everywhere])), 1, small, [])
+  found = find(sheet_of(patchwork([everywhere])), 1, small, [])
   expect found?.label == Label { region: 1, plate: block_at(14, 15, 11, 9) }
 }
 
@@ -22,20 +22,20 @@ test "a small region's label goes on bare paper, with a lead, and spares its nei
     lane: block_at(11, 3, 4, 5),
   }
 
-  expect find(Sheet(cells), 2, small, [])?.label
+  expect find(sheet_of(cells), 2, small, [])?.label
     == Label { region: 2, plate: block_at(0, 1, 11, 9), lead }
 }
 
 test "there's no place for a label that would cover another's anchor" {
-  expect find(Sheet(patchwork([everywhere])), 1, small, [block_at(0, 0, 48, 48)]) is none
+  expect find(sheet_of(patchwork([everywhere])), 1, small, [block_at(0, 0, 48, 48)]) is none
 }
 
 test "there's no place for the label of a region that isn't raised" {
-  expect find(Sheet(patchwork([everywhere])), 2, small, []) is none
+  expect find(sheet_of(patchwork([everywhere])), 2, small, []) is none
 }
 
 test "a sheet clears the texture under a label, and refuses one on top of it" {
-  var labeled = Sheet(patchwork([everywhere]))
+  var labeled = sheet_of(patchwork([everywhere]))
   labeled.add(Label { region: 1, plate: block_at(5, 5, 11, 9) })
   labeled.add(Label { region: 2, plate: block_at(15, 13, 11, 9) })
   expect labeled.labels.size == 1
@@ -45,6 +45,6 @@ test "a sheet clears the texture under a label, and refuses one on top of it" {
 test "a label that has to go on a neighbor keeps clear of that neighbor's outline" {
   paint = Grid.filled_by(48, 48, (x, y) => if x < 6 and 20 <= y < 28 { 2 } else { 1 })
   shapes = gaps.open(paint, 2)
-  plate = find(Sheet(shapes), 2, small, [])?.label.plate else panic("no place was found")
+  plate = find(sheet_of(shapes), 2, small, [])?.label.plate else panic("no place was found")
   expect shapes.is_filled(plate.grown(3), 1)
 }

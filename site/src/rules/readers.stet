@@ -14,5 +14,5 @@ pub data Readers {
 
 pub Readers is Json
 
-// How many cells a shape may give up at a corner before that counts as a lost detail.
+// How many cells a shape may give up at a corner before that counts as a lost part.
 pub fn Readers.allowance(self) -> Int { @gap + @feature }

@@ -1,4 +1,4 @@
-// The two ways to mend a detail that's too thin: make it bolder, or simplify it away.
+// The two ways to mend a part of a region that's too thin: make it bolder, or simplify it away.
 import ./clearings
 import ./gaps
 import ./grid { Grid, Point, RegionId, bare }
@@ -6,7 +6,7 @@ import ./losses
 import ./master
 import ./picture { Picture }
 
-// Mending one detail can expose another, so a repair goes in rounds. Any that's left keeps its
+// Mending one thin part can expose another, so a repair goes in rounds. Any that's left keeps its
 // warning.
 const max_rounds = 14
 

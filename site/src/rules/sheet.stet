@@ -62,18 +62,18 @@ pub fn Label.overlaps(self, block: Block) -> Bool {
   @plate.overlaps(block) or (@lead is some(lead) and lead.lane.overlaps(block))
 }
 
-// The labels are numbered from 1, in the order that they're listed. `drawn` marks the cells of the
-// details.
+// The labels are numbered from 1, in the order that they're listed. `detail_cells` marks the cells
+// of the lines and dots.
 pub type Sheet {
   pub readonly raised: Grid,
-  pub readonly drawn: Grid,
+  pub readonly detail_cells: Grid,
   pub readonly labels: List<Label>,
 }
   // No label covers a line or a dot.
   claim every label in @labels {
-    every y in 0..@drawn.height {
-      every x in 0..@drawn.width {
-        if occupies(label, x, y) { @drawn.at(x, y) == bare }
+    every y in 0..@detail_cells.height {
+      every x in 0..@detail_cells.width {
+        if occupies(label, x, y) { @detail_cells.at(x, y) == bare }
       }
     }
   }
@@ -106,10 +106,8 @@ fn is_within(block: Block, cells: Grid) -> Bool {
   block.left >= 0 and block.top >= 0 and block.right <= cells.width and block.bottom <= cells.height
 }
 
-const nothing_drawn = Grid.blank(1, 1)
-
-pub fn Sheet.new(take raised: Grid, take drawn: Grid = nothing_drawn) -> Sheet {
-  Sheet { raised, drawn, labels: [] }
+pub fn Sheet.new(take raised: Grid, take detail_cells: Grid) -> Sheet {
+  Sheet { raised, detail_cells, labels: [] }
 }
 
 pub fn Sheet.is_labeled(self, region: RegionId) -> Bool {
@@ -126,14 +124,14 @@ pub fn Sheet.has_room_for(self, label: Label) -> Bool {
 }
 
 fn Sheet.spares_details(self, label: Label) -> Bool {
-  crosses_lane = label.lead is some(lead) and not @drawn.is_filled(lead.lane, bare)
-  not crosses_lane and @drawn.is_filled(label.plate, bare)
+  crosses_lane = label.lead is some(lead) and not @detail_cells.is_filled(lead.lane, bare)
+  not crosses_lane and @detail_cells.is_filled(label.plate, bare)
 }
 
 // Adds a label if there's room for it, and smooths away the texture that was under it.
 pub fn Sheet.add(edit self, label: Label) {
   claim @labels == if (old self).has_room_for(label) { old @labels + [label] } else { old @labels }
-  claim grid.is_part_of(@raised, old @raised) and @drawn == old @drawn
+  claim grid.is_part_of(@raised, old @raised) and @detail_cells == old @detail_cells
   claim every y: Int {
     every x: Int {
       occupies(label, x, y) or @raised.at(x, y) == (old @raised).at(x, y)
@@ -153,7 +151,7 @@ fn cleared(cells: Grid, label: Label) -> Grid {
 
 // Smooths away any slivers that the labels have left beside them.
 pub fn Sheet.trim(edit self, feature: Feature) {
-  claim @labels == old @labels and @drawn == old @drawn
+  claim @labels == old @labels and @detail_cells == old @detail_cells
   claim grid.is_part_of(@raised, old @raised)
   claim thin.has_nothing_thin(@raised, feature)
   claim thin.keeps_fingertips(old @raised, @raised, feature)
@@ -163,7 +161,7 @@ pub fn Sheet.trim(edit self, feature: Feature) {
 
 // Numbers the labels in the order that their regions have in `tour`.
 pub fn Sheet.renumber(edit self, tour: [RegionId]) {
-  claim @raised == old @raised and @drawn == old @drawn
+  claim @raised == old @raised and @detail_cells == old @detail_cells
   claim is_permutation(@labels, old @labels) and @is_in_order_of(tour)
 
   @labels.sort_by(label => tour.find(label.region) else tour.size)

@@ -3,6 +3,7 @@ import ./brushes { middle_of }
 import ./contacts { Contacts }
 import ./details { Detail }
 import ./grid { Cell, Grid, Point, bare }
+import ./sheet { Sheet }
 import ./textures { Likeness, Texture }
 import ./thin { Feature }
 
@@ -53,3 +54,6 @@ pub fn clashes_among(chosen: [Texture], touching: Contacts, likeness: Likeness) 
     ((a, b)) => touching.touch(a, b) and likeness.are_alike(chosen[a - 1], chosen[b - 1])
   )
 }
+
+// A sheet that has no lines or dots, and no labels yet.
+pub fn sheet_of(raised: Grid) -> Sheet { Sheet(raised, Grid.blank(raised.width, raised.height)) }
