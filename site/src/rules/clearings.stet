@@ -30,36 +30,36 @@ pub fn round(details: [Detail], reach: Int, paper: Grid, readers: Readers) -> Gr
 }
 
 // What the details leave of the readable shapes.
-pub fn leave(shapes: Grid, details: [Detail], readers: Readers) -> Grid {
-  claim grid.is_part_of(result, shapes)
-  claim if thin.has_nothing_thin(shapes, readers.feature) {
+pub fn leave(readable: Grid, details: [Detail], readers: Readers) -> Grid {
+  claim grid.is_part_of(result, readable)
+  claim if thin.has_nothing_thin(readable, readers.feature) {
     thin.has_nothing_thin(result, readers.feature)
   }
 
-  claim every y in 0..shapes.height {
-    every x in 0..shapes.width {
-      if is_near(x, y, readers.gap, details, shapes, readers) { result.at(x, y) == bare }
+  claim every y in 0..readable.height {
+    every x in 0..readable.width {
+      if is_near(x, y, readers.gap, details, readable, readers) { result.at(x, y) == bare }
     }
   }
 
   // They take nothing more. A fingertip still fits wherever it did, if that's a gap from them all.
-  claim every top in 0..shapes.height {
-    every left in 0..shapes.width {
-      if is_clear_fingertip(shapes, left, top, details, readers) {
+  claim every top in 0..readable.height {
+    every left in 0..readable.width {
+      if is_clear_fingertip(readable, left, top, details, readers) {
         thin.fingertip_fits(result, left, top, readers.feature)
-          and result.at(left, top) == shapes.at(left, top)
+          and result.at(left, top) == readable.at(left, top)
       }
     }
   }
 
-  if details.is_empty() { return shapes }
-  untrimmed = shapes.outside(round(details, readers.gap, shapes, readers))
+  if details.is_empty() { return readable }
+  untrimmed = readable.outside(round(details, readers.gap, readable, readers))
   trimmed = thin.trim(untrimmed, readers.feature)
-  prove every top in 0..shapes.height {
-    every left in 0..shapes.width {
-      if is_clear_fingertip(shapes, left, top, details, readers) {
+  prove every top in 0..readable.height {
+    every left in 0..readable.width {
+      if is_clear_fingertip(readable, left, top, details, readers) {
         thin.fingertip_fits(untrimmed, left, top, readers.feature)
-          and untrimmed.at(left, top) == shapes.at(left, top)
+          and untrimmed.at(left, top) == readable.at(left, top)
       }
     }
   }
@@ -68,16 +68,16 @@ pub fn leave(shapes: Grid, details: [Detail], readers: Readers) -> Grid {
 }
 
 spec fn is_clear_fingertip(
-  shapes: Grid,
+  readable: Grid,
   left: Int,
   top: Int,
   details: [Detail],
   readers: Readers,
 ) -> Bool {
-  thin.fingertip_fits(shapes, left, top, readers.feature)
+  thin.fingertip_fits(readable, left, top, readers.feature)
     and every y in top..top + readers.feature {
       every x in left..left + readers.feature {
-        not is_near(x, y, readers.gap, details, shapes, readers)
+        not is_near(x, y, readers.gap, details, readable, readers)
       }
     }
 }

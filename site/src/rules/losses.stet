@@ -1,6 +1,6 @@
 // Compares the raised shapes with the painted ones, to find the thin parts that a reader misses.
 // Every shape gives up a little of its edge and the tips of its corners, which isn't counted.
-import ./grid { Grid, Point, RegionId, bare }
+import ./grid { Grid, Point, bare }
 import ./pieces
 import ./readers { Readers }
 import ./strips
@@ -151,32 +151,4 @@ pub fn slits(raised: Grid, readers: Readers) -> Grid {
     is_narrow = run.size() < readers.gap and run.read(raised, run.from) == bare
     if is_narrow and before == after { before } else { bare }
   })
-}
-
-// The regions that have been cut right through, or have lost a whole piece. Counting pieces
-// wouldn't tell, since a ring that's cut once is still in one.
-pub fn broken_regions(before: Grid, after: Grid) -> List<RegionId> {
-  taken = Grid.filled_by(before.width, before.height, (x, y) => {
-    if after.at(x, y) == bare { before.at(x, y) } else { bare }
-  })
-
-  var broken = List<RegionId>()
-  for clearing in pieces.all(taken) {
-    region = RegionId(taken.at(clearing[0].x, clearing[0].y))
-    if not broken.has(region) and count_banks(clearing, after, region) != 1 { broken.push(region) }
-  }
-
-  broken
-}
-
-// How many separate stretches of a region run beside a clearing. A hole or a bite has just one.
-fn count_banks(clearing: [Point], cells: Grid, region: RegionId) -> Int {
-  var banks = Grid.blank(cells.width, cells.height)
-  for point in clearing {
-    for near in point.surroundings() {
-      if cells.at(near.x, near.y) == region { banks.set(near, region) }
-    }
-  }
-
-  pieces.all(banks).size
 }

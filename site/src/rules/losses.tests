@@ -22,12 +22,6 @@ test "a neck is lost, however short it is" {
   expect lost_from(["11111111", "11....11"]) == ["..1111..", "........"]
 }
 
-test "a region is broken if a piece is cut in two or removed, but not if it's only notched" {
-  before = sketch(["111.222.33.3", "111.222.33.3"])
-  after = sketch(["1.1.2.2.33..", "1.1.222.33.."])
-  expect broken_regions(before, after) == [1, 3]
-}
-
 fn lost_for(paint: Grid, readers: Readers) -> Grid {
   find(paint, master.readable_shapes(paint, readers), readers)
 }

@@ -85,43 +85,8 @@ fn visit(points: [Point], cell: Cell, cells: Grid, edit seen: List<List<Bool>>) 
   found
 }
 
-// The regions that had a piece `before` of which nothing is left `after`.
-pub fn find_lost(before: Grid, after: Grid) -> List<RegionId> {
-  claim every region: RegionId { result.has(region) == has_lost_piece(region, before, after) }
-
-  if after == before { return [] }
-  found = all(before)
-  lost = found.filter(piece => piece.all(it => after.at(it.x, it.y) != before.at(it.x, it.y)))
-
-  // Whole pieces that are lost include the one that their first cell is in.
-  prove every region: RegionId {
-    every points: List<Point> {
-      if is_lost(points, region, before, after) {
-        any piece in lost { before.at(piece[0].x, piece[0].y) == region }
-      }
-    }
-  } by {
-    prove before.at(points[0].x, points[0].y) == region
-    if found.first_where(it => it.has(points[0])) is some(piece) {
-      all_or_nothing(piece, points, region, before, piece.size)
-      prove every point in piece { points.has(point) }
-    }
-  }
-
-  grid.region_ids().filter(region => lost.any(piece => before.at(piece[0].x, piece[0].y) == region))
-}
-
-pub spec fn has_lost_piece(region: RegionId, before: Grid, after: Grid) -> Bool {
-  any points: List<Point> { is_lost(points, region, before, after) }
-}
-
-spec fn is_lost(points: [Point], region: RegionId, before: Grid, after: Grid) -> Bool {
-  is_gone = every point in points { after.at(point.x, point.y) != region }
-  points.size > 0 and is_whole(points, region, before) and is_gone
-}
-
 // These cells make up whole pieces of a region: it has no other cell that shares a side with one.
-spec fn is_whole(points: [Point], cell: Cell, cells: Grid) -> Bool {
+pub spec fn is_whole(points: [Point], cell: Cell, cells: Grid) -> Bool {
   every point in points {
     cells.at(point.x, point.y) == cell and every other: Point {
       if are_beside(point, other) and cells.at(other.x, other.y) == cell { points.has(other) }
@@ -145,7 +110,13 @@ spec fn is_piece(points: [Point], cells: Grid) -> Bool {
 
 // Cells that make up whole pieces have all of any one piece, or none of it. This goes as far as
 // `end`.
-proof fn all_or_nothing(piece: [Point], points: [Point], region: RegionId, cells: Grid, end: Int) {
+pub proof fn all_or_nothing(
+  piece: [Point],
+  points: [Point],
+  region: RegionId,
+  cells: Grid,
+  end: Int,
+) {
   require is_joined(piece) and every point in piece { cells.at(point.x, point.y) == region }
   require is_whole(points, region, cells) and 1 <= end <= piece.size
   claim every i in 0..end { points.has(piece[i]) == points.has(piece[0]) }

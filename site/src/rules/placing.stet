@@ -113,23 +113,23 @@ proof fn survives_trimming(
 data Foothold { region: RegionId, block: Block }
 
 // One for each region that a fingertip fits on.
-fn footholds_in(shapes: Grid, feature: Feature) -> List<Foothold> {
+fn footholds_in(remaining: Grid, feature: Feature) -> List<Foothold> {
   claim every it in result {
     it.block.right == it.block.left + feature
       and it.block.bottom == it.block.top + feature
-      and shapes.is_filled(it.block, it.region)
+      and remaining.is_filled(it.block, it.region)
   }
 
-  claim every y in 0..shapes.height {
-    every x in 0..shapes.width { has_foothold(result, shapes, x, y, feature) }
+  claim every y in 0..remaining.height {
+    every x in 0..remaining.width { has_foothold(result, remaining, x, y, feature) }
   }
 
   var found = List<Foothold>()
-  for y in 0..shapes.height {
-    for x in 0..shapes.width {
-      region = RegionId.of(shapes.at(x, y)) else continue
+  for y in 0..remaining.height {
+    for x in 0..remaining.width {
+      region = RegionId.of(remaining.at(x, y)) else continue
       block = grid.square(x, y, feature)
-      if not found.any(it => it.region == region) and shapes.is_filled(block, region) {
+      if not found.any(it => it.region == region) and remaining.is_filled(block, region) {
         found.push(Foothold { region, block })
       }
     }
@@ -140,32 +140,37 @@ fn footholds_in(shapes: Grid, feature: Feature) -> List<Foothold> {
 
 spec fn has_foothold(
   footholds: [Foothold],
-  shapes: Grid,
+  remaining: Grid,
   x: Int,
   y: Int,
   feature: Feature,
 ) -> Bool {
-  shapes.at(x, y) == bare
-    or not thin.fingertip_fits(shapes, x, y, feature)
-    or any it in footholds { it.region == shapes.at(x, y) }
+  remaining.at(x, y) == bare
+    or not thin.fingertip_fits(remaining, x, y, feature)
+    or any it in footholds { it.region == remaining.at(x, y) }
 }
 
 // Labels the regions clear of the `detail_cells`, and passes over any for which no place is
 // found. The labels are numbered in the order of the requests.
-pub fn label_all(shapes: Grid, detail_cells: Grid, requests: [Request], readers: Readers) -> Sheet {
-  claim grid.is_part_of(result.raised, shapes) and result.detail_cells == detail_cells
+pub fn label_all(
+  remaining: Grid,
+  detail_cells: Grid,
+  requests: [Request],
+  readers: Readers,
+) -> Sheet {
+  claim grid.is_part_of(result.raised, remaining) and result.detail_cells == detail_cells
   claim thin.has_nothing_thin(result.raised, readers.feature)
   claim every label in result.labels { sheet.finds_its_region(label, result.raised) }
   claim result.is_in_order_of(requests.map(it => it.region))
-  claim if thin.has_nothing_thin(shapes, readers.feature) {
-    every region: RegionId { result.raised.has(region) == shapes.has(region) }
+  claim if thin.has_nothing_thin(remaining, readers.feature) {
+    every region: RegionId { result.raised.has(region) == remaining.has(region) }
   }
 
   // A chosen plate is sized as if every region before it will get a label. If that turns out to be
   // the wrong size, the labels are placed again, without the earlier regions that got none.
-  var wanted = requests.filter(it => shapes.has(it.region))
+  var wanted = requests.filter(it => remaining.has(it.region))
   loop {
-    var layout = Layout(shapes, detail_cells, readers.feature)
+    var layout = Layout(remaining, detail_cells, readers.feature)
     layout.place_all(wanted, readers)
     at = first_missized(wanted, layout.sheet, readers) else {
       var labeled = layout.trimmed()
@@ -199,9 +204,9 @@ type Layout { sheet: Sheet, feature: Feature, anchors: List<Block>, footholds: L
       and (@sheet.is_labeled(it.region) or @sheet.raised.is_filled(it.block, it.region))
   }
 
-fn Layout.new(shapes: Grid, detail_cells: Grid, feature: Feature) -> Layout {
-  footholds = footholds_in(shapes, feature)
-  Layout { sheet: Sheet(shapes, detail_cells), feature, anchors: [], footholds }
+fn Layout.new(remaining: Grid, detail_cells: Grid, feature: Feature) -> Layout {
+  footholds = footholds_in(remaining, feature)
+  Layout { sheet: Sheet(remaining, detail_cells), feature, anchors: [], footholds }
 }
 
 // Only texture has gone since then, and no region has lost its foothold.

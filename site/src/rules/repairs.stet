@@ -15,8 +15,8 @@ const max_rounds = 14
 spec fn spares_regions(before: Picture, after: Picture) -> Bool {
   after.details == before.details and every id: RegionId {
     (after.paint.has(id) or not before.paint.has(id))
-      and (shapes_of(after).has(id) or not shapes_of(before).has(id))
-      and (left_of(after).has(id) or not left_of(before).has(id))
+      and (readable_of(after).has(id) or not readable_of(before).has(id))
+      and (remaining_of(after).has(id) or not remaining_of(before).has(id))
   }
 }
 
@@ -36,18 +36,21 @@ pub fn thicken(edit picture: Picture, region: RegionId) {
 // Gives a region's thin parts to whatever is beside them, so that they leave no holes.
 pub fn blend_away(edit picture: Picture, region: RegionId) {
   // All that a reader could feel of the region is still there.
-  claim keeps(shapes_of(old picture), shapes_of(picture), region)
-  claim keeps(left_of(old picture), left_of(picture), region)
+  claim keeps(readable_of(old picture), readable_of(picture), region)
+  claim keeps(remaining_of(old picture), remaining_of(picture), region)
   claim spares_regions(old picture, picture)
 
   var draft = Draft(picture)
-  raised = copy draft.shapes
-  left = copy draft.left
+  readable = copy draft.readable
+  remaining = copy draft.remaining
   for _ in 0..max_rounds {
     var wanted = copy draft.picture
-    fill_from_outside(edit wanted, draft.lost_points(region), region, raised)
+    fill_from_outside(edit wanted, draft.lost_points(region), region, readable)
     next = draft.toward(wanted) else break
-    if not keeps(raised, next.shapes, region) or not keeps(left, next.left, region) { break }
+    if not keeps(readable, next.readable, region) or not keeps(remaining, next.remaining, region) {
+      break
+    }
+
     draft = next
   }
 
@@ -56,19 +59,23 @@ pub fn blend_away(edit picture: Picture, region: RegionId) {
 
 // A picture that's being repaired, with its readable shapes and what the details leave of them,
 // which are slow to work out.
-type Draft { picture: Picture, shapes: Grid, left: Grid }
-  claim @shapes == shapes_of(@picture) and @left == left_of(@picture)
-  claim grid.is_part_of(@left, @shapes) and grid.is_part_of(@shapes, @picture.paint)
+type Draft { picture: Picture, readable: Grid, remaining: Grid }
+  claim @readable == readable_of(@picture) and @remaining == remaining_of(@picture)
+  claim grid.is_part_of(@remaining, @readable) and grid.is_part_of(@readable, @picture.paint)
 
 fn Draft.new(take picture: Picture) -> Draft {
   claim result.picture == picture
 
-  shapes = shapes_of(picture)
-  Draft { left: clearings.leave(shapes, picture.details, picture.readers), shapes, picture }
+  readable = readable_of(picture)
+  Draft {
+    remaining: clearings.leave(readable, picture.details, picture.readers),
+    readable,
+    picture,
+  }
 }
 
 fn Draft.lost_points(self, region: RegionId) -> List<Point> {
-  losses.find(@picture.paint, @shapes, @picture.readers).points_of(region)
+  losses.find(@picture.paint, @readable, @picture.readers).points_of(region)
 }
 
 // Takes one round of a repair, but stops short wherever that would wipe a region out. Returns none
@@ -100,20 +107,20 @@ fn Draft.missing_from(self, next: Draft) -> List<RegionId> {
   claim if result.is_empty() { spares_regions(@picture, next.picture) }
 
   // Only a region that has paint can be raised, so it's enough to look at those that are listed.
-  prove every id: RegionId { @shapes.has(id) or not @left.has(id) }
-  prove every id: RegionId { @picture.paint.has(id) or not @shapes.has(id) }
+  prove every id: RegionId { @readable.has(id) or not @remaining.has(id) }
+  prove every id: RegionId { @picture.paint.has(id) or not @readable.has(id) }
 
   @picture.regions.map(it => it.id).filter(id => {
     (@picture.paint.has(id) and not next.picture.paint.has(id))
-      or (@shapes.has(id) and not next.shapes.has(id))
-      or (@left.has(id) and not next.left.has(id))
+      or (@readable.has(id) and not next.readable.has(id))
+      or (@remaining.has(id) and not next.remaining.has(id))
   })
 }
 
 // The cells to leave alone, for a region to keep a raised fingertip, or else one cell of paint.
 fn Draft.last_hold(self, region: RegionId) -> List<Point> {
   // The first raised cell in reading order is the top left corner of a fingertip.
-  held = if @left.has(region) { @left } else { @shapes }
+  held = if @remaining.has(region) { @remaining } else { @readable }
   corner = held.points_of(region).first() else return @picture.paint.points_of(region)[..1]
   fingertip = grid.square(corner.x, corner.y, @picture.readers.feature)
   gaps.relied_on(@picture.paint, fingertip, @picture.readers.gap)
@@ -133,17 +140,17 @@ fn keeps(before: Grid, after: Grid, region: RegionId) -> Bool {
   true
 }
 
-fn shapes_of(picture: Picture) -> Grid { master.readable_shapes(picture.paint, picture.readers) }
+fn readable_of(picture: Picture) -> Grid { master.readable_shapes(picture.paint, picture.readers) }
 
-spec fn left_of(picture: Picture) -> Grid {
-  clearings.leave(shapes_of(picture), picture.details, picture.readers)
+spec fn remaining_of(picture: Picture) -> Grid {
+  clearings.leave(readable_of(picture), picture.details, picture.readers)
 }
 
 fn fill_from_outside(
   edit picture: Picture,
   take waiting: List<Point>,
   region: RegionId,
-  raised: Grid,
+  readable: Grid,
 ) {
   loop {
     before = copy picture.paint
@@ -154,7 +161,7 @@ fn fill_from_outside(
       filler = before.at(side.x, side.y)
 
       // A raised part needs the paint at its edge, which is its share of the gap.
-      is_needed = raised.count_in(gaps.worn_by(point, picture.readers.gap), region) > 0
+      is_needed = readable.count_in(gaps.worn_by(point, picture.readers.gap), region) > 0
       if filler == bare or not is_needed { picture.paint_cells([point], filler) }
     }
 

@@ -69,10 +69,10 @@ test "blending a neck ends its warning, and takes nothing from the parts that it
     }
   }
 
-  before = shapes_of(scene).points_of(2)
+  before = readable_of(scene).points_of(2)
   expect not before.is_empty() and not Draft(scene).lost_points(2).is_empty()
   blend_away(edit scene, 2)
-  expect shapes_of(scene).points_of(2) == before and Draft(scene).lost_points(2).is_empty()
+  expect readable_of(scene).points_of(2) == before and Draft(scene).lost_points(2).is_empty()
 }
 
 // The bare column beside the buoy counts as its own beside the mast, but as the sky's beside that.
@@ -85,7 +85,7 @@ test "blending a mast into the sky doesn't wipe out the buoy beside it" {
   scene.paint_cells(List.filled_by(20, y => Point { x: 14, y }), 1)
   expect master.make(scene.plan()).warnings == [:thin(1)]
   blend_away(edit scene, 1)
-  expect shapes_of(scene).has(2) and scene.paint.at(14, 12) == 3
+  expect readable_of(scene).has(2) and scene.paint.at(14, 12) == 3
 }
 
 type Offset = Int where 0 <= it <= 11
@@ -124,7 +124,7 @@ test "Thicken wipes out no region, and still thickens where none is in the way" 
   before = crowded_wire(crumbs, has_ground, readers.Readers { feature, gap })
   var after = copy before
   thicken(edit after, 1)
-  (was_raised, is_raised) = (shapes_of(before), shapes_of(after))
+  (was_raised, is_raised) = (readable_of(before), readable_of(after))
   for id in 1..=6 {
     expect after.paint.has(id) == before.paint.has(id)
     expect is_raised.has(id) or not was_raised.has(id)
@@ -141,7 +141,7 @@ test "Thicken carries on when sparing one neighbor puts another at risk" {
 
   var scene = crowded_wire(crumbs, false, readers.Readers { feature: 4, gap: 6 })
   thicken(edit scene, 1)
-  expect shapes_of(scene).at(4, 44) == 1 and shapes_of(scene).has(2) and scene.paint.has(3)
+  expect readable_of(scene).at(4, 44) == 1 and readable_of(scene).has(2) and scene.paint.has(3)
 }
 
 test "Thicken spares the part of a neighbor that a line has left raised" {
@@ -180,5 +180,5 @@ test "with a line through the crowd, neither repair wipes out a region or alters
   expect after.details == before.details
 
   // This is before the labels take their room, since one may be put on the speck.
-  if is_thickened { expect Draft(after).left.at(4, 44) == 1 }
+  if is_thickened { expect Draft(after).remaining.at(4, 44) == 1 }
 }

@@ -1,4 +1,4 @@
-// What the educator has to be told about a master.
+// What the educator has to be told about a master. touch_check.stet says when each kind is due.
 import ./details { DetailId }
 import ./grid { RegionId }
 
