@@ -1,4 +1,5 @@
-import ../rules/master { Part, Plan }
+import ../rules/master
+import ../rules/plan { Part, Plan }
 import ../rules/sketches { Patch, patchwork }
 
 fn master_of(patches: [Patch], readers: Readers) -> Master {

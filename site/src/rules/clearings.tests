@@ -1,7 +1,8 @@
 import ../samples/pearl_earring
 import ../words/advice
 import ./grid { Point, block_at }
-import ./master { Part, Plan }
+import ./master
+import ./plan { Part, Plan }
 import ./scenes { add_detail, picture_of, pin, seascape }
 import ./sketches { Patch, Scribbles, patchwork, scribbled }
 

@@ -7,11 +7,12 @@ import ./contacts { Contacts }
 import ./detail_checks
 import ./details { Detail }
 import ./gaps
-import ./grid { Grid, Point, RegionId, bare, max_regions }
+import ./grid { Grid, RegionId, bare, max_regions }
 import ./losses
 import ./narrowness
 import ./necks
-import ./placing { Request }
+import ./placing
+import ./plan { Plan }
 import ./readers { Readers }
 import ./sheet { Sheet }
 import ./textures { Texture }
@@ -21,19 +22,6 @@ import ./warnings { Warning }
 
 // A region of fewer cells than this, which is about 15 square centimeters, is best made solid.
 const small_area = 670
-
-pub data Part { region: RegionId, pinned: Texture? = none, spot: Point? = none }
-
-// All that a master depends on. The parts and the details are in the order of the tour.
-pub data Plan {
-  paint: Grid,
-  parts: List<Part>,
-  details: List<Detail> = [],
-  readers: Readers = Readers {},
-}
-  where every later in 0..parts.size {
-    every earlier in 0..later { parts[earlier].region != parts[later].region }
-  }
 
 // `cleared` has the cells that would be raised if it weren't for the details, and `faults` has
 // those of the details that have a warning.
@@ -160,8 +148,7 @@ fn lay_out(plan: Plan, readable: Grid) -> (Grid, Sheet) {
 
   remaining = clearings.leave(readable, plan.details, plan.readers)
   detail_cells = clearings.round(plan.details, 0, plan.paint, plan.readers)
-  requests = plan.parts.map(part => Request { region: part.region, spot: part.spot })
-  labeled = placing.label_all(remaining, detail_cells, requests, plan.readers)
+  labeled = placing.label_all(remaining, detail_cells, plan.parts, plan.readers)
   prove grid.is_part_of(labeled.raised, readable)
   prove every detail in plan.details {
     every cell in detail.cells(plan.paint, plan.readers.feature) {

@@ -1,6 +1,7 @@
 import ./grid { bare }
 import ./lettering { Lettering }
 import ./pieces
+import ./plan { Part }
 import ./sketches { Patch, patchwork }
 
 fn plan_of(patches: [Patch], readers: Readers = Readers {}) -> Plan {

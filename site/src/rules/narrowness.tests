@@ -1,7 +1,8 @@
 // Compares the textures of narrow regions with every other choice that the page could have made.
 import random
 import ./grid { block_at }
-import ./master { Part, Plan }
+import ./master
+import ./plan { Part, Plan }
 import ./readers { Readers }
 import ./sketches { Patch, Scribble, clashes_among, patchwork, scribbled }
 import ./textures { Likeness, Texture }

@@ -4,7 +4,7 @@ import json { Json }
 import ./brushes { Position }
 import ./details { Detail, DetailId, max_details }
 import ./grid { Cell, Grid, Point, RegionId, Side, bare, max_regions }
-import ./master { Part, Plan }
+import ./plan { Part, Plan }
 import ./readers { Readers }
 import ./textures { Texture }
 

@@ -1,6 +1,7 @@
 // Puts a region's label on the spot that the educator chose, or else looks for the best place. The
 // sheet decides whether it may go there.
 import ./grid { Block, Grid, Point, RegionId, bare, block_at, cell_length, max_regions }
+import ./plan { Part }
 import ./readers { Readers }
 import ./sheet { Label, Lead, Sheet }
 import ./tally { Tally }
@@ -24,13 +25,13 @@ const most_taken = whole_region / 3
 const cost_of_outline_cell = 4000
 const cost_of_lead_cell = 5000
 
-const directions = [(1, 0), (-1, 0), (0, 1), (0, -1)]
-
-// The ways that a lead can run from a spot. In a tie the first wins: left, right, up, then down.
-const ways_from_spot = [(-1, 0), (1, 0), (0, -1), (0, 1)]
-
-// A region to label, and the spot that was chosen for its label, if one was.
-pub data Request { region: RegionId, spot: Point? = none }
+// The way that a lead runs, from its plate to its region. In a tie, the earlier one wins.
+table Way | dx: Int | dy: Int {
+  left    | -1      | 0
+  right   | 1       | 0
+  up      | 0       | -1
+  down    | 0       | 1
+}
 
 // What one label needs, in cells.
 data Needs { width: Int, height: Int, margin: Int, feature: Feature }
@@ -151,30 +152,25 @@ spec fn has_foothold(
 }
 
 // Labels the regions clear of the `detail_cells`, and passes over any for which no place is
-// found. The labels are numbered in the order of the requests.
-pub fn label_all(
-  remaining: Grid,
-  detail_cells: Grid,
-  requests: [Request],
-  readers: Readers,
-) -> Sheet {
+// found. The labels are numbered in the order of the parts.
+pub fn label_all(remaining: Grid, detail_cells: Grid, parts: [Part], readers: Readers) -> Sheet {
   claim grid.is_part_of(result.raised, remaining) and result.detail_cells == detail_cells
   claim thin.has_nothing_thin(result.raised, readers.feature)
   claim every label in result.labels { sheet.finds_its_region(label, result.raised) }
-  claim result.is_in_order_of(requests.map(it => it.region))
+  claim result.is_in_order_of(parts.map(it => it.region))
   claim if thin.has_nothing_thin(remaining, readers.feature) {
     every region: RegionId { result.raised.has(region) == remaining.has(region) }
   }
 
   // A chosen plate is sized as if every region before it will get a label. If that turns out to be
   // the wrong size, the labels are placed again, without the earlier regions that got none.
-  var wanted = requests.filter(it => remaining.has(it.region))
+  var wanted = parts.filter(it => remaining.has(it.region))
   loop {
     var layout = Layout(remaining, detail_cells, readers.feature)
     layout.place_all(wanted, readers)
     at = first_missized(wanted, layout.sheet, readers) else {
       var labeled = layout.trimmed()
-      labeled.renumber(requests.map(it => it.region))
+      labeled.renumber(parts.map(it => it.region))
       return labeled
     }
 
@@ -182,11 +178,12 @@ pub fn label_all(
   }
 }
 
-// The first request with a spot whose number needs another size of plate than its position does.
-fn first_missized(requests: [Request], labeled: Sheet, readers: Readers) -> Size? {
-  for at, request in requests {
-    number = requests[..at].count(it => labeled.is_labeled(it.region)) + 1
-    if request.spot is not none and Needs(number, readers) != Needs(at + 1, readers) { return at }
+// The first part with a spot whose number needs another size of plate than its position does.
+fn first_missized(parts: [Part], labeled: Sheet, readers: Readers) -> Size? {
+  tour = parts.map(it => it.region)
+  for at, part in parts {
+    number = labeled.number_for(part.region, tour)
+    if part.spot is not none and Needs(number, readers) != Needs(at + 1, readers) { return at }
   }
 
   none
@@ -245,19 +242,18 @@ fn Layout.try_add(edit self, placement: Placement) -> Bool {
 }
 
 // The chosen spots go first, so that the other labels make way for them.
-fn Layout.place_all(edit self, requests: [Request], readers: Readers) {
+fn Layout.place_all(edit self, parts: [Part], readers: Readers) {
   proved require readers.feature == @feature
   claim @follows(old self)
 
-  for at, request in requests {
-    if request.spot is some(spot) { @place_at(spot, request.region, Needs(at + 1, readers)) }
+  for at, part in parts {
+    if part.spot is some(spot) { @place_at(spot, part.region, Needs(at + 1, readers)) }
   }
 
-  var number = 1
-  for request in requests {
-    region = request.region
-    if not @sheet.is_labeled(region) { @place_anywhere(region, Needs(number, readers)) }
-    if @sheet.is_labeled(region) { number += 1 }
+  tour = parts.map(it => it.region)
+  for region in tour {
+    if @sheet.is_labeled(region) { continue }
+    @place_anywhere(region, Needs(@sheet.number_for(region, tour), readers))
   }
 }
 
@@ -273,7 +269,7 @@ fn Layout.place_at(edit self, spot: Point, region: RegionId, needs: Needs) {
     return
   }
 
-  options = ways_from_spot.filter_map(((dx, dy)) => @lead_from(spot, dx, dy, region, needs))
+  options = Way.all.filter_map(way => @lead_from(spot, way, region, needs))
   for option in options.sorted_by(it => it.label.lead.map(lead => lead.length()) else 0) {
     if @try_add(option) { return }
   }
@@ -296,48 +292,52 @@ fn is_surrounded(label: Label, raised: Grid, rim: Feature) -> Bool {
 
 // The label on this spot that has the shortest lead in one direction. If something is in that
 // lead's way, it's in the way of any longer one too.
-fn Layout.lead_from(
-  self,
-  spot: Point,
-  dx: Int,
-  dy: Int,
-  region: RegionId,
-  needs: Needs,
-) -> Placement? {
-  proved require needs.feature == @feature and dx.abs() + dy.abs() == 1
+fn Layout.lead_from(self, spot: Point, way: Way, region: RegionId, needs: Needs) -> Placement? {
+  proved require needs.feature == @feature
   claim if result is some(found) { @can_use(found) }
 
   // The lead begins beside this cell of the plate.
-  plate = needs.plate_on(spot)
+  (plate, dx, dy) = (needs.plate_on(spot), way.dx, way.dy)
   x = if dx == 0 { spot.x } else if dx < 0 { plate.left } else { plate.right - 1 }
   y = if dy == 0 { spot.y } else if dy < 0 { plate.top } else { plate.bottom - 1 }
   for length in needs.least_lead()..grid.max_side {
     if @sheet.raised.at(x + dx * length, y + dy * length) != bare { continue }
     edge = Point { x: x + dx * (length + 1), y: y + dy * (length + 1) }
-    anchor = @fingertip_at(edge, dx, dy, region) else continue
-    label = needs.led_label(region, edge, -dx, -dy, length)
+    anchor = @fingertip_near(edge, way, region) else continue
+    label = needs.led_label(region, edge, way, length)
     return if @is_free(label) { Placement { label, anchor } } else { none }
   }
 
   none
 }
 
-// A fingertip's worth of the region, which goes on from `edge` in the given direction. A chosen
-// lead can arrive at a corner, so it may have to be off to one side.
-fn Layout.fingertip_at(self, edge: Point, dx: Int, dy: Int, region: RegionId) -> Block? {
+// A chosen lead can arrive at a corner, so its region's fingertip may have to be off to one side.
+fn Layout.fingertip_near(self, edge: Point, way: Way, region: RegionId) -> Block? {
   if @sheet.raised.at(edge.x, edge.y) != region { return none }
   for shift in List.filled_by(@feature, i => i - @feature / 2).sorted_by(it => it.abs()) {
-    start = if dx == 0 {
+    start = if way.dx == 0 {
       Point { ..edge, x: edge.x + shift }
     } else {
       Point { ..edge, y: edge.y + shift }
     }
 
-    block = block_from(start, dx, dy, @feature, @feature)
-    if @sheet.raised.is_filled(block, region) { return block }
+    if fingertip_from(start, way, region, @sheet.raised, @feature) is some(block) { return block }
   }
 
   none
+}
+
+// A fingertip's worth of the region, where a lead that ran this way to `start` would bring a
+// reader.
+fn fingertip_from(
+  start: Point,
+  way: Way,
+  region: RegionId,
+  raised: Grid,
+  feature: Feature,
+) -> Block? {
+  block = block_from(start, way.dx, way.dy, feature, feature)
+  if raised.is_filled(block, region) { block } else { none }
 }
 
 fn Layout.place_anywhere(edit self, region: RegionId, needs: Needs) {
@@ -472,11 +472,11 @@ fn Search.beside(self) -> Placement? {
   for edge in @points {
     invariant if best is some(found) { @can_use(found) }
 
-    for (dx, dy) in directions {
-      if @sheet.raised.at(edge.x + dx, edge.y + dy) != bare { continue }
-      anchor = @fingertip_behind(edge, dx, dy) else continue
+    for way in Way.all {
+      if @sheet.raised.at(edge.x - way.dx, edge.y - way.dy) != bare { continue }
+      anchor = fingertip_from(edge, way, @region, @sheet.raised, @needs.feature) else continue
       for extra in 0..=most_extra_lead {
-        label = @needs.led_label(@region, edge, dx, dy, @needs.least_lead() + extra)
+        label = @needs.led_label(@region, edge, way, @needs.least_lead() + extra)
         taken = under(label, shares)
         cost = taken + under(label, outlines) + extra * cost_of_lead_cell + edge.steps_to(@center)
         if cost < least_cost and taken <= most_taken and @is_free(label) {
@@ -512,14 +512,10 @@ fn under(label: Label, costs: Tally) -> Int {
   costs.within(label.plate) + (label.lead.map(lead => costs.within(lead.lane)) else 0)
 }
 
-// A fingertip's worth of the region, where a lead that ends at `edge` would bring a reader.
-fn Search.fingertip_behind(self, edge: Point, dx: Int, dy: Int) -> Block? {
-  block = block_from(edge, -dx, -dy, @needs.feature, @needs.feature)
-  if @sheet.raised.is_filled(block, @region) { block } else { none }
-}
-
-// A label whose plate is `length` cells away from the region's cell at `edge`.
-fn Needs.led_label(self, region: RegionId, edge: Point, dx: Int, dy: Int, length: Int) -> Label {
+// A label whose lead runs this way for `length` cells, up to the region's cell at `edge`.
+fn Needs.led_label(self, region: RegionId, edge: Point, way: Way, length: Int) -> Label {
+  // The label is built backward from the edge.
+  (dx, dy) = (-way.dx, -way.dy)
   to = Point { x: edge.x + dx, y: edge.y + dy }
   from = Point { x: edge.x + dx * length, y: edge.y + dy * length }
   breadth = 2 * @margin + 1

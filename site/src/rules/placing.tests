@@ -48,3 +48,11 @@ test "a label that has to go on a neighbor keeps clear of that neighbor's outlin
   plate = find(sheet_of(shapes), 2, small, [])?.label.plate else panic("no place was found")
   expect shapes.is_filled(plate.grown(3), 1)
 }
+
+test "a label's number counts just the earlier regions that have labels" {
+  var labeled = sheet_of(patchwork([everywhere]))
+  labeled.add(Label { region: 1, plate: block_at(0, 0, 11, 9) })
+  labeled.add(Label { region: 4, plate: block_at(20, 20, 11, 9) })
+  tour: List<RegionId> = [3, 4, 2, 1]
+  expect tour.map(id => labeled.number_for(id, tour)) == [1, 1, 2, 2]
+}

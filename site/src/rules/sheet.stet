@@ -167,6 +167,12 @@ pub fn Sheet.renumber(edit self, tour: [RegionId]) {
   @labels.sort_by(label => tour.find(label.region) else tour.size)
 }
 
+// The number that a region's label would have after `renumber`, whether or not it has one yet.
+pub fn Sheet.number_for(self, region: RegionId, tour: [RegionId]) -> Int {
+  earlier = tour[..tour.find(region) else tour.size]
+  earlier.count(id => @is_labeled(id)) + 1
+}
+
 pub spec fn Sheet.is_in_order_of(self, tour: [RegionId]) -> Bool {
   every later in 0..@labels.size {
     every earlier in 0..later {

@@ -3,7 +3,8 @@ import random
 import ./clearings
 import ./grid { Block, Grid, Point, RegionId, bare, block_at }
 import ./lettering { Lettering }
-import ./master { Part, Plan }
+import ./master
+import ./plan { Part, Plan }
 import ./readers { Readers }
 import ./sheet { Label, Lead }
 import ./sketches { Patch, Scribble, patchwork, scribbled }

@@ -4,6 +4,7 @@ import ../words/tour
 import ./grid { Block, Point, RegionId, block_at }
 import ./master { Master }
 import ./picture { Picture }
+import ./plan { Part, Plan }
 import ./scenes { add_detail, picture_of, seascape, with_spot }
 import ./sheet { Label }
 
@@ -174,8 +175,8 @@ test "a chosen label can take much of another region, with the usual warning" {
 }
 
 test "a region with a spot and no room for any label has both warnings" {
-  parts = [master.Part { region: 1, spot: Point { x: 4, y: 4 } }]
-  plan = master.Plan { paint: grid.Grid.filled_by(8, 8, (_, _) => 1), parts }
+  parts = [Part { region: 1, spot: Point { x: 4, y: 4 } }]
+  plan = Plan { paint: grid.Grid.filled_by(8, 8, (_, _) => 1), parts }
   expect master.make(plan).warnings == [:unlabeled(1), :misplaced(1)]
 }
 

@@ -6,8 +6,9 @@ import ./detail_bites
 import ./detail_checks
 import ./grid { Grid, RegionId }
 import ./label_bites
-import ./master { Master, Part, Plan }
+import ./master { Master }
 import ./narrowness
+import ./plan { Part, Plan }
 import ./sheet { Sheet }
 import ./warnings { Warning }
 

@@ -1,4 +1,5 @@
-import ../rules/master { Plan }
+import ../rules/master
+import ../rules/plan { Plan }
 import ../rules/repairs
 import ../words/tour
 

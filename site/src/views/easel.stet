@@ -8,7 +8,6 @@ import ../rules/details { Detail }
 import ../rules/grid { Point, RegionId, cell_length }
 import ../rules/picture { Region }
 import ../rules/placing
-import ../rules/sheet { Sheet }
 import ../state/painting { Gesture }
 import ../state/studio
 
@@ -190,7 +189,7 @@ view SpotMark(spot: Point) {
 
 // The plate that a region's label would have on the cell that's about to be picked.
 view PlateOutline(id: RegionId) {
-  live number = number_for(id, studio.current.regions, studio.made.sheet)
+  live number = studio.made.sheet.number_for(id, studio.current.regions.map(it => it.id))
   live aim = (painting.gesture?.path.last() else @cursor else @middle).cell()
   live plate = placing.plate_on(@aim, @number, studio.current.readers)
 
@@ -205,12 +204,6 @@ view PlateOutline(id: RegionId) {
       <rect class="aim" x={@aim.x} y={@aim.y} width="1" height="1"/>
     </g>
   }
-}
-
-// The number that a region's label has, or would have.
-fn number_for(id: RegionId, regions: [Region], labeled: Sheet) -> Int {
-  at = regions.find_where(it => it.id == id) else regions.size
-  regions[..at].count(it => labeled.is_labeled(it.id)) + 1
 }
 
 view Cursor(position: Position) {

@@ -1,5 +1,6 @@
 import ../rules/brushes
 import ../rules/grid { block_at }
+import ../rules/plan { Part, Plan }
 import ../rules/scenes { add_detail, picture_of, pin, with_spot }
 import ../rules/sketches { Patch, patchwork }
 import ../rules/thin
@@ -47,7 +48,7 @@ test "a raised region has a stop even if it has no label" {
 
   // No label fits on a grid this small.
   paint = Grid.filled_by(8, 8, (x, y) => scene.paint.at(x, y))
-  made = master.make(master.Plan { ..scene.plan(), paint })
+  made = master.make(Plan { ..scene.plan(), paint })
   expect made.warnings == [:unlabeled(1)]
   expect write(scene, made)[2..] == [
     Passage {
@@ -88,8 +89,8 @@ test "the tour names each border that a finger meets, and none that's out of its
   var scene = picture_of(["A", "B", "C", "D", "E"].map(name => (name, block_at(0, 0, 0, 0))))
   scene.readers = readers
   paint = patchwork(patches + threads.map(it => Patch { ..it, height: 1 }))
-  parts = List.filled_by(5, i => master.Part { region: i + 1, pinned: :waves })
-  made = master.make(master.Plan { paint, parts, readers })
+  parts = List.filled_by(5, i => Part { region: i + 1, pinned: :waves })
+  made = master.make(Plan { paint, parts, readers })
   passages = write(scene, made)
   for a in 1..=5 {
     stop = passages.first_where(it => it.heading.ends_with(scene.title_of(a)))?.text else ""
