@@ -7,7 +7,7 @@ import ../rules/brushes { Position }
 import ../rules/details { Detail }
 import ../rules/grid { Point, RegionId, cell_length }
 import ../rules/picture { Region }
-import ../rules/placing
+import ../rules/plates { Needs }
 import ../state/painting { Gesture }
 import ../state/studio
 
@@ -191,7 +191,7 @@ view SpotMark(spot: Point) {
 view PlateOutline(id: RegionId) {
   live number = studio.made.sheet.number_for(id, studio.current.regions.map(it => it.id))
   live aim = (painting.gesture?.path.last() else @cursor else @middle).cell()
-  live plate = placing.plate_on(@aim, @number, studio.current.readers)
+  live plate = Needs(@number, studio.current.readers).plate_on(@aim)
 
   if @paint.covers(@aim.x, @aim.y) {
     <g id="plate" transform="scale({cell_length})">

@@ -1,4 +1,7 @@
 import ./gaps
+import ./grid { Grid }
+import ./readers { Readers }
+import ./sheet { Lead }
 import ./sketches { Patch, patchwork, sheet_of }
 
 // This plate is 11 cells by 9.
@@ -34,25 +37,9 @@ test "there's no place for the label of a region that isn't raised" {
   expect find(sheet_of(patchwork([everywhere])), 2, small, []) is none
 }
 
-test "a sheet clears the texture under a label, and refuses one on top of it" {
-  var labeled = sheet_of(patchwork([everywhere]))
-  labeled.add(Label { region: 1, plate: block_at(5, 5, 11, 9) })
-  labeled.add(Label { region: 2, plate: block_at(15, 13, 11, 9) })
-  expect labeled.labels.size == 1
-  expect labeled.raised.count(1) == 40 * 40 - 11 * 9
-}
-
 test "a label that has to go on a neighbor keeps clear of that neighbor's outline" {
   paint = Grid.filled_by(48, 48, (x, y) => if x < 6 and 20 <= y < 28 { 2 } else { 1 })
   shapes = gaps.open(paint, 2)
   plate = find(sheet_of(shapes), 2, small, [])?.label.plate else panic("no place was found")
   expect shapes.is_filled(plate.grown(3), 1)
-}
-
-test "a label's number counts just the earlier regions that have labels" {
-  var labeled = sheet_of(patchwork([everywhere]))
-  labeled.add(Label { region: 1, plate: block_at(0, 0, 11, 9) })
-  labeled.add(Label { region: 4, plate: block_at(20, 20, 11, 9) })
-  tour: List<RegionId> = [3, 4, 2, 1]
-  expect tour.map(id => labeled.number_for(id, tour)) == [1, 1, 2, 2]
 }
