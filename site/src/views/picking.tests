@@ -281,3 +281,42 @@ test "the keys don't wait after a pick, and nor does a click after a pick by the
 
   expect painted_outline(tab, 2) == ""
 }
+
+test "Ctrl+Z or an interruption drops the press that would pick, and she can try again" {
+  tab = open_with(seascape())
+  for control in ["Add a region", "Paint Sky", "Place label"] { tab.click(control) }
+  before = stored_picture(tab)
+  tab.finger_down(css("#easel"), 457.5, 307.5)
+  if each(true, false) {
+    tab.press("ctrl+z")
+    tab.finger_up()
+  } else {
+    tab.cancel_touch()
+  }
+
+  expect stored_picture(tab) == before
+  click_cell(tab, 50, 20)
+  expect stored_picture(tab) == with_spot(before, 50, 20)
+}
+
+test "while one finger is down to pick, another finger and the keys pick nothing" {
+  tab = open_with(seascape())
+  tab.click("Place label")
+  tab.finger_down(css("#easel"), 457.5, 307.5)
+  tab.finger_down(css("#easel"), 1307.5, 1307.5, finger: 2)
+  tab.finger_move(css("#easel"), 1407.5, 1307.5, finger: 2)
+  tab.finger_up(finger: 2)
+  for key in ["left", "space"] { tab.press(key) }
+  expect outline(tab) == "22 16 17 10" and stored_picture(tab) == seascape()
+  tab.finger_up()
+  expect stored_picture(tab) == with_spot(seascape(), 30, 20)
+}
+
+test "Place label drops a stroke that's under way, whose end picks nothing" {
+  tab = open_with(seascape())
+  point_at_cell(tab, 30, 80)
+  tab.pointer_down()
+  tab.press_in("Place label", "enter")
+  tab.pointer_up()
+  expect outline(tab) == "22 76 17 10" and stored_picture(tab) == seascape()
+}
