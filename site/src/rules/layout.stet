@@ -1,5 +1,5 @@
-// Adds labels to a sheet, wherever they've been proposed, and proves that none of them wipes a region
-// out or parts an earlier label from its region.
+// Adds labels to a sheet, wherever they've been proposed, and proves that none of them wipes a
+// region out or parts an earlier label from its region.
 import ./grid { Block, Grid, RegionId, bare }
 import ./sheet { Label, Sheet }
 import ./thin { Feature }
@@ -63,7 +63,12 @@ pub fn is_free(label: Label, on: Sheet, reserved: [Block]) -> Bool {
   on.has_room_for(label) and not reserved.any(block => label.overlaps(block))
 }
 
-pub spec fn is_usable(placement: Placement, on: Sheet, reserved: [Block], feature: Feature) -> Bool {
+pub spec fn is_usable(
+  placement: Placement,
+  on: Sheet,
+  reserved: [Block],
+  feature: Feature,
+) -> Bool {
   is_free(placement.label, on, reserved)
     and is_anchored(placement.label, placement.anchor, on.raised, feature)
 }
@@ -145,6 +150,7 @@ pub spec fn Layout.follows(self, earlier: Layout) -> Bool {
 pub fn Layout.try_add(edit self, placement: Placement) -> Bool {
   proved require is_usable(placement, @sheet, @anchors, @feature)
   claim @follows(old self)
+  claim result or identical(self, old self)
 
   var trial = copy @sheet
   trial.add(placement.label)
@@ -163,8 +169,16 @@ pub fn Layout.reserved_from(self, region: RegionId) -> List<Block> {
   reserved
 }
 
+// The label covers no foothold of another region that's still waiting for its own.
+pub spec fn Layout.is_spared_by(self, label: Label) -> Bool {
+  every it in @footholds {
+    it.region == label.region or @sheet.is_labeled(it.region) or not label.overlaps(it.block)
+  }
+}
+
+// Adds a label that's known to wipe no region out.
 pub fn Layout.add(edit self, placement: Placement) {
-  proved require is_usable(placement, @sheet, @reserved_from(placement.label.region), @feature)
+  proved require is_usable(placement, @sheet, @anchors, @feature) and @is_spared_by(placement.label)
   claim @follows(old self)
 
   @sheet.add(placement.label)

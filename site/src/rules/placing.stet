@@ -43,7 +43,9 @@ fn place_all(edit layout: Layout, parts: [Part], readers: Readers) {
   claim layout.follows(old layout)
 
   for at, part in parts {
-    if part.spot is some(spot) { spots.place(edit layout, spot, part.region, Needs(at + 1, readers)) }
+    if part.spot is some(spot) {
+      spots.place(edit layout, spot, part.region, Needs(at + 1, readers))
+    }
   }
 
   tour = parts.map(it => it.region)

@@ -9,10 +9,10 @@ const least_margin = 2
 
 // The way that a lead runs, from its plate to its region. In a tie, the earlier one wins.
 pub table Way | dx: Int | dy: Int {
-  left    | -1      | 0
-  right   | 1       | 0
-  up      | 0       | -1
-  down    | 0       | 1
+  left        | -1      | 0
+  right       | 1       | 0
+  up          | 0       | -1
+  down        | 0       | 1
 }
 
 // What one label needs, in cells.
