@@ -1,26 +1,29 @@
 // The keyboard shortcuts.
 import widgets/shortcuts { Command }
 import ./painting { Tool }
+import ./picking
 import ./studio
 
-type Order = undo | redo | pick(Tool)
+type Order = undo | redo | choose(Tool)
 
 const commands = [
   Command { id: Order.undo, label: "Undo", keys: "mod+z" },
   Command { id: Order.redo, label: "Redo", keys: "mod+shift+z" },
   Command { id: Order.redo, label: "Redo", keys: "mod+y" },
 ][..]
-  + Tool.all.map(tool => Command { id: Order.pick(tool), label: tool.label, keys: tool.shortcut })
+  + Tool.all.map(tool => Command { id: Order.choose(tool), label: tool.label, keys: tool.shortcut })
 
 var listener = shortcuts.Listener()
 
 pub fn press(event: KeyEvent) {
-  if event.key == "Escape" { painting.stop_picking() }
+  if event.key == "Escape" { picking.stop() }
   order = @listener.press(event, commands) else return
   match order {
-    // In the middle of a stroke, the latest thing to undo is that stroke.
-    :undo => if painting.gesture is none { studio.step_back() } else { painting.cancel() }
+    // A stroke or a press that's under way is the latest thing to undo.
+    :undo if painting.gesture is not none => painting.cancel()
+    :undo if picking.press is not none => picking.drop_press()
+    :undo => studio.step_back()
     :redo => studio.step_forward()
-    :pick(tool) => painting.choose_tool(tool)
+    :choose(tool) => painting.choose_tool(tool)
   }
 }

@@ -6,7 +6,7 @@ import ../rules/picture { Format, Picture }
 import ../rules/readers { Readers }
 import ../samples/great_wave
 import ../samples/pearl_earring
-import ./painting
+import ./picking
 import ./studio
 
 pub table Sample | title: Str {
@@ -73,6 +73,6 @@ action switch_to(next: Picture) {
     if not await dialog.confirm(question, detail: detail, accept: "Replace") { return }
   }
 
-  painting.stop_picking()
+  picking.stop()
   studio.change(it => it = copy next)
 }

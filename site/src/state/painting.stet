@@ -2,9 +2,10 @@
 import widgets/toasts
 import ../rules/brushes { Position }
 import ../rules/details { DetailId }
-import ../rules/grid { Point, RegionId, bare }
+import ../rules/grid { Point, bare }
 import ../rules/picture { Region }
 import ../rules/pieces
+import ./picking
 import ./studio
 
 pub table Tool | label: Str | shortcut: Str | hint: Str {
@@ -27,7 +28,7 @@ pub type BrushWidth = Int where 2 <= it <= 24
 pub type Source = pointer(Int) | keyboard
 
 // What a stroke is made with, or made to.
-pub type Target = region(Region) | bare_paper | detail(DetailId) | new_detail | label(RegionId)
+pub type Target = region(Region) | bare_paper | detail(DetailId) | new_detail
 
 // It keeps the tool that it began with. A straight one's path has just its ends.
 pub data Gesture {
@@ -45,37 +46,11 @@ pub var is_straight = false
 pub var erased_layer = Layer.paint
 pub var gesture: Gesture? = none
 
-// While this is on, the next stroke paints nothing, and ends on the spot for the selected region's
-// label.
-pub var is_picking = false
-
-// When a pointer last picked a spot, in milliseconds on the events' clock. A pick can keep the page
-// busy, so the time when a handler runs wouldn't do.
-var picked_at: F64? = none
-
-const double_click_ms = 500.0
-
 pub live is_on_details = @tool == :line or (@tool == :eraser and @erased_layer == :lines)
 
 pub fn choose_tool(chosen: Tool) {
-  stop_picking()
+  picking.stop()
   @tool = chosen
-}
-
-pub fn start_picking() {
-  cancel()
-  @is_picking = true
-}
-
-pub fn stop_picking() {
-  if @is_picking { cancel() }
-  @is_picking = false
-}
-
-task stop_picking_for_another_region {
-  restart on studio.selected?.id
-
-  stop_picking()
 }
 
 pub fn set_brush_width(width: BrushWidth) { @brush_width = width }
@@ -83,18 +58,6 @@ pub fn set_brush_width(width: BrushWidth) { @brush_width = width }
 pub fn set_straight(is_on: Bool) { @is_straight = is_on }
 
 pub fn choose_erased_layer(layer: Layer) { @erased_layer = layer }
-
-// The second half of a double click that picked a spot does nothing.
-pub fn press_pointer(id: Int, position: Position, time: F64) {
-  if @picked_at is some(picked) and time - picked <= double_click_ms { return }
-  begin(:pointer(id), position)
-}
-
-pub fn lift_pointer(id: Int, time: F64) {
-  was_picking = @is_picking
-  finish(:pointer(id))
-  if was_picking and not @is_picking { @picked_at = time }
-}
 
 // A second finger is ignored while the first is down.
 pub fn begin(source: Source, position: Position) {
@@ -121,7 +84,6 @@ pub fn begin(source: Source, position: Position) {
 }
 
 fn chosen_target() -> Target? {
-  if @is_picking { return :label(try studio.selected?.id) }
   if not @is_on_details {
     return if @tool == :eraser { :bare_paper } else { :region(try studio.selected) }
   }
@@ -148,15 +110,7 @@ pub fn finish(source: Source) {
     :detail(id) if done.tool == :eraser => studio.change(it => it.rub_out(id, covered))
     :detail(id) => studio.change(it => it.draw(id, done.path))
     :new_detail => studio.draw_new_detail(done.path)
-    :label(id) => pick(id, covered[0])
   }
-}
-
-// After a click that misses the sheet, she can try again.
-fn pick(id: RegionId, spot: Point) {
-  if not studio.current.paint.covers(spot.x, spot.y) { return }
-  studio.change(it => it.set_spot(id, spot))
-  stop_picking()
 }
 
 pub fn interrupt(source: Source) {
@@ -165,10 +119,8 @@ pub fn interrupt(source: Source) {
 
 pub fn cancel() { @gesture = none }
 
-// A line covers nothing, since it leaves the paint and the other lines as they are. A pick
-// covers just the cell where it ends, whichever tool is in hand.
+// A line covers nothing, since it leaves the paint and the other lines as they are.
 fn cells_of(done: Gesture) -> List<Point> {
-  if done.target is :label(_) { return [done.path[done.path.size - 1].cell()] }
   match done.tool {
     :brush | :eraser => brushes.along(done.path, F64(done.width))
     :shape => brushes.inside(done.path)

@@ -9,6 +9,7 @@ import ../rules/grid { Point, RegionId, cell_length }
 import ../rules/picture { Region }
 import ../rules/plates { Needs }
 import ../state/painting { Gesture }
+import ../state/picking
 import ../state/studio
 
 const scale = F64(cell_length)
@@ -34,23 +35,19 @@ pub view Easel() {
     viewBox={drawing.view_box(@bounds)}
     role="application"
     aria-label={
-      if painting.is_picking {
+      if picking.is_on {
         "The painting. Arrow keys move, Space picks the label's spot, and Escape cancels."
       } else {
         "The painting. Arrow keys move, and Space starts and ends a stroke."
       }
     }
     tabindex="0"
-    on.pointerdown={
-      if event.button == 0 {
-        painting.press_pointer(event.id, position_of(event), event.time_stamp)
-      }
-    }
-    on.pointermove={move_to(:pointer(event.id), position_of(event))}
-    on.pointerup={painting.lift_pointer(event.id, event.time_stamp)}
-    on.pointercancel={painting.interrupt(:pointer(event.id))}
+    on.pointerdown={press_pointer(event)}
+    on.pointermove={move_pointer(event)}
+    on.pointerup={lift_pointer(event)}
+    on.pointercancel={interrupt_pointer(event)}
     on.pointerleave={@cursor = none}
-    on.keydown={press(event)}
+    on.keydown={press_key(event)}
     on.blur={painting.interrupt(:keyboard)}
   >
     for region in studio.current.regions { <Paint region={region}/> }
@@ -58,8 +55,8 @@ pub view Easel() {
     for detail in studio.current.details { <Drawn detail={detail}/> }
     <path class="lost" fill="#e5262b" d={@lost_outline}/>
     if studio.selected?.spot is some(spot) { <SpotMark spot={spot}/> }
-    if painting.is_picking {
-      if studio.selected is some(region) { <PlateOutline id={region.id}/> }
+    if picking.region is some(id) {
+      <PlateOutline id={id}/>
     } else {
       if painting.gesture is some(gesture) { <WetPaint gesture={gesture}/> }
       if @cursor is some(cursor) { <Cursor position={cursor}/> }
@@ -78,24 +75,64 @@ fn position_of(event: PointerEvent) -> Position {
   }
 }
 
-fn move_to(source: painting.Source, position: Position) {
-  @cursor = position
-  painting.extend(source, position)
+fn press_pointer(event: PointerEvent) {
+  if event.button != 0 or picking.is_too_soon(event.time_stamp) { return }
+  if picking.is_on {
+    picking.press_pointer(event.id, position_of(event))
+  } else {
+    painting.begin(:pointer(event.id), position_of(event))
+  }
 }
 
-fn press(event: KeyEvent) {
+// This and the next two tell both, since each ignores a pointer whose press it wasn't sent.
+fn move_pointer(event: PointerEvent) {
+  position = position_of(event)
+  @cursor = position
+  picking.move_pointer(event.id, position)
+  painting.extend(:pointer(event.id), position)
+}
+
+fn lift_pointer(event: PointerEvent) {
+  picking.lift_pointer(event.id, event.time_stamp)
+  painting.finish(:pointer(event.id))
+}
+
+fn interrupt_pointer(event: PointerEvent) {
+  picking.interrupt(event.id)
+  painting.interrupt(:pointer(event.id))
+}
+
+fn press_key(event: KeyEvent) {
   step = if event.shift { 8.0 } else { 1.0 }
   match event.key {
-    "ArrowLeft" => move_to(:keyboard, nudged(-step, 0.0))
-    "ArrowRight" => move_to(:keyboard, nudged(step, 0.0))
-    "ArrowUp" => move_to(:keyboard, nudged(0.0, -step))
-    "ArrowDown" => move_to(:keyboard, nudged(0.0, step))
-    " " | "Enter" => if not event.repeat { toggle_stroke() }
+    "ArrowLeft" => nudge(-step, 0.0)
+    "ArrowRight" => nudge(step, 0.0)
+    "ArrowUp" => nudge(0.0, -step)
+    "ArrowDown" => nudge(0.0, step)
+    " " | "Enter" => if not event.repeat { press_space() }
     "Escape" => painting.cancel()
     else => return
   }
 
   event.prevent_default()
+}
+
+fn nudge(right: F64, down: F64) {
+  position = nudged(right, down)
+  @cursor = position
+  painting.extend(:keyboard, position)
+}
+
+fn press_space() {
+  position = nudged(0.0, 0.0)
+  @cursor = position
+  if picking.is_on { picking.pick_by_key(position) } else { toggle_stroke(position) }
+}
+
+fn toggle_stroke(position: Position) {
+  is_starting = painting.gesture is none
+  if is_starting { painting.begin(:keyboard, position) }
+  if not is_starting or painting.tool == :fill { painting.finish(:keyboard) }
 }
 
 // The keys start from the middle of the grid, and stay on it. Their stroke goes on from its own
@@ -113,14 +150,6 @@ fn nudged(right: F64, down: F64) -> Position {
     x: (from.x + right).clamp(0.0, width - 0.5),
     y: (from.y + down).clamp(0.0, height - 0.5),
   }
-}
-
-fn toggle_stroke() {
-  position = nudged(0.0, 0.0)
-  @cursor = position
-  is_starting = painting.gesture is none
-  if is_starting { painting.begin(:keyboard, position) }
-  if not is_starting or painting.tool == :fill or painting.is_picking { painting.finish(:keyboard) }
 }
 
 view Paint(region: Region) {
@@ -190,7 +219,7 @@ view SpotMark(spot: Point) {
 // The plate that a region's label would have on the cell that's about to be picked.
 view PlateOutline(id: RegionId) {
   live number = studio.made.sheet.number_for(id, studio.current.regions.map(it => it.id))
-  live aim = (painting.gesture?.path.last() else @cursor else @middle).cell()
+  live aim = (picking.press?.position else @cursor else @middle).cell()
   live plate = Needs(@number, studio.current.readers).plate_on(@aim)
 
   if @paint.covers(@aim.x, @aim.y) {

@@ -5,7 +5,7 @@ import widgets/toasts
 import ../rules/grid { max_regions }
 import ../rules/picture { Region }
 import ../rules/textures { Texture }
-import ../state/painting
+import ../state/picking
 import ../state/studio
 import ./swatch { Swatch }
 import ./workbench
@@ -100,7 +100,7 @@ view Editor(region: Region) {
       <Icon name={icons.trash_2}/>
     </button>
     <div class="placing">
-      <button id="place-label" on.click={workbench.ask_for_spot()}>
+      <button id="place-label" on.click={workbench.ask_for_spot(region.id)}>
         <Icon name={icons.crosshair}/>"Place label"
       </button>
       if region.spot is not none {
@@ -111,7 +111,7 @@ view Editor(region: Region) {
 }
 
 fn forget_spot(region: Region) {
-  painting.stop_picking()
+  picking.stop()
   studio.change(it => it.set_spot(region.id, none))
   Window.focus("place-label")
 }

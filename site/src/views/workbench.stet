@@ -1,8 +1,9 @@
 // The tools, and the painting and its raised version below them.
 import icons { Icon }
 import ../drawing/drawing
-import ../rules/grid
+import ../rules/grid { RegionId }
 import ../state/painting { Layer, Tool }
+import ../state/picking
 import ../state/studio
 import ./easel { Easel }
 import ./preview { Preview }
@@ -16,15 +17,16 @@ table Showing | label: Str {
 
 var showing = Showing.both
 
-// Brings the painting into view, for the selected region's spot to be picked on it.
-pub fn ask_for_spot() {
+// Brings the painting into view, for a region's spot to be picked on it.
+pub fn ask_for_spot(id: RegionId) {
   if @showing == :raised { @showing = :both }
-  painting.start_picking()
+  painting.cancel()
+  picking.start(id)
   Window.focus("easel")
 }
 
 fn show(choice: Showing) {
-  if choice == :raised { painting.stop_picking() }
+  if choice == :raised { picking.stop() }
   @showing = choice
 }
 
@@ -51,7 +53,7 @@ view Tools() {
       <button
         data-tip={tool.label}
         data-tip-keys={tool.shortcut.upper_ascii()}
-        aria-pressed={painting.tool == tool and not painting.is_picking}
+        aria-pressed={painting.tool == tool and not picking.is_on}
         on.click={painting.choose_tool(tool)}
       >
         <Icon name={icon_for(tool)}/>{tool.label}
@@ -107,9 +109,9 @@ view PaintingSheet() {
     <figcaption>
       <h2>"For the eye"</h2>
       <span class="hint muted">
-        if painting.is_picking {
+        if picking.is_on {
           <span>"Pick the label's spot"</span>
-          <button class="small" on.click={painting.stop_picking()}>"Cancel"</button>
+          <button class="small" on.click={picking.stop()}>"Cancel"</button>
         } else if painting.is_on_details {
           <DetailHint/>
         } else if painting.tool == :eraser {
