@@ -1,7 +1,5 @@
 // Where the educator orders the tour, and adds her own words to it.
 import extra/sortable { Sortable }
-import ../rules/details { Detail }
-import ../rules/picture { Region }
 import ../state/studio
 
 live caption = studio.current.caption
@@ -43,7 +41,14 @@ pub view TourPanel() {
       by_handle_only
       on.move={studio.change(it => it.move_region(value.id, value.to.index))}
     >
-      view row(region) { <Stop region={region}/> }
+      view row(region) {
+        <Stop
+          number={studio.made.sheet.number_of(region.id)}
+          title={region.title()}
+          story={region.story}
+          on.write={studio.change_region(region.id, it => it.story = copy value, "story")}
+        />
+      }
     </Sortable>
     if not studio.current.details.is_empty() {
       <h2>"Then the details"</h2>
@@ -56,34 +61,28 @@ pub view TourPanel() {
         by_handle_only
         on.move={studio.change(it => it.move_detail(value.id, value.to.index))}
       >
-        view row(detail) { <DetailStop detail={detail}/> }
+        view row(detail) {
+          <Stop
+            title={detail.title()}
+            story={detail.story}
+            on.write={studio.change_detail(detail.id, it => it.story = copy value, "story")}
+          />
+        }
       </Sortable>
     }
   </section>
 }
 
-view Stop(region: Region) {
-  live number = studio.made.sheet.number_of(region.id).map(it => "{it}. ") else ""
+view Stop(title: Str, story: Str, number: Int? = none, on.write: Text) {
+  live prefix = number.map(it => "{it}. ") else ""
 
   <label class="stop">
-    <strong>"{@number}{region.title()}"</strong>
+    <strong>"{@prefix}{title}"</strong>
     <textarea
-      aria-label="About {region.title()}"
+      aria-label="About {title}"
       placeholder="What should a visitor know?"
-      value={region.story}
-      on.input={studio.change_region(region.id, it => it.story = copy value, "story")}
-    ></textarea>
-  </label>
-}
-
-view DetailStop(detail: Detail) {
-  <label class="stop">
-    <strong>{detail.title()}</strong>
-    <textarea
-      aria-label="About {detail.title()}"
-      placeholder="What should a visitor know?"
-      value={detail.story}
-      on.input={studio.change_detail(detail.id, it => it.story = copy value, "story")}
+      value={story}
+      on.input={on.write(value)}
     ></textarea>
   </label>
 }
