@@ -1,4 +1,5 @@
 import test_tabs { css, open_blank_tab, open_tab }
+import ./views/hands { problems }
 
 test "the page opens on a sample, painted and raised" with test_tabs {
   tab = open_tab("/")
@@ -35,4 +36,19 @@ test "so is one in the area that the page now saves to" with test_tabs {
   tab.store(:unsent, "picture", "[]")
   tab.reload()
   expect tab.is_visible("Your saved picture couldn't be read, so this is the example.")
+}
+
+test "the example in README.md goes as it says" with test_tabs {
+  tab = open_tab("/")
+  expect problems(tab) == ["Parts of Foam are too thin to read."]
+  tab.click("Blend away the thin parts of Foam")
+  expect tab.is_visible("Every region is raised, labeled and unlike its neighbors.")
+  for button in ["Export", "Master (SVG)", "Key (SVG)", "Tour (text)"] { tab.click(button) }
+  expect tab.downloads().map(file => file.name)
+    == ["The Great Wave - master.svg", "The Great Wave - key.svg", "The Great Wave - tour.txt"]
+  expect tab.downloads()[2]
+    .text()
+    .contains(
+      "3. Mount Fuji\nFind its label in the middle, and follow the line down. Its texture is solid, and it covers about 2% of the picture. It borders The wave and Sky."
+    )
 }
