@@ -4,9 +4,9 @@ import widgets/toasts
 import ../rules/details { max_details }
 import ../rules/grid { max_regions }
 
-pub table Kind | label: Str | verb: Str | limit: Int | list_id: Literal | name_id: Literal {
-  region       | "Region"   | "Paint"   | max_regions | "regions" | "region-name"
-  detail       | "Detail"   | "Draw"    | max_details | "details" | "detail-name"
+pub table Kind | label: Str | verb: Str | limit: Int  | list_id: Literal | name_id: Literal {
+  region       | "Region"   | "Paint"   | max_regions | "regions"        | "region-name"
+  detail       | "Detail"   | "Draw"    | max_details | "details"        | "detail-name"
 }
 
 // The children are its rows, of which there are `count`.
@@ -21,15 +21,25 @@ pub view Roster(kind: Kind, introduction: Str, count: Int, children: view(), on.
   <section class="stack">
     <p class="muted">{introduction}</p>
     <ul id={kind.list_id} tabindex="-1">children()</ul>
-    <button disabled={@is_full} on.click={add()}><Icon name={icons.plus}/>"Add a {kind.name}"</button>
+    <button disabled={@is_full} on.click={add()}>
+      <Icon name={icons.plus}/>"Add a {kind.name}"
+    </button>
     if @is_full {
       <small>"A picture can have up to {kind.limit} {kind.name}s."</small>
     }
   </section>
 }
 
-// The `summary` is on the button that selects it, and the `editor` is below that while it's selected.
-pub view Row(kind: Kind, title: Str, is_selected: Bool, summary: view(), editor: view(), on.select) {
+// The `summary` is on the button that selects it, and the `editor` is below that while it's
+// selected.
+pub view Row(
+  kind: Kind,
+  title: Str,
+  is_selected: Bool,
+  summary: view(),
+  editor: view(),
+  on.select,
+) {
   <li class.selected={is_selected}>
     <button
       class="plain choose {kind.name}"
